@@ -1,0 +1,28 @@
+# Notes
+
+## Open questions
+SPEC.md leaves these open. Each says what the program does until the owner decides.
+
+- **What are the stream's bytes?** SPEC.md gives no layout, so FORMAT.md invents one.
+- **Who gets a frame that a label interrupts?** The track that was on when the frame began. A frame
+  is never split.
+- **Who gets the time after a label that can't be read?** Nobody, until the next good label, even if
+  that names the same track. If it does, the same play goes on.
+- **Is a track that returns after a blank label a new play?** Yes, since the station said that it had
+  ended. A track that's played twice with no other label between counts as one long play.
+- **Are "Help!" and "help! " the same track?** No. Titles are compared byte for byte, so the report
+  never joins what the station sent as different.
+
+## Rules that must always hold
+1. Credited and unattributed time add up exactly to the duration of all valid frames.
+2. A repeated label never starts a new play.
+3. After damage, a frame header is trusted only when the next one appears where it predicts.
+4. A track's total is exactly the sum of its plays, and holds no other track's time.
+5. A label costs no audio, wherever in a frame it lands.
+6. Damage never stops the count, and no byte is skipped without my being told where.
+
+## Other rules
+- The start of a recording is treated like damage: its first frame needs the next header too.
+- The end of the file doesn't stand in for a header, so a lone last frame after damage isn't counted.
+- A frame that the end of the file cuts short isn't counted.
+- A label under which no valid frame begins makes no play.
