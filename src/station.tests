@@ -1,0 +1,25 @@
+// Writes streams for the tests. It follows FORMAT.md, and calls none of the program's code.
+
+pub const rates = [8000, 11025, 12000, 16000, 22050, 24000, 32000, 44100, 48000, 88200, 96000]
+pub const sample_counts = [120, 240, 384, 480, 576, 960, 1024, 1152, 2048]
+
+// The codes of a frame that lasts 10 ms: 480 samples at 48,000 a second.
+pub const ten_ms: u8 = 0x83
+
+pub fn crc8(bytes: [u8]) -> u8 {
+  var remainder = 0
+  for byte in bytes {
+    remainder ^= Int(byte)
+    for _ in 0..8 {
+      remainder *= 2
+      if remainder >= 0x100 { remainder ^= 0x107 }
+    }
+  }
+
+  u8(remainder)
+}
+
+pub fn header(size: Int, codes: u8 = ten_ms) -> List<u8> {
+  fields = [codes, u8(size / 256), u8(size % 256)]
+  [0xFF, 0xA5, fields[0], fields[1], fields[2], crc8(fields)]
+}
