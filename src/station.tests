@@ -23,3 +23,8 @@ pub fn header(size: Int, codes: u8 = ten_ms) -> List<u8> {
   fields = [codes, u8(size / 256), u8(size % 256)]
   [0xFF, 0xA5, fields[0], fields[1], fields[2], crc8(fields)]
 }
+
+// A whole frame of silence.
+pub fn frame(size: Int, codes: u8 = ten_ms) -> List<u8> {
+  header(size, codes) + List.filled(size - 6, u8(0))
+}

@@ -1,0 +1,125 @@
+// The inner scanner. It takes the audio with its labels removed, in runs of any size, and divides
+// it into valid frames and the bytes between them.
+
+import ./frame_header { Header, header_size, marker, parse }
+
+// The pieces cover the audio exactly, in order.
+pub type Piece =
+  | frame(Header)
+  | junk(Size)     // Bytes where no valid frame begins. A long stretch may come in several pieces.
+  | cut_off(Size)  // The start of a frame that the end of the audio cut short.
+
+// What some audio begins with, or how many bytes it would take to tell.
+type Verdict = found(Piece) | needs(Size)
+
+// Decides which headers to trust. It starts out of sync, since a recording may begin mid-frame.
+type Sync { is_locked: Bool = false }
+
+inline fn Sync.next(edit self, audio: [u8], is_end: Bool) -> Verdict {
+  require audio.size > 0
+
+  // A frame is counted exactly when it's valid.
+  claim (result is :found(:frame(_))) == begins_with_valid_frame(audio, old @is_locked)
+  claim if result is :found(:frame(header)) { parse(audio) == header }
+
+  // Only a valid frame gains sync, and any damage loses it.
+  claim @is_locked == match result {
+    :found(:frame(_)) => true
+    :found(_) => false
+    :needs(_) => old @is_locked
+  }
+
+  claim if result is :needs(size) { size > audio.size and not is_end }
+
+  if audio.size < header_size { return @wait_for(header_size, audio, is_end) }
+  header = parse(audio) else return @skip_junk(audio)
+  needed = if @is_locked { header.size } else { header.size + header_size }
+  if audio.size < needed { return @wait_for(needed, audio, is_end) }
+  if not @is_locked and parse(audio[header.size..]) is none { return @skip_junk(audio) }
+  @is_locked = true
+  :found(:frame(header))
+}
+
+spec fn begins_with_valid_frame(audio: [u8], is_in_sync: Bool) -> Bool {
+  header = parse(audio) else return false
+  header.size <= audio.size and (is_in_sync or parse(audio[header.size..]) is not none)
+}
+
+fn Sync.wait_for(edit self, needed: Size, audio: [u8], is_end: Bool) -> Verdict {
+  require audio.size > 0
+
+  if not is_end { return :needs(needed) }
+
+  // An unconfirmed header may be false, and have real frames inside the span that it claims.
+  if not @is_locked { return @skip_junk(audio) }
+  @is_locked = false
+  :found(:cut_off(audio.size))
+}
+
+// Skips to the next marker. If there's none, it leaves the last byte, which may be half of one.
+fn Sync.skip_junk(edit self, audio: [u8]) -> Verdict {
+  require audio.size > 0
+
+  @is_locked = false
+  :found(
+    :junk(if audio[1..].find_bytes(marker) is some(at) { 1 + at } else { max(audio.size - 1, 1) })
+  )
+}
+
+fn Piece.size(self) -> Size {
+  match self {
+    :frame(header) => header.size
+    :junk(size) | :cut_off(size) => size
+  }
+}
+
+pub type Scanner {
+  sync: Sync = Sync {},
+  held: List<u8> = [],  // The end of the earlier runs, which was too short to judge.
+  needed: Size = 0,     // The size that `held` has to reach before it's worth another look.
+}
+
+pub fn Scanner.new() -> Scanner { Scanner {} }
+
+// Calls visit with each piece that this run settles. While the scanner is in sync, it hops from
+// header to header in the caller's bytes, and copies only the frame that straddles two runs.
+pub fn Scanner.feed(edit self, run: [u8], visit: fn(Piece)) {
+  var rest = run
+  while not @held.is_empty() and not rest.is_empty() {
+    // Out of sync, each false header would ask for a little more, so take everything at once.
+    wanted = if @sync.is_locked { min(@needed - @held.size, rest.size) } else { rest.size }
+    @held.extend(rest[..wanted])
+    rest = rest[wanted..]
+    if @held.size >= @needed { @scan_held(false, visit) }
+  }
+
+  if rest.is_empty() { return }
+  (used, needed) = @sync.scan(rest, false, visit)
+  @held.extend(rest[used..])
+  @needed = needed
+}
+
+// Calls visit with the remaining pieces, once there's no more audio.
+pub fn Scanner.finish(edit self, visit: fn(Piece)) { @scan_held(true, visit) }
+
+fn Scanner.scan_held(edit self, is_end: Bool, visit: fn(Piece)) {
+  (used, needed) = @sync.scan(@held, is_end, visit)
+  @held.remove_range(0, used)
+  @needed = needed
+}
+
+// Returns how many bytes it settled, and how many from there on it needs in order to go further.
+fn Sync.scan(edit self, audio: [u8], is_end: Bool, visit: fn(Piece)) -> (Size, Size) {
+  var used: Size = 0
+  while used < audio.size {
+    match @next(audio[used..], is_end) {
+      :found(piece) => {
+        visit(piece)
+        used += piece.size()
+      }
+      :needs(needed) => return (used, needed)
+    }
+  }
+
+  (used, 0)
+}
