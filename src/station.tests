@@ -1,5 +1,7 @@
 // Writes streams for the tests. It follows FORMAT.md, and calls none of the program's code.
 
+import crc
+
 pub const rates = [8000, 11025, 12000, 16000, 22050, 24000, 32000, 44100, 48000, 88200, 96000]
 pub const sample_counts = [120, 240, 384, 480, 576, 960, 1024, 1152, 2048]
 
@@ -27,4 +29,10 @@ pub fn header(size: Int, codes: u8 = ten_ms) -> List<u8> {
 // A whole frame of silence.
 pub fn frame(size: Int, codes: u8 = ten_ms) -> List<u8> {
   header(size, codes) + List.filled(size - 6, u8(0))
+}
+
+pub fn block(title: [u8], interval: Int) -> List<u8> {
+  var bytes = concat(["LABL", [u8(interval / 256), u8(interval % 256), u8(title.size)], title])
+  bytes.put_be32(crc.crc32(0, bytes))
+  bytes
 }

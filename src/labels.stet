@@ -1,0 +1,82 @@
+// The outer scanner. It divides a recording into label blocks and the audio between them, and knows
+// nothing of frames. FORMAT.md has a block's layout.
+
+import crc
+
+const marker = "LABL"
+const title_offset = 7
+const checksum_size = 4
+
+// The pieces cover the recording exactly, in order.
+pub type Piece =
+  | audio(Size)
+  | label(Block)
+  | missing        // No valid block is here, where one was due. This takes up no bytes.
+  | cut_off(Size)  // The start of a block that the end of the recording cut short.
+
+pub data Block { size: Size, interval: u16, title: List<u8> }
+
+pub fn Piece.size(self) -> Size {
+  match self {
+    :audio(size) | :cut_off(size) => size
+    :label(block) => block.size
+    :missing => 0
+  }
+}
+
+// It begins by searching, since a recording may start anywhere between two blocks.
+pub type Scanner { state: State = :searching }
+
+type State = searching | due_in(Size)
+
+pub fn Scanner.new() -> Scanner { Scanner {} }
+
+// Returns the piece that the unread input begins with, or none if it takes more input to tell.
+// `is_end` says that no more will come.
+pub fn Scanner.next(edit self, input: [u8], is_end: Bool) -> Piece? {
+  claim if result is some(piece) { piece.size() <= input.size }
+  claim if is_end and input.size > 0 { result is not none }
+
+  if input.is_empty() { return none }
+  if @state is :due_in(left) and left > 0 {
+    size = min(left, input.size)
+    @state = :due_in(left - size)
+    return :audio(size)
+  }
+
+  match parse(input) {
+    :valid(block) => {
+      @state = :due_in(block.interval)
+      :label(block)
+    }
+    :incomplete if not is_end => none
+    _ if @state is :searching => :audio(distance_to_marker(input))
+    :incomplete => :cut_off(input.size)
+    :invalid => {
+      // Lost or added bytes may have moved every later block, so counting on would miss them all.
+      @state = :searching
+      :missing
+    }
+  }
+}
+
+// Returns how many bytes can be passed over before another block could begin, which is at least
+// one.
+fn distance_to_marker(input: [u8]) -> Size {
+  require input.size > 0
+
+  if input[1..].find_bytes(marker) is some(at) { return 1 + at }
+  max(input.size - (marker.size - 1), 1)
+}
+
+type Parsed = valid(Block) | incomplete | invalid
+
+fn parse(bytes: [u8]) -> Parsed {
+  if not marker.bytes.starts_with(bytes.first_items(marker.size)) { return :invalid }
+  if bytes.size < title_offset { return :incomplete }
+  interval = bytes.load_be16(marker.size)
+  title_end = title_offset + Int(bytes[title_offset - 1])
+  checksum = bytes.be32(title_end) else return :incomplete
+  if interval == 0 or checksum != crc.crc32(0, bytes[..title_end]) { return :invalid }
+  :valid(Block { size: title_end + checksum_size, interval, title: bytes[title_offset..title_end] })
+}
