@@ -1,0 +1,115 @@
+// Gives each valid frame's time to one play, or to nobody.
+
+// The bytes that the station sent. An empty title is a blank label, which says that no track is on.
+pub type Title = List<u8>
+
+// A sum of frames' durations. No recording is long enough to overflow it.
+pub type Ticks = i128
+
+pub data Airtime { frames: Int = 0, ticks: Ticks = 0 }
+
+pub fn Airtime.add(edit self, other: Airtime) {
+  @frames += other.frames
+  @ticks += other.ticks
+}
+
+pub data Play {
+  title: Title,
+  label_offset: Size,  // Where in the recording the block that announced it begins.
+  start: Ticks,        // The duration of all the valid frames before it.
+  airtime: Airtime,
+}
+
+pub type Ledger {
+  pub readonly plays: List<Play> = [],
+  pub readonly unattributed: Airtime = Airtime {},
+  pub readonly total: Airtime = Airtime {},
+
+  title: Title = [],       // The last label that could be read.
+  label_offset: Size = 0,  // Where the label changed to that.
+  has_play: Bool = false,  // Whether a frame has been credited since then.
+  is_label_lost: Bool = false,
+  heard: ProofOnly<List<Title>> = proof_only([]),  // Every label that could be read.
+}
+  // Credited and unattributed time add up exactly to the duration of all the frames.
+  claim @plays.sum(play => play.airtime.ticks) + @unattributed.ticks == @total.ticks
+  claim @plays.sum(play => play.airtime.frames) + @unattributed.frames == @total.frames
+
+  // A repeated label never starts a new play: each play takes a change of label of its own.
+  claim @plays.size + Int(not @has_play and @title.size > 0) <= count_changes(@heard)
+  claim @title == latest(@heard)
+
+  claim if @has_play { @plays.size > 0 and @plays[@plays.size - 1].title == @title }
+
+// How many of the labels name a track, and differ from the one before.
+spec fn count_changes(labels: [Title]) -> Int {
+  if labels.size == 0 { return 0 }
+  earlier = labels[..labels.size - 1]
+  count_changes(earlier) + Int(latest(labels).size > 0 and latest(labels) != latest(earlier))
+}
+
+spec fn latest(labels: [Title]) -> [u8] {
+  if labels.size == 0 { [] } else { labels[labels.size - 1] }
+}
+
+pub fn Ledger.new() -> Ledger { Ledger {} }
+
+// The frames that are added from now on belong to this title.
+pub fn Ledger.hear_label(edit self, title: Title, offset: Size) {
+  claim @heard == old @heard + [title] and not @is_label_lost
+  claim @has_play == (old @has_play and title == old @title)
+  claim @plays == old @plays and @total == old @total
+
+  @heard = proof_only(@heard + [title])
+  @is_label_lost = false
+  if title == @title { return }
+  @title = title
+  @label_offset = offset
+  @has_play = false
+}
+
+// The track may have changed, so nobody is credited until the next label.
+pub fn Ledger.lose_label(edit self) {
+  claim identical(self, Ledger { ..old self, is_label_lost: true })
+
+  @is_label_lost = true
+}
+
+pub fn Ledger.add_frame(edit self, ticks: u32) {
+  claim @total.ticks == old @total.ticks + ticks and @total.frames == old @total.frames + 1
+
+  // The track that's on gets all of the frame's time, and no other track gets any.
+  claim every title: Title {
+    credited_ticks(@plays, title)
+      == credited_ticks(old @plays, title)
+        + if title == old @title and title.size > 0 and not old @is_label_lost {
+          Int(ticks)
+        } else {
+          0
+        }
+  }
+
+  claim @heard == old @heard and @is_label_lost == old @is_label_lost
+
+  frame = Airtime { frames: 1, ticks }
+  if @is_label_lost or @title.is_empty() {
+    @unattributed.add(frame)
+  } else if @has_play {
+    @plays[@plays.size - 1].airtime.add(frame)
+  } else {
+    @plays.push(Play {
+      title: @title,
+      label_offset: @label_offset,
+      start: @total.ticks,
+      airtime: frame,
+    })
+
+    @has_play = true
+  }
+
+  @total.add(frame)
+}
+
+spec fn credited_ticks(plays: [Play], title: [u8]) -> Int {
+  plays.sum(play => if play.title == title { play.airtime.ticks } else { 0 })
+}
