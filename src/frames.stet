@@ -66,7 +66,7 @@ fn Sync.skip_junk(edit self, audio: [u8]) -> Verdict {
   )
 }
 
-fn Piece.size(self) -> Size {
+pub fn Piece.size(self) -> Size {
   match self {
     :frame(header) => header.size
     :junk(size) | :cut_off(size) => size

@@ -6,6 +6,7 @@ import crc
 const marker = "LABL"
 const title_offset = 7
 const checksum_size = 4
+pub const max_block_size = title_offset + 255 + checksum_size
 
 // The pieces cover the recording exactly, in order.
 pub type Piece =

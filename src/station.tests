@@ -36,3 +36,17 @@ pub fn block(title: [u8], interval: Int) -> List<u8> {
   bytes.put_be32(crc.crc32(0, bytes))
   bytes
 }
+
+// Sends a block and then an interval of audio, until the audio runs out. The last title repeats.
+pub fn stream(audio: [u8], interval: Int, titles: [Str]) -> List<u8> {
+  var bytes = List<u8>()
+  for index, run in audio.chunks(interval).list() {
+    bytes.extend(block(titles[min(index, titles.size - 1)], interval))
+    bytes.extend(run)
+  }
+
+  bytes
+}
+
+// That many frames of 10 ms.
+pub fn frames(count: Int, size: Int) -> List<u8> { List.filled(count, frame(size)).join([]) }

@@ -1,0 +1,19 @@
+// Tells the user about the parts of a recording that couldn't be counted.
+
+// The offset is in the recording. A size leaves out any valid label blocks inside the stretch.
+pub data Notice { offset: Size, kind: Kind }
+
+pub type Kind =
+  | starts_mid_frame(Size)
+  | ends_mid_frame(Size)
+  | ends_mid_label(Size)
+  | no_valid_frame(Size)
+  | label_missing
+
+// A sound recording can begin and end anywhere, so its ragged ends aren't damage.
+pub fn Notice.is_damage(self) -> Bool {
+  match @kind {
+    :starts_mid_frame(_) | :ends_mid_frame(_) | :ends_mid_label(_) => false
+    :no_valid_frame(_) | :label_missing => true
+  }
+}

@@ -1,0 +1,76 @@
+import ./station { block, frame, stream }
+
+// Passes the recording in chunks, as a reader would.
+fn time(recording: [u8], chunk_size: Int) -> Timer {
+  var timer = Timer.new(), used = 0
+  for end in 0..recording.size by chunk_size {
+    used += timer.scan(recording[used..end])
+    expect end - used < labels.max_block_size
+  }
+
+  timer.finish(recording[used..])
+  timer
+}
+
+// Shows each play as TITLE@OFFSET FRAMES, then the unattributed frames, and then each notice.
+fn outcome(recording: [u8]) -> Text {
+  timer = time(recording, 7)
+  var parts = timer.ledger().plays
+    .map(play => "{play.title.utf8_lossy()}@{play.label_offset} {play.airtime.frames}")
+  parts.push("nobody {timer.ledger().unattributed.frames}")
+  for notice in timer.timeline.notices { parts.push("{notice.kind}@{notice.offset}") }
+  parts.join(", ")
+}
+
+test "a label costs no audio, wherever in a frame it lands" {
+  audio = concat([frame(6), frame(20), frame(7), frame(31), frame(13)])
+  for interval in 1..=audio.size {
+    expect outcome(stream(audio, interval, ["A"])) == "A@0 5, nobody 0"
+  }
+}
+
+test "a frame belongs to the label that was on when it began" {
+  audio = station.frames(4, 20)
+  expect outcome(stream(audio, 39, ["A", "B"])) == "A@0 2, B@51 2, nobody 0"
+  expect outcome(stream(audio, 40, ["A", "B"])) == "A@0 2, B@52 2, nobody 0"
+  expect outcome(stream(audio, 41, ["A", "B"])) == "A@0 3, B@53 1, nobody 0"
+}
+
+test "a frame keeps its label while it waits for the next header" {
+  expect outcome(stream(station.frames(2, 20), 5, ["A", "B", "C", "D", "E", "F"]))
+    == "A@0 1, E@68 1, nobody 0"
+}
+
+test "ragged ends are reported, and the frames before the first label are nobody's" {
+  whole = stream(station.frames(9, 20), 50, ["A"])
+  expect outcome(whole[15..whole.size - 1])
+    == "A@47 5, nobody 2, starts_mid_frame(17)@0, ends_mid_frame(19)@193"
+  expect outcome(whole[..65]) == "A@0 2, nobody 0, ends_mid_frame(10)@52, ends_mid_label(3)@62"
+}
+
+test "more junk at the start than a cut could leave is damage" {
+  audio = station.frames(2, 20)
+  expect outcome(List.filled(8456, u8(0)) + audio) == "nobody 2, starts_mid_frame(8456)@0"
+  expect outcome(List.filled(8457, u8(0)) + audio) == "nobody 2, no_valid_frame(8457)@0"
+  expect outcome("just text") == "nobody 0, no_valid_frame(9)@0"
+}
+
+test "a damaged header costs its frame, and the play goes on" {
+  var recording = stream(station.frames(9, 20), 50, ["A"])
+  recording[52] = 0
+  expect outcome(recording) == "A@0 8, nobody 0, no_valid_frame(20)@52"
+}
+
+test "a damaged label costs an interval of credit, and the play goes on" {
+  var recording = stream(station.frames(9, 20), 50, ["A"])
+  recording[62 + 7] = 'B'
+  expect outcome(recording) == "A@0 7, nobody 2, label_missing@62, no_valid_frame(12)@72"
+}
+
+test "labels don't pile up during a long stretch of junk" {
+  var timer = Timer.new()
+  for _ in 0..100 {
+    _ = timer.scan(concat([block("A", 4), "junk"]))
+    expect timer.timeline.marks.size <= 3
+  }
+}
