@@ -1,3 +1,5 @@
+import random
+import ./model
 import ./station { block, frame, stream }
 
 // Passes the recording in chunks, as a reader would.
@@ -72,5 +74,80 @@ test "labels don't pile up during a long stretch of junk" {
   for _ in 0..100 {
     _ = timer.scan(concat([block("A", 4), "junk"]))
     expect timer.timeline.marks.size <= 3
+  }
+}
+
+// A broadcast with few titles, so that they repeat, and with headers and blocks inside some bodies.
+fn random_broadcast(edit rng: random.Rng) -> List<u8> {
+  var audio = List<u8>()
+  for _ in 0..rng.below(40) {
+    body = random_bytes(edit rng)
+    audio.extend(station.header(6 + body.size, u8(16 * rng.below(11) + rng.below(9))))
+    audio.extend(body)
+  }
+
+  names = ["", "A", "A", "A", "B", "a longer title"]
+  titles = List.filled_by(40, _ => names[rng.below(names.size)])
+  stream(audio, 1 + rng.below(120), titles)
+}
+
+fn random_bytes(edit rng: random.Rng) -> List<u8> {
+  match rng.below(8) {
+    0 => station.header(6 + rng.below(60))
+    1 => frame(6 + rng.below(10))
+    2 => block("Fake", 1 + rng.below(30))
+    3 => List.filled(rng.below(9), u8(0xFF))
+    else => List.filled_by(rng.below(40), _ => u8(rng.below(256)))
+  }
+}
+
+fn damage(edit recording: List<u8>, edit rng: random.Rng) {
+  if recording.is_empty() { return }
+  at = rng.below(recording.size)
+  match rng.below(8) {
+    0 => recording.truncate(at)
+    1 => recording.remove_range(0, at)
+    2 | 3 => recording.remove_range(at, min(at + 1 + rng.below(50), recording.size))
+    4 | 5 => recording = concat([recording[..at], random_bytes(edit rng), recording[at..]])
+    else => recording[at] ^= u8(1 + rng.below(255))
+  }
+}
+
+fn as_model_outcome(timer: Timer) -> model.Outcome {
+  var result = model.Outcome {
+    plays: timer.ledger().plays.map(play => model.Play {
+      title: play.title,
+      label_offset: play.label_offset,
+      start: Int(play.start),
+      frames: play.airtime.frames,
+      ticks: Int(play.airtime.ticks),
+    }),
+    unattributed_ticks: Int(timer.ledger().unattributed.ticks),
+    total_ticks: Int(timer.ledger().total.ticks),
+  }
+
+  for notice in timer.timeline.notices {
+    match notice.kind {
+      :starts_mid_frame(size) | :ends_mid_frame(size) | :no_valid_frame(size) =>
+        result.skipped.push((notice.offset, size))
+      :label_missing => result.missing.push(notice.offset)
+      :ends_mid_label(_) => {}
+    }
+  }
+
+  result
+}
+
+test "damaged broadcasts are timed as the plain model times them, in chunks of any size" (
+  seed: Int,
+) {
+  var rng = random.new(seed)
+  for faults in 0..8 {
+    var recording = random_broadcast(edit rng)
+    for _ in 0..faults { damage(edit recording, edit rng) }
+    expected = model.read_recording(recording)
+    for chunk_size in [1, 2 + rng.below(100), 1 << 16] {
+      expect as_model_outcome(time(recording, chunk_size)) == expected
+    }
   }
 }

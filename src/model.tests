@@ -1,0 +1,139 @@
+// A slow and plain reading of FORMAT.md and NOTES.md, to compare the program with. It holds the
+// whole recording, looks at one byte at a time, and calls none of the program's code.
+
+import crc
+import ./station
+
+// `label` is the offset of the latest valid block before this byte. It's none if there's been no
+// such block, or one has gone missing since.
+data AudioByte { value: u8, offset: Int, label: Int? }
+
+// The title of each valid block, by its offset, and the offsets where one was missing.
+data Layers {
+  audio: List<AudioByte> = [],
+  titles: Map<Int, List<u8>> = Map(),
+  missing: List<Int> = [],
+}
+
+pub data Play { title: List<u8>, label_offset: Int, start: Int, frames: Int = 0, ticks: Int = 0 }
+
+pub data Outcome {
+  plays: List<Play> = [],
+  unattributed_ticks: Int = 0,
+  total_ticks: Int = 0,
+  // The offset and size of each stretch of audio that's in no frame.
+  skipped: List<(Int, Int)> = [],
+  missing: List<Int> = [],
+}
+
+pub fn read_recording(recording: [u8]) -> Outcome {
+  layers = separate(recording)
+  audio = layers.audio.map(byte => byte.value)
+  var outcome = Outcome { missing: layers.missing }, at = 0, is_in_sync = false
+  while at < audio.size {
+    if header_at(audio, at) is some((size, ticks))
+        and (if is_in_sync {
+          at + size <= audio.size
+        } else {
+          header_at(audio, at + size) is not none
+        }) {
+      credit(edit outcome, layers.titles, layers.audio[at].label, ticks)
+      at += size
+      is_in_sync = true
+      continue
+    }
+
+    is_cut_off = is_in_sync and header_at(audio, at) is not none
+    size = if is_cut_off { audio.size - at } else { 1 }
+    if at == 0 or is_in_sync { outcome.skipped.push((layers.audio[at].offset, 0)) }
+    outcome.skipped[outcome.skipped.size - 1].1 += size
+    at += size
+    is_in_sync = false
+  }
+
+  outcome
+}
+
+fn credit(edit outcome: Outcome, titles: Map<Int, List<u8>>, label: Int?, ticks: Int) {
+  start = outcome.total_ticks
+  outcome.total_ticks += ticks
+  if label is some(offset) and not titles[offset].is_empty() {
+    credit_play(edit outcome, titles, offset, start, ticks)
+  } else {
+    outcome.unattributed_ticks += ticks
+  }
+}
+
+fn credit_play(
+  edit outcome: Outcome,
+  titles: Map<Int, List<u8>>,
+  label: Int,
+  start: Int,
+  ticks: Int,
+) {
+  // A play is known by the first of an unbroken series of equal labels.
+  var first = label
+  for offset in reverse titles.keys().filter(each_offset => each_offset < first) {
+    if titles[offset] != titles[first] { break }
+    first = offset
+  }
+
+  if not outcome.plays.any(play => play.label_offset == first) {
+    outcome.plays.push(Play { title: titles[first], label_offset: first, start })
+  }
+
+  for edit play in outcome.plays {
+    if play.label_offset == first {
+      play.frames += 1
+      play.ticks += ticks
+    }
+  }
+}
+
+fn separate(recording: [u8]) -> Layers {
+  var layers = Layers {}, at = 0
+  var due: Int? = none, label: Int? = none
+  while at < recording.size {
+    rest = recording[at..]
+    if (due is none or due == at) and block_at(rest) is some((title, interval)) {
+      layers.titles[at] = title
+      label = at
+      at += 11 + title.size
+      due = at + interval
+      continue
+    }
+
+    if due == at {
+      is_short = rest.size < 7 or rest.size < 11 + Int(rest[6])
+      if is_short and "LABL".bytes.starts_with(rest.first_items(4)) { break }
+      layers.missing.push(at)
+      due = none
+      label = none
+    }
+
+    layers.audio.push(AudioByte { value: rest[0], offset: at, label })
+    at += 1
+  }
+
+  layers
+}
+
+// Returns the title and the interval.
+fn block_at(bytes: [u8]) -> (List<u8>, Int)? {
+  if not bytes.starts_with("LABL") { return none }
+  interval = Int(try bytes.be16(4))
+  end = 7 + Int(try bytes.get(6))
+  if (try bytes.be32(end)) != crc.crc32(0, bytes[..end]) or interval == 0 { return none }
+  (copy bytes[7..end], interval)
+}
+
+// Returns the frame's size and its duration in ticks.
+fn header_at(audio: [u8], at: Int) -> (Int, Int)? {
+  [0xFF, 0xA5, codes, high, low, check] = audio.slice(at, at + 6) else return none
+  size = Int(high) * 256 + low
+  if check != station.crc8([codes, high, low]) or not 6 <= size <= 8192 { return none }
+  (
+    size,
+    (try station.sample_counts.get(codes % 16)) * 14_112_000 / (try station.rates.get(codes / 16)),
+  )
+}
