@@ -110,6 +110,6 @@ pub fn Ledger.add_frame(edit self, ticks: u32) {
   @total.add(frame)
 }
 
-spec fn credited_ticks(plays: [Play], title: [u8]) -> Int {
+pub spec fn credited_ticks(plays: [Play], title: [u8]) -> Int {
   plays.sum(play => if play.title == title { play.airtime.ticks } else { 0 })
 }

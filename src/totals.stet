@@ -1,0 +1,34 @@
+// Adds up the plays of each track.
+
+import ./ledger { Airtime, Play, Title, credited_ticks }
+
+pub data Total { plays: Int = 0, airtime: Airtime = Airtime {} }
+
+// The tracks are in the order of their first plays.
+pub fn by_track(plays: [Play]) -> Map<Title, Total> {
+  // Each track that played has exactly the time and the number of its own plays.
+  claim every title: Title { ticks_of(result, title) == credited_ticks(plays, title) }
+  claim every title: Title {
+    plays_of(result, title) == plays.count(play => play.title == title)
+  }
+
+  // The totals add up to the play list.
+  claim result.values().sum(total => total.airtime.ticks) == plays.sum(play => play.airtime.ticks)
+
+  var totals = Map<Title, Total>()
+  for play in plays {
+    edit total = totals.get_or_insert(play.title, Total {})
+    total.plays += 1
+    total.airtime.add(play.airtime)
+  }
+
+  totals
+}
+
+spec fn ticks_of(totals: Map<Title, Total>, title: Title) -> Int {
+  if totals.get(title) is some(total) { total.airtime.ticks } else { 0 }
+}
+
+spec fn plays_of(totals: Map<Title, Total>, title: Title) -> Int {
+  if totals.get(title) is some(total) { total.plays } else { 0 }
+}
