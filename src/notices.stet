@@ -17,3 +17,15 @@ pub fn Notice.is_damage(self) -> Bool {
     :no_valid_frame(_) | :label_missing => true
   }
 }
+
+pub fn Notice.message(self) -> Text {
+  what = match @kind {
+    :starts_mid_frame(size) => "skipped {size.with_noun("byte", "bytes")} before the first frame"
+    :ends_mid_frame(size) => "the recording ends {size.with_noun("byte", "bytes")} into a frame"
+    :ends_mid_label(size) => "the recording ends {size.with_noun("byte", "bytes")} into a label"
+    :no_valid_frame(size) => "skipped {size.with_noun("byte", "bytes")} with no valid frame"
+    :label_missing => "the label that's due here is missing or unreadable"
+  }
+
+  "{if @is_damage() { "damage" } else { "note" }} at byte {@offset}: {what}"
+}
