@@ -1,4 +1,4 @@
-// playtime [FILE]
+// playtime [--csv plays|totals] [FILE]
 //
 // Times the tracks in a recorded radio stream. Only this module reads or writes anything.
 import cli
@@ -15,9 +15,10 @@ const exit_output_lost: u8 = 3
 // Lists the plays in a recorded radio stream, and totals how long each track played.
 data Options {
   file: cli.FileOrDash?,  // the recording; standard input by default
+  csv: report.Sheet?,     // print just this table, for a spreadsheet
 }
 
-Options is cli.Cli { file as "FILE" }
+Options is cli.Cli { file as "FILE", csv as "--csv" }
 
 // Passes the whole recording to the timer, and returns how many signs of damage it had.
 fn scan_recording(file: cli.FileOrDash?, edit timer: Timer) -> Int {
@@ -48,7 +49,12 @@ fn main() -> u8 {
     return io.report(exit_unreadable, "playtime: {e}")
   }
 
-  io.with_stdout(add => add(report.text(timer.ledger(), damage_count))) catch e {
+  output = match options.csv {
+    some(sheet) => report.spreadsheet(timer.ledger(), sheet)
+    none => report.text(timer.ledger(), damage_count)
+  }
+
+  io.with_stdout(add => add(output)) catch e {
     return io.report(exit_output_lost, "playtime: the report is incomplete: {e}")
   }
 

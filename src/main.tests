@@ -105,3 +105,43 @@ test "a reader that goes away ends the tool with 141" with scenarios {
     expect process.wait_for_exit(1m) == 141
   })
 }
+
+fn sheet(lines: [Str]) -> CommandResult {
+  CommandResult { stdout: "\u{feff}{lines.join("\r\n")}\r\n" }
+}
+
+test "each table can be printed for a spreadsheet" with scenarios {
+  with_tool(() => {
+    expect run_command("--csv plays in") == sheet([
+      "kind,start,time,ticks,frames,label_offset,track",
+      "play,0:00:01.000,0:00:02.000,28224000,200,1011,Alpha",
+      "play,0:00:03.000,0:00:04.000,56448000,400,3043,Béta",
+      "play,0:00:07.000,0:00:01.000,14112000,100,7107,Alpha",
+      "unattributed,,0:00:01.000,14112000,100,,",
+      "all,,0:00:08.000,112896000,800,,",
+    ])
+    expect run_command("--csv totals in") == sheet([
+      "kind,plays,time,ticks,frames,track",
+      "track,1,0:00:04.000,56448000,400,Béta",
+      "track,2,0:00:03.000,42336000,300,Alpha",
+      "unattributed,,0:00:01.000,14112000,100,",
+      "all,,0:00:08.000,112896000,800,",
+    ])
+    expect run_command("--csv other in") is CommandResult { exit_code: 2, stdout: "", .. }
+  })
+}
+
+test "a title can't run as a formula, turn into a number or add a row" with scenarios {
+  recording = station.stream(station.frames(4, 10), 10, ["=1+1", "007", `Hey, "You"`, "a\nall"])
+  with_tool(() => {
+    expect run_command("--csv totals", input: recording) == sheet([
+      "kind,plays,time,ticks,frames,track",
+      `"track","1","0:00:00.010","141120","1","'=1+1"`,
+      `"track","1","0:00:00.010","141120","1","'007"`,
+      `track,1,0:00:00.010,141120,1,"Hey, ""You"""`,
+      `track,1,0:00:00.010,141120,1,a\x0aall`,
+      "unattributed,,0:00:00.000,0,0,",
+      "all,,0:00:00.040,564480,4,",
+    ])
+  })
+}

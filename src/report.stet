@@ -1,5 +1,6 @@
 // Lays out the play list and the totals.
 
+import csv
 import unicode
 import ./display
 import ./frame_header { ticks_per_second }
@@ -21,6 +22,40 @@ pub fn text(ledger: Ledger, damage_count: Int) -> Text {
   }
 
   report
+}
+
+pub type Sheet = plays | totals
+
+// The last two rows make the sheet check itself: the rows above the last add up to it. They're told
+// from a track by their kind, since a station could send any title.
+pub fn spreadsheet(ledger: Ledger, sheet: Sheet) -> Text {
+  var rows = List<List<Text>>()
+  match sheet {
+    :plays => {
+      rows.push(["kind", "start", "time", "ticks", "frames", "label_offset", "track"])
+      for play in ledger.plays { rows.push(["play"] + play_cells(play)) }
+    }
+    :totals => {
+      rows.push(["kind", "plays", "time", "ticks", "frames", "track"])
+      for (title, total) in longest_first(ledger.plays) {
+        rows.push(["track"] + track_cells(title, total))
+      }
+    }
+  }
+
+  width = rows[0].size
+  rows.push(["unattributed", ""] + airtime_cells(ledger.unattributed))
+  rows.push(["all", ""] + airtime_cells(ledger.total))
+
+  // The title comes last. As :words, one such as 007 or 3-4 isn't changed into a number or a date.
+  var writer =
+    csv.Writer.for_people(',', List.filled(width - 1, csv.ColumnFormat.general) + [:words])
+  for edit row in rows {
+    row.grow_to(width, "")
+    writer.write_row(row)
+  }
+
+  "\u{feff}{writer.take_text()}"  // Excel needs this mark to read UTF-8.
 }
 
 fn play_table(plays: [Play]) -> Text {
