@@ -1,0 +1,22 @@
+#!/bin/sh
+# Times the demo's recording, which a separate writer makes, with and without damage.
+set -eu
+station="$(dirname "$0")/../demo/station.py"
+
+python3 "$station" > show.rec
+"$PROGRAM" show.rec > out 2> err
+test ! -s err
+
+# 1,600 frames of 576 samples at 22,050, 13,900 of 1,152 at 44,100, and 11,000 of 1,024 at 48,000.
+ticks=$((1600 * 576 * 640 + 13900 * 1152 * 320 + 11000 * 1024 * 294))
+grep -q "^All valid frames .* $ticks  *26500$" out
+
+# A play's offset leads to the label that the station sent.
+offset=$(awk '/Longwave/ { print $5; exit }' out)
+tail -c "+$((offset + 8))" show.rec | head -c 20 | grep -qF 'Åsa Lind - Longwave'
+
+code=0
+python3 "$station" --damage | "$PROGRAM" --csv plays > out 2> err || code=$?
+test "$code" = 1
+grep -q 'damage at byte 5002733: the label' err
+test "$(grep -c '^"play",' out)" = 3
