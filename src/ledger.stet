@@ -89,6 +89,10 @@ pub fn Ledger.add_frame(edit self, ticks: u32) {
         }
   }
 
+  // A play starts with a title's first credited frame, and at no other time.
+  claim @has_play == (old @has_play or (old @title.size > 0 and not old @is_label_lost))
+  claim @plays.size == old @plays.size + Int(@has_play and not old @has_play)
+
   claim @heard == old @heard and @is_label_lost == old @is_label_lost
 
   frame = Airtime { frames: 1, ticks }
