@@ -26,3 +26,12 @@ SPEC.md leaves these open. Each says what the program does until the owner decid
 - The end of the file doesn't stand in for a header, so a lone last frame after damage isn't counted.
 - A frame that the end of the file cuts short isn't counted.
 - A label under which no valid frame begins makes no play.
+- Up to 8,456 bytes before the first frame are taken for a recording that began mid-stream. They're
+  noted, but aren't called damage.
+- Damage inside a frame's sound isn't noticed unless it adds or loses bytes, and the frame counts.
+- Lost bytes bring the next label early, so it's missed. The track before it is credited until the
+  place where that label was due, and from there nobody is until the next one.
+- Totals are listed longest first, and ties in the order of their first plays.
+- In a title, `\xNN` stands for a byte that isn't UTF-8, a control character or a space at either
+  end, and a backslash is doubled.
+- CSV has a byte-order mark and CR LF, and a `'` before a title that a spreadsheet would run or change.
