@@ -2,8 +2,6 @@
 
 must not panic
 
-import arrays
-
 pub const marker: [u8] = [0xFF, 0xA5]
 pub const header_size = 6
 pub const max_frame_size = 8192
@@ -13,7 +11,7 @@ pub const ticks_per_second = 14_112_000
 
 const sample_rates = [8000, 11025, 12000, 16000, 22050, 24000, 32000, 44100, 48000, 88200, 96000]
 const sample_counts = [120, 240, 384, 480, 576, 960, 1024, 1152, 2048]
-const ticks_per_sample: [u16; 11] = arrays.map(sample_rates, rate => u16(ticks_per_second / rate))
+const ticks_per_sample: List<u16> = sample_rates.map(rate => u16(ticks_per_second / rate))
 const crc8_table: [u8; 256] = make_crc8_table()
 
 pub type FrameSize = Int where header_size <= it <= max_frame_size
