@@ -2,10 +2,12 @@
 // it into valid frames and the bytes between them.
 
 import ./frame_header { Header, header_size, marker, parse }
+import ./hopping { Chain }
 
 // The pieces cover the audio exactly, in order.
 pub type Piece =
   | frame(Header)
+  | chain(Chain)   // One or more valid frames, all in the same run.
   | junk(Size)     // Bytes where no valid frame begins. A long stretch may come in several pieces.
   | cut_off(Size)  // The start of a frame that the end of the audio cut short.
 
@@ -69,57 +71,98 @@ fn Sync.skip_junk(edit self, audio: [u8]) -> Verdict {
 pub fn Piece.size(self) -> Size {
   match self {
     :frame(header) => header.size
+    :chain(chain) => chain.size
     :junk(size) | :cut_off(size) => size
   }
 }
 
 pub type Scanner {
   sync: Sync = Sync {},
+  open_frame: OpenFrame? = none,
   held: List<u8> = [],  // The end of the earlier runs, which was too short to judge.
   needed: Size = 0,     // The size that `held` has to reach before it's worth another look.
 }
 
+// A frame whose header came in sync. It's valid if the rest arrives, so its bytes needn't be kept.
+type OpenFrame { header: Header, missing: Size }
+
 pub fn Scanner.new() -> Scanner { Scanner {} }
 
-// Calls visit with each piece that this run settles. While the scanner is in sync, it hops from
-// header to header in the caller's bytes, and copies only the frame that straddles two runs.
+// Calls visit with each piece that this run settles.
 pub fn Scanner.feed(edit self, run: [u8], visit: fn(Piece)) {
-  var rest = run
-  while not @held.is_empty() and not rest.is_empty() {
-    // Out of sync, each false header would ask for a little more, so take everything at once.
-    wanted = if @sync.is_locked { min(@needed - @held.size, rest.size) } else { rest.size }
-    @held.extend(rest[..wanted])
-    rest = rest[wanted..]
-    if @held.size >= @needed { @scan_held(false, visit) }
-  }
+  var at = @resume(run, visit)
+  while at < run.size {
+    if @sync.is_locked {
+      chain = hopping.hop(run[at..])
+      if chain.frames > 0 { visit(:chain(chain)) }
+      at += chain.size
+      if at == run.size { return }
+      if parse(run[at..]) is some(header) {
+        @open_frame = OpenFrame { header, missing: at + header.size - run.size }
+        return
+      }
+    }
 
-  if rest.is_empty() { return }
-  (used, needed) = @sync.scan(rest, false, visit)
-  @held.extend(rest[used..])
-  @needed = needed
+    match @sync.next(run[at..], false) {
+      :found(piece) => {
+        visit(piece)
+        at += piece.size()
+      }
+      :needs(needed) => {
+        @held.extend(run[at..])
+        @needed = needed
+        return
+      }
+    }
+  }
 }
 
 // Calls visit with the remaining pieces, once there's no more audio.
-pub fn Scanner.finish(edit self, visit: fn(Piece)) { @scan_held(true, visit) }
-
-fn Scanner.scan_held(edit self, is_end: Bool, visit: fn(Piece)) {
-  (used, needed) = @sync.scan(@held, is_end, visit)
-  @held.remove_range(0, used)
-  @needed = needed
+pub fn Scanner.finish(edit self, visit: fn(Piece)) {
+  if @open_frame.take() is some(frame) { visit(:cut_off(frame.header.size - frame.missing)) }
+  @scan_held(true, visit)
 }
 
-// Returns how many bytes it settled, and how many from there on it needs in order to go further.
-fn Sync.scan(edit self, audio: [u8], is_end: Bool, visit: fn(Piece)) -> (Size, Size) {
+// Goes on with what the earlier runs left unsettled, and returns how much of this run that took.
+inline fn Scanner.resume(edit self, run: [u8], visit: fn(Piece)) -> Size {
+  if @open_frame.take() is some(frame) {
+    if frame.missing <= run.size {
+      visit(:frame(frame.header))
+      return frame.missing
+    }
+
+    @open_frame = OpenFrame { ..frame, missing: frame.missing - run.size }
+    return run.size
+  }
+
+  var at: Size = 0
+  while not @held.is_empty() and at < run.size {
+    // Out of sync, each false header would ask for a little more, so take everything at once.
+    end = if @sync.is_locked { min(at + @needed - @held.size, run.size) } else { run.size }
+    @held.extend(run[at..end])
+    at = end
+    if @held.size >= @needed { @scan_held(false, visit) }
+  }
+
+  at
+}
+
+// These frames are passed on singly, since labels may have come between them.
+fn Scanner.scan_held(edit self, is_end: Bool, visit: fn(Piece)) {
   var used: Size = 0
-  while used < audio.size {
-    match @next(audio[used..], is_end) {
+  @needed = 0
+  while used < @held.size {
+    match @sync.next(@held[used..], is_end) {
       :found(piece) => {
         visit(piece)
         used += piece.size()
       }
-      :needs(needed) => return (used, needed)
+      :needs(needed) => {
+        @needed = needed
+        break
+      }
     }
   }
 
-  (used, 0)
+  @held.remove_range(0, used)
 }

@@ -12,19 +12,35 @@ fn pieces_in_runs(audio: [u8], run_size: Int) -> Text {
   for run in audio.chunks(run_size) { scanner.feed(run, piece => found.push(piece)) }
   scanner.finish(piece => found.push(piece))
 
-  var words = List<Text>(), junk = 0
+  var words = List<Text>(), junk = 0, position = 0
   for at, piece in found {
     match piece {
       :frame(parsed) => words.push("frame {parsed.size}")
+      :chain(chain) => words.append(chain_words(chain, audio[position..]))
       :cut_off(size) => words.push("cut off {size}")
       :junk(size) => {
         junk += size
         if found.get(at + 1) is not some(:junk(_)) { words.push("junk {replace(edit junk, 0)}") }
       }
     }
+
+    position += piece.size()
   }
 
   words.join(", ")
+}
+
+// Lists a chain's frames, each of which lasts 10 ms.
+fn chain_words(chain: Chain, audio: [u8]) -> List<Text> {
+  var words = List<Text>(), at = 0
+  for _ in 0..chain.frames {
+    size = audio.load_be16(at + 3)
+    words.push("frame {size}")
+    at += size
+  }
+
+  expect chain.size == at and chain.ticks == chain.frames * 141_120
+  words
 }
 
 test "frames of different sizes follow one another" {

@@ -75,43 +75,40 @@ pub fn Ledger.lose_label(edit self) {
   @is_label_lost = true
 }
 
-pub fn Ledger.add_frame(edit self, ticks: u32) {
-  claim @total.ticks == old @total.ticks + ticks and @total.frames == old @total.frames + 1
+pub fn Ledger.add_frames(edit self, airtime: Airtime) {
+  require airtime.frames > 0
 
-  // The track that's on gets all of the frame's time, and no other track gets any.
-  claim every title: Title {
+  tested claim @total.ticks == old @total.ticks + airtime.ticks
+  tested claim @total.frames == old @total.frames + airtime.frames
+
+  // The track that's on gets all of the frames' time, and no other track gets any.
+  tested claim every title: Title {
     credited_ticks(@plays, title)
       == credited_ticks(old @plays, title)
         + if title == old @title and title.size > 0 and not old @is_label_lost {
-          Int(ticks)
+          airtime.ticks
         } else {
           0
         }
   }
 
   // A play starts with a title's first credited frame, and at no other time.
-  claim @has_play == (old @has_play or (old @title.size > 0 and not old @is_label_lost))
-  claim @plays.size == old @plays.size + Int(@has_play and not old @has_play)
+  tested claim @has_play == (old @has_play or (old @title.size > 0 and not old @is_label_lost))
+  tested claim @plays.size == old @plays.size + Int(@has_play and not old @has_play)
 
-  claim @heard == old @heard and @is_label_lost == old @is_label_lost
+  tested claim @heard == old @heard and @is_label_lost == old @is_label_lost
 
-  frame = Airtime { frames: 1, ticks }
   if @is_label_lost or @title.is_empty() {
-    @unattributed.add(frame)
+    @unattributed.add(airtime)
   } else if @has_play {
-    @plays[@plays.size - 1].airtime.add(frame)
+    @plays[@plays.size - 1].airtime.add(airtime)
   } else {
-    @plays.push(Play {
-      title: @title,
-      label_offset: @label_offset,
-      start: @total.ticks,
-      airtime: frame,
-    })
+    @plays.push(Play { title: @title, label_offset: @label_offset, start: @total.ticks, airtime })
 
     @has_play = true
   }
 
-  @total.add(frame)
+  @total.add(airtime)
 }
 
 pub spec fn credited_ticks(plays: [Play], title: [u8]) -> Int {

@@ -13,7 +13,7 @@ fn run(script: Str) -> Ledger {
   var ledger = Ledger.new()
   for offset, step in script.bytes {
     match step {
-      '0'..='9' => ledger.add_frame(step - '0')
+      '0'..='9' => ledger.add_frames(Airtime { frames: 1, ticks: step - '0' })
       '?' => ledger.lose_label()
       '_' => ledger.hear_label([], offset)
       else => ledger.hear_label([step], offset)

@@ -3,7 +3,7 @@
 import ./frame_header { max_frame_size }
 import ./frames
 import ./labels
-import ./ledger { Ledger, Title }
+import ./ledger { Airtime, Ledger, Title }
 import ./notices { Notice }
 
 // The most that can precede the first frame of a sound recording: the end of a block and of a
@@ -86,15 +86,18 @@ inline fn Timeline.add(edit self, piece: frames.Piece) {
   if @has_mark_due() { @apply_marks() }
   offset = @position + @block_bytes
   match piece {
-    :frame(header) => {
-      if @gap is not none { @close_gap(true) }
-      @ledger.add_frame(header.ticks)
-    }
+    :frame(header) => @add_frames(Airtime { frames: 1, ticks: header.ticks })
+    :chain(chain) => @add_frames(Airtime { frames: chain.frames, ticks: chain.ticks })
     :junk(_) => if @gap is none { @gap = Gap { position: @position, offset } }
     :cut_off(size) => @notices.push(Notice { offset, kind: :ends_mid_frame(size) })
   }
 
   @position += piece.size()
+}
+
+inline fn Timeline.add_frames(edit self, airtime: Airtime) {
+  if @gap is not none { @close_gap(true) }
+  @ledger.add_frames(airtime)
 }
 
 fn Timeline.has_mark_due(self) -> Bool {
