@@ -12,6 +12,7 @@ pub const max_block_size = title_offset + 255 + checksum_size
 pub type Piece =
   | audio(Size)
   | label(Block)
+  | repeat(Size)   // The same block as the last, with none missing in between.
   | missing        // No valid block is here, where one was due. This takes up no bytes.
   | cut_off(Size)  // The start of a block that the end of the recording cut short.
 
@@ -19,14 +20,17 @@ pub data Block { size: Size, interval: u16, title: List<u8> }
 
 pub fn Piece.size(self) -> Size {
   match self {
-    :audio(size) | :cut_off(size) => size
+    :audio(size) | :repeat(size) | :cut_off(size) => size
     :label(block) => block.size
     :missing => 0
   }
 }
 
 // It begins by searching, since a recording may start anywhere between two blocks.
-pub type Scanner { state: State = :searching }
+pub type Scanner {
+  state: State = :searching,
+  last_block: List<u8> = [],  // It's empty while the scanner is searching.
+}
 
 type State = searching | due_in(Size)
 
@@ -35,8 +39,8 @@ pub fn Scanner.new() -> Scanner { Scanner {} }
 // Returns the piece that the unread input begins with, or none if it takes more input to tell.
 // `is_end` says that no more will come.
 pub fn Scanner.next(edit self, input: [u8], is_end: Bool) -> Piece? {
-  claim if result is some(piece) { piece.size() <= input.size }
-  claim if is_end and input.size > 0 { result is not none }
+  tested claim if result is some(piece) { piece.size() <= input.size }
+  tested claim if is_end and input.size > 0 { result is not none }
 
   if input.is_empty() { return none }
   if @state is :due_in(left) and left > 0 {
@@ -45,8 +49,16 @@ pub fn Scanner.next(edit self, input: [u8], is_end: Bool) -> Piece? {
     return :audio(size)
   }
 
+  // Nearly every block is a repeat, and one that equals a valid block needs no checksum.
+  if not @last_block.is_empty() and input.starts_with(@last_block) {
+    @state = :due_in(@last_block.load_be16(marker.size))
+    return :repeat(@last_block.size)
+  }
+
   match parse(input) {
     :valid(block) => {
+      @last_block.clear()
+      @last_block.extend(input[..block.size])
       @state = :due_in(block.interval)
       :label(block)
     }
@@ -56,6 +68,7 @@ pub fn Scanner.next(edit self, input: [u8], is_end: Bool) -> Piece? {
     :invalid => {
       // Lost or added bytes may have moved every later block, so counting on would miss them all.
       @state = :searching
+      @last_block.clear()
       :missing
     }
   }

@@ -15,6 +15,7 @@ fn pieces_in_chunks(recording: [u8], chunk_size: Int) -> Text {
       match piece {
         :audio(size) => shown.extend(recording[at..at + size])
         :label(found) => shown.extend(concat(["[", found.title, "]"]))
+        :repeat(_) => shown.extend("[same]")
         :missing => shown.extend("[missing]")
         :cut_off(size) => shown.extend("[cut off {size}]")
       }
@@ -36,6 +37,13 @@ test "blocks are lifted out of the audio, wherever the recording begins" {
   expect pieces(concat([block("A", 3), "abc", block("", 3), "def"])) == "[A]abc[]def"
   expect pieces(concat(["LAB", block("A", 3), "abc", block("B", 3), "d"])) == "LAB[A]abc[B]d"
   expect pieces("no LABL here") == "no LABL here"
+}
+
+test "a block is a repeat only if all of it is the same, and none was missing in between" {
+  same = block("A", 1)
+  expect pieces(concat([same, "a", same, "b", block("A", 2), "cd", same])) == "[A]a[same]b[A]cd[A]"
+  expect pieces(concat([same, "ab", same, "c", same])) == "[A]a[missing]b[A]c[same]"
+  expect pieces(concat([same, "a", same[..same.size - 1], "?"])).starts_with("[A]a[missing]")
 }
 
 test "the largest title and interval" {

@@ -29,7 +29,7 @@ pub type Ledger {
   label_offset: Size = 0,  // Where the label changed to that.
   has_play: Bool = false,  // Whether a frame has been credited since then.
   is_label_lost: Bool = false,
-  heard: ProofOnly<List<Title>> = proof_only([]),  // Every label that could be read.
+  heard: ProofOnly<List<Title>> = proof_only([]),  // Every label that it's been given.
 }
   // Credited and unattributed time add up exactly to the duration of all the frames.
   claim @plays.sum(play => play.airtime.ticks) + @unattributed.ticks == @total.ticks

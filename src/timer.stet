@@ -48,8 +48,9 @@ fn Timer.scan_part(edit self, input: [u8], is_end: Bool) -> Size {
         @frame_scanner.feed(input[used..used + size], found => @timeline.add(found))
         @audio_size += size
       }
-      :label(block) => @mark(size, block.title)
-      :missing => @mark(0, none)
+      :label(block) => @mark(size, :title(block.title))
+      :repeat(_) => @mark(size, :repeat)
+      :missing => @mark(0, :missing)
       :cut_off(_) => @cut_off_label = Notice { offset: @offset, kind: :ends_mid_label(size) }
     }
 
@@ -60,13 +61,15 @@ fn Timer.scan_part(edit self, input: [u8], is_end: Bool) -> Size {
   used
 }
 
-fn Timer.mark(edit self, size: Size, take title: Title?) {
-  @timeline.marks.push_back(Mark { position: @audio_size, offset: @offset, size, title })
+fn Timer.mark(edit self, size: Size, take label: Label) {
+  @timeline.marks.push_back(Mark { position: @audio_size, offset: @offset, size, label })
 }
 
-// A label block, or with no title, the place where one is missing. Here a position counts only
+// A label block, or the place where one is missing. Here a position counts only
 // audio, and an offset counts every byte of the recording.
-type Mark { position: Size, offset: Size, size: Size, title: Title? }
+type Mark { position: Size, offset: Size, size: Size, label: Label }
+
+type Label = title(Title) | repeat | missing
 
 // A stretch of audio with no valid frame, which may still grow.
 type Gap { position: Size, offset: Size }
@@ -107,11 +110,13 @@ fn Timeline.has_mark_due(self) -> Bool {
 fn Timeline.apply_marks(edit self) {
   while @has_mark_due() and @marks.pop_front() is some(mark) {
     @block_bytes += mark.size
-    if mark.title is some(title) {
-      @ledger.hear_label(title, mark.offset)
-    } else {
-      @ledger.lose_label()
-      @notices.push(Notice { offset: mark.offset, kind: :label_missing })
+    match mark.label {
+      :title(title) => @ledger.hear_label(title, mark.offset)
+      :repeat => {}
+      :missing => {
+        @ledger.lose_label()
+        @notices.push(Notice { offset: mark.offset, kind: :label_missing })
+      }
     }
   }
 }
