@@ -3,7 +3,6 @@
 // Times the tracks in a recorded radio stream. Only this module reads or writes anything.
 import cli
 import io
-import ./labels
 import ./notices { Notice }
 import ./report
 import ./timer { Timer }
@@ -23,15 +22,13 @@ Options is cli.Cli { file as "FILE", csv as "--csv" }
 // Passes the whole recording to the timer, and returns how many signs of damage it had.
 fn scan_recording(file: cli.FileOrDash?, edit timer: Timer) -> Int {
   var reader = io.reader_or_stdin(file?.path()), damage_count = 0
-
-  // With a whole block in the buffer, the timer always makes progress.
-  while reader.fill(labels.max_block_size) >= labels.max_block_size {
-    used = timer.scan(reader.buffered())
-    reader.skip(used)
+  while reader.fill(1) > 0 {
+    timer.feed(reader.buffered())
+    reader.skip(reader.buffered().size)
     damage_count += print_notices(timer.take_notices())
   }
 
-  timer.finish(reader.buffered())
+  timer.finish()
   damage_count + print_notices(timer.take_notices())
 }
 
@@ -50,8 +47,8 @@ fn main() -> u8 {
   }
 
   output = match options.csv {
-    some(sheet) => report.spreadsheet(timer.ledger(), sheet)
-    none => report.text(timer.ledger(), damage_count)
+    some(sheet) => report.spreadsheet(timer.ledger, sheet)
+    none => report.text(timer.ledger, damage_count)
   }
 
   io.with_stdout(add => add(output)) catch e {

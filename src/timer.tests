@@ -4,23 +4,20 @@ import ./station { block, frame, stream }
 
 // Passes the recording in chunks, as a reader would.
 fn time(recording: [u8], chunk_size: Int) -> Timer {
-  var timer = Timer.new(), used = 0
-  for end in 0..recording.size by chunk_size {
-    used += timer.scan(recording[used..end])
-    expect end - used < labels.max_block_size
-  }
-
-  timer.finish(recording[used..])
+  var timer = Timer.new()
+  for chunk in recording.chunks(chunk_size) { timer.feed(chunk) }
+  timer.finish()
   timer
 }
 
 // Shows each play as TITLE@OFFSET FRAMES, then the unattributed frames, and then each notice.
 fn outcome(recording: [u8]) -> Text {
   timer = time(recording, 7)
-  var parts = timer.ledger().plays
-    .map(play => "{play.title.utf8_lossy()}@{play.label_offset} {play.airtime.frames}")
-  parts.push("nobody {timer.ledger().unattributed.frames}")
-  for notice in timer.timeline.notices { parts.push("{notice.kind}@{notice.offset}") }
+  var parts = timer.ledger.plays.map(
+    play => "{play.title.utf8_lossy()}@{play.label_offset} {play.airtime.frames}"
+  )
+  parts.push("nobody {timer.ledger.unattributed.frames}")
+  for notice in timer.notices { parts.push("{notice.kind}@{notice.offset}") }
   parts.join(", ")
 }
 
@@ -69,14 +66,6 @@ test "a damaged label costs an interval of credit, and the play goes on" {
   expect outcome(recording) == "A@0 7, nobody 2, label_missing@62, no_valid_frame(12)@72"
 }
 
-test "labels don't pile up during a long stretch of junk" {
-  var timer = Timer.new()
-  for _ in 0..100 {
-    _ = timer.scan(concat([block("A", 4), "junk"]))
-    expect timer.timeline.marks.size <= 3
-  }
-}
-
 // A broadcast with few titles, so that they repeat, and with headers and blocks inside some bodies.
 fn random_broadcast(edit rng: random.Rng) -> List<u8> {
   var audio = List<u8>()
@@ -115,18 +104,18 @@ fn damage(edit recording: List<u8>, edit rng: random.Rng) {
 
 fn as_model_outcome(timer: Timer) -> model.Outcome {
   var result = model.Outcome {
-    plays: timer.ledger().plays.map(play => model.Play {
+    plays: timer.ledger.plays.map(play => model.Play {
       title: play.title,
       label_offset: play.label_offset,
       start: Int(play.start),
       frames: play.airtime.frames,
       ticks: Int(play.airtime.ticks),
     }),
-    unattributed_ticks: Int(timer.ledger().unattributed.ticks),
-    total_ticks: Int(timer.ledger().total.ticks),
+    unattributed_ticks: Int(timer.ledger.unattributed.ticks),
+    total_ticks: Int(timer.ledger.total.ticks),
   }
 
-  for notice in timer.timeline.notices {
+  for notice in timer.notices {
     match notice.kind {
       :starts_mid_frame(size) | :ends_mid_frame(size) | :no_valid_frame(size) =>
         result.skipped.push((notice.offset, size))

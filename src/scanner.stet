@@ -1,0 +1,159 @@
+// Runs the label scanner and the frame scanner, one on top of the other, and lists what they find.
+
+import ./frame_header { max_frame_size }
+import ./frames
+import ./labels
+import ./ledger { Airtime, Title }
+import ./notices { Notice }
+
+// The most that can precede the first frame of a sound recording: the end of a block and of a
+// frame.
+const max_lead_in = labels.max_block_size - 1 + max_frame_size - 1
+
+pub type Event = frames(Airtime) | label(title: Title, offset: Size) | label_lost | notice(Notice)
+
+// It keeps no totals, only what the last few labels and frames left it with. So scanners that start
+// at different places in a recording usually come to be equal.
+pub type Scanner {
+  label_scanner: labels.Scanner = labels.Scanner.new(),
+  frame_scanner: frames.Scanner = frames.Scanner.new(),
+  timeline: Timeline,
+  offset: Size,           // How far the label scanner has got in the recording.
+  unread: List<u8> = [],  // What's been fed from there on, which may be the start of a block.
+  cut_off_label: Notice? = none,
+}
+
+pub fn Scanner.new(offset: Size) -> Scanner { Scanner { timeline: Timeline { offset }, offset } }
+
+// Scans the next part of the recording.
+pub fn Scanner.feed(edit self, input: [u8]) {
+  var at: Size = 0
+  if not @unread.is_empty() {
+    earlier = @unread.size
+    joined = concat([replace(edit @unread, []), input.first_items(labels.max_block_size)])
+    used = @scan(joined, false)
+    if used < earlier {
+      // The block is still incomplete, so that was all of the input.
+      @unread.extend(joined[used..])
+      return
+    }
+
+    at = used - earlier
+  }
+
+  at += @scan(input[at..], false)
+  @unread.extend(input[at..])
+}
+
+// Settles what's left, once the recording has ended.
+pub fn Scanner.finish(edit self) {
+  rest = replace(edit @unread, [])
+  _ = @scan(rest, true)
+  @frame_scanner.finish(piece => @timeline.add(piece))
+  @timeline.apply_marks()
+  @timeline.close_gap(false)
+  if @cut_off_label.take() is some(notice) { @timeline.emit(:notice(notice)) }
+}
+
+// Returns the events since the last call.
+pub fn Scanner.take_events(edit self) -> List<Event> {
+  @timeline.flush_airtime()
+  replace(edit @timeline.events, [])
+}
+
+// Returns how many bytes it used. The rest is less than one label block.
+fn Scanner.scan(edit self, input: [u8], is_end: Bool) -> Size {
+  var used: Size = 0
+  while @label_scanner.next(input[used..], is_end) is some(piece) {
+    size = piece.size()
+    match take piece {
+      :audio(_) => @frame_scanner.feed(input[used..used + size], found => @timeline.add(found))
+      :label(block) => @mark(size, :title(block.title))
+      :repeat(_) => @mark(size, :repeat)
+      :missing => @mark(0, :missing)
+      :cut_off(_) => @cut_off_label = Notice { offset: @offset, kind: :ends_mid_label(size) }
+    }
+
+    used += size
+    @offset += size
+  }
+
+  used
+}
+
+fn Scanner.mark(edit self, size: Size, take label: Label) {
+  @timeline.marks.push_back(Mark { offset: @offset, size, label })
+}
+
+// A label block, or the place where one is missing.
+type Mark { offset: Size, size: Size, label: Label }
+
+type Label = title(Title) | repeat | missing
+
+// A stretch of audio with no valid frame, which may still grow.
+type Gap { offset: Size, size: Size }
+
+// The frame scanner settles a frame only when it has seen its end, or even the next header, and by
+// then later labels may have gone by. So labels wait here until the frames have caught up.
+type Timeline {
+  marks: Deque<Mark> = Deque(),
+  offset: Size,  // How far the frames have got in the recording.
+  gap: Gap? = none,
+  has_frame: Bool = false,
+  events: List<Event> = [],
+  airtime: Airtime = Airtime {},  // The frames since the last event.
+}
+
+inline fn Timeline.add(edit self, piece: frames.Piece) {
+  if @has_mark_due() { @apply_marks() }
+  match piece {
+    :frame(header) => @add_frames(Airtime { frames: 1, ticks: header.ticks })
+    :chain(chain) => @add_frames(Airtime { frames: chain.frames, ticks: chain.ticks })
+    :junk(size) => @widen_gap(size)
+    :cut_off(size) => @emit(:notice(Notice { offset: @offset, kind: :ends_mid_frame(size) }))
+  }
+
+  @offset += piece.size()
+}
+
+inline fn Timeline.add_frames(edit self, airtime: Airtime) {
+  if @gap is not none { @close_gap(true) }
+  @has_frame = true
+  @airtime.add(airtime)
+}
+
+fn Timeline.has_mark_due(self) -> Bool { @marks.first() is some(mark) and mark.offset <= @offset }
+
+fn Timeline.apply_marks(edit self) {
+  while @has_mark_due() and @marks.pop_front() is some(mark) {
+    @offset += mark.size
+    match mark.label {
+      :title(title) => @emit(:label(title, mark.offset))
+      :repeat => {}
+      :missing => {
+        @emit(:label_lost)
+        @emit(:notice(Notice { offset: mark.offset, kind: :label_missing }))
+      }
+    }
+  }
+}
+
+fn Timeline.widen_gap(edit self, size: Size) {
+  if edit @gap is some(gap) { gap.size += size } else { @gap = Gap { offset: @offset, size } }
+}
+
+fn Timeline.close_gap(edit self, is_before_frame: Bool) {
+  Gap { offset, size } = @gap.take() else return
+  is_lead_in = not @has_frame and is_before_frame and size <= max_lead_in
+  kind: notices.Kind = if is_lead_in { :starts_mid_frame(size) } else { :no_valid_frame(size) }
+  @emit(:notice(Notice { offset, kind }))
+}
+
+fn Timeline.emit(edit self, take event: Event) {
+  @flush_airtime()
+  @events.push(event)
+}
+
+fn Timeline.flush_airtime(edit self) {
+  if @airtime.frames > 0 { @events.push(:frames(replace(edit @airtime, Airtime {}))) }
+}
