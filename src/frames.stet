@@ -86,6 +86,12 @@ pub type Scanner {
 // A frame whose header came in sync. It's valid if the rest arrives, so its bytes needn't be kept.
 type OpenFrame { header: Header, missing: Size }
 
+// The bytes are less than a whole frame.
+fn OpenFrame.of(start: [u8]) -> OpenFrame? {
+  header = try parse(start)
+  OpenFrame { header, missing: header.size - start.size }
+}
+
 pub fn Scanner.new() -> Scanner { Scanner {} }
 
 // Calls visit with each piece that this run settles.
@@ -96,11 +102,8 @@ pub fn Scanner.feed(edit self, run: [u8], visit: fn(Piece)) {
       chain = hopping.hop(run[at..])
       if chain.frames > 0 { visit(:chain(chain)) }
       at += chain.size
-      if at == run.size { return }
-      if parse(run[at..]) is some(header) {
-        @open_frame = OpenFrame { header, missing: at + header.size - run.size }
-        return
-      }
+      @open_frame = OpenFrame.of(run[at..])
+      if at == run.size or @open_frame is not none { return }
     }
 
     match @sync.next(run[at..], false) {
@@ -125,16 +128,6 @@ pub fn Scanner.finish(edit self, visit: fn(Piece)) {
 
 // Goes on with what the earlier runs left unsettled, and returns how much of this run that took.
 inline fn Scanner.resume(edit self, run: [u8], visit: fn(Piece)) -> Size {
-  if @open_frame.take() is some(frame) {
-    if frame.missing <= run.size {
-      visit(:frame(frame.header))
-      return frame.missing
-    }
-
-    @open_frame = OpenFrame { ..frame, missing: frame.missing - run.size }
-    return run.size
-  }
-
   var at: Size = 0
   while not @held.is_empty() and at < run.size {
     // Out of sync, each false header would ask for a little more, so take everything at once.
@@ -144,7 +137,15 @@ inline fn Scanner.resume(edit self, run: [u8], visit: fn(Piece)) -> Size {
     if @held.size >= @needed { @scan_held(false, visit) }
   }
 
-  at
+  frame = @open_frame.take() else return at
+  end = at + frame.missing
+  if end > run.size {
+    @open_frame = OpenFrame { ..frame, missing: end - run.size }
+    return run.size
+  }
+
+  visit(:frame(frame.header))
+  end
 }
 
 // These frames are passed on singly, since labels may have come between them.
@@ -158,7 +159,8 @@ fn Scanner.scan_held(edit self, is_end: Bool, visit: fn(Piece)) {
         used += piece.size()
       }
       :needs(needed) => {
-        @needed = needed
+        if @sync.is_locked { @open_frame = OpenFrame.of(@held[used..]) }
+        if @open_frame is none { @needed = needed } else { used = @held.size }
         break
       }
     }

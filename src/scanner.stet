@@ -25,6 +25,11 @@ pub type Scanner {
 
 pub fn Scanner.new(offset: Size) -> Scanner { Scanner { timeline: Timeline { offset }, offset } }
 
+// Where in the recording the next part has to begin.
+pub fn Scanner.position(self) -> Size { @offset + @unread.size }
+
+pub fn Scanner.event_count(self) -> Size { @timeline.events.size }
+
 // Scans the next part of the recording.
 pub fn Scanner.feed(edit self, input: [u8]) {
   var at: Size = 0

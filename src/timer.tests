@@ -1,6 +1,7 @@
 import random
+import ./broadcasts { damage, random_broadcast }
 import ./model
-import ./station { block, frame, stream }
+import ./station { frame, stream }
 
 // Passes the recording in chunks, as a reader would.
 fn time(recording: [u8], chunk_size: Int) -> Timer {
@@ -66,39 +67,22 @@ test "a damaged label costs an interval of credit, and the play goes on" {
   expect outcome(recording) == "A@0 7, nobody 2, label_missing@62, no_valid_frame(12)@72"
 }
 
-// A broadcast with few titles, so that they repeat, and with headers and blocks inside some bodies.
-fn random_broadcast(edit rng: random.Rng) -> List<u8> {
-  var audio = List<u8>()
-  for _ in 0..rng.below(40) {
-    body = random_bytes(edit rng)
-    audio.extend(station.header(6 + body.size, u8(16 * rng.below(11) + rng.below(9))))
-    audio.extend(body)
-  }
+test "a preview is adopted only if it began as the timer would have" {
+  // Each frame's body ends with two frames, which a scanner that starts late takes for real ones.
+  outer = concat([station.header(26), frame(10), frame(10)])
+  recording = concat([outer, outer, outer])
+  for (start, position) in [(0, 78), (27, 50)] {
+    var timer = Timer.new(), ahead = Scanner.new(start)
+    timer.feed(recording[..50])
+    ahead.feed(recording[start..50])
+    _ = ahead.take_events()
+    before = copy ahead
+    ahead.feed(recording[50..])
+    timer.adopt(Preview { before, after: ahead })
+    expect timer.position() == position
 
-  names = ["", "A", "A", "A", "B", "a longer title"]
-  titles = List.filled_by(40, _ => names[rng.below(names.size)])
-  stream(audio, 1 + rng.below(120), titles)
-}
-
-fn random_bytes(edit rng: random.Rng) -> List<u8> {
-  match rng.below(8) {
-    0 => station.header(6 + rng.below(60))
-    1 => frame(6 + rng.below(10))
-    2 => block("Fake", 1 + rng.below(30))
-    3 => List.filled(rng.below(9), u8(0xFF))
-    else => List.filled_by(rng.below(40), _ => u8(rng.below(256)))
-  }
-}
-
-fn damage(edit recording: List<u8>, edit rng: random.Rng) {
-  if recording.is_empty() { return }
-  at = rng.below(recording.size)
-  match rng.below(8) {
-    0 => recording.truncate(at)
-    1 => recording.remove_range(0, at)
-    2 | 3 => recording.remove_range(at, min(at + 1 + rng.below(50), recording.size))
-    4 | 5 => recording = concat([recording[..at], random_bytes(edit rng), recording[at..]])
-    else => recording[at] ^= u8(1 + rng.below(255))
+    timer.feed(recording[position..])
+    expect timer.ledger.total.frames == 3
   }
 }
 

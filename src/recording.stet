@@ -1,0 +1,129 @@
+// Reads a recording into a timer, and prints the notices as they come.
+//
+// Most of the time goes on the kernel's copying, so a large file is read on all cores. Each core
+// previews a segment, and the timer adopts the previews in order. It scans for itself whatever it
+// can't adopt, so the answer is always that of one pass from the start.
+
+import cores
+import io
+import ./scanner { Scanner }
+import ./timer { Preview, Timer }
+
+// These change only the speed and the memory.
+pub data Tuning {
+  // It stays in a core's cache, and holds the longest interval and two of the largest frames.
+  chunk_size: Size = 96 << 10,
+  min_segment_chunks: Size = 16,
+  max_segment_chunks: Size = 384,
+
+  // A preview stops once it has this many, so that heavy damage can't fill the memory.
+  max_events: Size = 4096,
+}
+
+// Reads standard input if there's no path.
+pub fn time(path: Path?, tuning: Tuning = Tuning {}) -> Timer {
+  opened: io.File? = if path is some(name) { io.open(name) } else { io.open_stdin() }
+  var timer = match take opened {
+    some(file) => read_file(file, tuning)
+    none => read_in_order(io.stdin())
+  }
+
+  timer.finish()
+  print_notices(edit timer)
+  timer
+}
+
+fn read_file(take file: io.File, tuning: Tuning) -> Timer {
+  stat = file.stat()
+  if stat.kind is :file and stat.size > 2 * tuning.min_segment_chunks * tuning.chunk_size {
+    read_on_all_cores(file, stat.size, tuning)
+  } else {
+    read_in_order(file.into_reader())
+  }
+}
+
+fn read_in_order(take reader: io.Reader) -> Timer {
+  var timer = Timer.new()
+  while reader.fill(1) > 0 {
+    timer.feed(reader.buffered())
+    reader.skip(reader.buffered().size)
+    print_notices(edit timer)
+  }
+
+  timer
+}
+
+type Segment { start: Size, end: Size }
+
+fn read_on_all_cores(file: io.File, size: Size, tuning: Tuning) -> Timer {
+  core_count = cores.count()
+  (whole, _) = cores.fold_stream(
+    Segment { start: 0, end: size },
+    (edit rest) => rest.split_off_first(core_count, tuning),
+    :in_order,
+    Timer.new(),
+    // After a failed read, the timer tries the segment itself, and fails in the right place.
+    (take segment) => (segment, preview(file, segment, tuning) catch _ { none }),
+    (edit timer, take previewed) => {
+      (segment, found) = take previewed
+      if take found is some(ahead) { timer.adopt(ahead) }
+      catch_up(edit timer, file, segment.end, tuning)
+    },
+  )
+
+  whole
+}
+
+// The segments get smaller toward the end, so that the cores finish together.
+fn Segment.split_off_first(edit self, core_count: Int, tuning: Tuning) -> Segment? {
+  if @start == @end { return none }
+  share = (@end - @start) / tuning.chunk_size / (2 * core_count)
+  size = share.clamp(tuning.min_segment_chunks, tuning.max_segment_chunks) * tuning.chunk_size
+  first = Segment { start: @start, end: min(@start + size, @end) }
+  @start = first.end
+  first
+}
+
+// Finds the labels and the frames in the chunk before the segment, and scans on from there.
+fn preview(file: io.File, segment: Segment, tuning: Tuning) -> Preview? {
+  var buffer = List.filled(tuning.chunk_size, u8(0))
+  var scanner = Scanner.new(max(segment.start - tuning.chunk_size, 0))
+  if segment.start > 0 {
+    size = read_chunk(file, scanner.position(), segment.start, edit buffer)
+    scanner.feed(buffer[..size])
+
+    // The timer knows where such a long stretch of junk began, so it would never agree.
+    if not scanner.take_events().any(event => event is :frames(_)) { return none }
+  }
+
+  before = copy scanner
+  while scanner.position() < segment.end and scanner.event_count() < tuning.max_events {
+    size = read_chunk(file, scanner.position(), segment.end, edit buffer)
+    scanner.feed(buffer[..size])
+  }
+
+  Preview { before, after: scanner }
+}
+
+fn catch_up(edit timer: Timer, file: io.File, end: Size, tuning: Tuning) {
+  print_notices(edit timer)
+  var buffer = List.filled(min(tuning.chunk_size, end - timer.position()), u8(0))
+  while timer.position() < end {
+    size = read_chunk(file, timer.position(), end, edit buffer)
+    timer.feed(buffer[..size])
+    print_notices(edit timer)
+  }
+}
+
+// Returns the chunk's size. Fails as an io.Reader does if the file has become shorter.
+fn read_chunk(file: io.File, at: Size, end: Size, edit buffer: [u8]) -> Size {
+  size = min(buffer.size, end - at)
+  if file.read_at(at, edit buffer[..size]) < size { fail file.error(:busy) }
+  size
+}
+
+fn print_notices(edit timer: Timer) {
+  found = timer.take_notices()
+  if found.is_empty() { return }
+  io.print_error(found.map(notice => "playtime: {notice.message()}").join("\n"))
+}

@@ -1,0 +1,88 @@
+import random
+import system { FakeDisk, FakeStdin }
+import unix { FakeStderr }
+import ./broadcasts { damage, random_broadcast }
+import ./ledger { Airtime, Play }
+import ./station
+
+with Fs, Disk, FileInfo, FileControl = FakeDisk.new()
+with Stdin = FakeStdin.new([])
+with Stderr = FakeStderr.new()
+
+const small = Tuning { chunk_size: 100, min_segment_chunks: 2, max_segment_chunks: 2 }
+
+fn file_of(recording: [u8]) -> io.File {
+  Fs.write_file("in", recording)
+  io.open("in")
+}
+
+fn sound_broadcast() -> List<u8> { station.stream(station.frames(80, 20), 50, ["A", "A", "B"]) }
+
+// All that a user is told: the plays, the other two sums, the signs of damage and the notices.
+fn outcome(scan: fn() -> Timer fails io.Error) -> (List<Play>, Airtime, Airtime, Int, Text) {
+  earlier_writes = Stderr.write.calls.size
+  var timer = scan()
+  timer.finish()
+  print_notices(edit timer)
+
+  // These include any writes that a simulation made to fail.
+  printed = Stderr.write.calls[earlier_writes..].map(call => call.args.bytes).join([]).utf8_lossy()
+  (timer.ledger.plays, timer.ledger.unattributed, timer.ledger.total, timer.damage_count, printed)
+}
+
+test "several cores find what one pass finds, however the file is divided" (seed: Int) {
+  var rng = random.new(seed)
+  var recording = random_broadcast(edit rng)
+  for _ in 0..rng.below(8) { damage(edit recording, edit rng) }
+  tuning = Tuning {
+    chunk_size: 10 + rng.below(200),
+    min_segment_chunks: 1,
+    max_segment_chunks: 1 + rng.below(4),
+    max_events: rng.below(12),
+  }
+
+  file = file_of(recording)
+  found = outcome(() => read_on_all_cores(file, recording.size, tuning))
+  expect found == outcome(() => read_in_order(file.reader()))
+}
+
+test "the cores may finish in any order, and a fault never gives a wrong report" {
+  var recording = sound_broadcast()
+  recording.remove_range(700, 730)
+  file = file_of(recording)
+  expected = outcome(() => read_in_order(file.reader()))
+  simulate(() => {
+    found = outcome(() => read_on_all_cores(file, recording.size, small)) catch _ { return }
+    expect found == expected
+  })
+}
+
+test "a segment whose preview can't be read is read again" {
+  file = file_of(sound_broadcast())
+  expected = outcome(() => read_in_order(file.reader()))
+  Disk.read_at_yielding.answer_next(:failed(:other))
+  expect outcome(() => read_on_all_cores(file, file.size(), small)) == expected
+}
+
+test "each preview of a sound recording is adopted" {
+  file = file_of(sound_broadcast())
+  var timer = Timer.new(), rest = Segment { start: 0, end: file.size() }
+  while rest.split_off_first(4, small) is some(segment) {
+    timer.adopt(preview(file, segment, small) else panic("no frame was found"))
+    expect timer.position() == segment.end
+  }
+
+  expect timer.ledger.total.frames == 80
+}
+
+test "a preview stops once it has too many events" {
+  file = file_of(sound_broadcast())
+  found = preview(file, Segment { start: 0, end: 1000 }, Tuning { ..small, max_events: 1 })
+  expect found?.after.position() == 100
+}
+
+test "a file that grows is read to its first size, and one that shrinks is refused" {
+  file = file_of(station.frames(80, 20))
+  expect read_on_all_cores(file, 1000, small).ledger.total.frames == 50
+  expect read_on_all_cores(file, 1601, small) fails io.Error { reason: :busy, .. }
+}
