@@ -3,18 +3,28 @@
 import random
 import ./station { block, frame, stream }
 
-// A broadcast with few titles, so that they repeat, and with headers and blocks inside some bodies.
-pub fn random_broadcast(edit rng: random.Rng) -> List<u8> {
+// It has few titles, so that they repeat.
+pub fn random_broadcast(
+  edit rng: random.Rng,
+  max_frames: Int = 39,
+  max_interval: Int = 120,
+) -> List<u8> {
+  audio = random_audio(edit rng, rng.below(max_frames + 1))
+  names = ["", "A", "A", "A", "B", "a longer title"]
+  titles = List.filled_by(40, _ => names[rng.below(names.size)])
+  stream(audio, 1 + rng.below(max_interval), titles)
+}
+
+// Some bodies have headers and blocks inside them.
+pub fn random_audio(edit rng: random.Rng, frame_count: Int) -> List<u8> {
   var audio = List<u8>()
-  for _ in 0..rng.below(40) {
+  for _ in 0..frame_count {
     body = random_bytes(edit rng)
     audio.extend(station.header(6 + body.size, u8(16 * rng.below(11) + rng.below(9))))
     audio.extend(body)
   }
 
-  names = ["", "A", "A", "A", "B", "a longer title"]
-  titles = List.filled_by(40, _ => names[rng.below(names.size)])
-  stream(audio, 1 + rng.below(120), titles)
+  audio
 }
 
 fn random_bytes(edit rng: random.Rng) -> List<u8> {

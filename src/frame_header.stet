@@ -3,6 +3,7 @@
 must not panic
 
 pub const marker: [u8] = [0xFF, 0xA5]
+const marker_word = marker.load_le16(0)
 pub const header_size = 6
 pub const max_frame_size = 8192
 
@@ -11,8 +12,13 @@ pub const ticks_per_second = 14_112_000
 
 const sample_rates = [8000, 11025, 12000, 16000, 22050, 24000, 32000, 44100, 48000, 88200, 96000]
 const sample_counts = [120, 240, 384, 480, 576, 960, 1024, 1152, 2048]
-const ticks_per_sample: List<u16> = sample_rates.map(rate => u16(ticks_per_second / rate))
-const crc8_table: [u8; 256] = make_crc8_table()
+
+// A CRC is linear, so a header's is the exclusive or of its codes' share and its size's share.
+const checks_by_codes: [u8; 256] = tabulate_checks(16)
+const checks_by_size: [u8; max_frame_size + 1] = tabulate_checks(0)
+
+// A frame's duration, or 0 if either code is invalid.
+const ticks_by_codes: [u32; 256] = tabulate_ticks()
 
 pub type FrameSize = Int where header_size <= it <= max_frame_size
 
@@ -22,35 +28,44 @@ pub data Header { size: FrameSize, ticks: u32 }
 // Returns the header that the bytes begin with, or none if it's invalid or incomplete.
 pub inline fn parse(bytes: [u8]) -> Header? {
   // The duration is exactly the frame's samples divided by its rate.
-  claim if result is some(header) {
+  tested claim if result is some(header) {
     Int(header.ticks) * sample_rates[bytes[2] / 16]
       == sample_counts[bytes[2] % 16] * ticks_per_second
   }
 
-  claim if result is some(header) { header.size == Int(bytes[3]) * 256 + bytes[4] }
+  tested claim if result is some(header) { header.size == Int(bytes[3]) * 256 + bytes[4] }
 
-  if bytes.size < header_size or bytes[0] != marker[0] or bytes[1] != marker[1] { return none }
-  if crc8(bytes[2], bytes[3], bytes[4]) != bytes[5] { return none }
-  sample_ticks = try ticks_per_sample.get(bytes[2] >> 4)
-  samples = try sample_counts.get(bytes[2] & 15)
+  if bytes.size < header_size or bytes.load_le16(0) != marker_word { return none }
   size = try FrameSize.of(bytes.load_be16(3))
-  Header { size, ticks: u32(samples * sample_ticks) }
+  ticks = ticks_by_codes[bytes[2]]
+  if ticks == 0 or checks_by_codes[bytes[2]] ^ checks_by_size[size] != bytes[5] { return none }
+  Header { size, ticks }
 }
 
-fn crc8(first: u8, second: u8, third: u8) -> u8 {
-  crc8_table[crc8_table[crc8_table[first] ^ second] ^ third]
-}
-
-fn make_crc8_table() -> [u8; 256] {
-  var remainders = [u8(0); 256]
-  for byte in 0..256 {
-    var remainder = u8(byte)
-    for _ in 0..8 {
-      remainder = (remainder <<% 1) ^ (if remainder >= 0x80 { 0x07 } else { 0 })
+fn tabulate_ticks() -> [u32; 256] {
+  var durations = [u32(0); 256]
+  for rate_code, rate in sample_rates {
+    for count_code, samples in sample_counts {
+      durations[16 * rate_code + count_code] = u32(samples * (ticks_per_second / rate))
     }
-
-    remainders[byte] = remainder
   }
 
-  remainders
+  durations
+}
+
+// The CRC-8 of three bytes that hold only a field, which ends that many bits before they do.
+fn tabulate_checks<n>(bits_after: u8) -> [u8; n] {
+  var checks = [u8(0); n]
+  for field in 0..n {
+    var remainder: u8 = 0
+    for bit in reverse 0..16 { remainder = add_bit(remainder, (field >> bit) & 1 == 1) }
+    for _ in 0..bits_after { remainder = add_bit(remainder, false) }
+    checks[field] = remainder
+  }
+
+  checks
+}
+
+fn add_bit(remainder: u8, bit: Bool) -> u8 {
+  (remainder <<% 1) ^ (if (remainder >= 0x80) != bit { 0x07 } else { 0 })
 }

@@ -22,6 +22,10 @@ test "only sizes from 6 to 8,192 are valid" {
   for size in [6, 255, 256, 8192] { expect parse(station.header(size))?.size == size }
 }
 
+test "each size has its own checksum" {
+  for size in 6..=8192 { expect parse(station.header(size))?.size == size }
+}
+
 test "a header that's cut short, or has any one byte changed, is invalid" {
   good = station.header(418)
   for at in 0..header_size {

@@ -3,6 +3,7 @@
 
 import ./frame_header { Header, header_size, marker, parse }
 import ./hopping { Chain }
+import ./shortcuts { Shortcut }
 
 // The pieces cover the audio exactly, in order.
 pub type Piece =
@@ -95,11 +96,11 @@ fn OpenFrame.of(start: [u8]) -> OpenFrame? {
 pub fn Scanner.new() -> Scanner { Scanner {} }
 
 // Calls visit with each piece that this run settles.
-pub fn Scanner.feed(edit self, run: [u8], visit: fn(Piece)) {
+pub fn Scanner.feed(edit self, run: [u8], shortcut: Shortcut, visit: fn(Piece)) {
   var at = @resume(run, visit)
   while at < run.size {
     if @sync.is_locked {
-      chain = hopping.hop(run[at..])
+      chain = hopping.hop(run[at..], if at == shortcut.start { shortcut.chain } else { Chain {} })
       if chain.frames > 0 { visit(:chain(chain)) }
       at += chain.size
       @open_frame = OpenFrame.of(run[at..])

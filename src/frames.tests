@@ -9,7 +9,7 @@ fn pieces(audio: [u8]) -> Text {
 
 fn pieces_in_runs(audio: [u8], run_size: Int) -> Text {
   var scanner = Scanner.new(), found = List<Piece>()
-  for run in audio.chunks(run_size) { scanner.feed(run, piece => found.push(piece)) }
+  for run in audio.chunks(run_size) { scanner.feed(run, Shortcut {}, piece => found.push(piece)) }
   scanner.finish(piece => found.push(piece))
 
   var words = List<Text>(), junk = 0, position = 0
@@ -90,7 +90,7 @@ test "a long stretch of junk isn't kept in memory" {
   var scanner = Scanner.new()
   run = concat([header(8192), List.filled(994, u8(0))])
   for _ in 0..50 {
-    scanner.feed(run, _ => {})
+    scanner.feed(run, Shortcut {}, _ => {})
     expect scanner.held.size < 8192 + 6
   }
 }

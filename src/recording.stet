@@ -12,7 +12,7 @@ import ./timer { Preview, Timer }
 // These change only the speed and the memory.
 pub data Tuning {
   // It stays in a core's cache, and holds the longest interval and two of the largest frames.
-  chunk_size: Size = 96 << 10,
+  chunk_size: Size = 128 << 10,
   min_segment_chunks: Size = 16,
   max_segment_chunks: Size = 384,
 

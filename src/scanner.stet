@@ -5,10 +5,14 @@ import ./frames
 import ./labels
 import ./ledger { Airtime, Title }
 import ./notices { Notice }
+import ./shortcuts { Shortcut }
 
 // The most that can precede the first frame of a sound recording: the end of a block and of a
 // frame.
 const max_lead_in = labels.max_block_size - 1 + max_frame_size - 1
+
+// How many pieces the label scanner may be ahead by. About half are runs of audio.
+const batch_size = 40
 
 pub type Event = frames(Airtime) | label(title: Title, offset: Size) | label_lost | notice(Notice)
 
@@ -68,22 +72,48 @@ pub fn Scanner.take_events(edit self) -> List<Event> {
 
 // Returns how many bytes it used. The rest is less than one label block.
 fn Scanner.scan(edit self, input: [u8], is_end: Bool) -> Size {
-  var used: Size = 0
-  while @label_scanner.next(input[used..], is_end) is some(piece) {
+  var used: Size = 0, pieces = List<labels.Piece>(), finder = shortcuts.Finder.new(batch_size / 2)
+  pieces.reserve(batch_size)
+  while used < input.size {
+    // The label scanner goes ahead, so that several runs can be hopped through together.
+    var end = used
+    while pieces.size < batch_size and @label_scanner.next(input[end..], is_end) is some(piece) {
+      size = piece.size()
+      if piece is :audio(_) { finder.add_run(input, end, end + size) }
+      pieces.push(piece)
+      end += size
+    }
+
+    if pieces.is_empty() { break }
+    finder.hop(input)
+    @add_pieces(input[used..end], pieces, finder.shortcuts)
+    used = end
+    pieces.clear()
+    finder.clear()
+  }
+
+  used
+}
+
+// The pieces cover the input, and each that's audio has a shortcut.
+fn Scanner.add_pieces(edit self, input: [u8], pieces: [labels.Piece], by_run: [Shortcut]) {
+  var rest = input, run = 0
+  for piece in pieces {
     size = piece.size()
-    match take piece {
-      :audio(_) => @frame_scanner.feed(input[used..used + size], found => @timeline.add(found))
+    match piece {
+      :audio(_) => {
+        @frame_scanner.feed(rest[..size], by_run[run], found => @timeline.add(found))
+        run += 1
+      }
       :label(block) => @mark(size, :title(block.title))
       :repeat(_) => @mark(size, :repeat)
       :missing => @mark(0, :missing)
       :cut_off(_) => @cut_off_label = Notice { offset: @offset, kind: :ends_mid_label(size) }
     }
 
-    used += size
+    rest = rest[size..]
     @offset += size
   }
-
-  used
 }
 
 fn Scanner.mark(edit self, size: Size, take label: Label) {

@@ -124,3 +124,20 @@ test "damaged broadcasts are timed as the plain model times them, in chunks of a
     }
   }
 }
+
+test "so are broadcasts whose runs are long enough for shortcuts" (seed: Int) {
+  var rng = random.new(seed)
+  var recording = random_broadcast(edit rng, max_frames: 500, max_interval: 3000)
+  for _ in 0..rng.below(4) { damage(edit recording, edit rng) }
+  expected = model.read_recording(recording)
+  for chunk_size in [1000 + rng.below(4000), 1 << 16] {
+    expect as_model_outcome(time(recording, chunk_size)) == expected
+  }
+}
+
+test "a shortcut that begins in a frame's sound isn't taken" {
+  // The second run begins inside this frame, with 100 false ones that end where it does.
+  outer = concat([station.header(3000), List.filled(1994, u8(0)), station.frames(100, 10)])
+  timer = time(stream(concat([frame(10), outer, station.frames(200, 10)]), 2000, ["A"]), 1 << 16)
+  expect timer.ledger.total.frames == 202
+}
