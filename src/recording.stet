@@ -6,8 +6,12 @@
 
 import cores
 import io
+import system
 import ./scanner { Scanner }
 import ./timer { Preview, Timer }
+
+// The runtime enlarges a busy pipe to this.
+const pipe_size = 256 << 10
 
 // These change only the speed and the memory.
 pub data Tuning {
@@ -25,7 +29,7 @@ pub fn time(path: Path?, tuning: Tuning = Tuning {}) -> Timer {
   opened: io.File? = if path is some(name) { io.open(name) } else { io.open_stdin() }
   var timer = match take opened {
     some(file) => read_file(file, tuning)
-    none => read_in_order(io.stdin())
+    none => read_stdin()
   }
 
   timer.finish()
@@ -52,6 +56,25 @@ fn read_in_order(take reader: io.Reader) -> Timer {
 
   timer
 }
+
+// An io.Reader would take at most 64 KiB from a pipe at a time.
+fn read_stdin() -> Timer {
+  var timer = Timer.new(), buffer = List.filled(pipe_size, u8(0))
+  loop {
+    match Stdin.read_into(edit buffer) {
+      :ok(size) => timer.feed(buffer[..size])
+      :closed => return timer
+      :failed(reason) => fail stdin_error(reason)
+      :timed_out => fail stdin_error(:busy)
+      :canceled => fail stdin_error(:canceled)
+      :malformed => fail stdin_error(:other)
+    }
+
+    print_notices(edit timer)
+  }
+}
+
+fn stdin_error(reason: system.FsError) -> io.Error { io.Error { path: "standard input", reason } }
 
 type Segment { start: Size, end: Size }
 

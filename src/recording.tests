@@ -86,3 +86,8 @@ test "a file that grows is read to its first size, and one that shrinks is refus
   expect read_on_all_cores(file, 1000, small).ledger.total.frames == 50
   expect read_on_all_cores(file, 1601, small) fails io.Error { reason: :busy, .. }
 }
+
+test "standard input that can't be read isn't taken to have ended" {
+  Stdin.read_into.answer_next(:failed(:denied))
+  expect read_stdin() fails io.Error { path: "standard input", reason: :denied, .. }
+}
