@@ -3,6 +3,8 @@
 import ./frame_header { ticks_per_second }
 import ./ledger { Ticks }
 
+const ordinary = ascii_set_where(byte => byte is ' '..='~' and byte != '\\')
+
 // Shows hours, minutes and seconds, rounded down to a millisecond.
 pub fn clock(ticks: Ticks) -> Text {
   milliseconds = ticks / (ticks_per_second / 1000)
@@ -15,6 +17,10 @@ pub fn clock(ticks: Ticks) -> Text {
 // Writes \xNN for each byte that isn't UTF-8, could control a terminal or is a space at either end.
 // A backslash is doubled, so two different titles never get the same text.
 pub fn title(bytes: [u8]) -> Text {
+  if bytes.skip(0, ordinary) == bytes.size and bytes.trim().size == bytes.size {
+    return bytes.utf8_lossy()
+  }
+
   var shown = "", at = 0
   while at < bytes.size {
     is_at_edge = at == 0 or at == bytes.size - 1

@@ -24,12 +24,10 @@ fn main() -> u8 {
     return io.report(exit_unreadable, "playtime: {e}")
   }
 
-  output = match options.csv {
-    some(sheet) => report.spreadsheet(timer.ledger, sheet)
-    none => report.text(timer.ledger, timer.damage_count)
-  }
-
-  io.with_stdout(add => add(output)) catch e {
+  io.with_stdout(add => match options.csv {
+    some(sheet) => report.write_spreadsheet(timer.ledger, sheet, add)
+    none => report.write_text(timer.ledger, timer.damage_count, add)
+  }) catch e {
     return io.report(exit_output_lost, "playtime: the report is incomplete: {e}")
   }
 

@@ -1,85 +1,128 @@
-// Lays out the play list and the totals.
+// Lays out the play list and the totals, and passes them on a row at a time.
 
 import csv
-import unicode
+import io
 import ./display
 import ./frame_header { ticks_per_second }
 import ./ledger { Airtime, Ledger, Play, Title }
 import ./totals { Total }
 
-pub fn text(ledger: Ledger, damage_count: Int) -> Text {
-  var report = "Play list\n"
-  report.add(play_table(ledger.plays))
-  report.add("\nTotals per track\n")
-  report.add(track_table(ledger.plays))
-  report.add("\nSummary\n")
-  report.add(summary_table(ledger))
-  report.add(
-    "\nTicks are exact, at {ticks_per_second.with_commas()} a second. Times are rounded down.\n"
-  )
+pub fn write_text(ledger: Ledger, damage_count: Int, add: fn([u8]) fails io.Error) {
+  add("Play list\n")
+  write_plays(ledger.plays, add)
+  add("\nTotals per track\n")
+  write_tracks(longest_first(ledger.plays), add)
+  add("\nSummary\n")
+  write_summary(ledger, add)
+  add("\nTicks are exact, at {ticks_per_second.with_commas()} a second. Times are rounded down.\n")
   if damage_count > 0 {
-    report.add("Signs of damage: {damage_count}. Some airtime may be lost or unattributed.\n")
+    add("Signs of damage: {damage_count}. Some airtime may be lost or unattributed.\n")
   }
-
-  report
 }
 
 pub type Sheet = plays | totals
 
 // The last two rows make the sheet check itself: the rows above the last add up to it. They're told
 // from a track by their kind, since a station could send any title.
-pub fn spreadsheet(ledger: Ledger, sheet: Sheet) -> Text {
-  var rows = List<List<Text>>()
+pub fn write_spreadsheet(ledger: Ledger, sheet: Sheet, add: fn([u8]) fails io.Error) {
+  headings: List<Text> = match sheet {
+    :plays => ["kind", "start", "time", "ticks", "frames", "label_offset", "track"]
+    :totals => ["kind", "plays", "time", "ticks", "frames", "track"]
+  }
+
+  var rows = CsvRows.new(headings.size)
+  add("\u{feff}")  // Excel needs this mark to read UTF-8.
+  add(rows.line(headings))
   match sheet {
-    :plays => {
-      rows.push(["kind", "start", "time", "ticks", "frames", "label_offset", "track"])
-      for play in ledger.plays { rows.push(["play"] + play_cells(play)) }
-    }
-    :totals => {
-      rows.push(["kind", "plays", "time", "ticks", "frames", "track"])
-      for (title, total) in longest_first(ledger.plays) {
-        rows.push(["track"] + track_cells(title, total))
-      }
+    :plays => for play in ledger.plays { add(rows.line(["play"] + play_cells(play))) }
+    :totals => for (title, total) in longest_first(ledger.plays) {
+      add(rows.line(["track"] + track_cells(title, total)))
     }
   }
 
-  width = rows[0].size
-  rows.push(["unattributed", ""] + airtime_cells(ledger.unattributed))
-  rows.push(["all", ""] + airtime_cells(ledger.total))
+  add(rows.line(["unattributed", ""] + airtime_cells(ledger.unattributed)))
+  add(rows.line(["all", ""] + airtime_cells(ledger.total)))
+}
 
-  // The title comes last. As :words, one such as 007 or 3-4 isn't changed into a number or a date.
-  var writer =
-    csv.Writer.for_people(',', List.filled(width - 1, csv.ColumnFormat.general) + [:words])
-  for edit row in rows {
-    row.grow_to(width, "")
-    writer.write_row(row)
+type CsvRows { writer: csv.Writer, width: Size }
+
+// The title comes last. As :words, one such as 007 or 3-4 isn't changed into a number or a date.
+fn CsvRows.new(width: Size) -> CsvRows {
+  formats = List.filled(width - 1, csv.ColumnFormat.general) + [:words]
+  CsvRows { writer: csv.Writer.for_people(',', formats), width }
+}
+
+fn CsvRows.line(edit self, take cells: List<Text>) -> Text {
+  cells.grow_to(@width, "")
+  @writer.write_row(cells)
+  @writer.take_text()
+}
+
+// A larger number is never shorter, so each column's largest gives its width.
+fn write_plays(plays: [Play], add: fn([u8]) fails io.Error) {
+  var largest = Play { title: [], label_offset: 0, start: 0, airtime: Airtime {} }
+  for play in plays {
+    largest.label_offset = max(largest.label_offset, play.label_offset)
+    largest.start = max(largest.start, play.start)
+    largest.airtime = larger_of_each(largest.airtime, play.airtime)
   }
 
-  "\u{feff}{writer.take_text()}"  // Excel needs this mark to read UTF-8.
+  headings: List<Text> = ["Start", "Time", "Ticks", "Frames", "Label at byte", "Track"]
+  var widths = headings[..headings.size - 1].map(heading => heading.size)
+  if not plays.is_empty() { widen(edit widths, play_cells(largest)) }
+  add(table_line(headings, widths))
+  for play in plays { add(table_line(play_cells(play), widths)) }
 }
 
-fn play_table(plays: [Play]) -> Text {
-  var rows: List<List<Text>> = [["Start", "Time", "Ticks", "Frames", "Label at byte", "Track"]]
-  for play in plays { rows.push(play_cells(play)) }
-  unicode.format_table(rows, [:right, :right, :right, :right, :right, :left])
+fn write_tracks(tracks: [(Title, Total)], add: fn([u8]) fails io.Error) {
+  var largest = Total {}
+  for (_, total) in tracks {
+    largest.plays = max(largest.plays, total.plays)
+    largest.airtime = larger_of_each(largest.airtime, total.airtime)
+  }
+
+  headings: List<Text> = ["Plays", "Time", "Ticks", "Frames", "Track"]
+  var widths = headings[..headings.size - 1].map(heading => heading.size)
+  if not tracks.is_empty() { widen(edit widths, track_cells([], largest)) }
+  add(table_line(headings, widths))
+  for (title, total) in tracks { add(table_line(track_cells(title, total), widths)) }
 }
 
-fn track_table(plays: [Play]) -> Text {
-  var rows: List<List<Text>> = [["Plays", "Time", "Ticks", "Frames", "Track"]]
-  for (title, total) in longest_first(plays) { rows.push(track_cells(title, total)) }
-  unicode.format_table(rows, [:right, :right, :right, :right, :left])
-}
-
-fn summary_table(ledger: Ledger) -> Text {
+fn write_summary(ledger: Ledger, add: fn([u8]) fails io.Error) {
   var credited = Airtime {}
   for play in ledger.plays { credited.add(play.airtime) }
-  rows: List<List<Text>> = [
-    ["", "Time", "Ticks", "Frames"],
-    ["Credited"] + airtime_cells(credited),
-    ["Unattributed"] + airtime_cells(ledger.unattributed),
-    ["All valid frames"] + airtime_cells(ledger.total),
-  ]
-  unicode.format_table(rows, [:left, :right, :right, :right])
+
+  headings: List<Text> = ["Time", "Ticks", "Frames"]
+  var widths = headings.map(heading => heading.size)
+  widen(edit widths, airtime_cells(ledger.total))
+  add("                  {table_line(headings, widths)}")
+  add("Credited          {table_line(airtime_cells(credited), widths)}")
+  add("Unattributed      {table_line(airtime_cells(ledger.unattributed), widths)}")
+  add("All valid frames  {table_line(airtime_cells(ledger.total), widths)}")
+}
+
+fn larger_of_each(a: Airtime, b: Airtime) -> Airtime {
+  Airtime { frames: max(a.frames, b.frames), ticks: max(a.ticks, b.ticks) }
+}
+
+fn widen(edit widths: [Int], cells: [Text]) {
+  for column in 0..widths.size { widths[column] = max(widths[column], cells[column].size) }
+}
+
+// The cells that have a width are ASCII, and are aligned to the right. A title may follow them.
+fn table_line(cells: [Text], widths: [Int]) -> Text {
+  var line = ""
+  for column, cell in cells {
+    if column > 0 { line.add("  ") }
+    if widths.get(column) is some(width) {
+      for _ in cell.size..width { line.push(' ') }
+    }
+
+    line.add(cell)
+  }
+
+  line.push('\n')
+  line
 }
 
 // Tracks that tie stay in the order of their first plays.
