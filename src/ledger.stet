@@ -52,7 +52,13 @@ spec fn latest(labels: [Title]) -> [u8] {
   if labels.size == 0 { [] } else { labels[labels.size - 1] }
 }
 
-pub fn Ledger.new() -> Ledger { Ledger {} }
+// A list that grows on several cores leaves its old copies in their heaps, while room that's never
+// used takes no memory. So this starts with room for over a month of plays.
+pub fn Ledger.new() -> Ledger {
+  var plays = List<Play>()
+  plays.reserve(1 << 14)
+  Ledger { plays }
+}
 
 // The frames that are added from now on belong to this title.
 pub fn Ledger.hear_label(edit self, title: Title, offset: Size) {
