@@ -28,12 +28,12 @@ pub data Header { size: FrameSize, ticks: u32 }
 // Returns the header that the bytes begin with, or none if it's invalid or incomplete.
 pub inline fn parse(bytes: [u8]) -> Header? {
   // The duration is exactly the frame's samples divided by its rate.
-  tested claim if result is some(header) {
+  claim if result is some(header) {
     Int(header.ticks) * sample_rates[bytes[2] / 16]
       == sample_counts[bytes[2] % 16] * ticks_per_second
   }
 
-  tested claim if result is some(header) { header.size == Int(bytes[3]) * 256 + bytes[4] }
+  claim if result is some(header) { header.size == Int(bytes[3]) * 256 + bytes[4] }
 
   if bytes.size < header_size or bytes.load_le16(0) != marker_word { return none }
   size = try FrameSize.of(bytes.load_be16(3))

@@ -39,8 +39,8 @@ pub fn Scanner.new() -> Scanner { Scanner {} }
 // Returns the piece that the unread input begins with, or none if it takes more input to tell.
 // `is_end` says that no more will come.
 pub fn Scanner.next(edit self, input: [u8], is_end: Bool) -> Piece? {
-  tested claim if result is some(piece) { piece.size() <= input.size }
-  tested claim if is_end and input.size > 0 { result is not none }
+  claim if result is some(piece) { piece.size() <= input.size }
+  claim if is_end and input.size > 0 { result is not none }
 
   if input.is_empty() { return none }
   if @state is :due_in(left) and left > 0 {

@@ -84,11 +84,11 @@ pub fn Ledger.lose_label(edit self) {
 pub fn Ledger.add_frames(edit self, airtime: Airtime) {
   require airtime.frames > 0
 
-  tested claim @total.ticks == old @total.ticks + airtime.ticks
-  tested claim @total.frames == old @total.frames + airtime.frames
+  claim @total.ticks == old @total.ticks + airtime.ticks
+  claim @total.frames == old @total.frames + airtime.frames
 
   // The track that's on gets all of the frames' time, and no other track gets any.
-  tested claim every title: Title {
+  claim every title: Title {
     credited_ticks(@plays, title)
       == credited_ticks(old @plays, title)
         + if title == old @title and title.size > 0 and not old @is_label_lost {
@@ -99,10 +99,10 @@ pub fn Ledger.add_frames(edit self, airtime: Airtime) {
   }
 
   // A play starts with a title's first credited frame, and at no other time.
-  tested claim @has_play == (old @has_play or (old @title.size > 0 and not old @is_label_lost))
-  tested claim @plays.size == old @plays.size + Int(@has_play and not old @has_play)
+  claim @has_play == (old @has_play or (old @title.size > 0 and not old @is_label_lost))
+  claim @plays.size == old @plays.size + Int(@has_play and not old @has_play)
 
-  tested claim @heard == old @heard and @is_label_lost == old @is_label_lost
+  claim @heard == old @heard and @is_label_lost == old @is_label_lost
 
   if @is_label_lost or @title.is_empty() {
     @unattributed.add(airtime)
