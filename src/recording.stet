@@ -10,8 +10,9 @@ import system
 import ./scanner { Scanner }
 import ./timer { Preview, Timer }
 
-// The runtime enlarges a busy pipe to this.
-const pipe_size = 256 << 10
+// The runtime enlarges a busy pipe to twice this. A read that emptied it would often leave this
+// program asleep until the writer woke.
+const pipe_chunk_size = 128 << 10
 
 // These change only the speed and the memory.
 pub data Tuning {
@@ -25,10 +26,10 @@ pub data Tuning {
 }
 
 // Reads standard input if there's no path.
-pub fn time(path: Path?, tuning: Tuning = Tuning {}) -> Timer {
+pub fn time(path: Path?) -> Timer {
   opened: io.File? = if path is some(name) { io.open(name) } else { io.open_stdin() }
   var timer = match take opened {
-    some(file) => read_file(file, tuning)
+    some(file) => read_file(file, Tuning {})
     none => read_stdin()
   }
 
@@ -59,7 +60,7 @@ fn read_in_order(take reader: io.Reader) -> Timer {
 
 // An io.Reader would take at most 64 KiB from a pipe at a time.
 fn read_stdin() -> Timer {
-  var timer = Timer.new(), buffer = List.filled(pipe_size, u8(0))
+  var timer = Timer.new(), buffer = List.filled(pipe_chunk_size, u8(0))
   loop {
     match Stdin.read_into(edit buffer) {
       :ok(size) => timer.feed(buffer[..size])
