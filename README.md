@@ -54,25 +54,37 @@ playtime: damage at byte 5002733: the label that's due here is missing or unread
 | 2 | An option was wrong, or the recording couldn't be read. There's no report |
 | 3 | The report couldn't be written |
 
-A day at 128 kbit/s (1.4 GB) took 0.3 s from the disk cache, which is about what `cat` took. Memory
-grows only with the number of plays, by about half a kilobyte each.
+## Speed
+These are for the week at 128 kbit/s (9.8 GB) that `python3 demo/week.py` writes, from the disk
+cache, on four cores. Most of the time goes on the kernel's copying.
+
+| Input | Time | Just reading it | Memory |
+|-|-|-|-|
+| A file, or `< file` | 0.55 s | 0.44 s | 4.1 MB |
+| A pipe from `cat` | about 6 s | about 6 s | 2.9 MB |
+
+So give it the file if you can. One of over 4 MiB is read on all cores, or on as many as
+`STET_CORES` says. On a spinning disk, where that means seeking, try `STET_CORES=1`. Memory grows
+with the number of cores, plays and tracks, and 800,000 plays took 85 MB.
 
 ## What's proved
 - In the ledger, credited and unattributed time add up exactly to the duration of all the frames that
   were entered. A frame that's credited goes whole to the title that's on, and to no other.
-- A repeated label never starts a new play, even after an unreadable one.
+- In the ledger, a repeated label never starts a new play, even after an unreadable one.
 - Each track's total has exactly the time and the number of its own plays, and the totals add up to
   the play list.
 - At each step of the frame scanner, skipping any byte loses sync. Out of sync, a frame is accepted
-  exactly when a valid header stands where its own predicts. In sync, it's accepted exactly when its
-  header is valid and it's complete.
+  exactly when a valid header stands where its own predicts.
 - A header's duration is exactly its samples divided by its rate.
 
 ## What's only tested
 - Which headers and label blocks are valid, and where the scanners look next after damage.
+- That in sync, a frame is accepted exactly when its header is valid and it's complete. It's proved of
+  the scanner's single step, but nearly all such frames are counted by faster loops.
 - That each valid frame is entered in the ledger once, under the label that it began under, wherever
   the labels and the reads divide it, and that skipped bytes are reported at the right place. This is
   compared with a slow, plain reader on generated broadcasts with random damage.
+- That reading a file on several cores gives the same report and notices as one pass.
 - The text and the CSV that are printed, and the exit codes.
 - A recording of over 4 GiB from a separate writer, and recordings that are all false starts.
 
