@@ -1,7 +1,7 @@
 import random
 import system { FakeDisk, FakeStdin }
 import unix { FakeStderr }
-import ./broadcasts { damage, random_broadcast }
+import ./broadcasts { damage, extreme_broadcast, random_broadcast }
 import ./ledger { Airtime, Play }
 import ./station
 
@@ -39,6 +39,20 @@ test "several cores find what one pass finds, however the file is divided" (seed
     min_segment_chunks: 1,
     max_segment_chunks: 1 + rng.below(4),
     max_events: rng.below(12),
+  }
+
+  file = file_of(recording)
+  found = outcome(() => read_on_all_cores(file, recording.size, tuning))
+  expect found == outcome(() => read_in_order(file.reader()))
+}
+
+test "so they do with the largest frame, title and interval" (seed: Int) {
+  var rng = random.new(seed)
+  recording = extreme_broadcast(edit rng, faults: rng.below(8))
+  tuning = Tuning {
+    chunk_size: 8000 + rng.below(80_000),
+    min_segment_chunks: 1,
+    max_segment_chunks: 2,
   }
 
   file = file_of(recording)

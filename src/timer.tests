@@ -1,5 +1,5 @@
 import random
-import ./broadcasts { damage, random_broadcast }
+import ./broadcasts { damage, extreme_broadcast, random_broadcast }
 import ./model
 import ./station { frame, stream }
 
@@ -131,6 +131,17 @@ test "so are broadcasts whose runs are long enough for shortcuts" (seed: Int) {
   for _ in 0..rng.below(4) { damage(edit recording, edit rng) }
   expected = model.read_recording(recording)
   for chunk_size in [1000 + rng.below(4000), 1 << 16] {
+    expect as_model_outcome(time(recording, chunk_size)) == expected
+  }
+}
+
+test "so are those with the largest frame, title and interval, and an interval that changes" (
+  seed: Int,
+) {
+  var rng = random.new(seed)
+  recording = extreme_broadcast(edit rng, faults: rng.below(8))
+  expected = model.read_recording(recording)
+  for chunk_size in [100 + rng.below(200), 8000 + rng.below(400), 128 << 10] {
     expect as_model_outcome(time(recording, chunk_size)) == expected
   }
 }
