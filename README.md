@@ -52,7 +52,8 @@ playtime: damage at byte 5002733: the label that's due here is missing or unread
 | 0 | No damage was found. The recording may still begin or end mid-frame |
 | 1 | There was damage. The report covers all the valid frames |
 | 2 | An option was wrong, or the recording couldn't be read. There's no report |
-| 3 | The report couldn't be written |
+| 3 | The report couldn't be written, as when the disk is full |
+| 141 | The report's reader closed the pipe before its end, as `head` does to a long one. This replaces 0 or 1 |
 
 ## Speed
 These are for the week at 128 kbit/s (9.8 GB) that `python3 demo/week.py` writes, from the disk

@@ -27,3 +27,19 @@ expect_text err 'no such file or folder'
 
 expect_exit 0 "$PROGRAM" --help
 expect_text out usage
+
+if [ -c /dev/full ]; then
+  expect_exit 3 sh -c '"$PROGRAM" in > /dev/full'
+  expect_text err 'the report is incomplete'
+fi
+
+# A report of 50,000 plays is more than a pipe holds, so its reader is gone before it ends.
+PYTHONPATH="$(dirname "$0")/../demo" python3 - > many <<'END'
+import station, sys
+frame = station.header(48000, 480, 6)
+sys.stdout.buffer.write(station.broadcast([("A", frame), ("B", frame)], 6) * 25_000)
+END
+expect_exit 0 "$PROGRAM" many
+{ "$PROGRAM" many 2> err || echo $? > code; } | head -n 1 > out
+expect_text out 'Play list'
+test "$(cat code)" = 141
