@@ -6,14 +6,23 @@ pub data Total { plays: Int = 0, airtime: Airtime = Airtime {} }
 
 // The tracks are in the order of their first plays.
 pub fn by_track(plays: [Play]) -> Map<Title, Total> {
-  // Each track that played has exactly the time and the number of its own plays.
+  // Each track that played has exactly the time, the frames and the number of its own plays.
   claim every title: Title { ticks_of(result, title) == credited_ticks(plays, title) }
+  claim every title: Title {
+    frames_of(result, title)
+      == plays.sum(play => if play.title == title { play.airtime.frames } else { 0 })
+  }
+
   claim every title: Title {
     plays_of(result, title) == plays.count(play => play.title == title)
   }
 
+  // No other track is listed.
+  claim every title: Title { result.has(title) == (plays_of(result, title) > 0) }
+
   // The totals add up to the play list.
   claim result.values().sum(total => total.airtime.ticks) == plays.sum(play => play.airtime.ticks)
+  claim result.values().sum(total => total.airtime.frames) == plays.sum(play => play.airtime.frames)
 
   var totals = Map<Title, Total>()
   for play in plays {
@@ -27,6 +36,10 @@ pub fn by_track(plays: [Play]) -> Map<Title, Total> {
 
 spec fn ticks_of(totals: Map<Title, Total>, title: Title) -> Int {
   if totals.get(title) is some(total) { total.airtime.ticks } else { 0 }
+}
+
+spec fn frames_of(totals: Map<Title, Total>, title: Title) -> Int {
+  if totals.get(title) is some(total) { total.airtime.frames } else { 0 }
 }
 
 spec fn plays_of(totals: Map<Title, Total>, title: Title) -> Int {
