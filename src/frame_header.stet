@@ -1,6 +1,10 @@
 // The six bytes that begin each audio frame. FORMAT.md has their layout.
 
+part proofs/frame_header
+
 must not panic
+
+import ./plain
 
 pub const marker: [u8] = [0xFF, 0xA5]
 const marker_word = marker.load_le16(0)
@@ -25,8 +29,16 @@ pub type FrameSize = Int where header_size <= it <= max_frame_size
 // The size includes the header.
 pub data Header { size: FrameSize, ticks: u32 }
 
+pub spec fn Header.plain(self) -> plain.Frame { plain.Frame { size: @size, ticks: @ticks } }
+
 // Returns the header that the bytes begin with, or none if it's invalid or incomplete.
 pub inline fn parse(bytes: [u8]) -> Header? {
+  // It accepts exactly the headers that FORMAT.md calls valid.
+  claim match result {
+    some(header) => plain.header(bytes) == header.plain()
+    none => plain.header(bytes) is none
+  }
+
   // The duration is exactly the frame's samples divided by its rate.
   claim if result is some(header) {
     Int(header.ticks) * sample_rates[bytes[2] / 16]
@@ -37,6 +49,7 @@ pub inline fn parse(bytes: [u8]) -> Header? {
 
   if bytes.size < header_size or bytes.load_le16(0) != marker_word { return none }
   size = try FrameSize.of(bytes.load_be16(3))
+  proof tables_are_right(bytes[2], bytes[3], bytes[4])
   ticks = ticks_by_codes[bytes[2]]
   if ticks == 0 or checks_by_codes[bytes[2]] ^ checks_by_size[size] != bytes[5] { return none }
   Header { size, ticks }
