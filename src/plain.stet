@@ -5,9 +5,18 @@
 
 pub spec data Frame { size: Int, ticks: Int }
 
+// The valid frame that the audio begins with. Out of sync, it needs the next header too.
+pub spec fn frame(audio: [u8], is_in_sync: Bool) -> Frame? {
+  claim if result is some(found) { 6 <= found.size <= audio.size }
+
+  announced = try header(audio)
+  if announced.size > audio.size { return none }
+  if is_in_sync or header(audio[announced.size..]) is not none { announced } else { none }
+}
+
 // The frame that's announced, if the audio begins with a valid header.
 pub spec fn header(audio: [u8]) -> Frame? {
-  claim if result is some(frame) { 6 <= frame.size <= 8192 }
+  claim if result is some(found) { 6 <= found.size <= 8192 }
 
   if audio.size < 6 or audio[0] != 0xFF or audio[1] != 0xA5 { return none }
   size = Int(audio[3]) * 256 + audio[4]
