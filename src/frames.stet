@@ -77,6 +77,15 @@ pub fn Piece.size(self) -> Size {
   }
 }
 
+// Junk is joined to the junk before it, so that a run of false markers doesn't fill the list.
+inline fn add(edit pieces: List<Piece>, piece: Piece) {
+  if piece is :junk(size) and pieces.last() is some(:junk(earlier)) {
+    pieces[pieces.size - 1] = :junk(earlier + size)
+  } else {
+    pieces.push(piece)
+  }
+}
+
 pub type Scanner {
   sync: Sync = Sync {},
   open_frame: OpenFrame? = none,
@@ -95,13 +104,13 @@ fn OpenFrame.of(start: [u8]) -> OpenFrame? {
 
 pub fn Scanner.new() -> Scanner { Scanner {} }
 
-// Calls visit with each piece that this run settles.
-pub fn Scanner.feed(edit self, run: [u8], shortcut: Shortcut, visit: fn(Piece)) {
-  var at = @resume(run, visit)
+// Adds each piece that this run settles.
+pub fn Scanner.feed(edit self, run: [u8], shortcut: Shortcut, edit pieces: List<Piece>) {
+  var at = @resume(run, edit pieces)
   while at < run.size {
     if @sync.is_locked {
       chain = hopping.hop(run[at..], if at == shortcut.start { shortcut.chain } else { Chain {} })
-      if chain.frames > 0 { visit(:chain(chain)) }
+      if chain.frames > 0 { add(edit pieces, :chain(chain)) }
       at += chain.size
       @open_frame = OpenFrame.of(run[at..])
       if at == run.size or @open_frame is not none { return }
@@ -109,7 +118,7 @@ pub fn Scanner.feed(edit self, run: [u8], shortcut: Shortcut, visit: fn(Piece)) 
 
     match @sync.next(run[at..], false) {
       :found(piece) => {
-        visit(piece)
+        add(edit pieces, piece)
         at += piece.size()
       }
       :needs(needed) => {
@@ -121,21 +130,24 @@ pub fn Scanner.feed(edit self, run: [u8], shortcut: Shortcut, visit: fn(Piece)) 
   }
 }
 
-// Calls visit with the remaining pieces, once there's no more audio.
-pub fn Scanner.finish(edit self, visit: fn(Piece)) {
-  if @open_frame.take() is some(frame) { visit(:cut_off(frame.header.size - frame.missing)) }
-  @scan_held(true, visit)
+// Adds the remaining pieces, once there's no more audio.
+pub fn Scanner.finish(edit self, edit pieces: List<Piece>) {
+  if @open_frame.take() is some(frame) {
+    add(edit pieces, :cut_off(frame.header.size - frame.missing))
+  }
+
+  @scan_held(true, edit pieces)
 }
 
 // Goes on with what the earlier runs left unsettled, and returns how much of this run that took.
-inline fn Scanner.resume(edit self, run: [u8], visit: fn(Piece)) -> Size {
+inline fn Scanner.resume(edit self, run: [u8], edit pieces: List<Piece>) -> Size {
   var at: Size = 0
   while not @held.is_empty() and at < run.size {
     // Out of sync, each false header would ask for a little more, so take everything at once.
     end = if @sync.is_locked { min(at + @needed - @held.size, run.size) } else { run.size }
     @held.extend(run[at..end])
     at = end
-    if @held.size >= @needed { @scan_held(false, visit) }
+    if @held.size >= @needed { @scan_held(false, edit pieces) }
   }
 
   frame = @open_frame.take() else return at
@@ -145,18 +157,18 @@ inline fn Scanner.resume(edit self, run: [u8], visit: fn(Piece)) -> Size {
     return run.size
   }
 
-  visit(:frame(frame.header))
+  add(edit pieces, :frame(frame.header))
   end
 }
 
 // These frames are passed on singly, since labels may have come between them.
-fn Scanner.scan_held(edit self, is_end: Bool, visit: fn(Piece)) {
+fn Scanner.scan_held(edit self, is_end: Bool, edit pieces: List<Piece>) {
   var used: Size = 0
   @needed = 0
   while used < @held.size {
     match @sync.next(@held[used..], is_end) {
       :found(piece) => {
-        visit(piece)
+        add(edit pieces, piece)
         used += piece.size()
       }
       :needs(needed) => {

@@ -9,8 +9,8 @@ fn pieces(audio: [u8]) -> Text {
 
 fn pieces_in_runs(audio: [u8], run_size: Int) -> Text {
   var scanner = Scanner.new(), found = List<Piece>()
-  for run in audio.chunks(run_size) { scanner.feed(run, Shortcut {}, piece => found.push(piece)) }
-  scanner.finish(piece => found.push(piece))
+  for run in audio.chunks(run_size) { scanner.feed(run, Shortcut {}, edit found) }
+  scanner.finish(edit found)
 
   var words = List<Text>(), junk = 0, position = 0
   for at, piece in found {
@@ -87,10 +87,10 @@ test "a last frame that's cut short anywhere isn't counted" {
 }
 
 test "a long stretch of junk isn't kept in memory" {
-  var scanner = Scanner.new()
+  var scanner = Scanner.new(), found = List<Piece>()
   run = concat([header(8192), List.filled(994, u8(0))])
   for _ in 0..50 {
-    scanner.feed(run, Shortcut {}, _ => {})
-    expect scanner.held.size < 8192 + 6
+    scanner.feed(run, Shortcut {}, edit found)
+    expect scanner.held.size < 8192 + 6 and found.size <= 1
   }
 }

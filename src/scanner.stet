@@ -58,7 +58,9 @@ pub fn Scanner.feed(edit self, input: [u8]) {
 pub fn Scanner.finish(edit self) {
   rest = replace(edit @unread, [])
   _ = @scan(rest, true)
-  @frame_scanner.finish(piece => @timeline.add(piece))
+  var found = List<frames.Piece>()
+  @frame_scanner.finish(edit found)
+  for piece in found { @timeline.add(piece) }
   @timeline.apply_marks()
   @timeline.close_gap(false)
   if @cut_off_label.take() is some(notice) { @timeline.emit(:notice(notice)) }
@@ -97,12 +99,14 @@ fn Scanner.scan(edit self, input: [u8], is_end: Bool) -> Size {
 
 // The pieces cover the input, and each that's audio has a shortcut.
 fn Scanner.add_pieces(edit self, input: [u8], pieces: [labels.Piece], by_run: [Shortcut]) {
-  var rest = input, run = 0
+  var rest = input, run = 0, found = List<frames.Piece>()
   for piece in pieces {
     size = piece.size()
     match piece {
       :audio(_) => {
-        @frame_scanner.feed(rest[..size], by_run[run], found => @timeline.add(found))
+        @frame_scanner.feed(rest[..size], by_run[run], edit found)
+        for each in found { @timeline.add(each) }
+        found.clear()
         run += 1
       }
       :label(block) => @mark(size, :title(block.title))
