@@ -26,6 +26,8 @@ pub fn Piece.size(self) -> Size {
   }
 }
 
+pub spec fn size_of(pieces: [Piece]) -> Int { pieces.sum(piece => piece.size()) }
+
 // It begins by searching, since a recording may start anywhere between two blocks.
 pub type Scanner {
   state: State = :searching,

@@ -3,7 +3,25 @@
 //
 // It shares no code and no constant with the program, so that one slip can't change both.
 
+// The bytes that are still to come. Unlike a List, `every later: Later` has no limit on their size.
+pub spec data Later { bytes: List<u8> }
+
 pub spec data Frame { size: Int, ticks: Int }
+
+pub spec type Part = frame(Frame) | skipped_byte | cut_off(Int)
+
+// Divides the audio into valid frames, the bytes between them, and a last frame that's cut short.
+pub spec fn divide(audio: [u8], is_in_sync: Bool) -> [Part] {
+  decreases audio.size
+
+  if audio.size == 0 { return [] }
+  if frame(audio, is_in_sync) is some(first) {
+    return [Part.frame(first)] + divide(audio[first.size..], true)
+  }
+
+  if is_in_sync and (audio.size < 6 or header(audio) is not none) { return [:cut_off(audio.size)] }
+  [Part.skipped_byte] + divide(audio[1..], false)
+}
 
 // The valid frame that the audio begins with. Out of sync, it needs the next header too.
 pub spec fn frame(audio: [u8], is_in_sync: Bool) -> Frame? {

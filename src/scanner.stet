@@ -1,5 +1,7 @@
 // Runs the label scanner and the frame scanner, one on top of the other, and lists what they find.
 
+part proofs/scanner
+
 import ./frame_header { max_frame_size }
 import ./frames
 import ./labels
@@ -77,9 +79,15 @@ fn Scanner.scan(edit self, input: [u8], is_end: Bool) -> Size {
   var used: Size = 0, pieces = List<labels.Piece>(), finder = shortcuts.Finder.new(batch_size / 2)
   pieces.reserve(batch_size)
   while used < input.size {
+    invariant pieces.is_empty() and finder.runs.is_empty() and finder.is_ready_for(input)
+
     // The label scanner goes ahead, so that several runs can be hopped through together.
     var end = used
     while pieces.size < batch_size and @label_scanner.next(input[end..], is_end) is some(piece) {
+      invariant end == used + labels.size_of(pieces) and end <= input.size
+      invariant finder.is_ready_for(input) and finder.runs == runs_in(input[used..], pieces)
+
+      proof runs_grow(input[used..], pieces, piece)
       size = piece.size()
       if piece is :audio(_) { finder.add_run(input, end, end + size) }
       pieces.push(piece)
@@ -88,7 +96,7 @@ fn Scanner.scan(edit self, input: [u8], is_end: Bool) -> Size {
 
     if pieces.is_empty() { break }
     finder.hop(input)
-    @add_pieces(input[used..end], pieces, finder.shortcuts)
+    @add_pieces(input[used..], pieces, finder.shortcuts)
     used = end
     pieces.clear()
     finder.clear()
@@ -97,10 +105,15 @@ fn Scanner.scan(edit self, input: [u8], is_end: Bool) -> Size {
   used
 }
 
-// The pieces cover the input, and each that's audio has a shortcut.
+// The input begins with the pieces, and each that's audio has a shortcut.
 fn Scanner.add_pieces(edit self, input: [u8], pieces: [labels.Piece], by_run: [Shortcut]) {
+  proved require are_true_of(by_run, runs_in(input, pieces))
+
   var rest = input, run = 0, found = List<frames.Piece>()
-  for piece in pieces {
+  for at, piece in pieces {
+    invariant 0 <= run <= by_run.size and are_true_of(by_run[run..], runs_in(rest, pieces[at..]))
+    invariant found.is_empty()
+
     size = piece.size()
     match piece {
       :audio(_) => {
