@@ -1,7 +1,10 @@
 // The outer scanner. It divides a recording into label blocks and the audio between them, and knows
 // nothing of frames. FORMAT.md has a block's layout.
 
+part proofs/labels
+
 import crc
+import ./plain
 
 const marker = "LABL"
 const title_offset = 7
@@ -18,6 +21,10 @@ pub type Piece =
 
 pub data Block { size: Size, interval: u16, title: List<u8> }
 
+spec fn Block.plain(self) -> plain.Block {
+  plain.Block { size: @size, interval: @interval, title: @title }
+}
+
 pub fn Piece.size(self) -> Size {
   match self {
     :audio(size) | :repeat(size) | :cut_off(size) => size
@@ -33,6 +40,11 @@ pub type Scanner {
   state: State = :searching,
   last_block: List<u8> = [],  // It's empty while the scanner is searching.
 }
+  claim if @state is :searching {
+    @last_block.is_empty()
+  } else {
+    plain.block(@last_block)?.size == @last_block.size
+  }
 
 type State = searching | due_in(Size)
 
@@ -44,6 +56,21 @@ pub fn Scanner.next(edit self, input: [u8], is_end: Bool) -> Piece? {
   claim if result is some(piece) { piece.size() <= input.size }
   claim if is_end and input.size > 0 { result is not none }
 
+  // A repeat is a valid block with the last one's title. It's never the first after a search.
+  claim if result is some(:repeat(size)) {
+    old @state == :due_in(0)
+      and plain.block(input) == plain.block(old @last_block)
+      and plain.block(input)?.size == size
+  }
+
+  claim if result is some(:missing) { @state is :searching }
+
+  // No piece is settled while later input could still change it.
+  claim match result {
+    some(piece) => is_justified(old self, input, is_end, piece, self)
+    none => self == old self and input.size < max_block_size
+  }
+
   if input.is_empty() { return none }
   if @state is :due_in(left) and left > 0 {
     size = min(left, input.size)
@@ -53,6 +80,8 @@ pub fn Scanner.next(edit self, input: [u8], is_end: Bool) -> Piece? {
 
   // Nearly every block is a repeat, and one that equals a valid block needs no checksum.
   if not @last_block.is_empty() and input.starts_with(@last_block) {
+    prove input == @last_block + input[@last_block.size..]
+    proof block_stays(@last_block, input[@last_block.size..])
     @state = :due_in(@last_block.load_be16(marker.size))
     return :repeat(@last_block.size)
   }
@@ -80,6 +109,11 @@ pub fn Scanner.next(edit self, input: [u8], is_end: Bool) -> Piece? {
 // one.
 fn distance_to_marker(input: [u8]) -> Size {
   require input.size > 0
+  claim 0 < result <= input.size and has_no_marker(input, result)
+
+  prove every at in 1..input.size - 3 {
+    if input[at..at + 4] == "LABL" { appears_at(input[1..], marker, at - 1) }
+  }
 
   if input[1..].find_bytes(marker) is some(at) { return 1 + at }
   max(input.size - (marker.size - 1), 1)
@@ -88,6 +122,14 @@ fn distance_to_marker(input: [u8]) -> Size {
 type Parsed = valid(Block) | incomplete | invalid
 
 fn parse(bytes: [u8]) -> Parsed {
+  // It accepts exactly the blocks that FORMAT.md calls valid.
+  claim match result {
+    :valid(block) => plain.block(bytes) == block.plain()
+    else => plain.block(bytes) is none
+  }
+
+  claim (result is :incomplete) == plain.is_unfinished_block(bytes)
+
   if not marker.bytes.starts_with(bytes.first_items(marker.size)) { return :invalid }
   if bytes.size < title_offset { return :incomplete }
   interval = bytes.load_be16(marker.size)

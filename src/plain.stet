@@ -3,10 +3,72 @@
 //
 // It shares no code and no constant with the program, so that one slip can't change both.
 
+import crc
+
 // The bytes that are still to come. Unlike a List, `every later: Later` has no limit on their size.
 pub spec data Later { bytes: List<u8> }
 
 pub spec data Frame { size: Int, ticks: Int }
+
+pub spec data Notice { offset: Int, kind: Kind, size: Int }
+
+pub spec type Kind =
+  | starts_mid_frame
+  | ends_mid_frame
+  | ends_mid_label
+  | no_valid_frame
+  | label_missing
+
+// A valid block, or with no title, the place where one is missing.
+pub spec data Mark { offset: Int, size: Int, title: List<u8>? }
+
+pub spec data Layers { audio: List<u8> = [], marks: List<Mark> = [], cut_off: Notice? = none }
+
+// Lifts the blocks out of the bytes, which begin at that offset in the recording. `due_in` is how
+// many come before the next block, or none during a search.
+pub spec fn separate(bytes: [u8], offset: Int, due_in: Int?) -> Layers {
+  decreases (bytes.size, Int(due_in is not none))
+
+  if bytes.size == 0 { return Layers {} }
+  if (due_in is none or due_in == 0) and block(bytes) is some(found) {
+    rest = separate(bytes[found.size..], offset + found.size, found.interval)
+    return Layers {
+      ..rest,
+      marks: [Mark { offset, size: found.size, title: found.title }] + rest.marks,
+    }
+  }
+
+  if due_in == 0 {
+    if is_unfinished_block(bytes) {
+      return Layers { cut_off: Notice { offset, kind: :ends_mid_label, size: bytes.size } }
+    }
+
+    rest = separate(bytes, offset, none)
+    return Layers { ..rest, marks: [Mark { offset, size: 0, title: none }] + rest.marks }
+  }
+
+  rest = separate(bytes[1..], offset + 1, if due_in is some(left) { left - 1 } else { none })
+  Layers { ..rest, audio: [bytes[0]] + rest.audio }
+}
+
+pub spec data Block { size: Int, interval: Int, title: List<u8> }
+
+// The valid block that the bytes begin with.
+pub spec fn block(bytes: [u8]) -> Block? {
+  claim if result is some(found) { 11 <= found.size <= bytes.size }
+
+  if bytes.size < 7 or bytes[..4] != "LABL" { return none }
+  interval = Int(bytes[4]) * 256 + bytes[5]
+  end = 7 + Int(bytes[6])
+  if interval == 0 or bytes.size < end + 4 { return none }
+  if big_endian(bytes[end..end + 4]) != crc.crc32(0, bytes[..end]) { return none }
+  Block { size: end + 4, interval, title: bytes[7..end] }
+}
+
+pub spec fn is_unfinished_block(bytes: [u8]) -> Bool {
+  (every at in 0..min(bytes.size, 4) { bytes[at] == "LABL"[at] })
+    and (bytes.size < 7 or bytes.size < 11 + Int(bytes[6]))
+}
 
 pub spec type Part = frame(Frame) | skipped_byte | cut_off(Int)
 

@@ -1,0 +1,211 @@
+// Why the label scanner's pieces are the plain reading's layers, however the input arrives.
+
+part of labels
+
+// These are as in the plain reading, except that a repeat is known for one.
+pub spec data Layers { audio: List<u8> = [], marks: List<Mark> = [], cut_off: plain.Notice? = none }
+pub spec data Mark { offset: Int, size: Int, label: Label }
+pub spec type Label = title(List<u8>) | repeat | missing
+
+// What the scanner would make of all the remaining bytes, which begin at that offset.
+pub spec fn Scanner.outlook(self, bytes: [u8], offset: Int) -> Layers {
+  separate(bytes, offset, @due_in(), @last_block)
+}
+
+spec fn Scanner.due_in(self) -> Int? {
+  if @state is :due_in(left) { left } else { none }
+}
+
+spec fn separate(bytes: [u8], offset: Int, due_in: Int?, last_block: [u8]) -> Layers {
+  decreases (bytes.size, Int(due_in is not none))
+  claim if result.marks.first() is some(mark) { mark.offset >= offset }
+
+  if bytes.size == 0 { return Layers {} }
+  if (due_in is none or due_in == 0) and plain.block(bytes) is some(found) {
+    label: Label = if bytes[..found.size] == last_block { :repeat } else { :title(found.title) }
+    return separate(bytes[found.size..], offset + found.size, found.interval, bytes[..found.size])
+      .behind_mark(Mark { offset, size: found.size, label })
+  }
+
+  if due_in == 0 {
+    if plain.is_unfinished_block(bytes) { return Layers {}.behind_cut(offset, bytes.size) }
+    return separate(bytes, offset, none, []).behind_mark(Mark { offset, size: 0, label: :missing })
+  }
+
+  separate(bytes[1..], offset + 1, counted_down(due_in, 1), last_block).behind_audio(bytes[..1])
+}
+
+spec fn counted_down(due_in: Int?, size: Int) -> Int? { (try due_in) - size }
+
+spec fn Layers.behind_audio(self, run: [u8]) -> Layers { Layers { ..self, audio: run + @audio } }
+
+spec fn Layers.behind_mark(self, mark: Mark) -> Layers { Layers { ..self, marks: [mark] + @marks } }
+
+spec fn Layers.behind_cut(self, offset: Int, size: Int) -> Layers {
+  Layers { ..self, cut_off: @cut_off else plain.Notice { offset, kind: :ends_mid_label, size } }
+}
+
+// Puts a piece in front. The input begins with it, at that offset.
+pub spec fn Layers.behind(self, piece: Piece, input: [u8], offset: Int) -> Layers {
+  match piece {
+    :audio(size) => @behind_audio(input[..min(size, input.size)])
+    :label(block) => @behind_mark(Mark { offset, size: block.size, label: :title(block.title) })
+    :repeat(size) => @behind_mark(Mark { offset, size, label: :repeat })
+    :missing => @behind_mark(Mark { offset, size: 0, label: :missing })
+    :cut_off(size) => @behind_cut(offset, size)
+  }
+}
+
+// What Scanner.next has seen when it settles a piece, and how that leaves the scanner.
+pub spec fn is_justified(
+  before: Scanner,
+  input: [u8],
+  is_end: Bool,
+  piece: Piece,
+  after: Scanner,
+) -> Bool {
+  due_in = before.due_in()
+  is_block = (due_in is none or due_in == 0)
+    and plain.block(input) is some(found)
+    and found.size == piece.size()
+    and after.due_in() == found.interval
+    and after.last_block == input[..found.size]
+  is_false_start = plain.block(input) is none and (is_end or not plain.is_unfinished_block(input))
+
+  input.size > 0 and piece.size() <= input.size and match piece {
+    :audio(size) => size > 0
+      and after.due_in() == counted_down(due_in, size)
+      and after.last_block == before.last_block
+      and if due_in is some(left) {
+        size <= left
+      } else {
+        is_false_start and has_no_marker(input, size)
+      }
+    :label(block) =>
+      is_block and plain.block(input) == block.plain() and after.last_block != before.last_block
+    :repeat(_) => is_block and after.last_block == before.last_block
+    :missing => due_in == 0
+      and plain.block(input) is none
+      and not plain.is_unfinished_block(input)
+      and after.due_in() is none
+    :cut_off(size) =>
+      due_in == 0 and is_end and size == input.size and plain.is_unfinished_block(input)
+  }
+}
+
+// That is, after the first byte.
+spec fn has_no_marker(input: [u8], size: Int) -> Bool {
+  every at in 1..size { at + 4 <= input.size and input[at..at + 4] != "LABL" }
+}
+
+// Whatever comes later, the outlook begins with the piece, and goes on from the byte after it.
+pub proof fn comes_first(
+  before: Scanner,
+  input: [u8],
+  is_end: Bool,
+  piece: Piece,
+  after: Scanner,
+  later: [u8],
+  offset: Int,
+) {
+  require is_justified(before, input, is_end, piece, after) and (not is_end or later.is_empty())
+  claim before.outlook(input + later, offset)
+    == after.outlook(input[piece.size()..] + later, offset + piece.size())
+      .behind(piece, input, offset)
+
+  block_stays(input, later)
+  prove (input + later)[piece.size()..] == input[piece.size()..] + later
+  prove (input + later)[..piece.size()] == input[..piece.size()]
+  if piece is :audio(size) {
+    if before.due_in() is none {
+      prove every at in 0..size { plain.block((input + later)[at..]) is none } by {
+        if at > 0 { prove (input + later)[at..][..4] == input[at..at + 4] }
+      }
+    }
+
+    is_audio(input + later, size, offset, before.due_in(), before.last_block)
+  } else {
+    unfold separate(input + later, offset, before.due_in(), before.last_block)
+  }
+}
+
+proof fn block_stays(input: [u8], later: [u8]) {
+  claim if later.is_empty() or not plain.is_unfinished_block(input) {
+    plain.block(input + later) == plain.block(input)
+      and plain.is_unfinished_block(input + later) == plain.is_unfinished_block(input)
+  }
+}
+
+proof fn is_audio(bytes: [u8], size: Int, offset: Int, due_in: Int?, last_block: [u8]) {
+  require 0 <= size <= bytes.size
+  require if due_in is some(left) {
+    size <= left
+  } else {
+    every at in 0..size { plain.block(bytes[at..]) is none }
+  }
+
+  decreases size
+  claim separate(bytes, offset, due_in, last_block)
+    == separate(bytes[size..], offset + size, counted_down(due_in, size), last_block)
+      .behind_audio(bytes[..size])
+
+  if size > 0 {
+    is_audio(bytes, size - 1, offset, due_in, last_block)
+    unfold separate(
+      bytes[size - 1..],
+      offset + size - 1,
+      counted_down(due_in, size - 1),
+      last_block,
+    )
+  }
+}
+
+// The marks are the plain ones, and each repeat has the title that's already on.
+pub spec fn abbreviates(marks: [Mark], in_full: [plain.Mark], title: List<u8>?) -> Bool {
+  mark = marks.first() else return in_full.is_empty()
+  full = in_full.first() else return false
+  mark.offset == full.offset
+    and mark.size == full.size
+    and match mark.label {
+      :title(named) => full.title == named
+      :repeat => title is not none and full.title == title
+      :missing => full.title is none
+    }
+    and abbreviates(marks[1..], in_full[1..], full.title)
+}
+
+pub spec fn Layers.abbreviates(self, in_full: plain.Layers, title: List<u8>?) -> Bool {
+  @audio == in_full.audio
+    and @cut_off == in_full.cut_off
+    and abbreviates(@marks, in_full.marks, title)
+}
+
+pub spec fn Scanner.is_searching(self) -> Bool { @state is :searching }
+
+pub proof fn outlook_is_plain(scanner: Scanner, bytes: [u8], offset: Int) {
+  require scanner.is_searching()
+  claim scanner.outlook(bytes, offset).abbreviates(plain.separate(bytes, offset, none), none)
+
+  repeats_are_plain(bytes, offset, none, [])
+}
+
+proof fn repeats_are_plain(bytes: [u8], offset: Int, due_in: Int?, last_block: [u8]) {
+  decreases (bytes.size, Int(due_in is not none))
+  claim separate(bytes, offset, due_in, last_block)
+    .abbreviates(plain.separate(bytes, offset, due_in), plain.block(last_block)?.title)
+
+  unfold separate(bytes, offset, due_in, last_block)
+  unfold plain.separate(bytes, offset, due_in)
+  if bytes.size == 0 { return }
+  if (due_in is none or due_in == 0) and plain.block(bytes) is some(found) {
+    prove plain.block(bytes[..found.size]) == found
+    repeats_are_plain(bytes[found.size..], offset + found.size, found.interval, bytes[..found.size])
+    return
+  }
+
+  if due_in == 0 {
+    repeats_are_plain(bytes, offset, none, [])
+  } else {
+    repeats_are_plain(bytes[1..], offset + 1, counted_down(due_in, 1), last_block)
+  }
+}
