@@ -1,5 +1,7 @@
 // Gives each valid frame's time to one play, or to nobody.
 
+import ./plain
+
 // The bytes that the station sent. An empty title is a blank label, which says that no track is on.
 pub type Title = List<u8>
 
@@ -55,6 +57,8 @@ spec fn latest(labels: [Title]) -> [u8] {
 // A list that grows on several cores leaves its old copies in their heaps, while room that's never
 // used takes no memory. So this starts with room for over a month of plays.
 pub fn Ledger.new() -> Ledger {
+  claim result.plain() == plain.Ledger {}
+
   var plays = List<Play>()
   plays.reserve(1 << 14)
   Ledger { plays }
@@ -62,6 +66,7 @@ pub fn Ledger.new() -> Ledger {
 
 // The frames that are added from now on belong to this title.
 pub fn Ledger.hear_label(edit self, title: Title, offset: Size) {
+  claim @plain() == (old self).plain().with_label(title, offset)
   claim @heard == old @heard + [title] and not @is_label_lost
   claim @has_play == (old @has_play and title == old @title)
   claim @plays == old @plays and @total == old @total
@@ -84,6 +89,7 @@ pub fn Ledger.lose_label(edit self) {
 pub fn Ledger.add_frames(edit self, airtime: Airtime) {
   require airtime.frames > 0
 
+  claim @plain() == (old self).plain().with_frames(airtime.plain())
   claim @total.ticks == old @total.ticks + airtime.ticks
   claim @total.frames == old @total.frames + airtime.frames
 
@@ -119,4 +125,29 @@ pub fn Ledger.add_frames(edit self, airtime: Airtime) {
 
 pub spec fn credited_ticks(plays: [Play], title: [u8]) -> Int {
   plays.sum(play => if play.title == title { play.airtime.ticks } else { 0 })
+}
+
+pub spec fn Ledger.plain(self) -> plain.Ledger {
+  plain.Ledger {
+    plays: @plays.map(play => play.plain()),
+    unattributed: @unattributed.plain(),
+    total: @total.plain(),
+    title: @title,
+    label_offset: @label_offset,
+    has_play: @has_play,
+    is_label_lost: @is_label_lost,
+  }
+}
+
+pub spec fn Play.plain(self) -> plain.Play {
+  plain.Play {
+    title: @title,
+    label_offset: @label_offset,
+    start: @start,
+    airtime: @airtime.plain(),
+  }
+}
+
+pub spec fn Airtime.plain(self) -> plain.Airtime {
+  plain.Airtime { frames: @frames, ticks: @ticks }
 }

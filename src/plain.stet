@@ -10,6 +10,46 @@ pub spec data Later { bytes: List<u8> }
 
 pub spec data Frame { size: Int, ticks: Int }
 
+pub spec data Airtime { frames: Int = 0, ticks: Int = 0 }
+
+pub spec fn Airtime.plus(self, other: Airtime) -> Airtime {
+  Airtime { frames: @frames + other.frames, ticks: @ticks + other.ticks }
+}
+
+pub spec data Play { title: List<u8>, label_offset: Int, start: Int, airtime: Airtime }
+
+pub spec data Ledger {
+  plays: List<Play> = [],
+  unattributed: Airtime = Airtime {},
+  total: Airtime = Airtime {},
+  title: List<u8> = [],
+  label_offset: Int = 0,
+  has_play: Bool = false,
+  is_label_lost: Bool = false,
+}
+
+pub spec fn Ledger.with_label(self, title: [u8], offset: Int) -> Ledger {
+  if title == @title { return Ledger { ..self, is_label_lost: false } }
+  Ledger { ..self, title, label_offset: offset, has_play: false, is_label_lost: false }
+}
+
+pub spec fn Ledger.without_label(self) -> Ledger { Ledger { ..self, is_label_lost: true } }
+
+pub spec fn Ledger.with_frames(self, airtime: Airtime) -> Ledger {
+  total = @total.plus(airtime)
+  if @is_label_lost or @title.is_empty() {
+    return Ledger { ..self, total, unattributed: @unattributed.plus(airtime) }
+  }
+
+  if @has_play and @plays.last() is some(last) {
+    longer = Play { ..last, airtime: last.airtime.plus(airtime) }
+    return Ledger { ..self, total, plays: @plays[..@plays.size - 1] + [longer] }
+  }
+
+  play = Play { title: @title, label_offset: @label_offset, start: @total.ticks, airtime }
+  Ledger { ..self, total, plays: @plays + [play], has_play: true }
+}
+
 pub spec data Notice { offset: Int, kind: Kind, size: Int }
 
 pub spec type Kind =
