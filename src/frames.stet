@@ -11,21 +11,18 @@ import ./shortcuts { Shortcut }
 // The pieces cover the audio exactly, in order.
 pub type Piece =
   | frame(Header)
-  | chain(Chain)    // One or more valid frames, all in the same run.
-  | junk(JunkSize)  // Bytes where no valid frame begins. A long stretch may come in several pieces.
-  | cut_off(Size)   // The start of a frame that the end of the audio cut short.
+  | chain(SomeFrames)  // One or more valid frames, all in the same run.
+  | junk(Stretch)  // Bytes where no valid frame begins. A long stretch may come in several pieces.
+  | cut_off(Stretch)  // The start of a frame that the end of the audio cut short.
 
-pub type JunkSize = Size where it > 0
+pub type SomeFrames = Chain where it.frames > 0
+pub type Stretch = Size where it > 0
 
 // The parts after this piece, or none if they don't begin with just what it stands for.
 pub spec fn Piece.strip(self, parts: [Part]) -> [Part]? {
   match self {
     :frame(header) => strip_frames(parts, 1, header.ticks, header.size)
-    :chain(chain) => if chain.frames > 0 {
-      strip_frames(parts, chain.frames, chain.ticks, chain.size)
-    } else {
-      none
-    }
+    :chain(chain) => strip_frames(parts, chain.frames, chain.ticks, chain.size)
     :junk(size) => strip_skipped(parts, size)
     :cut_off(size) => if parts.first() == Part.cut_off(size) { parts[1..] } else { none }
   }
@@ -55,6 +52,8 @@ pub spec fn size_of(pieces: [Piece]) -> Int { pieces.sum(piece => piece.size()) 
 
 // How many bytes come before the first chain.
 pub spec fn first_chain(pieces: [Piece]) -> Int? {
+  claim if result is some(at) { at <= size_of(pieces) }
+
   last = pieces.last() else return none
   earlier = pieces[..pieces.size - 1]
   if last is :chain(_) and first_chain(earlier) is none {
@@ -117,7 +116,7 @@ fn Sync.skip_junk(edit self, audio: [u8]) -> Verdict {
 }
 
 // If there's no marker after the first byte, it leaves the last, which may be half of one.
-inline fn distance_to_marker(audio: [u8]) -> JunkSize {
+inline fn distance_to_marker(audio: [u8]) -> Stretch {
   require audio.size > 0
   claim result <= audio.size and has_no_marker(audio, result)
 
@@ -132,8 +131,7 @@ pub fn Piece.size(self) -> Size {
   match self {
     :frame(header) => header.size
     :chain(chain) => chain.size
-    :junk(size) => size
-    :cut_off(size) => size
+    :junk(size) | :cut_off(size) => size
   }
 }
 

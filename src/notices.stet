@@ -1,5 +1,7 @@
 // Tells the user about the parts of a recording that couldn't be counted.
 
+import ./plain
+
 // The offset is in the recording. A size leaves out any valid label blocks inside the stretch.
 pub data Notice { offset: Size, kind: Kind }
 
@@ -28,4 +30,16 @@ pub fn Notice.message(self) -> Text {
   }
 
   "{if @is_damage() { "damage" } else { "note" }} at byte {@offset}: {what}"
+}
+
+pub spec fn Notice.plain(self) -> plain.Notice {
+  (kind, size) = match @kind {
+    :starts_mid_frame(size) => (plain.Kind.starts_mid_frame, size)
+    :ends_mid_frame(size) => (plain.Kind.ends_mid_frame, size)
+    :ends_mid_label(size) => (plain.Kind.ends_mid_label, size)
+    :no_valid_frame(size) => (plain.Kind.no_valid_frame, size)
+    :label_missing => (plain.Kind.label_missing, 0)
+  }
+
+  plain.Notice { offset: @offset, kind, size }
 }

@@ -10,6 +10,87 @@ pub spec data Later { bytes: List<u8> }
 
 pub spec data Frame { size: Int, ticks: Int }
 
+// All that a user is told.
+pub spec data Account { ledger: Ledger = Ledger {}, notices: List<Notice> = [] }
+
+pub spec fn account_of(recording: [u8]) -> Account {
+  layers = separate(recording, 0, none)
+  Reading {}.follow(layers.marks, divide(layers.audio, false)).finish(layers.cut_off)
+}
+
+// `gap` is the notice for the bytes that have been skipped since the last frame.
+pub spec data Reading {
+  account: Account = Account {},
+  offset: Int = 0,
+  gap: Notice? = none,
+  has_frame: Bool = false,
+}
+
+// Takes the marks and the parts in the order in which they begin in the recording.
+pub spec fn Reading.follow(self, marks: [Mark], parts: [Part]) -> Reading {
+  decreases marks.size + parts.size
+
+  if marks.first() is some(mark) and mark.offset <= @offset {
+    return @with_mark(mark).follow(marks[1..], parts)
+  }
+
+  part = parts.first() else return self
+  @with_part(part).follow(marks, parts[1..])
+}
+
+pub spec fn Reading.with_mark(self, mark: Mark) -> Reading {
+  passed = @moved(mark.size)
+  if mark.title is some(title) {
+    return passed.with_ledger(@account.ledger.with_label(title, mark.offset))
+  }
+
+  passed.with_ledger(@account.ledger.without_label())
+    .telling(Notice { offset: mark.offset, kind: :label_missing, size: 0 })
+}
+
+pub spec fn Reading.with_part(self, part: Part) -> Reading {
+  match part {
+    :frame(found) => @with_frames(Airtime { frames: 1, ticks: found.ticks }).moved(found.size)
+    :skipped_byte => @with_gap(1).moved(1)
+    :cut_off(size) => @telling(Notice { offset: @offset, kind: :ends_mid_frame, size }).moved(size)
+  }
+}
+
+pub spec fn Reading.with_frames(self, airtime: Airtime) -> Reading {
+  Reading {
+    ..@without_gap(true).with_ledger(@account.ledger.with_frames(airtime)),
+    has_frame: true,
+  }
+}
+
+pub spec fn Reading.with_gap(self, size: Int) -> Reading {
+  gap = @gap else Notice { offset: @offset, kind: :no_valid_frame, size: 0 }
+  Reading { ..self, gap: Notice { ..gap, size: gap.size + size } }
+}
+
+pub spec fn Reading.without_gap(self, is_before_frame: Bool) -> Reading {
+  gap = @gap else return self
+  is_lead_in = is_before_frame and not @has_frame and gap.size <= 8456
+  Reading { ..self, gap: none }.telling(
+    if is_lead_in { Notice { ..gap, kind: :starts_mid_frame } } else { gap }
+  )
+}
+
+pub spec fn Reading.finish(self, cut_off: Notice?) -> Account {
+  ended = @without_gap(false)
+  if cut_off is some(notice) { ended.telling(notice).account } else { ended.account }
+}
+
+pub spec fn Reading.moved(self, size: Int) -> Reading { Reading { ..self, offset: @offset + size } }
+
+pub spec fn Reading.with_ledger(self, ledger: Ledger) -> Reading {
+  Reading { ..self, account: Account { ..@account, ledger } }
+}
+
+pub spec fn Reading.telling(self, notice: Notice) -> Reading {
+  Reading { ..self, account: Account { ..@account, notices: @account.notices + [notice] } }
+}
+
 pub spec data Airtime { frames: Int = 0, ticks: Int = 0 }
 
 pub spec fn Airtime.plus(self, other: Airtime) -> Airtime {
@@ -29,6 +110,8 @@ pub spec data Ledger {
 }
 
 pub spec fn Ledger.with_label(self, title: [u8], offset: Int) -> Ledger {
+  opaque
+
   if title == @title { return Ledger { ..self, is_label_lost: false } }
   Ledger { ..self, title, label_offset: offset, has_play: false, is_label_lost: false }
 }
@@ -36,6 +119,8 @@ pub spec fn Ledger.with_label(self, title: [u8], offset: Int) -> Ledger {
 pub spec fn Ledger.without_label(self) -> Ledger { Ledger { ..self, is_label_lost: true } }
 
 pub spec fn Ledger.with_frames(self, airtime: Airtime) -> Ledger {
+  opaque
+
   total = @total.plus(airtime)
   if @is_label_lost or @title.is_empty() {
     return Ledger { ..self, total, unattributed: @unattributed.plus(airtime) }

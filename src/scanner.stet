@@ -1,12 +1,13 @@
 // Runs the label scanner and the frame scanner, one on top of the other, and lists what they find.
 
-part timeline, proofs/scanner
+part timeline, proofs/scanner, proofs/timeline
 
 import ./frame_header { max_frame_size }
 import ./frames
 import ./labels
 import ./ledger { Airtime, Title }
 import ./notices { Notice }
+import ./plain { Account, Part, Reading }
 import ./shortcuts { Shortcut }
 
 // How many pieces the label scanner may be ahead by. About half are runs of audio.
@@ -56,7 +57,7 @@ pub fn Scanner.finish(edit self) {
   _ = @scan(rest, true)
   var found = List<frames.Piece>()
   @frame_scanner.finish(edit found)
-  for piece in found { @timeline.add(piece) }
+  @timeline.add_all(found)
   @timeline.apply_marks()
   @timeline.close_gap(false)
   if @cut_off_label.take() is some(notice) { @timeline.emit(:notice(notice)) }
@@ -112,7 +113,7 @@ fn Scanner.add_pieces(edit self, input: [u8], pieces: [labels.Piece], by_run: [S
     match piece {
       :audio(_) => {
         @frame_scanner.feed(rest[..size], by_run[run], edit found)
-        for each in found { @timeline.add(each) }
+        @timeline.add_all(found)
         found.clear()
         run += 1
       }

@@ -8,6 +8,18 @@ const max_lead_in = labels.max_block_size - 1 + max_frame_size - 1
 
 pub type Event = frames(Airtime) | label(title: Title, offset: Size) | label_lost | notice(Notice)
 
+// What entering the events makes of an account.
+pub spec fn entered(account: Account, events: [Event]) -> Account {
+  last = events.last() else return account
+  Account { ledger, notices } = entered(account, events[..events.size - 1])
+  match last {
+    :frames(airtime) => Account { ledger: ledger.with_frames(airtime.plain()), notices }
+    :label(title, offset) => Account { ledger: ledger.with_label(title, offset), notices }
+    :label_lost => Account { ledger: ledger.without_label(), notices }
+    :notice(notice) => Account { ledger, notices: notices + [notice.plain()] }
+  }
+}
+
 // A label block, or the place where one is missing.
 type Mark { offset: Size, size: Size, label: Label }
 
@@ -26,9 +38,35 @@ type Timeline {
   events: List<Event> = [],
   airtime: Airtime = Airtime {},  // The frames since the last event.
 }
+  claim @airtime.frames > 0 or @airtime == Airtime {}
+
+inline fn Timeline.add_all(edit self, pieces: [frames.Piece]) {
+  // Unless a label lies inside a chain, each frame is entered once, under the label that it began
+  // under.
+  spec is_unbroken = if frames.first_chain(pieces) is some(at) { at >= (old self).lag() }
+  claim if is_unbroken { follows(old self, pieces, self) }
+  claim has_moved(old self, frames.size_of(pieces), self)
+
+  proof follows_none(self)
+  for at, piece in pieces {
+    invariant if is_unbroken { follows(old self, pieces[..at], self) }
+    invariant has_moved(old self, frames.size_of(pieces[..at]), self)
+
+    spec before = self
+    @add(piece)
+    proof if is_unbroken {
+      chain_is_no_earlier(pieces, at)
+      follows_one_more(old self, pieces[..at], before, piece, self)
+    }
+  }
+}
 
 inline fn Timeline.add(edit self, piece: frames.Piece) {
+  claim if piece is not :chain(_) or (old self).lag() == 0 { follows(old self, [piece], self) }
+  claim has_moved(old self, piece.size(), self)
+
   if @has_mark_due() { @apply_marks() }
+  spec ready = self
   match piece {
     :frame(header) => @add_frames(Airtime { frames: 1, ticks: header.ticks })
     :chain(chain) => @add_frames(Airtime { frames: chain.frames, ticks: chain.ticks })
@@ -37,10 +75,27 @@ inline fn Timeline.add(edit self, piece: frames.Piece) {
   }
 
   @offset += piece.size()
+  proof if piece is not :chain(_) or ready.lag() == 0 {
+    follows_piece(old self, ready, piece, self)
+  }
 }
 
 inline fn Timeline.add_frames(edit self, airtime: Airtime) {
+  proved require airtime.frames > 0
+  claim every account: Account {
+    @reading(account) == (old self).reading(account).with_frames(airtime.plain())
+  }
+
+  claim @waiting() == (old self).waiting() and @offset == old @offset
+
   if @gap is not none { @close_gap(true) }
+  prove every ledger: plain.Ledger {
+    ledger.with_frames(@airtime.plain()).with_frames(airtime.plain())
+      == ledger.with_frames(@airtime.plain().plus(airtime.plain()))
+  } by {
+    frames_add_up(ledger, @airtime.plain(), airtime.plain())
+  }
+
   @has_frame = true
   @airtime.add(airtime)
 }
@@ -48,7 +103,14 @@ inline fn Timeline.add_frames(edit self, airtime: Airtime) {
 fn Timeline.has_mark_due(self) -> Bool { @marks.first() is some(mark) and mark.offset <= @offset }
 
 fn Timeline.apply_marks(edit self) {
+  claim has_same_outlook(old self, self) and has_moved(old self, 0, self) and not @has_mark_due()
+
+  spec var before = self
   while @has_mark_due() and @marks.pop_front() is some(mark) {
+    invariant has_same_outlook(old self, self)
+      and has_moved(old self, 0, self)
+      and identical(before, self)
+
     @offset += mark.size
     match mark.label {
       :title(title) => @emit(:label(title, mark.offset))
@@ -58,6 +120,9 @@ fn Timeline.apply_marks(edit self) {
         @emit(:notice(Notice { offset: mark.offset, kind: :label_missing }))
       }
     }
+
+    proof follows_mark(before, self)
+    spec before = self
   }
 }
 
@@ -66,6 +131,12 @@ fn Timeline.widen_gap(edit self, size: Size) {
 }
 
 fn Timeline.close_gap(edit self, is_before_frame: Bool) {
+  claim every account: Account {
+    @reading(account) == (old self).reading(account).without_gap(is_before_frame)
+  }
+
+  claim @waiting() == (old self).waiting() and @offset == old @offset
+
   Gap { offset, size } = @gap.take() else return
   is_lead_in = not @has_frame and is_before_frame and size <= max_lead_in
   kind: notices.Kind = if is_lead_in { :starts_mid_frame(size) } else { :no_valid_frame(size) }
@@ -73,10 +144,19 @@ fn Timeline.close_gap(edit self, is_before_frame: Bool) {
 }
 
 fn Timeline.emit(edit self, take event: Event) {
+  claim every account: Account {
+    @added_to(account) == entered((old self).added_to(account), [event])
+  }
+
+  claim identical(self, Timeline { ..old self, events: @events, airtime: @airtime })
+
   @flush_airtime()
   @events.push(event)
 }
 
 fn Timeline.flush_airtime(edit self) {
+  claim every account: Account { entered(account, @events) == (old self).added_to(account) }
+  claim identical(self, Timeline { ..old self, events: @events, airtime: Airtime {} })
+
   if @airtime.frames > 0 { @events.push(:frames(replace(edit @airtime, Airtime {}))) }
 }
