@@ -48,7 +48,11 @@ pub type Scanner {
 
 type State = searching | due_in(Size)
 
-pub fn Scanner.new() -> Scanner { Scanner {} }
+pub fn Scanner.new() -> Scanner {
+  claim result.is_searching()
+
+  Scanner {}
+}
 
 // Returns the piece that the unread input begins with, or none if it takes more input to tell.
 // `is_end` says that no more will come.

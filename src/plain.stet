@@ -77,6 +77,8 @@ pub spec fn Reading.without_gap(self, is_before_frame: Bool) -> Reading {
 }
 
 pub spec fn Reading.finish(self, cut_off: Notice?) -> Account {
+  opaque
+
   ended = @without_gap(false)
   if cut_off is some(notice) { ended.telling(notice).account } else { ended.account }
 }

@@ -120,13 +120,13 @@ fn preview(file: io.File, segment: Segment, tuning: Tuning) -> Preview? {
     if not scanner.take_events().any(event => event is :frames(_)) { return none }
   }
 
-  before = copy scanner
-  while scanner.position() < segment.end and scanner.event_count() < tuning.max_events {
-    size = read_chunk(file, scanner.position(), segment.end, edit buffer)
-    scanner.feed(buffer[..size])
+  var ahead = Preview.new(scanner)
+  while ahead.after.position() < segment.end and ahead.after.event_count() < tuning.max_events {
+    size = read_chunk(file, ahead.after.position(), segment.end, edit buffer)
+    ahead.feed(buffer[..size])
   }
 
-  Preview { before, after: scanner }
+  ahead
 }
 
 fn catch_up(edit timer: Timer, file: io.File, end: Size, tuning: Tuning) {

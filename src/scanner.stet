@@ -7,7 +7,7 @@ import ./frames
 import ./labels
 import ./ledger { Airtime, Title }
 import ./notices { Notice }
-import ./plain { Account, Part, Reading }
+import ./plain { Account, Later, Part, Reading }
 import ./shortcuts { Shortcut }
 
 // How many pieces the label scanner may be ahead by. About half are runs of audio.
@@ -24,65 +24,184 @@ pub type Scanner {
   cut_off_label: Notice? = none,
 }
 
-pub fn Scanner.new(offset: Size) -> Scanner { Scanner { timeline: Timeline { offset }, offset } }
+// The account that the scanner would end with, if these were all the remaining bytes. It keeps no
+// totals, so `earlier` is the account of the events that have been taken from it.
+pub spec fn Scanner.outlook(self, earlier: Account, later: [u8]) -> Account {
+  opaque
+
+  @outlook_from_offset(earlier, @unread + later)
+}
+
+// Whatever came earlier and whatever comes later, the second scanner ends with the account that the
+// first would if it were given this part before the rest.
+pub spec fn leads_to(before: Scanner, part: [u8], after: Scanner) -> Bool {
+  opaque
+
+  every ends: Ends {
+    after.outlook(ends.earlier, ends.later) == before.outlook(ends.earlier, part + ends.later)
+  }
+}
+
+pub spec data Ends { earlier: Account, later: List<u8> }
+
+// It hasn't been finished, and each byte so far is in a piece, in a mark or still unsettled.
+pub spec fn Scanner.is_open(self) -> Bool { @cut_off_label is none and @is_in_step(@offset) }
+
+pub fn Scanner.new(offset: Size) -> Scanner {
+  claim result.is_open() and result.fed_to() == offset
+
+  // From the start of a recording, its outlook is the plain reading.
+  claim if offset == 0 {
+    every later: Later {
+      result.outlook(Account {}, later.bytes) == plain.account_of(later.bytes)
+    }
+  }
+
+  scanner = Scanner { timeline: Timeline { offset }, offset }
+  proof if offset == 0 { starts_as_plain(scanner) }
+  scanner
+}
 
 // Where in the recording the next part has to begin.
-pub fn Scanner.position(self) -> Size { @offset + @unread.size }
+pub fn Scanner.position(self) -> Size {
+  claim result == @fed_to()
+
+  @offset + @unread.size
+}
+
+pub spec fn Scanner.fed_to(self) -> Int { @offset + @unread.size }
 
 pub fn Scanner.event_count(self) -> Size { @timeline.events.size }
 
 // Scans the next part of the recording.
 pub fn Scanner.feed(edit self, input: [u8]) {
+  proved require @is_open()
+  claim @is_open() and leads_to(old self, input, self)
+  claim @fed_to() == (old self).fed_to() + input.size
+
   var at: Size = 0
   if not @unread.is_empty() {
     earlier = @unread.size
     joined = concat([replace(edit @unread, []), input.first_items(labels.max_block_size)])
+    spec before = self
     used = @scan(joined, false)
+    proof scans_on(before, joined, used, self, input[joined.size - earlier..])
+    prove joined + input[joined.size - earlier..] == old @unread + input
     if used < earlier {
       // The block is still incomplete, so that was all of the input.
       @unread.extend(joined[used..])
+      proof unfold leads_to(old self, input, self)
       return
     }
 
     at = used - earlier
+    prove joined[used..] + input[joined.size - earlier..] == input[at..]
   }
 
+  prove is_as_good(old self, old @unread + input, self, input[at..], false)
   at += @scan(input[at..], false)
+  prove is_as_good(old self, old @unread + input, self, input[at..], false)
   @unread.extend(input[at..])
+  proof unfold leads_to(old self, input, self)
 }
 
-// Settles what's left, once the recording has ended.
-pub fn Scanner.finish(edit self) {
+// Settles what's left once the recording has ended, and returns the last events.
+pub fn Scanner.finish(take self) -> List<Event> {
+  proved require @is_open()
+  claim every ends: Ends {
+    if ends.later.is_empty() { entered(ends.earlier, result) == @outlook(ends.earlier, []) }
+  }
+
+  spec start = self
   rest = replace(edit @unread, [])
   _ = @scan(rest, true)
+  spec scanned = self
+  prove every ends: Ends {
+    if ends.later.is_empty() {
+      start.outlook(ends.earlier, []) == @account_with(ends.earlier, labels.Layers {})
+    }
+  }
+
   var found = List<frames.Piece>()
   @frame_scanner.finish(edit found)
   @timeline.add_all(found)
+  spec added = @timeline
   @timeline.apply_marks()
+  prove every account: Account {
+    @timeline.reading(account)
+      == scanned.timeline.outlook(scanned.setting(account, labels.Layers {}))
+  } by {
+    follows_there(scanned.setting(account, labels.Layers {}), scanned.timeline, found, added)
+    same_outlook_there(Setting { account, marks: [], parts: [] }, added, @timeline)
+  }
+
   @timeline.close_gap(false)
   if @cut_off_label.take() is some(notice) { @timeline.emit(:notice(notice)) }
+  prove every account: Account {
+    @timeline.added_to(account) == scanned.account_with(account, labels.Layers {})
+  }
+
+  @take_events()
 }
 
 // Returns the events since the last call.
 pub fn Scanner.take_events(edit self) -> List<Event> {
+  claim @is_open() == (old self).is_open() and @fed_to() == (old self).fed_to()
+  claim every account: Account {
+    entered(account, result) == (old self).timeline.added_to(account)
+  }
+
+  claim every ends: Ends {
+    @outlook(entered(ends.earlier, result), ends.later)
+      == (old self).outlook(ends.earlier, ends.later)
+  }
+
   @timeline.flush_airtime()
   replace(edit @timeline.events, [])
 }
 
-// Returns how many bytes it used. The rest is less than one label block.
+// Returns how many bytes it used.
 fn Scanner.scan(edit self, input: [u8], is_end: Bool) -> Size {
+  proved require @is_open()
+  claim 0 <= input.size - result < labels.max_block_size
+  claim if is_end { result == input.size } else { @is_open() }
+  claim @offset == old @offset + result and @unread == old @unread
+  claim is_as_good(old self, input, self, input[result..], is_end)
+
   var used: Size = 0, pieces = List<labels.Piece>(), finder = shortcuts.Finder.new(batch_size / 2)
   pieces.reserve(batch_size)
   while used < input.size {
     invariant pieces.is_empty() and finder.runs.is_empty() and finder.is_ready_for(input)
+    invariant used <= input.size and @offset == old @offset + used and @unread == old @unread
+    invariant @is_open() or (is_end and used == input.size)
+    invariant is_as_good(old self, input, self, input[used..], is_end)
 
     // The label scanner goes ahead, so that several runs can be hopped through together.
     var end = used
+    spec start = self
+    spec var before = @label_scanner
+    proof labels.none_come_first(before, input[used..], is_end)
     while pieces.size < batch_size and @label_scanner.next(input[end..], is_end) is some(piece) {
       invariant end == used + labels.size_of(pieces) and end <= input.size
       invariant finder.is_ready_for(input) and finder.runs == runs_in(input[used..], pieces)
+      invariant before == @label_scanner
+      invariant labels.come_first(start.label_scanner, input[used..], is_end, pieces, before)
+      invariant if pieces.is_empty() { before == start.label_scanner }
+      invariant every k in 0..pieces.size {
+        if pieces[k] is :cut_off(_) { k == pieces.size - 1 and is_end and end == input.size }
+      }
 
       proof runs_grow(input[used..], pieces, piece)
+      proof labels.comes_next(
+        start.label_scanner,
+        input[used..],
+        is_end,
+        pieces,
+        before,
+        piece,
+        @label_scanner,
+      )
+      spec before = @label_scanner
       size = piece.size()
       if piece is :audio(_) { finder.add_run(input, end, end + size) }
       pieces.push(piece)
@@ -91,7 +210,9 @@ fn Scanner.scan(edit self, input: [u8], is_end: Bool) -> Size {
 
     if pieces.is_empty() { break }
     finder.hop(input)
+    spec ahead = self
     @add_pieces(input[used..], pieces, finder.shortcuts)
+    proof scans_batch(start, input[used..], is_end, pieces, ahead, self)
     used = end
     pieces.clear()
     finder.clear()
@@ -102,19 +223,25 @@ fn Scanner.scan(edit self, input: [u8], is_end: Bool) -> Size {
 
 // The input begins with the pieces, and each that's audio has a shortcut.
 fn Scanner.add_pieces(edit self, input: [u8], pieces: [labels.Piece], by_run: [Shortcut]) {
-  proved require are_true_of(by_run, runs_in(input, pieces))
+  proved require @is_open() and are_true_of(by_run, runs_in(input, pieces))
+  proved require every k in 0..pieces.size - 1 { pieces[k] is not :cut_off(_) }
+  claim @is_open() or pieces.last() is some(:cut_off(_))
+  claim @offset == old @offset + labels.size_of(pieces)
+  claim @label_scanner == old @label_scanner and @unread == old @unread
+  claim has_added(old self, pieces, input, self, [], [])
 
   var rest = input, run = 0, found = List<frames.Piece>()
   for at, piece in pieces {
     invariant 0 <= run <= by_run.size and are_true_of(by_run[run..], runs_in(rest, pieces[at..]))
-    invariant found.is_empty()
+    invariant @is_open() or (at > 0 and pieces[at - 1] is :cut_off(_))
+    invariant @offset + labels.size_of(pieces[at..]) == old @offset + labels.size_of(pieces)
+    invariant has_added(old self, pieces, input, self, pieces[at..], rest)
 
+    spec before = self
     size = piece.size()
     match piece {
       :audio(_) => {
-        @frame_scanner.feed(rest[..size], by_run[run], edit found)
-        @timeline.add_all(found)
-        found.clear()
+        @add_run(rest[..size], by_run[run], edit found)
         run += 1
       }
       :label(block) => @mark(size, :title(block.title))
@@ -123,11 +250,45 @@ fn Scanner.add_pieces(edit self, input: [u8], pieces: [labels.Piece], by_run: [S
       :cut_off(_) => @cut_off_label = Notice { offset: @offset, kind: :ends_mid_label(size) }
     }
 
-    rest = rest[size..]
+    prove has_added_one(before, piece, rest, self)
     @offset += size
+    proof adds_one_more(old self, pieces, input, before, pieces[at..], rest, self)
+    rest = rest[size..]
+  }
+}
+
+// `found` is only scratch space.
+inline fn Scanner.add_run(
+  edit self,
+  run: [u8],
+  shortcut: Shortcut,
+  edit found: List<frames.Piece>,
+) {
+  proved require @is_open() and shortcut.is_true_of(run)
+  claim @is_in_step(@offset + run.size) and has_added_one(old self, :audio(run.size), run, self)
+
+  found.clear()
+  @frame_scanner.feed(run, shortcut, edit found)
+  @timeline.add_all(found)
+  prove every sides: Sides {
+    has_added_one_in(sides, old self, :audio(run.size), run, self)
+  } by {
+    layers = sides.later.behind(:audio(run.size), run, @offset)
+    strips_there(Later { bytes: sides.later.audio }, old @frame_scanner, run, found, @frame_scanner)
+    follows_there((old self).setting(sides.earlier, layers), old @timeline, found, @timeline)
   }
 }
 
 fn Scanner.mark(edit self, size: Size, take label: Label) {
+  spec added = Mark { offset: old @offset, size, label: old label }.exact()
+  proved require @is_open()
+  claim @is_in_step(@offset + size)
+  claim every sides: Sides {
+    @account_with(sides.earlier, sides.later)
+      == (old self).account_with(sides.earlier, sides.later.behind_mark(added))
+  }
+
   @timeline.marks.push_back(Mark { offset: @offset, size, label })
+  proof mark_waits((old self).timeline.waiting(), @timeline.offset, added)
+  prove @timeline.waiting() == (old self).timeline.waiting() + [added]
 }

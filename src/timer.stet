@@ -10,6 +10,7 @@ pub type Timer {
   pub readonly damage_count: Int = 0,
   notices: List<Notice> = [],
 }
+  claim @scanner.is_open()
 
 pub fn Timer.new() -> Timer { Timer {} }
 
@@ -18,31 +19,37 @@ pub fn Timer.position(self) -> Size { @scanner.position() }
 // Scans the next part of the recording.
 pub fn Timer.feed(edit self, input: [u8]) {
   @scanner.feed(input)
-  @enter_events()
+  @enter(@scanner.take_events())
 }
 
 // Another scanner, before and after it was fed a part of the recording.
-pub data Preview { before: Scanner, after: Scanner }
+pub type Preview { before: Scanner, pub readonly after: Scanner }
+  claim @after.is_open()
+
+pub fn Preview.new(take start: Scanner) -> Preview {
+  proved require start.is_open()
+
+  Preview { before: start, after: start }
+}
+
+pub fn Preview.feed(edit self, input: [u8]) { @after.feed(input) }
 
 // Skips over the previewed part if that scanner began it just as this one would, and otherwise does
 // nothing.
 pub fn Timer.adopt(edit self, take preview: Preview) {
   if preview.before != @scanner { return }
   @scanner = take preview.after
-  @enter_events()
+  @enter(@scanner.take_events())
 }
 
 // Settles what's left, once the recording has ended.
-pub fn Timer.finish(edit self) {
-  @scanner.finish()
-  @enter_events()
-}
+pub fn Timer.finish(edit self) { @enter(replace(edit @scanner, Scanner.new(0)).finish()) }
 
 // Returns the notices since the last call.
 pub fn Timer.take_notices(edit self) -> List<Notice> { replace(edit @notices, []) }
 
-fn Timer.enter_events(edit self) {
-  for event in @scanner.take_events() {
+fn Timer.enter(edit self, events: [scanner.Event]) {
+  for event in events {
     match event {
       :frames(airtime) => @ledger.add_frames(airtime)
       :label(title, offset) => @ledger.hear_label(title, offset)

@@ -76,9 +76,9 @@ test "a preview is adopted only if it began as the timer would have" {
     timer.feed(recording[..50])
     ahead.feed(recording[start..50])
     _ = ahead.take_events()
-    before = copy ahead
-    ahead.feed(recording[50..])
-    timer.adopt(Preview { before, after: ahead })
+    var preview = Preview.new(ahead)
+    preview.feed(recording[50..])
+    timer.adopt(preview)
     expect timer.position() == position
 
     timer.feed(recording[position..])

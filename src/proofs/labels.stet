@@ -18,7 +18,7 @@ spec fn Scanner.due_in(self) -> Int? {
 
 spec fn separate(bytes: [u8], offset: Int, due_in: Int?, last_block: [u8]) -> Layers {
   decreases (bytes.size, Int(due_in is not none))
-  claim if result.marks.first() is some(mark) { mark.offset >= offset }
+  claim result.is_from(offset)
 
   if bytes.size == 0 { return Layers {} }
   if (due_in is none or due_in == 0) and plain.block(bytes) is some(found) {
@@ -39,7 +39,9 @@ spec fn counted_down(due_in: Int?, size: Int) -> Int? { (try due_in) - size }
 
 spec fn Layers.behind_audio(self, run: [u8]) -> Layers { Layers { ..self, audio: run + @audio } }
 
-spec fn Layers.behind_mark(self, mark: Mark) -> Layers { Layers { ..self, marks: [mark] + @marks } }
+pub spec fn Layers.behind_mark(self, mark: Mark) -> Layers {
+  Layers { ..self, marks: [mark] + @marks }
+}
 
 spec fn Layers.behind_cut(self, offset: Int, size: Int) -> Layers {
   Layers { ..self, cut_off: @cut_off else plain.Notice { offset, kind: :ends_mid_label, size } }
@@ -126,6 +128,122 @@ pub proof fn comes_first(
     is_audio(input + later, size, offset, before.due_in(), before.last_block)
   } else {
     unfold separate(input + later, offset, before.due_in(), before.last_block)
+  }
+}
+
+pub spec fn Layers.behind_all(self, pieces: [Piece], input: [u8], offset: Int) -> Layers {
+  claim if @is_from(offset + size_of(pieces)) { result.is_from(offset) }
+
+  first = pieces.first() else return self
+  @behind_all(pieces[1..], input[min(first.size(), input.size)..], offset + first.size())
+    .behind(first, input, offset)
+}
+
+pub spec fn Layers.is_from(self, offset: Int) -> Bool {
+  @marks.is_empty() or @marks[0].offset >= offset
+}
+
+// Where some input begins, and the bytes after it.
+pub spec data Place { offset: Int, later: List<u8> }
+
+// The same as `comes_first` says, for several pieces.
+pub spec fn come_first(
+  before: Scanner,
+  input: [u8],
+  is_end: Bool,
+  pieces: [Piece],
+  after: Scanner,
+) -> Bool {
+  opaque
+
+  every place: Place {
+    if not is_end or place.later.is_empty() {
+      come_first_at(place.offset, place.later, before, input, pieces, after)
+    }
+  }
+}
+
+pub spec fn come_first_at(
+  offset: Int,
+  later: [u8],
+  before: Scanner,
+  input: [u8],
+  pieces: [Piece],
+  after: Scanner,
+) -> Bool {
+  size = size_of(pieces)
+  size <= input.size
+    and before.outlook(input + later, offset)
+      == after.outlook(input[size..] + later, offset + size).behind_all(pieces, input, offset)
+}
+
+pub proof fn come_first_in(
+  place: Place,
+  before: Scanner,
+  input: [u8],
+  is_end: Bool,
+  pieces: [Piece],
+  after: Scanner,
+) {
+  require come_first(before, input, is_end, pieces, after)
+    and (not is_end or place.later.is_empty())
+  claim come_first_at(place.offset, place.later, before, input, pieces, after)
+
+  unfold come_first(before, input, is_end, pieces, after)
+}
+
+pub proof fn none_come_first(scanner: Scanner, input: [u8], is_end: Bool) {
+  claim come_first(scanner, input, is_end, [], scanner)
+
+  unfold come_first(scanner, input, is_end, [], scanner)
+}
+
+pub proof fn comes_next(
+  start: Scanner,
+  input: [u8],
+  is_end: Bool,
+  pieces: [Piece],
+  before: Scanner,
+  piece: Piece,
+  after: Scanner,
+) {
+  spec size = size_of(pieces)
+
+  require come_first(start, input, is_end, pieces, before) and size <= input.size
+  require is_justified(before, input[size..], is_end, piece, after)
+
+  claim come_first(start, input, is_end, pieces + [piece], after)
+
+  prove every place: Place {
+    if not is_end or place.later.is_empty() {
+      come_first_at(place.offset, place.later, start, input, pieces + [piece], after)
+    }
+  } by {
+    come_first_in(place, start, input, is_end, pieces, before)
+    comes_first(before, input[size..], is_end, piece, after, place.later, place.offset + size)
+    end = size + piece.size()
+    goes_behind(
+      after.outlook(input[end..] + place.later, place.offset + end),
+      pieces,
+      piece,
+      input,
+      place.offset,
+    )
+  }
+
+  unfold come_first(start, input, is_end, pieces + [piece], after)
+}
+
+proof fn goes_behind(later: Layers, pieces: [Piece], piece: Piece, input: [u8], offset: Int) {
+  spec size = size_of(pieces)
+
+  require size <= input.size
+
+  claim later.behind_all(pieces + [piece], input, offset)
+    == later.behind(piece, input[size..], offset + size).behind_all(pieces, input, offset)
+
+  if pieces.first() is some(first) {
+    goes_behind(later, pieces[1..], piece, input[first.size()..], offset + first.size())
   }
 }
 

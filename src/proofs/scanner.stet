@@ -2,6 +2,212 @@
 
 part of scanner
 
+// The timeline and the frame scanner's unsettled audio reach to that offset, and no mark is past
+// it.
+spec fn Scanner.is_in_step(self, offset: Int) -> Bool {
+  @timeline.end() + @frame_scanner.unsettled() == offset
+    and @timeline.lag() <= @frame_scanner.unsettled()
+}
+
+spec fn Scanner.outlook_from_offset(self, earlier: Account, bytes: [u8]) -> Account {
+  @account_with(earlier, @label_scanner.outlook(bytes, @offset))
+}
+
+spec fn Scanner.account_with(self, earlier: Account, later: labels.Layers) -> Account {
+  cut_off = if @cut_off_label is some(notice) { some(notice.plain()) } else { none }
+  @timeline.outlook(@setting(earlier, later)).finish(later.cut_off else cut_off)
+}
+
+spec fn Scanner.setting(self, account: Account, later: labels.Layers) -> Setting {
+  Setting { account, marks: later.marks, parts: @frame_scanner.outlook(later.audio) }
+}
+
+pub proof fn leads_there(ends: Ends, before: Scanner, part: [u8], after: Scanner) {
+  require leads_to(before, part, after)
+  claim after.outlook(ends.earlier, ends.later) == before.outlook(ends.earlier, part + ends.later)
+
+  unfold leads_to(before, part, after)
+}
+
+proof fn starts_as_plain(scanner: Scanner) {
+  require scanner.label_scanner.is_searching() and scanner.offset == 0 and scanner.unread.is_empty()
+  require scanner.frame_scanner == frames.Scanner.new()
+  require scanner.timeline.reading(Account {}) == Reading {}
+    and scanner.timeline.waiting().is_empty()
+  require scanner.cut_off_label is none
+  claim every later: Later {
+    scanner.outlook(Account {}, later.bytes) == plain.account_of(later.bytes)
+  } by {
+    layers = scanner.label_scanner.outlook(later.bytes, 0)
+    labels.outlook_is_plain(scanner.label_scanner, later.bytes, 0)
+    repeats_change_nothing(
+      Reading {},
+      layers.marks,
+      plain.separate(later.bytes, 0, none).marks,
+      plain.divide(layers.audio, false),
+      none,
+    )
+  }
+}
+
+// The second scanner, with the rest still to scan, ends as the first does with all of the input.
+spec fn is_as_good(before: Scanner, input: [u8], after: Scanner, rest: [u8], is_end: Bool) -> Bool {
+  every ends: Ends {
+    if not is_end or ends.later.is_empty() { is_as_good_in(ends, before, input, after, rest) }
+  }
+}
+
+spec fn is_as_good_in(
+  ends: Ends,
+  before: Scanner,
+  input: [u8],
+  after: Scanner,
+  rest: [u8],
+) -> Bool {
+  after.outlook_from_offset(ends.earlier, rest + ends.later)
+    == before.outlook_from_offset(ends.earlier, input + ends.later)
+}
+
+proof fn is_as_good_there(ends: Ends, before: Scanner, input: [u8], after: Scanner, rest: [u8]) {
+  require is_as_good(before, input, after, rest, false)
+  claim is_as_good_in(ends, before, input, after, rest)
+}
+
+proof fn scans_on(before: Scanner, input: [u8], used: Size, after: Scanner, more: [u8]) {
+  require used <= input.size and is_as_good(before, input, after, input[used..], false)
+  claim is_as_good(before, input + more, after, input[used..] + more, false)
+
+  prove every ends: Ends {
+    is_as_good_in(ends, before, input + more, after, input[used..] + more)
+  } by {
+    is_as_good_there(Ends { ..ends, later: more + ends.later }, before, input, after, input[used..])
+  }
+}
+
+proof fn scans_batch(
+  before: Scanner,
+  input: [u8],
+  is_end: Bool,
+  pieces: [labels.Piece],
+  ahead: Scanner,
+  after: Scanner,
+) {
+  spec size = labels.size_of(pieces)
+
+  require identical(ahead, Scanner { ..before, label_scanner: after.label_scanner })
+  require labels.come_first(before.label_scanner, input, is_end, pieces, after.label_scanner)
+  require size <= input.size and after.offset == before.offset + size
+  require has_added(ahead, pieces, input, after, [], [])
+
+  claim is_as_good(before, input, after, input[size..], is_end)
+
+  prove every ends: Ends {
+    if not is_end or ends.later.is_empty() {
+      is_as_good_in(ends, before, input, after, input[size..])
+    }
+  } by {
+    place = labels.Place { offset: before.offset, later: ends.later }
+    labels.come_first_in(place, before.label_scanner, input, is_end, pieces, after.label_scanner)
+    later = after.label_scanner.outlook(input[size..] + ends.later, after.offset)
+    has_added_there(Sides { earlier: ends.earlier, later }, ahead, pieces, input, after)
+  }
+}
+
+// These are Ends whose later bytes have been through the label scanner.
+spec data Sides { earlier: Account, later: labels.Layers }
+
+// The second scanner, with some pieces left to add, ends as the first does with all of them.
+spec fn has_added(
+  before: Scanner,
+  pieces: [labels.Piece],
+  input: [u8],
+  after: Scanner,
+  left: [labels.Piece],
+  rest: [u8],
+) -> Bool {
+  every sides: Sides {
+    has_added_in(sides, before, pieces, input, after, left, rest)
+  }
+}
+
+spec fn has_added_in(
+  sides: Sides,
+  before: Scanner,
+  pieces: [labels.Piece],
+  input: [u8],
+  after: Scanner,
+  left: [labels.Piece],
+  rest: [u8],
+) -> Bool {
+  if sides.later.is_from(before.offset + labels.size_of(pieces)) {
+    after.account_with(sides.earlier, sides.later.behind_all(left, rest, after.offset))
+      == before.account_with(sides.earlier, sides.later.behind_all(pieces, input, before.offset))
+  }
+}
+
+proof fn has_added_there(
+  sides: Sides,
+  before: Scanner,
+  pieces: [labels.Piece],
+  input: [u8],
+  after: Scanner,
+) {
+  require has_added(before, pieces, input, after, [], [])
+  claim has_added_in(sides, before, pieces, input, after, [], [])
+}
+
+spec fn has_added_one(before: Scanner, piece: labels.Piece, input: [u8], after: Scanner) -> Bool {
+  every sides: Sides { has_added_one_in(sides, before, piece, input, after) }
+}
+
+spec fn has_added_one_in(
+  sides: Sides,
+  before: Scanner,
+  piece: labels.Piece,
+  input: [u8],
+  after: Scanner,
+) -> Bool {
+  if sides.later.is_from(before.offset + piece.size()) {
+    after.account_with(sides.earlier, sides.later)
+      == before.account_with(sides.earlier, sides.later.behind(piece, input, before.offset))
+  }
+}
+
+proof fn has_added_one_there(
+  sides: Sides,
+  before: Scanner,
+  piece: labels.Piece,
+  input: [u8],
+  after: Scanner,
+) {
+  require has_added_one(before, piece, input, after)
+  claim has_added_one_in(sides, before, piece, input, after)
+}
+
+proof fn adds_one_more(
+  start: Scanner,
+  pieces: [labels.Piece],
+  input: [u8],
+  before: Scanner,
+  left: [labels.Piece],
+  rest: [u8],
+  after: Scanner,
+) {
+  require left.size > 0 and has_added(start, pieces, input, before, left, rest)
+  require has_added_one(before, left[0], rest, after)
+    and after.offset == before.offset + left[0].size()
+  require before.offset + labels.size_of(left) == start.offset + labels.size_of(pieces)
+  claim has_added(start, pieces, input, after, left[1..], rest[min(left[0].size(), rest.size)..])
+
+  remaining = rest[min(left[0].size(), rest.size)..]
+  prove every sides: Sides {
+    has_added_in(sides, start, pieces, input, after, left[1..], remaining)
+  } by {
+    later = sides.later.behind_all(left[1..], remaining, after.offset)
+    has_added_one_there(Sides { ..sides, later }, before, left[0], rest, after)
+  }
+}
+
 // The bytes of each piece that's audio.
 spec fn runs_in(input: [u8], pieces: [labels.Piece]) -> [List<u8>] {
   first = pieces.first() else return []
@@ -24,4 +230,18 @@ proof fn runs_grow(input: [u8], pieces: [labels.Piece], piece: labels.Piece) {
       + if piece is :audio(size) { [input[start..start + size]] } else { [] }
 
   if pieces.first() is some(first) { runs_grow(input[first.size()..], pieces[1..], piece) }
+}
+
+proof fn strips_there(
+  later: Later,
+  before: frames.Scanner,
+  run: [u8],
+  pieces: [frames.Piece],
+  after: frames.Scanner,
+) {
+  require every each: Later {
+    frames.strip_all(pieces, before.outlook(run + each.bytes)) == after.outlook(each.bytes)
+  }
+
+  claim frames.strip_all(pieces, before.outlook(run + later.bytes)) == after.outlook(later.bytes)
 }

@@ -68,6 +68,15 @@ proof fn lag_shrinks(marks: [labels.Mark], offset: Int, later: Int) {
   }
 }
 
+proof fn mark_waits(marks: [labels.Mark], offset: Int, mark: labels.Mark) {
+  require mark.size >= 0
+  claim size_of_marks(marks + [mark]) == size_of_marks(marks) + mark.size
+  claim lag_of(marks + [mark], offset)
+    == max(lag_of(marks, offset), mark.offset - offset - size_of_marks(marks))
+
+  if marks.first() is some(first) { mark_waits(marks[1..], offset + max(first.size, 0), mark) }
+}
+
 // This is Reading.follow, for marks among which the repeats are known.
 spec fn follow(reading: Reading, marks: [labels.Mark], parts: [Part]) -> Reading {
   decreases marks.size + parts.size
@@ -92,6 +101,39 @@ spec fn with_mark(reading: Reading, mark: labels.Mark) -> Reading {
   }
 }
 
+// The ledger never hears of a repeat, and this is why it needn't: that title is on already.
+proof fn repeats_change_nothing(
+  reading: Reading,
+  marks: [labels.Mark],
+  in_full: [plain.Mark],
+  parts: [Part],
+  title: List<u8>?,
+) {
+  spec ledger = reading.account.ledger
+
+  require labels.abbreviates(marks, in_full, title)
+  require title is none or (title == ledger.title and not ledger.is_label_lost)
+  decreases marks.size + parts.size
+
+  claim follow(reading, marks, parts) == reading.follow(in_full, parts)
+
+  if is_due(marks, reading.offset) {
+    prove with_mark(reading, marks[0]) == reading.with_mark(in_full[0])
+    repeats_change_nothing(
+      reading.with_mark(in_full[0]),
+      marks[1..],
+      in_full[1..],
+      parts,
+      in_full[0].title,
+    )
+    return
+  }
+
+  if parts.size > 0 {
+    repeats_change_nothing(reading.with_part(parts[0]), marks, in_full, parts[1..], title)
+  }
+}
+
 // What came before a timeline's events, and the marks and the parts that it hasn't been given yet.
 spec data Setting { account: Account, marks: List<labels.Mark>, parts: List<Part> }
 
@@ -101,6 +143,11 @@ spec fn Timeline.outlook(self, setting: Setting) -> Reading {
 
 spec fn has_same_outlook(before: Timeline, after: Timeline) -> Bool {
   every setting: Setting { after.outlook(setting) == before.outlook(setting) }
+}
+
+proof fn same_outlook_there(setting: Setting, before: Timeline, after: Timeline) {
+  require has_same_outlook(before, after)
+  claim after.outlook(setting) == before.outlook(setting)
 }
 
 // Adding the pieces did just what the parts that they stand for would have.
