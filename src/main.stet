@@ -20,16 +20,16 @@ Options is cli.Cli { file as "FILE", csv as "--csv" }
 
 fn main() -> u8 {
   options = cli.read<Options>("playtime") catch e { return cli.report(e) }
-  timer = recording.time(options.file?.path()) catch e {
+  found = recording.time(options.file?.path()) catch e {
     return io.report(exit_unreadable, "playtime: {e}")
   }
 
   io.with_stdout(add => match options.csv {
-    some(sheet) => report.write_spreadsheet(timer.ledger, sheet, add)
-    none => report.write_text(timer.ledger, timer.damage_count, add)
+    some(sheet) => report.write_spreadsheet(found.ledger, sheet, add)
+    none => report.write_text(found.ledger, found.damage_count, add)
   }) catch e {
     return io.report(exit_output_lost, "playtime: the report is incomplete: {e}")
   }
 
-  if timer.damage_count > 0 { exit_damaged } else { 0 }
+  if found.damage_count > 0 { exit_damaged } else { 0 }
 }

@@ -7,6 +7,8 @@
 import cores
 import io
 import system
+import ./findings { Findings }
+import ./notices { Notice }
 import ./scanner { Scanner }
 import ./timer { Preview, Timer }
 
@@ -26,16 +28,16 @@ pub data Tuning {
 }
 
 // Reads standard input if there's no path.
-pub fn time(path: Path?) -> Timer {
+pub fn time(path: Path?) -> Findings {
   opened: io.File? = if path is some(name) { io.open(name) } else { io.open_stdin() }
-  var timer = match take opened {
+  timer = match take opened {
     some(file) => read_file(file, Tuning {})
     none => read_stdin()
   }
 
-  timer.finish()
-  print_notices(edit timer)
-  timer
+  var found = timer.finish()
+  print_notices(found.take_notices())
+  found
 }
 
 fn read_file(take file: io.File, tuning: Tuning) -> Timer {
@@ -52,7 +54,7 @@ fn read_in_order(take reader: io.Reader) -> Timer {
   while reader.fill(1) > 0 {
     timer.feed(reader.buffered())
     reader.skip(reader.buffered().size)
-    print_notices(edit timer)
+    print_notices(timer.take_notices())
   }
 
   timer
@@ -71,7 +73,7 @@ fn read_stdin() -> Timer {
       :malformed => fail stdin_error(:other)
     }
 
-    print_notices(edit timer)
+    print_notices(timer.take_notices())
   }
 }
 
@@ -130,12 +132,12 @@ fn preview(file: io.File, segment: Segment, tuning: Tuning) -> Preview? {
 }
 
 fn catch_up(edit timer: Timer, file: io.File, end: Size, tuning: Tuning) {
-  print_notices(edit timer)
+  print_notices(timer.take_notices())
   var buffer = List.filled(min(tuning.chunk_size, end - timer.position()), u8(0))
   while timer.position() < end {
     size = read_chunk(file, timer.position(), end, edit buffer)
     timer.feed(buffer[..size])
-    print_notices(edit timer)
+    print_notices(timer.take_notices())
   }
 }
 
@@ -146,8 +148,7 @@ fn read_chunk(file: io.File, at: Size, end: Size, edit buffer: [u8]) -> Size {
   size
 }
 
-fn print_notices(edit timer: Timer) {
-  found = timer.take_notices()
+fn print_notices(found: [Notice]) {
   if found.is_empty() { return }
   io.print_error(found.map(notice => "playtime: {notice.message()}").join("\n"))
 }

@@ -21,13 +21,12 @@ fn sound_broadcast() -> List<u8> { station.stream(station.frames(80, 20), 50, ["
 // All that a user is told: the plays, the other two sums, the signs of damage and the notices.
 fn outcome(scan: fn() -> Timer fails io.Error) -> (List<Play>, Airtime, Airtime, Int, Text) {
   earlier_writes = Stderr.write.calls.size
-  var timer = scan()
-  timer.finish()
-  print_notices(edit timer)
+  var found = scan().finish()
+  print_notices(found.take_notices())
 
   // These include any writes that a simulation made to fail.
   printed = Stderr.write.calls[earlier_writes..].map(call => call.args.bytes).join([]).utf8_lossy()
-  (timer.ledger.plays, timer.ledger.unattributed, timer.ledger.total, timer.damage_count, printed)
+  (found.ledger.plays, found.ledger.unattributed, found.ledger.total, found.damage_count, printed)
 }
 
 test "several cores find what one pass finds, however the file is divided" (seed: Int) {
@@ -86,7 +85,7 @@ test "each preview of a sound recording is adopted" {
     expect timer.position() == segment.end
   }
 
-  expect timer.ledger.total.frames == 80
+  expect timer.findings.ledger.total.frames == 80
 }
 
 test "a preview stops once it has too many events" {
@@ -97,7 +96,7 @@ test "a preview stops once it has too many events" {
 
 test "a file that grows is read to its first size, and one that shrinks is refused" {
   file = file_of(station.frames(80, 20))
-  expect read_on_all_cores(file, 1000, small).ledger.total.frames == 50
+  expect read_on_all_cores(file, 1000, small).findings.ledger.total.frames == 50
   expect read_on_all_cores(file, 1601, small) fails io.Error { reason: :busy, .. }
 }
 

@@ -108,18 +108,16 @@ pub fn Scanner.feed(edit self, input: [u8]) {
 // Settles what's left once the recording has ended, and returns the last events.
 pub fn Scanner.finish(take self) -> List<Event> {
   proved require @is_open()
-  claim every ends: Ends {
-    if ends.later.is_empty() { entered(ends.earlier, result) == @outlook(ends.earlier, []) }
-  }
+  claim every earlier: Account { entered(earlier, result) == @outlook(earlier, []) }
 
   spec start = self
   rest = replace(edit @unread, [])
   _ = @scan(rest, true)
   spec scanned = self
-  prove every ends: Ends {
-    if ends.later.is_empty() {
-      start.outlook(ends.earlier, []) == @account_with(ends.earlier, labels.Layers {})
-    }
+  prove every earlier: Account {
+    start.outlook(earlier, []) == @account_with(earlier, labels.Layers {})
+  } by {
+    is_as_good_there(Ends { earlier, later: [] }, start, rest, self, [], true)
   }
 
   var found = List<frames.Piece>()
@@ -151,9 +149,10 @@ pub fn Scanner.take_events(edit self) -> List<Event> {
     entered(account, result) == (old self).timeline.added_to(account)
   }
 
-  claim every ends: Ends {
-    @outlook(entered(ends.earlier, result), ends.later)
-      == (old self).outlook(ends.earlier, ends.later)
+  claim every earlier: Account {
+    every later: Later {
+      @outlook(entered(earlier, result), later.bytes) == (old self).outlook(earlier, later.bytes)
+    }
   }
 
   @timeline.flush_airtime()

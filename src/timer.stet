@@ -1,63 +1,126 @@
 // Scans a recording, and enters what it finds in the ledger.
 
-import ./ledger { Ledger }
+import ./findings { Findings }
 import ./notices { Notice }
-import ./scanner { Scanner }
+import ./plain { Account, Later }
+import ./scanner { Ends, Scanner, leads_there, leads_to }
 
 pub type Timer {
   scanner: Scanner = Scanner.new(0),
-  pub readonly ledger: Ledger = Ledger.new(),
-  pub readonly damage_count: Int = 0,
-  notices: List<Notice> = [],
+  pub readonly findings: Findings = Findings.new(),
+  pub readonly fed: ProofOnly<List<u8>> = proof_only([]),  // With the parts that it has adopted.
 }
-  claim @scanner.is_open()
+  // However the recording goes on, the timer will end with the plain reading's account of it.
+  claim is_on_course(@scanner, @findings.account(), @fed)
+  claim @scanner.is_open() and @scanner.fed_to() == @fed.size
 
-pub fn Timer.new() -> Timer { Timer {} }
+spec fn is_on_course(source: Scanner, so_far: Account, fed: [u8]) -> Bool {
+  every later: Later {
+    source.outlook(so_far, later.bytes) == plain.account_of(fed + later.bytes)
+  }
+}
 
-pub fn Timer.position(self) -> Size { @scanner.position() }
+pub fn Timer.new() -> Timer {
+  claim result.fed.is_empty()
+
+  Timer {}
+}
+
+pub fn Timer.position(self) -> Size {
+  claim result == @fed.size
+
+  @scanner.position()
+}
 
 // Scans the next part of the recording.
 pub fn Timer.feed(edit self, input: [u8]) {
+  claim @fed == old @fed + input
+
   @scanner.feed(input)
-  @enter(@scanner.take_events())
+  proof stays_on_course(old @scanner, @findings.account(), @fed, input, @scanner)
+  @fed = proof_only(@fed + input)
+  enter_events(edit @scanner, edit @findings)
 }
 
 // Another scanner, before and after it was fed a part of the recording.
-pub type Preview { before: Scanner, pub readonly after: Scanner }
-  claim @after.is_open()
+pub type Preview {
+  pub readonly before: Scanner,
+  pub readonly after: Scanner,
+  pub readonly part: ProofOnly<List<u8>> = proof_only([]),
+}
+  claim leads_to(@before, @part, @after)
+  claim @after.is_open() and @after.fed_to() == @before.fed_to() + @part.size
 
 pub fn Preview.new(take start: Scanner) -> Preview {
   proved require start.is_open()
+  claim result.before == start and result.part.is_empty()
 
   Preview { before: start, after: start }
 }
 
-pub fn Preview.feed(edit self, input: [u8]) { @after.feed(input) }
+pub fn Preview.feed(edit self, input: [u8]) {
+  claim identical(@before, old @before) and @part == old @part + input
+
+  @after.feed(input)
+  proof scanner.leads_on(@before, @part, old @after, input, @after)
+  @part = proof_only(@part + input)
+}
 
 // Skips over the previewed part if that scanner began it just as this one would, and otherwise does
 // nothing.
 pub fn Timer.adopt(edit self, take preview: Preview) {
+  // Either way the timer stays on course, so it ends as one pass over the same bytes would.
+  claim @fed == if preview.before == old @scanner { old @fed + preview.part } else { old @fed }
+
   if preview.before != @scanner { return }
+  proof scanner.leads_from_an_equal(@scanner, preview.before, preview.part, preview.after)
+  proof stays_on_course(@scanner, @findings.account(), @fed, preview.part, preview.after)
+  @fed = proof_only(@fed + preview.part)
   @scanner = take preview.after
-  @enter(@scanner.take_events())
+  enter_events(edit @scanner, edit @findings)
 }
 
 // Settles what's left, once the recording has ended.
-pub fn Timer.finish(edit self) { @enter(replace(edit @scanner, Scanner.new(0)).finish()) }
+pub fn Timer.finish(take self) -> Findings {
+  // The plays, the sums and the notices are exactly those of the plain reading.
+  claim result.account() == plain.account_of(@fed)
+
+  proof is_on_course_for(Later { bytes: [] }, @scanner, @findings.account(), @fed)
+  var found = take @findings
+  found.enter((take @scanner).finish())
+  found
+}
 
 // Returns the notices since the last call.
-pub fn Timer.take_notices(edit self) -> List<Notice> { replace(edit @notices, []) }
+pub fn Timer.take_notices(edit self) -> List<Notice> {
+  claim @fed == old @fed and result == old @findings.notices
 
-fn Timer.enter(edit self, events: [scanner.Event]) {
-  for event in events {
-    match event {
-      :frames(airtime) => @ledger.add_frames(airtime)
-      :label(title, offset) => @ledger.hear_label(title, offset)
-      :label_lost => @ledger.lose_label()
-      :notice(notice) => {
-        @damage_count += Int(notice.is_damage())
-        @notices.push(notice)
-      }
-    }
+  @findings.take_notices()
+}
+
+fn enter_events(edit source: Scanner, edit found: Findings) {
+  claim source.is_open() == (old source).is_open() and source.fed_to() == (old source).fed_to()
+  claim every later: Later {
+    source.outlook(found.account(), later.bytes)
+      == (old source).outlook((old found).account(), later.bytes)
+  }
+
+  found.enter(source.take_events())
+}
+
+proof fn is_on_course_for(later: Later, source: Scanner, so_far: Account, fed: [u8]) {
+  require is_on_course(source, so_far, fed)
+  claim source.outlook(so_far, later.bytes) == plain.account_of(fed + later.bytes)
+}
+
+proof fn stays_on_course(before: Scanner, so_far: Account, fed: [u8], part: [u8], after: Scanner) {
+  require is_on_course(before, so_far, fed) and leads_to(before, part, after)
+  claim is_on_course(after, so_far, fed + part)
+
+  prove every later: Later {
+    after.outlook(so_far, later.bytes) == plain.account_of(fed + part + later.bytes)
+  } by {
+    leads_there(Ends { earlier: so_far, later: later.bytes }, before, part, after)
+    is_on_course_for(Later { bytes: part + later.bytes }, before, so_far, fed)
   }
 }

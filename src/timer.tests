@@ -4,21 +4,20 @@ import ./model
 import ./station { frame, stream }
 
 // Passes the recording in chunks, as a reader would.
-fn time(recording: [u8], chunk_size: Int) -> Timer {
+fn time(recording: [u8], chunk_size: Int) -> Findings {
   var timer = Timer.new()
   for chunk in recording.chunks(chunk_size) { timer.feed(chunk) }
   timer.finish()
-  timer
 }
 
 // Shows each play as TITLE@OFFSET FRAMES, then the unattributed frames, and then each notice.
 fn outcome(recording: [u8]) -> Text {
-  timer = time(recording, 7)
-  var parts = timer.ledger.plays.map(
+  found = time(recording, 7)
+  var parts = found.ledger.plays.map(
     play => "{play.title.utf8_lossy()}@{play.label_offset} {play.airtime.frames}"
   )
-  parts.push("nobody {timer.ledger.unattributed.frames}")
-  for notice in timer.notices { parts.push("{notice.kind}@{notice.offset}") }
+  parts.push("nobody {found.ledger.unattributed.frames}")
+  for notice in found.notices { parts.push("{notice.kind}@{notice.offset}") }
   parts.join(", ")
 }
 
@@ -82,24 +81,24 @@ test "a preview is adopted only if it began as the timer would have" {
     expect timer.position() == position
 
     timer.feed(recording[position..])
-    expect timer.ledger.total.frames == 3
+    expect timer.findings.ledger.total.frames == 3
   }
 }
 
-fn as_model_outcome(timer: Timer) -> model.Outcome {
+fn as_model_outcome(found: Findings) -> model.Outcome {
   var result = model.Outcome {
-    plays: timer.ledger.plays.map(play => model.Play {
+    plays: found.ledger.plays.map(play => model.Play {
       title: play.title,
       label_offset: play.label_offset,
       start: Int(play.start),
       frames: play.airtime.frames,
       ticks: Int(play.airtime.ticks),
     }),
-    unattributed_ticks: Int(timer.ledger.unattributed.ticks),
-    total_ticks: Int(timer.ledger.total.ticks),
+    unattributed_ticks: Int(found.ledger.unattributed.ticks),
+    total_ticks: Int(found.ledger.total.ticks),
   }
 
-  for notice in timer.notices {
+  for notice in found.notices {
     match notice.kind {
       :starts_mid_frame(size) | :ends_mid_frame(size) | :no_valid_frame(size) =>
         result.skipped.push((notice.offset, size))
@@ -149,6 +148,6 @@ test "so are those with the largest frame, title and interval, and an interval t
 test "a shortcut that begins in a frame's sound isn't taken" {
   // The second run begins inside this frame, with 100 false ones that end where it does.
   outer = concat([station.header(3000), List.filled(1994, u8(0)), station.frames(100, 10)])
-  timer = time(stream(concat([frame(10), outer, station.frames(200, 10)]), 2000, ["A"]), 1 << 16)
-  expect timer.ledger.total.frames == 202
+  found = time(stream(concat([frame(10), outer, station.frames(200, 10)]), 2000, ["A"]), 1 << 16)
+  expect found.ledger.total.frames == 202
 }

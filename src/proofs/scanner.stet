@@ -29,6 +29,37 @@ pub proof fn leads_there(ends: Ends, before: Scanner, part: [u8], after: Scanner
   unfold leads_to(before, part, after)
 }
 
+pub proof fn leads_on(start: Scanner, part: [u8], before: Scanner, more: [u8], after: Scanner) {
+  require leads_to(start, part, before) and leads_to(before, more, after)
+  claim leads_to(start, part + more, after)
+
+  prove every ends: Ends {
+    after.outlook(ends.earlier, ends.later) == start.outlook(ends.earlier, part + more + ends.later)
+  } by {
+    leads_there(ends, before, more, after)
+    leads_there(Ends { ..ends, later: more + ends.later }, start, part, before)
+  }
+
+  unfold leads_to(start, part + more, after)
+}
+
+// Equal scanners may lay out their waiting marks differently, which the outlook doesn't see.
+pub proof fn leads_from_an_equal(equal: Scanner, before: Scanner, part: [u8], after: Scanner) {
+  require before == equal and leads_to(before, part, after)
+  claim leads_to(equal, part, after)
+
+  prove before.timeline.waiting() == equal.timeline.waiting()
+  prove every ends: Ends {
+    after.outlook(ends.earlier, ends.later) == equal.outlook(ends.earlier, part + ends.later)
+  } by {
+    leads_there(ends, before, part, after)
+    unfold before.outlook(ends.earlier, part + ends.later)
+    unfold equal.outlook(ends.earlier, part + ends.later)
+  }
+
+  unfold leads_to(equal, part, after)
+}
+
 proof fn starts_as_plain(scanner: Scanner) {
   require scanner.label_scanner.is_searching() and scanner.offset == 0 and scanner.unread.is_empty()
   require scanner.frame_scanner == frames.Scanner.new()
@@ -68,8 +99,15 @@ spec fn is_as_good_in(
     == before.outlook_from_offset(ends.earlier, input + ends.later)
 }
 
-proof fn is_as_good_there(ends: Ends, before: Scanner, input: [u8], after: Scanner, rest: [u8]) {
-  require is_as_good(before, input, after, rest, false)
+proof fn is_as_good_there(
+  ends: Ends,
+  before: Scanner,
+  input: [u8],
+  after: Scanner,
+  rest: [u8],
+  is_end: Bool,
+) {
+  require is_as_good(before, input, after, rest, is_end) and (not is_end or ends.later.is_empty())
   claim is_as_good_in(ends, before, input, after, rest)
 }
 
@@ -80,7 +118,14 @@ proof fn scans_on(before: Scanner, input: [u8], used: Size, after: Scanner, more
   prove every ends: Ends {
     is_as_good_in(ends, before, input + more, after, input[used..] + more)
   } by {
-    is_as_good_there(Ends { ..ends, later: more + ends.later }, before, input, after, input[used..])
+    is_as_good_there(
+      Ends { ..ends, later: more + ends.later },
+      before,
+      input,
+      after,
+      input[used..],
+      false,
+    )
   }
 }
 
