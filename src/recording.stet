@@ -9,6 +9,7 @@ import io
 import system
 import ./findings { Findings }
 import ./notices { Notice }
+import ./plain
 import ./scanner { Scanner }
 import ./timer { Preview, Timer }
 
@@ -29,6 +30,14 @@ pub data Tuning {
 
 // Reads standard input if there's no path.
 pub fn time(path: Path?) -> Findings {
+  // If nothing changes a file meanwhile, what's found is the plain reading's account of all of it.
+  claim never uses files except [files.read]
+  claim every contents: List<u8> {
+    if succeeds and path is some(name) and io.holds(name.display(), contents) {
+      result.account() == plain.account_of(contents)
+    }
+  }
+
   opened: io.File? = if path is some(name) { io.open(name) } else { io.open_stdin() }
   timer = match take opened {
     some(file) => read_file(file, Tuning {})
@@ -40,18 +49,41 @@ pub fn time(path: Path?) -> Findings {
   found
 }
 
+// If nothing has changed the file, it has these bytes at that offset.
+spec fn is_in_file(name: Str, bytes: [u8], offset: Int) -> Bool {
+  every contents: List<u8> {
+    if io.holds(name, contents) { bytes.is_empty() or appears_at(contents, bytes, offset) }
+  }
+}
+
 fn read_file(take file: io.File, tuning: Tuning) -> Timer {
+  spec name = (old file).name
+  claim every contents: List<u8> {
+    if succeeds and io.holds(name, contents) { result.fed == contents }
+  }
+
   stat = file.stat()
   if stat.kind is :file and stat.size > 2 * tuning.min_segment_chunks * tuning.chunk_size {
-    read_on_all_cores(file, stat.size, tuning)
+    read_on_all_cores(file, file.size(), tuning)
   } else {
     read_in_order(file.into_reader())
   }
 }
 
 fn read_in_order(take reader: io.Reader) -> Timer {
+  spec name = (old reader).name
+  proved require reader.position() == 0 and reader.end == system.no_limit
+  claim every contents: List<u8> {
+    if succeeds and io.holds(name, contents) { result.fed == contents }
+  }
+
   var timer = Timer.new()
   while reader.fill(1) > 0 {
+    invariant reader.name == name
+      and reader.end == system.no_limit
+      and timer.fed.size == reader.position()
+    invariant is_in_file(name, timer.fed, 0)
+
     timer.feed(reader.buffered())
     reader.skip(reader.buffered().size)
     print_notices(timer.take_notices())
@@ -82,6 +114,10 @@ fn stdin_error(reason: system.FsError) -> io.Error { io.Error { path: "standard 
 type Segment { start: Size, end: Size }
 
 fn read_on_all_cores(file: io.File, size: Size, tuning: Tuning) -> Timer {
+  claim if succeeds {
+    is_in_file(file.name, result.fed, 0) and result.fed.size == size
+  }
+
   core_count = cores.count()
   (whole, _) = cores.fold_stream(
     Segment { start: 0, end: size },
@@ -112,6 +148,10 @@ fn Segment.split_off_first(edit self, core_count: Int, tuning: Tuning) -> Segmen
 
 // Finds the labels and the frames in the chunk before the segment, and scans on from there.
 fn preview(file: io.File, segment: Segment, tuning: Tuning) -> Preview? {
+  claim if succeeds and result is some(ahead) {
+    is_in_file(file.name, ahead.part, ahead.before.fed_to())
+  }
+
   var buffer = List.filled(tuning.chunk_size, u8(0))
   var scanner = Scanner.new(max(segment.start - tuning.chunk_size, 0))
   if segment.start > 0 {
@@ -124,6 +164,8 @@ fn preview(file: io.File, segment: Segment, tuning: Tuning) -> Preview? {
 
   var ahead = Preview.new(scanner)
   while ahead.after.position() < segment.end and ahead.after.event_count() < tuning.max_events {
+    invariant is_in_file(file.name, ahead.part, ahead.before.fed_to())
+
     size = read_chunk(file, ahead.after.position(), segment.end, edit buffer)
     ahead.feed(buffer[..size])
   }
@@ -132,9 +174,18 @@ fn preview(file: io.File, segment: Segment, tuning: Tuning) -> Preview? {
 }
 
 fn catch_up(edit timer: Timer, file: io.File, end: Size, tuning: Tuning) {
+  spec start = (old timer).fed.size
+  claim (old timer).fed.is_prefix_of(timer.fed)
+  claim if succeeds {
+    timer.fed.size == end and is_in_file(file.name, timer.fed[start..], start)
+  }
+
   print_notices(timer.take_notices())
   var buffer = List.filled(min(tuning.chunk_size, end - timer.position()), u8(0))
   while timer.position() < end {
+    invariant (old timer).fed.is_prefix_of(timer.fed) and timer.fed.size <= end
+    invariant is_in_file(file.name, timer.fed[start..], start)
+
     size = read_chunk(file, timer.position(), end, edit buffer)
     timer.feed(buffer[..size])
     print_notices(timer.take_notices())
@@ -143,6 +194,10 @@ fn catch_up(edit timer: Timer, file: io.File, end: Size, tuning: Tuning) {
 
 // Returns the chunk's size. Fails as an io.Reader does if the file has become shorter.
 fn read_chunk(file: io.File, at: Size, end: Size, edit buffer: [u8]) -> Size {
+  claim if succeeds {
+    result <= min(buffer.size, end - at) and is_in_file(file.name, buffer[..result], at)
+  }
+
   size = min(buffer.size, end - at)
   if file.read_at(at, edit buffer[..size]) < size { fail file.error(:busy) }
   size
