@@ -1,0 +1,215 @@
+// Each lemma follows one of the plain reading's recursions, from any point in it.
+
+part of rules
+
+spec fn is_due(marks: [Mark], reading: Reading) -> Bool {
+  marks.size > 0 and marks[0].offset <= reading.offset
+}
+
+spec fn is_balanced(ledger: plain.Ledger) -> Bool {
+  credited(ledger.plays).plus(ledger.unattributed) == ledger.total
+}
+
+proof fn follow_adds_up(reading: Reading, marks: [Mark], parts: [Part]) {
+  spec ledger = reading.follow(marks, parts).account.ledger
+
+  require is_balanced(reading.account.ledger)
+  decreases marks.size + parts.size
+
+  claim is_balanced(ledger) and ledger.total == reading.account.ledger.total.plus(airtime_in(parts))
+
+  if is_due(marks, reading) {
+    follow_adds_up(reading.with_mark(marks[0]), marks[1..], parts)
+  }
+
+  if parts.size > 0 {
+    follow_adds_up(reading.with_part(parts[0]), marks, parts[1..])
+  }
+}
+
+// It includes one that has been announced and has no frame yet.
+spec fn plays_of(title: [u8], ledger: plain.Ledger) -> Int {
+  is_on = ledger.has_play and ledger.plays.size > 0
+  ledger.plays.count(play => play.title == title)
+    + Int(title.size > 0 and ledger.title == title and not is_on)
+}
+
+proof fn follow_starts_few_plays(reading: Reading, marks: [Mark], parts: [Part], title: [u8]) {
+  spec ledger = reading.account.ledger
+
+  decreases marks.size + parts.size
+
+  claim plays_of(title, reading.follow(marks, parts).account.ledger)
+    <= plays_of(title, ledger) + changes_to(title, marks, ledger.title)
+
+  if is_due(marks, reading) {
+    follow_starts_few_plays(reading.with_mark(marks[0]), marks[1..], parts, title)
+  }
+
+  if parts.size > 0 {
+    follow_starts_few_plays(reading.with_part(parts[0]), marks, parts[1..], title)
+  }
+}
+
+spec fn are_announced(recording: [u8], marks: [Mark]) -> Bool {
+  every mark in marks {
+    if mark.title is some(title) { is_announced(recording, mark.offset, title) }
+  }
+}
+
+proof fn marks_were_announced(recording: [u8], offset: Int, due_in: Int?) {
+  require 0 <= offset <= recording.size
+  decreases (recording.size - offset, Int(due_in is not none))
+  claim are_announced(recording, plain.separate(recording[offset..], offset, due_in).marks)
+
+  if offset == recording.size { return }
+  if plain.block(recording[offset..]) is some(block) {
+    marks_were_announced(recording, offset + block.size, block.interval)
+  }
+
+  if due_in == 0 { marks_were_announced(recording, offset, none) }
+  marks_were_announced(recording, offset + 1, if due_in is some(left) { left - 1 } else { none })
+}
+
+spec fn keeps_to(recording: [u8], ledger: plain.Ledger) -> Bool {
+  (ledger.title.is_empty() or is_announced(recording, ledger.label_offset, ledger.title))
+    and every play in ledger.plays {
+      play.title.size > 0 and is_announced(recording, play.label_offset, play.title)
+    }
+}
+
+proof fn follow_keeps_to_marks(recording: [u8], reading: Reading, marks: [Mark], parts: [Part]) {
+  require keeps_to(recording, reading.account.ledger) and are_announced(recording, marks)
+  decreases marks.size + parts.size
+  claim keeps_to(recording, reading.follow(marks, parts).account.ledger)
+
+  if is_due(marks, reading) {
+    follow_keeps_to_marks(recording, reading.with_mark(marks[0]), marks[1..], parts)
+  }
+
+  if parts.size > 0 {
+    follow_keeps_to_marks(recording, reading.with_part(parts[0]), marks, parts[1..])
+  }
+}
+
+proof fn part_is_right(audio: [u8], is_in_sync: Bool, index: Int) {
+  spec parts = plain.divide(audio, is_in_sync)
+  spec start = size_of(parts[..index])
+  spec is_after_damage = if index == 0 { not is_in_sync } else { parts[index - 1] is not :frame(_) }
+
+  require 0 <= index < parts.size
+  decreases index
+
+  claim 0 <= start < audio.size and is_right_at(audio[start..], parts[index], is_after_damage)
+
+  if index > 0 {
+    rest = audio[size_of_part(parts[0])..]
+    prove parts[..index] == [parts[0]] + plain.divide(rest, parts[0] is :frame(_))[..index - 1]
+    part_is_right(rest, parts[0] is :frame(_), index - 1)
+  }
+}
+
+proof fn follow_credits(
+  reading: Reading,
+  marks: [Mark],
+  parts: [Part],
+  title: [u8],
+  earlier: List<u8>?,
+) {
+  spec ledger = reading.account.ledger
+
+  require title.size > 0 and every part in parts { size_of_part(part) >= 0 }
+  require (earlier == title) == (ledger.title == title and not ledger.is_label_lost)
+  require if ledger.has_play { ledger.plays.last()?.title == ledger.title }
+  decreases marks.size + parts.size
+
+  claim credited_to(title, reading.follow(marks, parts).account.ledger.plays)
+    == credited_to(title, ledger.plays) + ticks_under(title, marks, parts, reading.offset, earlier)
+
+  if is_due(marks, reading) {
+    follow_credits(reading.with_mark(marks[0]), marks[1..], parts, title, marks[0].title)
+    mark_is_passed(title, marks, parts, reading.offset, earlier)
+    return
+  }
+
+  if parts.size > 0 {
+    follow_credits(reading.with_part(parts[0]), marks, parts[1..], title, earlier)
+  }
+}
+
+proof fn mark_is_passed(title: [u8], marks: [Mark], parts: [Part], at: Int, earlier: List<u8>?) {
+  require marks.size > 0
+    and marks[0].offset <= at
+    and every part in parts { size_of_part(part) >= 0 }
+  claim ticks_under(title, marks, parts, at, earlier)
+    == ticks_under(title, marks[1..], parts, at + marks[0].size, marks[0].title)
+
+  if parts.size > 0 {
+    mark_is_passed(title, marks, parts[1..], at + size_of_part(parts[0]), earlier)
+  }
+}
+
+proof fn turns_separate(turns: [Turn], offset: Int, due_in: Int?) {
+  require are_sound(turns) and (due_in is none or due_in == 0 or turns.is_empty())
+  claim plain.separate(turns.flat_map(turn => turn.block + turn.audio), offset, due_in).audio
+    == turns.flat_map(turn => turn.audio)
+
+  if turns.first() is some(first) and plain.block(first.block) is some(block) {
+    later = turns[1..].flat_map(turn => turn.block + turn.audio)
+    prove turns.flat_map(turn => turn.block + turn.audio) == first.block + (first.audio + later)
+    prove plain.block(first.block + (first.audio + later)) == block
+    audio_passes(first.audio, later, offset + block.size, block.interval)
+    turns_separate(
+      turns[1..],
+      offset + block.size + first.audio.size,
+      block.interval - first.audio.size,
+    )
+  }
+}
+
+proof fn audio_passes(audio: [u8], later: [u8], offset: Int, due_in: Int) {
+  require audio.size <= due_in
+  claim plain.separate(audio + later, offset, due_in).audio
+    == audio + plain.separate(later, offset + audio.size, due_in - audio.size).audio
+
+  if audio.size > 0 { audio_passes(audio[1..], later, offset + 1, due_in - 1) }
+}
+
+proof fn layers_cover(bytes: [u8], offset: Int, due_in: Int?) {
+  spec layers = plain.separate(bytes, offset, due_in)
+
+  decreases (bytes.size, Int(due_in is not none))
+
+  claim bytes.size
+    == size_of_marks(layers.marks) + layers.audio.size + (layers.cut_off?.size else 0)
+
+  if bytes.size == 0 { return }
+  if plain.block(bytes) is some(block) {
+    layers_cover(bytes[block.size..], offset + block.size, block.interval)
+  }
+
+  if due_in == 0 { layers_cover(bytes, offset, none) }
+  layers_cover(bytes[1..], offset + 1, if due_in is some(left) { left - 1 } else { none })
+}
+
+proof fn parts_cover(audio: [u8], is_in_sync: Bool) {
+  decreases audio.size
+  claim size_of(plain.divide(audio, is_in_sync)) == audio.size
+  claim every part in plain.divide(audio, is_in_sync) { size_of_part(part) > 0 }
+
+  if plain.frame(audio, is_in_sync) is some(frame) { parts_cover(audio[frame.size..], true) }
+  if audio.size > 0 { parts_cover(audio[1..], false) }
+}
+
+spec fn skipped_size(reading: Reading) -> Int {
+  told_size(reading.account.notices) + (reading.gap?.size else 0)
+}
+
+proof fn follow_tells(reading: Reading, marks: [Mark], parts: [Part]) {
+  decreases marks.size + parts.size
+  claim skipped_size(reading.follow(marks, parts))
+    == skipped_size(reading) + size_of(parts) - framed_size(parts)
+
+  if is_due(marks, reading) { follow_tells(reading.with_mark(marks[0]), marks[1..], parts) }
+  if parts.size > 0 { follow_tells(reading.with_part(parts[0]), marks, parts[1..]) }
+}
