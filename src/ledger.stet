@@ -123,6 +123,21 @@ pub fn Ledger.add_frames(edit self, airtime: Airtime) {
   @total.add(airtime)
 }
 
+pub fn Ledger.credited(self) -> Airtime {
+  claim result.ticks + @unattributed.ticks == @total.ticks
+  claim result.frames + @unattributed.frames == @total.frames
+
+  var credited = Airtime {}
+  for at, play in @plays {
+    invariant credited.ticks == @plays[..at].sum(each => each.airtime.ticks)
+    invariant credited.frames == @plays[..at].sum(each => each.airtime.frames)
+
+    credited.add(play.airtime)
+  }
+
+  credited
+}
+
 pub spec fn credited_ticks(plays: [Play], title: [u8]) -> Int {
   plays.sum(play => if play.title == title { play.airtime.ticks } else { 0 })
 }

@@ -89,14 +89,11 @@ fn write_tracks(tracks: [(Title, Total)], add: fn([u8]) fails io.Error) {
 }
 
 fn write_summary(ledger: Ledger, add: fn([u8]) fails io.Error) {
-  var credited = Airtime {}
-  for play in ledger.plays { credited.add(play.airtime) }
-
   headings: List<Text> = ["Time", "Ticks", "Frames"]
   var widths = headings.map(heading => heading.size)
   widen(edit widths, airtime_cells(ledger.total))
   add("                  {table_line(headings, widths)}")
-  add("Credited          {table_line(airtime_cells(credited), widths)}")
+  add("Credited          {table_line(airtime_cells(ledger.credited()), widths)}")
   add("Unattributed      {table_line(airtime_cells(ledger.unattributed), widths)}")
   add("All valid frames  {table_line(airtime_cells(ledger.total), widths)}")
 }
@@ -127,6 +124,9 @@ fn table_line(cells: [Text], widths: [Int]) -> Text {
 
 // Tracks that tie stay in the order of their first plays.
 fn longest_first(plays: [Play]) -> List<(Title, Total)> {
+  claim is_permutation(result, totals.by_track(plays).into_list())
+  claim every at in 1..result.size { result[at - 1].1.airtime.ticks >= result[at].1.airtime.ticks }
+
   var tracks = totals.by_track(plays).into_list()
   tracks.sort_by(((_, total)) => -total.airtime.ticks)
   tracks
