@@ -163,6 +163,9 @@ pub type Scanner {
 // The parts that the plain reading has left, from the first byte that's in no piece yet.
 pub spec fn Scanner.outlook(self, later: [u8]) -> [Part] { @progress([], []).outlook(later) }
 
+// It holds no bytes that it could have judged.
+pub spec fn Scanner.is_at_rest(self) -> Bool { @held.is_empty() or @held.size < @needed }
+
 // How many bytes it has been fed that are in no piece yet.
 pub spec fn Scanner.unsettled(self) -> Int {
   claim result >= 0
@@ -190,7 +193,7 @@ pub fn Scanner.new() -> Scanner {
     result.outlook(later.bytes) == plain.divide(later.bytes, false)
   }
 
-  claim result.unsettled() == 0
+  claim result.unsettled() == 0 and result.is_at_rest()
 
   Scanner {}
 }
@@ -198,7 +201,8 @@ pub fn Scanner.new() -> Scanner {
 // Adds each piece that this run settles.
 pub fn Scanner.feed(edit self, run: [u8], shortcut: Shortcut, edit pieces: List<Piece>) {
   spec start = (old self).progress([], run)
-  proved require shortcut.is_true_of(run) and pieces.is_empty()
+  proved require shortcut.is_true_of(run) and pieces.is_empty() and @is_at_rest()
+  claim @is_at_rest()
 
   // Whatever audio comes later, the pieces stand for exactly the plain reading's next parts.
   claim every later: Later {
@@ -214,6 +218,7 @@ pub fn Scanner.feed(edit self, run: [u8], shortcut: Shortcut, edit pieces: List<
   var at = @resume(run, edit pieces)
   while at < run.size {
     invariant at <= run.size and leads_to(start, @progress(pieces, run[at..]), false)
+    invariant @is_at_rest()
     invariant at == run.size or (@held.is_empty() and @open_frame is none)
     invariant if first_chain(pieces) is some(first) { first >= (old self).unsettled() }
 
@@ -269,6 +274,8 @@ pub fn Scanner.finish(edit self, edit pieces: List<Piece>) {
 // Goes on with what the earlier runs left unsettled, and returns how much of this run that took.
 inline fn Scanner.resume(edit self, run: [u8], edit pieces: List<Piece>) -> Size {
   spec start = (old self).progress(old pieces, run)
+  proved require @is_at_rest()
+  claim @is_at_rest()
   claim result <= run.size and leads_to(start, @progress(pieces, run[result..]), false)
   claim result == run.size or (@held.is_empty() and @open_frame is none)
   claim first_chain(pieces) == first_chain(old pieces)
@@ -276,7 +283,8 @@ inline fn Scanner.resume(edit self, run: [u8], edit pieces: List<Piece>) -> Size
   var at: Size = 0
   while not @held.is_empty() and at < run.size {
     invariant at <= run.size and leads_to(start, @progress(pieces, run[at..]), false)
-    invariant first_chain(pieces) == first_chain(old pieces)
+    invariant first_chain(pieces) == first_chain(old pieces) and @is_at_rest()
+    decreases run.size - at
 
     // Out of sync, each false header would ask for a little more, so take everything at once.
     end = if @sync.is_locked { min(at + @needed - @held.size, run.size) } else { run.size }
@@ -306,7 +314,7 @@ inline fn Scanner.resume(edit self, run: [u8], edit pieces: List<Piece>) -> Size
 fn Scanner.scan_held(edit self, is_end: Bool, edit pieces: List<Piece>) {
   spec start = (old self).progress(old pieces, [])
   proved require @open_frame is none
-  claim leads_to(start, @progress(pieces, []), is_end)
+  claim leads_to(start, @progress(pieces, []), is_end) and @is_at_rest()
   claim first_chain(pieces) == first_chain(old pieces)
   claim if is_end { @held.is_empty() and @open_frame is none }
 

@@ -174,6 +174,7 @@ fn Scanner.scan(edit self, input: [u8], is_end: Bool) -> Size {
     invariant used <= input.size and @offset == old @offset + used and @unread == old @unread
     invariant @is_open() or (is_end and used == input.size)
     invariant is_as_good(old self, input, self, input[used..], is_end)
+    decreases @label_scanner.steps_left(input.size - used)
 
     // The label scanner goes ahead, so that several runs can be hopped through together.
     var end = used
@@ -183,6 +184,8 @@ fn Scanner.scan(edit self, input: [u8], is_end: Bool) -> Size {
     while pieces.size < batch_size and @label_scanner.next(input[end..], is_end) is some(piece) {
       invariant end == used + labels.size_of(pieces) and end <= input.size
       invariant finder.is_ready_for(input) and finder.runs == runs_in(input[used..], pieces)
+      invariant before.steps_left(input.size - end) + pieces.size
+        <= start.label_scanner.steps_left(input.size - used)
       invariant before == @label_scanner
       invariant labels.come_first(start.label_scanner, input[used..], is_end, pieces, before)
       invariant if pieces.is_empty() { before == start.label_scanner }

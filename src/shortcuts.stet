@@ -111,7 +111,7 @@ pub fn Finder.clear(edit self) {
 // has no vectors, but `simd` keeps it from being inlined, where it would run short of registers.
 simd fn hop_in_turn(input: [u8], edit lanes: [Lane], rounds: Int, turn: Size) -> (Int, Size) {
   require turn <= lanes.size
-  proved require have_hopped(input, lanes, rounds, turn)
+  proved require lanes.size > 0 and have_hopped(input, lanes, rounds, turn)
   claim have_hopped(input, lanes, result.0, result.1)
   claim every k in 0..lanes.size { lanes[k].has_bounds_of((old lanes)[k]) }
 
@@ -119,8 +119,11 @@ simd fn hop_in_turn(input: [u8], edit lanes: [Lane], rounds: Int, turn: Size) ->
   loop {
     invariant first <= lanes.size and have_hopped(input, lanes, round, first)
     invariant every k in 0..lanes.size { lanes[k].has_bounds_of((old lanes)[k]) }
+    decreases (first, lanes[0].end - lanes[0].at)
 
+    spec earlier = lanes[0].at
     for k in first..lanes.size {
+      invariant lanes[0].at >= earlier + Int(first == 0 and k > 0)
       invariant have_hopped(input, lanes, round, k)
       invariant every j in 0..lanes.size { lanes[j].has_bounds_of((old lanes)[j]) }
 

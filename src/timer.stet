@@ -35,6 +35,7 @@ pub fn Timer.position(self) -> Size {
 // Scans the next part of the recording.
 pub fn Timer.feed(edit self, input: [u8]) {
   claim @fed == old @fed + input
+  claim terminates
 
   @scanner.feed(input)
   proof stays_on_course(old @scanner, @findings.account(), @fed, input, @scanner)
@@ -71,6 +72,7 @@ pub fn Preview.feed(edit self, input: [u8]) {
 pub fn Timer.adopt(edit self, take preview: Preview) {
   // Either way the timer stays on course, so it ends as one pass over the same bytes would.
   claim @fed == if preview.before == old @scanner { old @fed + preview.part } else { old @fed }
+  claim terminates
 
   if preview.before != @scanner { return }
   proof scanner.leads_from_an_equal(@scanner, preview.before, preview.part, preview.after)
@@ -84,6 +86,7 @@ pub fn Timer.adopt(edit self, take preview: Preview) {
 pub fn Timer.finish(take self) -> Findings {
   // The plays, the sums and the notices are exactly those of the plain reading.
   claim result.account() == plain.account_of(@fed)
+  claim terminates
 
   proof is_on_course_for(Later { bytes: [] }, @scanner, @findings.account(), @fed)
   var found = take @findings

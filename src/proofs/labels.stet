@@ -300,6 +300,9 @@ pub spec fn Layers.abbreviates(self, in_full: plain.Layers, title: List<u8>?) ->
 
 pub spec fn Scanner.is_searching(self) -> Bool { @state is :searching }
 
+// Each piece either takes a byte or starts a search.
+pub spec fn Scanner.steps_left(self, size: Int) -> Int { 2 * size + Int(not @is_searching()) }
+
 pub proof fn outlook_is_plain(scanner: Scanner, bytes: [u8], offset: Int) {
   require scanner.is_searching()
   claim scanner.outlook(bytes, offset).abbreviates(plain.separate(bytes, offset, none), none)

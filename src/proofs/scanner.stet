@@ -7,6 +7,7 @@ part of scanner
 spec fn Scanner.is_in_step(self, offset: Int) -> Bool {
   @timeline.end() + @frame_scanner.unsettled() == offset
     and @timeline.lag() <= @frame_scanner.unsettled()
+    and @frame_scanner.is_at_rest()
 }
 
 spec fn Scanner.outlook_from_offset(self, earlier: Account, bytes: [u8]) -> Account {
