@@ -4,6 +4,7 @@ import ./ledger { Ledger }
 import ./notices { Notice }
 import ./plain { Account }
 import ./scanner { Event, entered }
+import ./sums
 
 pub type Findings {
   pub readonly ledger: Ledger = Ledger.new(),
@@ -36,7 +37,7 @@ pub fn Findings.enter(edit self, events: [Event]) {
       :label(title, offset) => @ledger.hear_label(title, offset)
       :label_lost => @ledger.lose_label()
       :notice(notice) => {
-        @damage_count += Int(notice.is_damage())
+        if notice.is_damage() { @damage_count = sums.of_counts(@damage_count, 1) }
         @notices.push(notice)
       }
     }

@@ -7,6 +7,7 @@ import ./frame_header { Header, header_size, marker, parse }
 import ./hopping { Chain }
 import ./plain { Later, Part }
 import ./shortcuts { Shortcut }
+import ./sums
 
 // The pieces cover the audio exactly, in order.
 pub type Piece =
@@ -143,7 +144,7 @@ inline fn add(edit pieces: List<Piece>, piece: Piece) {
 
   spec before = pieces
   if piece is :junk(size) and pieces.last() is some(:junk(earlier)) {
-    pieces[pieces.size - 1] = :junk(earlier + size)
+    pieces[pieces.size - 1] = :junk(sums.of_sizes(earlier, size))
     proof junk_joins(before, piece, pieces)
   } else {
     pieces.push(piece)
@@ -176,8 +177,8 @@ pub spec fn Scanner.unsettled(self) -> Int {
 // A frame whose header came in sync. It's valid if the rest arrives, so its bytes needn't be kept.
 type OpenFrame { header: Header, missing: Size }
 
-// The bytes are less than a whole frame.
 fn OpenFrame.of(start: [u8]) -> OpenFrame? {
+  proved require plain.frame(start, true) is none
   claim match result {
     some(frame) => plain.header(start) == frame.header.plain()
       and frame.missing == frame.header.size - start.size

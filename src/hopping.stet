@@ -2,6 +2,7 @@
 
 import ./frame_header { parse }
 import ./plain
+import ./sums
 
 // Frames that follow one another directly.
 pub data Chain { frames: Int = 0, ticks: Int = 0, size: Size = 0 }
@@ -22,16 +23,16 @@ pub spec fn is_chain(audio: [u8], frames: Int, ticks: Int) -> Bool {
 // Returns the frames that the audio begins with, up to the first that's invalid or incomplete.
 // It goes on from those that are already known.
 pub fn hop(audio: [u8], known: Chain = Chain {}) -> Chain {
-  claim if known.begins(audio) { result.begins(audio) }
-  claim result.size <= audio.size and plain.frame(audio[result.size..], true) is none
+  proved require known.begins(audio)
+  claim result.begins(audio) and plain.frame(audio[result.size..], true) is none
 
   var chain = known
   while parse(audio[chain.size..]) is some(header) and header.size <= audio.size - chain.size {
-    invariant if known.begins(audio) { chain.begins(audio) }
+    invariant chain.begins(audio)
 
-    proof if known.begins(audio) { chain_grows(audio, 0, chain.size, chain.frames, chain.ticks) }
-    chain.frames += 1
-    chain.ticks += header.ticks
+    proof chain_grows(audio, 0, chain.size, chain.frames, chain.ticks)
+    chain.frames = sums.of_counts(chain.frames, 1)
+    chain.ticks = sums.of_counts(chain.ticks, header.ticks)
     chain.size += header.size
   }
 

@@ -9,6 +9,7 @@ import ./ledger { Airtime, Title }
 import ./notices { Notice }
 import ./plain { Account, Later, Part, Reading }
 import ./shortcuts { Shortcut }
+import ./sums
 
 // How many pieces the label scanner may be ahead by. About half are runs of audio.
 const batch_size = 40
@@ -66,7 +67,7 @@ pub fn Scanner.new(offset: Size) -> Scanner {
 pub fn Scanner.position(self) -> Size {
   claim result == @fed_to()
 
-  @offset + @unread.size
+  sums.of_sizes(@offset, @unread.size)
 }
 
 pub spec fn Scanner.fed_to(self) -> Int { @offset + @unread.size }
@@ -226,6 +227,7 @@ fn Scanner.scan(edit self, input: [u8], is_end: Bool) -> Size {
 // The input begins with the pieces, and each that's audio has a shortcut.
 fn Scanner.add_pieces(edit self, input: [u8], pieces: [labels.Piece], by_run: [Shortcut]) {
   proved require @is_open() and are_true_of(by_run, runs_in(input, pieces))
+  proved require labels.size_of(pieces) <= input.size
   proved require every k in 0..pieces.size - 1 { pieces[k] is not :cut_off(_) }
   claim @is_open() or pieces.last() is some(:cut_off(_))
   claim @offset == old @offset + labels.size_of(pieces)
@@ -237,6 +239,7 @@ fn Scanner.add_pieces(edit self, input: [u8], pieces: [labels.Piece], by_run: [S
     invariant 0 <= run <= by_run.size and are_true_of(by_run[run..], runs_in(rest, pieces[at..]))
     invariant @is_open() or (at > 0 and pieces[at - 1] is :cut_off(_))
     invariant @offset + labels.size_of(pieces[at..]) == old @offset + labels.size_of(pieces)
+    invariant labels.size_of(pieces[at..]) <= rest.size
     invariant has_added(old self, pieces, input, self, pieces[at..], rest)
 
     spec before = self
@@ -253,7 +256,7 @@ fn Scanner.add_pieces(edit self, input: [u8], pieces: [labels.Piece], by_run: [S
     }
 
     prove has_added_one(before, piece, rest, self)
-    @offset += size
+    @offset = sums.of_sizes(@offset, size)
     proof adds_one_more(old self, pieces, input, before, pieces[at..], rest, self)
     rest = rest[size..]
   }

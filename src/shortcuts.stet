@@ -5,6 +5,7 @@
 import masks
 import ./frame_header { header_size, marker, parse }
 import ./hopping { Chain, is_chain }
+import ./sums
 
 // A shorter run has too few frames to repay the search for its first.
 const min_run_size = 1024
@@ -45,7 +46,7 @@ spec fn Lane.is_within(self, input: [u8], runs: [List<u8>], shortcuts: [Shortcut
 }
 
 spec fn Lane.has_hopped(self, input: [u8], frames: Int) -> Bool {
-  @start <= @at <= @end <= input.size and is_chain(input[@start..@at], frames, @ticks)
+  @start <= @at <= @end <= input.size - header_size and is_chain(input[@start..@at], frames, @ticks)
 }
 
 // The lanes before the turn are one frame ahead of the others.
@@ -131,7 +132,7 @@ simd fn hop_in_turn(input: [u8], edit lanes: [Lane], rounds: Int, turn: Size) ->
       if not lanes[k].hop(input) { return (round, k) }
     }
 
-    round += 1
+    round = sums.of_counts(round, 1)
     first = 0
   }
 }
@@ -140,7 +141,7 @@ inline fn Lane.hop(edit self, input: [u8]) -> Bool {
   header = parse(input[@at..@at + header_size]) else return false
   if @at + header.size > @end { return false }
   @at += header.size
-  @ticks += header.ticks
+  @ticks = sums.of_counts(@ticks, header.ticks)
   true
 }
 

@@ -6,7 +6,13 @@ part of scanner
 // frame.
 const max_lead_in = labels.max_block_size - 1 + max_frame_size - 1
 
-pub type Event = frames(Airtime) | label(title: Title, offset: Size) | label_lost | notice(Notice)
+pub type Event =
+  | frames(SomeAirtime)
+  | label(title: Title, offset: Size)
+  | label_lost
+  | notice(Notice)
+
+pub type SomeAirtime = Airtime where it.frames > 0
 
 // What entering the events makes of an account.
 pub spec fn entered(account: Account, events: [Event]) -> Account {
@@ -74,7 +80,7 @@ inline fn Timeline.add(edit self, piece: frames.Piece) {
     :cut_off(size) => @emit(:notice(Notice { offset: @offset, kind: :ends_mid_frame(size) }))
   }
 
-  @offset += piece.size()
+  @offset = sums.of_sizes(@offset, piece.size())
   proof if piece is not :chain(_) or ready.lag() == 0 {
     follows_piece(old self, ready, piece, self)
   }
@@ -111,7 +117,7 @@ fn Timeline.apply_marks(edit self) {
       and has_moved(old self, 0, self)
       and identical(before, self)
 
-    @offset += mark.size
+    @offset = sums.of_sizes(@offset, mark.size)
     match mark.label {
       :title(title) => @emit(:label(title, mark.offset))
       :repeat => {}
@@ -127,7 +133,11 @@ fn Timeline.apply_marks(edit self) {
 }
 
 fn Timeline.widen_gap(edit self, size: Size) {
-  if edit @gap is some(gap) { gap.size += size } else { @gap = Gap { offset: @offset, size } }
+  if edit @gap is some(gap) {
+    gap.size = sums.of_sizes(gap.size, size)
+  } else {
+    @gap = Gap { offset: @offset, size }
+  }
 }
 
 fn Timeline.close_gap(edit self, is_before_frame: Bool) {

@@ -1,9 +1,11 @@
 // Scans a recording, and enters what it finds in the ledger.
 
 import ./findings { Findings }
+import ./ledger { Airtime }
 import ./notices { Notice }
 import ./plain { Account, Later }
 import ./scanner { Ends, Scanner, leads_there, leads_to }
+import ./sums
 
 pub type Timer {
   scanner: Scanner = Scanner.new(0),
@@ -36,6 +38,7 @@ pub fn Timer.position(self) -> Size {
 pub fn Timer.feed(edit self, input: [u8]) {
   claim @fed == old @fed + input
   claim terminates
+  claim never panics except [sums.of_sizes, sums.of_counts, Airtime.add]
 
   @scanner.feed(input)
   proof stays_on_course(old @scanner, @findings.account(), @fed, input, @scanner)
@@ -73,6 +76,7 @@ pub fn Timer.adopt(edit self, take preview: Preview) {
   // Either way the timer stays on course, so it ends as one pass over the same bytes would.
   claim @fed == if preview.before == old @scanner { old @fed + preview.part } else { old @fed }
   claim terminates
+  claim never panics except [sums.of_counts, Airtime.add]
 
   if preview.before != @scanner { return }
   proof scanner.leads_from_an_equal(@scanner, preview.before, preview.part, preview.after)
@@ -87,6 +91,7 @@ pub fn Timer.finish(take self) -> Findings {
   // The plays, the sums and the notices are exactly those of the plain reading.
   claim result.account() == plain.account_of(@fed)
   claim terminates
+  claim never panics except [sums.of_sizes, sums.of_counts, Airtime.add]
 
   proof is_on_course_for(Later { bytes: [] }, @scanner, @findings.account(), @fed)
   var found = take @findings
