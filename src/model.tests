@@ -13,6 +13,7 @@ data Layers {
   audio: List<AudioByte> = [],
   titles: Map<Int, List<u8>> = Map(),
   missing: List<Int> = [],
+  cut_label: (Int, Int)? = none,
 }
 
 pub data Play { title: List<u8>, label_offset: Int, start: Int, frames: Int = 0, ticks: Int = 0 }
@@ -20,16 +21,21 @@ pub data Play { title: List<u8>, label_offset: Int, start: Int, frames: Int = 0,
 pub data Outcome {
   plays: List<Play> = [],
   unattributed_ticks: Int = 0,
+  unattributed_frames: Int = 0,
   total_ticks: Int = 0,
   // The offset and size of each stretch of audio that's in no frame.
   skipped: List<(Int, Int)> = [],
   missing: List<Int> = [],
+  // The offset and size of a last block that's cut short.
+  cut_label: (Int, Int)? = none,
+  damage_count: Int = 0,
 }
 
 pub fn read_recording(recording: [u8]) -> Outcome {
   layers = separate(recording)
   audio = layers.audio.map(byte => byte.value)
-  var outcome = Outcome { missing: layers.missing }, at = 0, is_in_sync = false
+  var outcome = Outcome { missing: layers.missing, cut_label: layers.cut_label }
+  var has_ragged_end = false, at = 0, is_in_sync = false
   while at < audio.size {
     if header_at(audio, at) is some((size, ticks))
         and (if is_in_sync {
@@ -43,7 +49,8 @@ pub fn read_recording(recording: [u8]) -> Outcome {
       continue
     }
 
-    is_cut_off = is_in_sync and header_at(audio, at) is not none
+    is_cut_off = is_in_sync and (audio.size - at < 6 or header_at(audio, at) is not none)
+    if is_cut_off { has_ragged_end = true }
     size = if is_cut_off { audio.size - at } else { 1 }
     if at == 0 or is_in_sync { outcome.skipped.push((layers.audio[at].offset, 0)) }
     outcome.skipped[outcome.skipped.size - 1].1 += size
@@ -51,6 +58,12 @@ pub fn read_recording(recording: [u8]) -> Outcome {
     is_in_sync = false
   }
 
+  has_ragged_start = outcome.total_ticks > 0
+    and outcome.skipped.first() is some((offset, size))
+    and offset == layers.audio[0].offset
+    and size <= 8456
+  outcome.damage_count =
+    outcome.missing.size + outcome.skipped.size - Int(has_ragged_start) - Int(has_ragged_end)
   outcome
 }
 
@@ -61,6 +74,7 @@ fn credit(edit outcome: Outcome, titles: Map<Int, List<u8>>, label: Int?, ticks:
     credit_play(edit outcome, titles, offset, start, ticks)
   } else {
     outcome.unattributed_ticks += ticks
+    outcome.unattributed_frames += 1
   }
 }
 
@@ -105,7 +119,11 @@ fn separate(recording: [u8]) -> Layers {
 
     if due == at {
       is_short = rest.size < 7 or rest.size < 11 + Int(rest[6])
-      if is_short and "LABL".bytes.starts_with(rest.first_items(4)) { break }
+      if is_short and "LABL".bytes.starts_with(rest.first_items(4)) {
+        layers.cut_label = (at, rest.size)
+        break
+      }
+
       layers.missing.push(at)
       due = none
       label = none

@@ -95,7 +95,9 @@ fn as_model_outcome(found: Findings) -> model.Outcome {
       ticks: Int(play.airtime.ticks),
     }),
     unattributed_ticks: Int(found.ledger.unattributed.ticks),
+    unattributed_frames: found.ledger.unattributed.frames,
     total_ticks: Int(found.ledger.total.ticks),
+    damage_count: found.damage_count,
   }
 
   for notice in found.notices {
@@ -103,7 +105,7 @@ fn as_model_outcome(found: Findings) -> model.Outcome {
       :starts_mid_frame(size) | :ends_mid_frame(size) | :no_valid_frame(size) =>
         result.skipped.push((notice.offset, size))
       :label_missing => result.missing.push(notice.offset)
-      :ends_mid_label(_) => {}
+      :ends_mid_label(size) => result.cut_label = (notice.offset, size)
     }
   }
 
