@@ -138,6 +138,13 @@ fn read_on_all_cores(file: io.File, size: Size, tuning: Tuning) -> Timer {
 
 // The segments get smaller toward the end, so that the cores finish together.
 fn Segment.split_off_first(edit self, core_count: Int, tuning: Tuning) -> Segment? {
+  claim @end == old @end
+  claim if result is some(first) {
+    first.end == @start
+  } else {
+    self == old self and @start == @end
+  }
+
   if @start == @end { return none }
   share = (@end - @start) / tuning.chunk_size / (2 * core_count)
   size = share.clamp(tuning.min_segment_chunks, tuning.max_segment_chunks) * tuning.chunk_size
