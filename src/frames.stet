@@ -13,8 +13,8 @@ import ./sums
 pub type Piece =
   | frame(Header)
   | chain(SomeFrames)  // One or more valid frames, all in the same run.
-  | junk(Stretch)  // Bytes where no valid frame begins. A long stretch may come in several pieces.
-  | cut_off(Stretch)  // The start of a frame that the end of the audio cut short.
+  | junk(Stretch)      // Bytes where no valid frame begins. The next piece may be more of them.
+  | cut_off(Stretch)   // The start of a frame that the end of the audio cut short.
 
 pub type SomeFrames = Chain where it.frames > 0
 pub type Stretch = Size where it > 0
@@ -266,9 +266,7 @@ pub fn Scanner.finish(edit self, edit pieces: List<Piece>) {
     proof frame_is_cut(start, :cut_off(frame.header.size - frame.missing), @progress(pieces, []))
   }
 
-  spec before = @progress(pieces, [])
   @scan_held(true, edit pieces)
-  proof goes_on(start, before, @progress(pieces, []), true)
   proof outlook_follows(start, @progress(pieces, []), [], true)
 }
 
@@ -322,9 +320,8 @@ fn Scanner.scan_held(edit self, is_end: Bool, edit pieces: List<Piece>) {
   var used: Size = 0
   @needed = 0
   while used < @held.size {
-    invariant @open_frame is none and used <= @held.size
+    // The pieces so far are right, however the audio goes on.
     invariant leads_to(start, @progress_with(pieces, @held[used..]), is_end)
-    invariant first_chain(pieces) == first_chain(old pieces)
 
     spec before = @progress_with(pieces, @held[used..])
     match @sync.next(@held[used..], is_end) {

@@ -28,8 +28,6 @@ pub fn hop(audio: [u8], known: Chain = Chain {}) -> Chain {
 
   var chain = known
   while parse(audio[chain.size..]) is some(header) and header.size <= audio.size - chain.size {
-    invariant chain.begins(audio)
-
     proof chain_grows(audio, 0, chain.size, chain.frames, chain.ticks)
     chain.frames = sums.of_counts(chain.frames, 1)
     chain.ticks = sums.of_counts(chain.ticks, header.ticks)

@@ -84,8 +84,6 @@ pub fn Scanner.next(edit self, input: [u8], is_end: Bool) -> Piece? {
 
   // Nearly every block is a repeat, and one that equals a valid block needs no checksum.
   if not @last_block.is_empty() and input.starts_with(@last_block) {
-    prove input == @last_block + input[@last_block.size..]
-    proof block_stays(@last_block, input[@last_block.size..])
     @state = :due_in(@last_block.load_be16(marker.size))
     return :repeat(@last_block.size)
   }

@@ -171,8 +171,6 @@ fn preview(file: io.File, segment: Segment, tuning: Tuning) -> Preview? {
 
   var ahead = Preview.new(scanner)
   while ahead.after.position() < segment.end and ahead.after.event_count() < tuning.max_events {
-    invariant is_in_file(file.name, ahead.part, ahead.before.fed_to())
-
     size = read_chunk(file, ahead.after.position(), segment.end, edit buffer)
     ahead.feed(buffer[..size])
   }
@@ -190,9 +188,6 @@ fn catch_up(edit timer: Timer, file: io.File, end: Size, tuning: Tuning) {
   print_notices(timer.take_notices())
   var buffer = List.filled(min(tuning.chunk_size, end - timer.position()), u8(0))
   while timer.position() < end {
-    invariant (old timer).fed.is_prefix_of(timer.fed) and timer.fed.size <= end
-    invariant is_in_file(file.name, timer.fed[start..], start)
-
     size = read_chunk(file, timer.position(), end, edit buffer)
     timer.feed(buffer[..size])
     print_notices(timer.take_notices())

@@ -91,19 +91,14 @@ pub fn Scanner.feed(edit self, input: [u8]) {
     if used < earlier {
       // The block is still incomplete, so that was all of the input.
       @unread.extend(joined[used..])
-      proof unfold leads_to(old self, input, self)
       return
     }
 
     at = used - earlier
-    prove joined[used..] + input[joined.size - earlier..] == input[at..]
   }
 
-  prove is_as_good(old self, old @unread + input, self, input[at..], false)
   at += @scan(input[at..], false)
-  prove is_as_good(old self, old @unread + input, self, input[at..], false)
   @unread.extend(input[at..])
-  proof unfold leads_to(old self, input, self)
 }
 
 // Settles what's left once the recording has ended, and returns the last events.
@@ -136,10 +131,6 @@ pub fn Scanner.finish(take self) -> List<Event> {
 
   @timeline.close_gap(false)
   if @cut_off_label.take() is some(notice) { @timeline.emit(:notice(notice)) }
-  prove every account: Account {
-    @timeline.added_to(account) == scanned.account_with(account, labels.Layers {})
-  }
-
   @take_events()
 }
 
@@ -236,11 +227,11 @@ fn Scanner.add_pieces(edit self, input: [u8], pieces: [labels.Piece], by_run: [S
 
   var rest = input, run = 0, found = List<frames.Piece>()
   for at, piece in pieces {
+    // With the pieces that are left, it would end as it would have with all of them.
+    invariant has_added(old self, pieces, input, self, pieces[at..], rest)
     invariant 0 <= run <= by_run.size and are_true_of(by_run[run..], runs_in(rest, pieces[at..]))
     invariant @is_open() or (at > 0 and pieces[at - 1] is :cut_off(_))
-    invariant @offset + labels.size_of(pieces[at..]) == old @offset + labels.size_of(pieces)
     invariant labels.size_of(pieces[at..]) <= rest.size
-    invariant has_added(old self, pieces, input, self, pieces[at..], rest)
 
     spec before = self
     size = piece.size()
@@ -275,13 +266,6 @@ inline fn Scanner.add_run(
   found.clear()
   @frame_scanner.feed(run, shortcut, edit found)
   @timeline.add_all(found)
-  prove every sides: Sides {
-    has_added_one_in(sides, old self, :audio(run.size), run, self)
-  } by {
-    layers = sides.later.behind(:audio(run.size), run, @offset)
-    strips_there(Later { bytes: sides.later.audio }, old @frame_scanner, run, found, @frame_scanner)
-    follows_there((old self).setting(sides.earlier, layers), old @timeline, found, @timeline)
-  }
 }
 
 fn Scanner.mark(edit self, size: Size, take label: Label) {
@@ -295,5 +279,4 @@ fn Scanner.mark(edit self, size: Size, take label: Label) {
 
   @timeline.marks.push_back(Mark { offset: @offset, size, label })
   proof mark_waits((old self).timeline.waiting(), @timeline.offset, added)
-  prove @timeline.waiting() == (old self).timeline.waiting() + [added]
 }

@@ -90,10 +90,9 @@ pub fn Finder.hop(edit self, input: [u8]) {
 
   var rounds = 0, turn: Size = 0
   while not @lanes.is_empty() {
+    // A lane keeps no count of its frames, since the rounds give it.
     invariant have_hopped(input, @lanes, rounds, turn)
     invariant every lane in @lanes { lane.is_within(input, @runs, @shortcuts) }
-    invariant @shortcuts.size == @runs.size
-    invariant every k in 0..@runs.size { @shortcuts[k].is_true_of(@runs[k]) }
 
     (rounds, turn) = hop_in_turn(input, edit @lanes, rounds, turn)
 
@@ -119,14 +118,11 @@ simd fn hop_in_turn(input: [u8], edit lanes: [Lane], rounds: Int, turn: Size) ->
   var round = rounds, first = turn
   loop {
     invariant first <= lanes.size and have_hopped(input, lanes, round, first)
-    invariant every k in 0..lanes.size { lanes[k].has_bounds_of((old lanes)[k]) }
     decreases (first, lanes[0].end - lanes[0].at)
 
     spec earlier = lanes[0].at
     for k in first..lanes.size {
       invariant lanes[0].at >= earlier + Int(first == 0 and k > 0)
-      invariant have_hopped(input, lanes, round, k)
-      invariant every j in 0..lanes.size { lanes[j].has_bounds_of((old lanes)[j]) }
 
       proof hopping.chain_grows(input, lanes[k].start, lanes[k].at, round, lanes[k].ticks)
       if not lanes[k].hop(input) { return (round, k) }

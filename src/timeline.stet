@@ -53,8 +53,8 @@ inline fn Timeline.add_all(edit self, pieces: [frames.Piece]) {
   claim if is_unbroken { follows(old self, pieces, self) }
   claim has_moved(old self, frames.size_of(pieces), self)
 
-  proof follows_none(self)
   for at, piece in pieces {
+    // The pieces so far have done just what their parts would have.
     invariant if is_unbroken { follows(old self, pieces[..at], self) }
     invariant has_moved(old self, frames.size_of(pieces[..at]), self)
 
@@ -98,8 +98,6 @@ inline fn Timeline.add_frames(edit self, airtime: Airtime) {
   prove every ledger: plain.Ledger {
     ledger.with_frames(@airtime.plain()).with_frames(airtime.plain())
       == ledger.with_frames(@airtime.plain().plus(airtime.plain()))
-  } by {
-    frames_add_up(ledger, @airtime.plain(), airtime.plain())
   }
 
   @has_frame = true

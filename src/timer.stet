@@ -4,7 +4,7 @@ import ./findings { Findings }
 import ./ledger { Airtime }
 import ./notices { Notice }
 import ./plain { Account, Later }
-import ./scanner { Ends, Scanner, leads_there, leads_to }
+import ./scanner { Scanner, leads_to }
 import ./sums
 
 pub type Timer {
@@ -41,7 +41,6 @@ pub fn Timer.feed(edit self, input: [u8]) {
   claim never panics except [sums.of_sizes, sums.of_counts, Airtime.add]
 
   @scanner.feed(input)
-  proof stays_on_course(old @scanner, @findings.account(), @fed, input, @scanner)
   @fed = proof_only(@fed + input)
   enter_events(edit @scanner, edit @findings)
 }
@@ -66,7 +65,6 @@ pub fn Preview.feed(edit self, input: [u8]) {
   claim identical(@before, old @before) and @part == old @part + input
 
   @after.feed(input)
-  proof scanner.leads_on(@before, @part, old @after, input, @after)
   @part = proof_only(@part + input)
 }
 
@@ -80,7 +78,6 @@ pub fn Timer.adopt(edit self, take preview: Preview) {
 
   if preview.before != @scanner { return }
   proof scanner.leads_from_an_equal(@scanner, preview.before, preview.part, preview.after)
-  proof stays_on_course(@scanner, @findings.account(), @fed, preview.part, preview.after)
   @fed = proof_only(@fed + preview.part)
   @scanner = take preview.after
   enter_events(edit @scanner, edit @findings)
@@ -93,7 +90,6 @@ pub fn Timer.finish(take self) -> Findings {
   claim terminates
   claim never panics except [sums.of_sizes, sums.of_counts, Airtime.add]
 
-  proof is_on_course_for(Later { bytes: [] }, @scanner, @findings.account(), @fed)
   var found = take @findings
   found.enter((take @scanner).finish())
   found
@@ -114,21 +110,4 @@ fn enter_events(edit source: Scanner, edit found: Findings) {
   }
 
   found.enter(source.take_events())
-}
-
-proof fn is_on_course_for(later: Later, source: Scanner, so_far: Account, fed: [u8]) {
-  require is_on_course(source, so_far, fed)
-  claim source.outlook(so_far, later.bytes) == plain.account_of(fed + later.bytes)
-}
-
-proof fn stays_on_course(before: Scanner, so_far: Account, fed: [u8], part: [u8], after: Scanner) {
-  require is_on_course(before, so_far, fed) and leads_to(before, part, after)
-  claim is_on_course(after, so_far, fed + part)
-
-  prove every later: Later {
-    after.outlook(so_far, later.bytes) == plain.account_of(fed + part + later.bytes)
-  } by {
-    leads_there(Ends { earlier: so_far, later: later.bytes }, before, part, after)
-    is_on_course_for(Later { bytes: part + later.bytes }, before, so_far, fed)
-  }
 }

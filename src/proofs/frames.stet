@@ -61,17 +61,6 @@ proof fn outlook_follows(start: Progress, after: Progress, later: [u8], is_end: 
 proof fn still_fits(before: Progress, after: Progress, ending: Ending, is_end: Bool) {
   require leads_to(before, after, is_end)
   claim if before.fits(ending) and (not is_end or ending.audio.is_empty()) { after.fits(ending) }
-
-  unfold keeps_endings(before, after, is_end)
-}
-
-proof fn goes_on(start: Progress, before: Progress, after: Progress, is_end: Bool) {
-  require leads_to(start, before, is_end) and leads_to(before, after, is_end)
-  claim leads_to(start, after, is_end)
-
-  unfold keeps_endings(start, before, is_end)
-  unfold keeps_endings(before, after, is_end)
-  unfold keeps_endings(start, after, is_end)
 }
 
 proof fn goes_on_with_more(start: Progress, before: Progress, after: Progress, more: [u8]) {
@@ -83,9 +72,6 @@ proof fn goes_on_with_more(start: Progress, before: Progress, after: Progress, m
   } by {
     still_fits(before, after, Ending { ..ending, audio: more + ending.audio }, false)
   }
-
-  unfold keeps_endings(before.fed(more), after.fed(more), false)
-  goes_on(start, before.fed(more), after.fed(more), false)
 }
 
 // What Sync.next has seen when it settles a piece.
@@ -135,9 +121,6 @@ proof fn piece_settles(
     strips_last(after.pieces, before.pieces, piece, ending)
     comes_first(piece, before.audio, before.is_locked, is_end, ending.audio)
   }
-
-  unfold keeps_endings(before, after, is_end)
-  goes_on(start, before, after, is_end)
 }
 
 proof fn comes_first(piece: Piece, audio: [u8], is_locked: Bool, is_end: Bool, later: [u8]) {
@@ -151,11 +134,7 @@ proof fn comes_first(piece: Piece, audio: [u8], is_locked: Bool, is_end: Bool, l
     prove (audio + later)[first.size..] == audio[first.size..] + later
   }
 
-  if piece is :junk(size) {
-    prove plain.divide(audio + later, is_locked)
-      == [Part.skipped_byte] + plain.divide(audio[1..] + later, false)
-    is_skipped(audio, 1, size, later)
-  }
+  if piece is :junk(size) { is_skipped(audio, 1, size, later) }
 }
 
 proof fn header_stays(audio: [u8], later: [u8]) {
@@ -170,12 +149,7 @@ proof fn is_skipped(audio: [u8], at: Int, size: Int, later: [u8]) {
   claim strip_skipped(plain.divide(audio[at..] + later, false), size - at)
     == plain.divide(audio[size..] + later, false)
 
-  if at < size {
-    prove plain.header(audio[at..] + later) is none
-    prove plain.divide(audio[at..] + later, false)
-      == [Part.skipped_byte] + plain.divide(audio[at + 1..] + later, false)
-    is_skipped(audio, at + 1, size, later)
-  }
+  if at < size { is_skipped(audio, at + 1, size, later) }
 }
 
 proof fn chain_settles(start: Progress, before: Progress, chain: Chain, after: Progress) {
@@ -201,11 +175,7 @@ proof fn chain_settles(start: Progress, before: Progress, chain: Chain, after: P
       chain.ticks,
       after.audio + ending.audio,
     )
-    prove before.audio[..chain.size] + (after.audio + ending.audio) == before.audio + ending.audio
   }
-
-  unfold keeps_endings(before, after, false)
-  goes_on(start, before, after, false)
 }
 
 proof fn chain_comes_first(audio: [u8], frames: Int, ticks: Int, later: [u8]) {
@@ -215,9 +185,6 @@ proof fn chain_comes_first(audio: [u8], frames: Int, ticks: Int, later: [u8]) {
     == plain.divide(later, true)
 
   if plain.frame(audio, true) is some(first) {
-    header_stays(audio, later)
-    prove plain.divide(audio + later, true)
-      == [Part.frame(first)] + plain.divide(audio[first.size..] + later, true)
     chain_comes_first(audio[first.size..], frames - 1, ticks - first.ticks, later)
   }
 }
@@ -238,9 +205,6 @@ proof fn frame_opens(start: Progress, before: Progress, frame: OpenFrame, is_end
   prove every ending: Ending { before.outlook(ending.audio) == after.outlook(ending.audio) } by {
     header_stays(before.audio, ending.audio)
   }
-
-  unfold keeps_endings(before, after, is_end)
-  goes_on(start, before, after, is_end)
 }
 
 proof fn frame_stays_open(start: Progress, before: Progress, after: Progress) {
@@ -252,11 +216,6 @@ proof fn frame_stays_open(start: Progress, before: Progress, after: Progress) {
     and frame.header == was.header
     and frame.missing == was.missing - before.audio.size
   claim leads_to(start, after, false)
-
-  prove every ending: Ending { before.outlook(ending.audio) == after.outlook(ending.audio) }
-
-  unfold keeps_endings(before, after, false)
-  goes_on(start, before, after, false)
 }
 
 proof fn frame_closes(start: Progress, before: Progress, after: Progress) {
@@ -274,9 +233,6 @@ proof fn frame_closes(start: Progress, before: Progress, after: Progress) {
       strips_last(after.pieces, before.pieces, :frame(frame.header), ending)
     }
   }
-
-  unfold keeps_endings(before, after, false)
-  goes_on(start, before, after, false)
 }
 
 proof fn frame_is_cut(before: Progress, piece: Piece, after: Progress) {
@@ -285,14 +241,6 @@ proof fn frame_is_cut(before: Progress, piece: Piece, after: Progress) {
   require piece is :cut_off(size) and size == before.unsettled()
   require are_alike(after.pieces, before.pieces + [piece])
   claim leads_to(before, after, true)
-
-  prove every ending: Ending {
-    if before.fits(ending) and ending.audio.is_empty() { after.fits(ending) }
-  } by {
-    strips_last(after.pieces, before.pieces, piece, ending)
-  }
-
-  unfold keeps_endings(before, after, true)
 }
 
 // They differ at most in how the junk is divided.
@@ -311,8 +259,6 @@ proof fn strips_last(pieces: [Piece], earlier: [Piece], piece: Piece, ending: En
   claim if strip_all(earlier, ending.parts) is some(rest) {
     strip_all(pieces, ending.parts) == piece.strip(rest)
   }
-
-  unfold are_alike(pieces, earlier + [piece])
 }
 
 proof fn junk_joins(earlier: [Piece], piece: Piece, pieces: [Piece]) {

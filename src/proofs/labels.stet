@@ -115,19 +115,8 @@ pub proof fn comes_first(
     == after.outlook(input[piece.size()..] + later, offset + piece.size())
       .behind(piece, input, offset)
 
-  block_stays(input, later)
-  prove (input + later)[piece.size()..] == input[piece.size()..] + later
-  prove (input + later)[..piece.size()] == input[..piece.size()]
   if piece is :audio(size) {
-    if before.due_in() is none {
-      prove every at in 0..size { plain.block((input + later)[at..]) is none } by {
-        if at > 0 { prove (input + later)[at..][..4] == input[at..at + 4] }
-      }
-    }
-
     is_audio(input + later, size, offset, before.due_in(), before.last_block)
-  } else {
-    unfold separate(input + later, offset, before.due_in(), before.last_block)
   }
 }
 
@@ -188,14 +177,10 @@ pub proof fn come_first_in(
   require come_first(before, input, is_end, pieces, after)
     and (not is_end or place.later.is_empty())
   claim come_first_at(place.offset, place.later, before, input, pieces, after)
-
-  unfold come_first(before, input, is_end, pieces, after)
 }
 
 pub proof fn none_come_first(scanner: Scanner, input: [u8], is_end: Bool) {
   claim come_first(scanner, input, is_end, [], scanner)
-
-  unfold come_first(scanner, input, is_end, [], scanner)
 }
 
 pub proof fn comes_next(
@@ -219,7 +204,6 @@ pub proof fn comes_next(
       come_first_at(place.offset, place.later, start, input, pieces + [piece], after)
     }
   } by {
-    come_first_in(place, start, input, is_end, pieces, before)
     comes_first(before, input[size..], is_end, piece, after, place.later, place.offset + size)
     end = size + piece.size()
     goes_behind(
@@ -230,8 +214,6 @@ pub proof fn comes_next(
       place.offset,
     )
   }
-
-  unfold come_first(start, input, is_end, pieces + [piece], after)
 }
 
 proof fn goes_behind(later: Layers, pieces: [Piece], piece: Piece, input: [u8], offset: Int) {
@@ -244,13 +226,6 @@ proof fn goes_behind(later: Layers, pieces: [Piece], piece: Piece, input: [u8], 
 
   if pieces.first() is some(first) {
     goes_behind(later, pieces[1..], piece, input[first.size()..], offset + first.size())
-  }
-}
-
-proof fn block_stays(input: [u8], later: [u8]) {
-  claim if later.is_empty() or not plain.is_unfinished_block(input) {
-    plain.block(input + later) == plain.block(input)
-      and plain.is_unfinished_block(input + later) == plain.is_unfinished_block(input)
   }
 }
 
@@ -267,15 +242,7 @@ proof fn is_audio(bytes: [u8], size: Int, offset: Int, due_in: Int?, last_block:
     == separate(bytes[size..], offset + size, counted_down(due_in, size), last_block)
       .behind_audio(bytes[..size])
 
-  if size > 0 {
-    is_audio(bytes, size - 1, offset, due_in, last_block)
-    unfold separate(
-      bytes[size - 1..],
-      offset + size - 1,
-      counted_down(due_in, size - 1),
-      last_block,
-    )
-  }
+  if size > 0 { is_audio(bytes, size - 1, offset, due_in, last_block) }
 }
 
 // The marks are the plain ones, and each repeat has the title that's already on.
@@ -315,11 +282,8 @@ proof fn repeats_are_plain(bytes: [u8], offset: Int, due_in: Int?, last_block: [
   claim separate(bytes, offset, due_in, last_block)
     .abbreviates(plain.separate(bytes, offset, due_in), plain.block(last_block)?.title)
 
-  unfold separate(bytes, offset, due_in, last_block)
-  unfold plain.separate(bytes, offset, due_in)
   if bytes.size == 0 { return }
   if (due_in is none or due_in == 0) and plain.block(bytes) is some(found) {
-    prove plain.block(bytes[..found.size]) == found
     repeats_are_plain(bytes[found.size..], offset + found.size, found.interval, bytes[..found.size])
     return
   }

@@ -23,42 +23,10 @@ spec fn Scanner.setting(self, account: Account, later: labels.Layers) -> Setting
   Setting { account, marks: later.marks, parts: @frame_scanner.outlook(later.audio) }
 }
 
-pub proof fn leads_there(ends: Ends, before: Scanner, part: [u8], after: Scanner) {
-  require leads_to(before, part, after)
-  claim after.outlook(ends.earlier, ends.later) == before.outlook(ends.earlier, part + ends.later)
-
-  unfold leads_to(before, part, after)
-}
-
-pub proof fn leads_on(start: Scanner, part: [u8], before: Scanner, more: [u8], after: Scanner) {
-  require leads_to(start, part, before) and leads_to(before, more, after)
-  claim leads_to(start, part + more, after)
-
-  prove every ends: Ends {
-    after.outlook(ends.earlier, ends.later) == start.outlook(ends.earlier, part + more + ends.later)
-  } by {
-    leads_there(ends, before, more, after)
-    leads_there(Ends { ..ends, later: more + ends.later }, start, part, before)
-  }
-
-  unfold leads_to(start, part + more, after)
-}
-
 // Equal scanners may lay out their waiting marks differently, which the outlook doesn't see.
 pub proof fn leads_from_an_equal(equal: Scanner, before: Scanner, part: [u8], after: Scanner) {
   require before == equal and leads_to(before, part, after)
   claim leads_to(equal, part, after)
-
-  prove before.timeline.waiting() == equal.timeline.waiting()
-  prove every ends: Ends {
-    after.outlook(ends.earlier, ends.later) == equal.outlook(ends.earlier, part + ends.later)
-  } by {
-    leads_there(ends, before, part, after)
-    unfold before.outlook(ends.earlier, part + ends.later)
-    unfold equal.outlook(ends.earlier, part + ends.later)
-  }
-
-  unfold leads_to(equal, part, after)
 }
 
 proof fn starts_as_plain(scanner: Scanner) {
@@ -219,17 +187,6 @@ spec fn has_added_one_in(
   }
 }
 
-proof fn has_added_one_there(
-  sides: Sides,
-  before: Scanner,
-  piece: labels.Piece,
-  input: [u8],
-  after: Scanner,
-) {
-  require has_added_one(before, piece, input, after)
-  claim has_added_one_in(sides, before, piece, input, after)
-}
-
 proof fn adds_one_more(
   start: Scanner,
   pieces: [labels.Piece],
@@ -244,14 +201,6 @@ proof fn adds_one_more(
     and after.offset == before.offset + left[0].size()
   require before.offset + labels.size_of(left) == start.offset + labels.size_of(pieces)
   claim has_added(start, pieces, input, after, left[1..], rest[min(left[0].size(), rest.size)..])
-
-  remaining = rest[min(left[0].size(), rest.size)..]
-  prove every sides: Sides {
-    has_added_in(sides, start, pieces, input, after, left[1..], remaining)
-  } by {
-    later = sides.later.behind_all(left[1..], remaining, after.offset)
-    has_added_one_there(Sides { ..sides, later }, before, left[0], rest, after)
-  }
 }
 
 // The bytes of each piece that's audio.
@@ -276,18 +225,4 @@ proof fn runs_grow(input: [u8], pieces: [labels.Piece], piece: labels.Piece) {
       + if piece is :audio(size) { [input[start..start + size]] } else { [] }
 
   if pieces.first() is some(first) { runs_grow(input[first.size()..], pieces[1..], piece) }
-}
-
-proof fn strips_there(
-  later: Later,
-  before: frames.Scanner,
-  run: [u8],
-  pieces: [frames.Piece],
-  after: frames.Scanner,
-) {
-  require every each: Later {
-    frames.strip_all(pieces, before.outlook(run + each.bytes)) == after.outlook(each.bytes)
-  }
-
-  claim frames.strip_all(pieces, before.outlook(run + later.bytes)) == after.outlook(later.bytes)
 }

@@ -118,7 +118,6 @@ proof fn repeats_change_nothing(
   claim follow(reading, marks, parts) == reading.follow(in_full, parts)
 
   if is_due(marks, reading.offset) {
-    prove with_mark(reading, marks[0]) == reading.with_mark(in_full[0])
     repeats_change_nothing(
       reading.with_mark(in_full[0]),
       marks[1..],
@@ -177,14 +176,6 @@ proof fn follows_there(
 ) {
   require follows(before, pieces, after)
   claim follows_in(setting, before, pieces, after)
-
-  unfold follows(before, pieces, after)
-}
-
-proof fn follows_none(timeline: Timeline) {
-  claim follows(timeline, [], timeline)
-
-  unfold follows(timeline, [], timeline)
 }
 
 proof fn follows_one_more(
@@ -200,13 +191,10 @@ proof fn follows_one_more(
   claim follows(start, pieces + [piece], after)
 
   prove every setting: Setting { follows_in(setting, start, pieces + [piece], after) } by {
-    follows_there(setting, start, pieces, before)
     if frames.strip_all(pieces, setting.parts) is some(parts) {
       follows_there(Setting { ..setting, parts }, before, [piece], after)
     }
   }
-
-  unfold follows(start, pieces + [piece], after)
 }
 
 proof fn chain_is_no_earlier(pieces: [frames.Piece], at: Int) {
@@ -225,10 +213,6 @@ proof fn follows_mark(before: Timeline, after: Timeline) {
   }
 
   claim has_same_outlook(before, after)
-
-  prove every setting: Setting { after.outlook(setting) == before.outlook(setting) } by {
-    unfold follow(before.reading(setting.account), before.waiting() + setting.marks, setting.parts)
-  }
 }
 
 spec fn with_piece(reading: Reading, piece: frames.Piece) -> Reading {
@@ -258,10 +242,7 @@ proof fn follows_piece(before: Timeline, ready: Timeline, piece: frames.Piece, a
       setting.parts,
       piece,
     )
-    prove frames.strip_all([piece], setting.parts) == piece.strip(setting.parts)
   }
-
-  unfold follows(before, [piece], after)
 }
 
 proof fn piece_does_as_its_parts(
@@ -310,14 +291,7 @@ proof fn chain_does_as_its_frames(
     others = plain.Airtime { frames: airtime.frames - 1, ticks: airtime.ticks - first.ticks }
     next = reading.with_part(parts[0])
     chain_does_as_its_frames(next, marks, parts[1..], others, size - first.size)
-    frames_add_up(reading.account.ledger, plain.Airtime { frames: 1, ticks: first.ticks }, others)
-    prove next.with_frames(others).moved(size - first.size)
-      == reading.with_frames(airtime).moved(size)
   }
-}
-
-proof fn frames_add_up(ledger: plain.Ledger, first: plain.Airtime, second: plain.Airtime) {
-  claim ledger.with_frames(first).with_frames(second) == ledger.with_frames(first.plus(second))
 }
 
 // Once a gap is open, it doesn't matter whether a mark comes before its later bytes or after them.
@@ -331,10 +305,6 @@ proof fn junk_does_as_its_bytes(reading: Reading, marks: [labels.Mark], parts: [
 
   if is_due(marks, reading.offset) {
     junk_does_as_its_bytes(with_mark(reading, marks[0]), marks[1..], parts, size)
-    prove if reading.gap is not none {
-      with_mark(reading, marks[0]).with_gap(size).moved(size)
-        == with_mark(reading.with_gap(size).moved(size), marks[0])
-    }
 
     return
   }
