@@ -80,6 +80,10 @@ pub fn Scanner.feed(edit self, input: [u8]) {
   claim @is_open() and leads_to(old self, input, self)
   claim @fed_to() == (old self).fed_to() + input.size
 
+  // No bytes stop it, even if it's a preview's and started in the middle of the recording.
+  claim terminates
+  claim never panics except [sums.of_sizes, sums.of_counts, Airtime.add]
+
   var at: Size = 0
   if not @unread.is_empty() {
     earlier = @unread.size
