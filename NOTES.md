@@ -25,6 +25,8 @@ SPEC.md leaves these open. Each says what the program does until the owner decid
 - The start of a recording is treated like damage: its first frame needs the next header too.
 - The end of the file doesn't stand in for a header, so a lone last frame after damage isn't counted.
 - A frame that the end of the file cuts short isn't counted.
+- Up to five bytes after the last valid frame are taken for the start of one, whatever they hold.
+  They're noted, but aren't called damage.
 - A label under which no valid frame begins makes no play.
 - Up to 8,456 bytes before the first frame are taken for a recording that began mid-stream. They're
   noted, but aren't called damage.

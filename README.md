@@ -69,24 +69,44 @@ So give it the file if you can. One of over 4 MiB is read on all cores, or on as
 with the number of cores, plays and tracks, and 800,000 plays took 85 MB.
 
 ## What's proved
-- In the ledger, credited and unattributed time add up exactly to the duration of all the frames that
-  were entered. A frame that's credited goes whole to the title that's on, and to no other.
-- In the ledger, a repeated label never starts a new play, even after an unreadable one.
-- Each track's total has exactly the time and the number of its own plays, and the totals add up to
-  the play list.
-- At each step of the frame scanner, skipping any byte loses sync. Out of sync, a frame is accepted
-  exactly when a valid header stands where its own predicts.
-- A header's duration is exactly its samples divided by its rate.
+src/plain.stet says what a recording's plays, sums and notices are, by reading all of it in the
+plainest way. **For every recording, the program finds exactly what that plain reading does.**
+
+- It accepts exactly the headers and the label blocks that FORMAT.md calls valid, and a frame's
+  duration is exactly its samples divided by its rate.
+- That holds wherever the reads divide the recording, through the fast loops and the dropping of
+  repeated labels, and whichever of the cores' work is adopted.
+- A FILE is scanned whole and in order, on one core or several, if nothing changes it meanwhile.
+- No bytes make the scanners or the ledger loop forever or crash, unless memory runs out or a sum
+  overflows. That would take a recording of 64 PiB.
+
+src/rules.stet then proves the rules in NOTES.md of the plain reading:
+
+1. Credited and unattributed time add up exactly to the duration of all valid frames. So do the
+   counts of frames.
+2. A repeated label never starts a new play, even after an unreadable one: a track has no more plays
+   than the label has changes to its title. Each play's title is in a valid block at the byte it gives.
+3. At the start and after damage, a frame counts exactly when the next header is where its own predicts.
+4. A track's plays hold the time of the frames that began under its title, and no other time.
+5. If every label block is valid and where it's due, lifting them out leaves exactly the audio that
+   was sent, wherever in a frame they land.
+6. The valid blocks, the valid frames and the sizes in the notices add up to the recording's size.
+   No skipped byte begins a frame that the next header confirms.
+
+Each track's total has exactly the time, the frames and the number of its own plays. The totals add
+up to the play list, and are sorted longest first with none lost.
 
 ## What's only tested
-- Which headers and label blocks are valid, and where the scanners look next after damage.
-- That in sync, a frame is accepted exactly when its header is valid and it's complete. It's proved of
-  the scanner's single step, but nearly all such frames are counted by faster loops.
-- That each valid frame is entered in the ledger once, under the label that it began under, wherever
-  the labels and the reads divide it, and that skipped bytes are reported at the right place. This is
-  compared with a slow, plain reader on generated broadcasts with random damage.
-- That reading a file on several cores gives the same report and notices as one pass.
-- The text and the CSV that are printed, and the exit codes.
+- That src/plain.stet means what FORMAT.md and NOTES.md say, beyond those rules. That includes where
+  the search for labels resumes, which byte a notice names, and what's called damage. The program is
+  compared with a second plain reader, src/model.tests, on generated broadcasts with random damage.
+  Some have the largest frame, title and interval, and an interval that changes.
+- That all of standard input reaches the scanners.
+- All that's printed: the text, the CSV, the order of ties, that each notice reaches standard error,
+  and the exit codes. The proofs stop at the numbers and the lists that these are made from.
+- That a failed read or a file that shrinks never gives a wrong report.
+- That a sound recording's previews are adopted, and that junk doesn't pile up in memory.
 - A recording of over 4 GiB from a separate writer, and recordings that are all false starts.
 
-Most indexes and sums aren't proved safe, and are checked at run time instead.
+The proofs take Stet's library as it's described, with its CRC-32, its files and its threads. In the
+code that reads files and prints the report, some indexes and sums are only checked at run time.
