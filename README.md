@@ -53,7 +53,7 @@ playtime: damage at byte 5002733: the label that's due here is missing or unread
 | 1 | There was damage. The report covers all the valid frames |
 | 2 | An option was wrong, or the recording couldn't be read. There's no report |
 | 3 | The report couldn't be written, as when the disk is full |
-| 141 | The report's reader closed the pipe before its end, as `head` does to a long one. This replaces 0 or 1 |
+| 141 | The report's reader closed the pipe early, as `head` does to a long one. It replaces 0 or 1 |
 
 ## Speed
 These are for the week at 128 kbit/s (9.8 GB) that `python3 demo/week.py` writes, from the disk
@@ -85,9 +85,10 @@ src/rules.stet then proves the rules in NOTES.md of the plain reading:
 1. Credited and unattributed time add up exactly to the duration of all valid frames. So do the
    counts of frames.
 2. A repeated label never starts a new play, even after an unreadable one: a track has no more plays
-   than the label has changes to its title. Each play's title is in a valid block at the byte it gives.
-3. At the start and after damage, a frame counts exactly when the next header is where its own predicts.
-4. A track's plays hold the time of the frames that began under its title, and no other time.
+   than the label has changes to its title. Each play's title is in a valid block where it says.
+3. At the start and after damage, a frame counts exactly when its header is valid and the next is
+   where it predicts.
+4. A track's plays have exactly the number and the time of the frames that began under its title.
 5. If every label block is valid and where it's due, lifting them out leaves exactly the audio that
    was sent, wherever in a frame they land.
 6. The valid blocks, the valid frames and the sizes in the notices add up to the recording's size.

@@ -102,25 +102,38 @@ spec fn size_of_part(part: Part) -> Int {
   }
 }
 
-// Rule 4. A track's plays hold the time of the frames that began under its title, and no other.
+// Rule 4. A track's plays hold the frames that began under its title, and no others.
 pub proof fn tracks_get_their_own_frames(recording: [u8], title: [u8]) {
   require title.size > 0
   claim credited_to(title, account_of(recording).ledger.plays)
-    == ticks_under(title, layers_of(recording).marks, parts_of(recording), 0, none)
+    == airtime_under(title, layers_of(recording).marks, parts_of(recording), 0, none)
 
   parts_cover(layers_of(recording).audio, false)
   follow_credits(Reading {}, layers_of(recording).marks, parts_of(recording), title, none)
 }
 
-spec fn credited_to(title: [u8], plays: [Play]) -> Int {
-  plays.sum(play => if play.title == title { play.airtime.ticks } else { 0 })
+spec fn credited_to(title: [u8], plays: [Play]) -> Airtime {
+  Airtime {
+    frames: plays.sum(play => if play.title == title { play.airtime.frames } else { 0 }),
+    ticks: plays.sum(play => if play.title == title { play.airtime.ticks } else { 0 }),
+  }
 }
 
 // The parts begin at that byte of the audio.
-spec fn ticks_under(title: [u8], marks: [Mark], parts: [Part], at: Int, earlier: List<u8>?) -> Int {
-  part = parts.first() else return 0
-  later = ticks_under(title, marks, parts[1..], at + size_of_part(part), earlier)
-  if title_at(at, marks, earlier) == title { ticks_of(part) + later } else { later }
+spec fn airtime_under(
+  title: [u8],
+  marks: [Mark],
+  parts: [Part],
+  at: Int,
+  earlier: List<u8>?,
+) -> Airtime {
+  part = parts.first() else return Airtime {}
+  later = airtime_under(title, marks, parts[1..], at + size_of_part(part), earlier)
+  if part is :frame(frame) and title_at(at, marks, earlier) == title {
+    later.plus(Airtime { frames: 1, ticks: frame.ticks })
+  } else {
+    later
+  }
 }
 
 // The title of the last mark before that byte of the audio, which each block moves further on.

@@ -124,7 +124,8 @@ proof fn follow_credits(
   decreases marks.size + parts.size
 
   claim credited_to(title, reading.follow(marks, parts).account.ledger.plays)
-    == credited_to(title, ledger.plays) + ticks_under(title, marks, parts, reading.offset, earlier)
+    == credited_to(title, ledger.plays)
+      .plus(airtime_under(title, marks, parts, reading.offset, earlier))
 
   if is_due(marks, reading) {
     follow_credits(reading.with_mark(marks[0]), marks[1..], parts, title, marks[0].title)
@@ -141,8 +142,8 @@ proof fn mark_is_passed(title: [u8], marks: [Mark], parts: [Part], at: Int, earl
   require marks.size > 0
     and marks[0].offset <= at
     and every part in parts { size_of_part(part) >= 0 }
-  claim ticks_under(title, marks, parts, at, earlier)
-    == ticks_under(title, marks[1..], parts, at + marks[0].size, marks[0].title)
+  claim airtime_under(title, marks, parts, at, earlier)
+    == airtime_under(title, marks[1..], parts, at + marks[0].size, marks[0].title)
 
   if parts.size > 0 {
     mark_is_passed(title, marks, parts[1..], at + size_of_part(parts[0]), earlier)
