@@ -66,6 +66,15 @@ test "a damaged label costs an interval of credit, and the play goes on" {
   expect outcome(recording) == "A@0 7, nobody 2, label_missing@62, no_valid_frame(12)@72"
 }
 
+test "a track isn't credited with the frames that follow a dropout" {
+  // It runs from inside A's seventh frame to inside B's second, and takes B's first label with it.
+  var recording = stream(station.frames(25, 20), 100, ["A", "A", "B"])
+  recording.remove_range(154, 271)
+  expect outcome(recording)
+    == "A@0 7, B@331 5, nobody 7, no_valid_frame(15)@164, label_missing@224, no_valid_frame(12)@219"
+  expect outcome(recording[..219]) == "A@0 7, nobody 2, no_valid_frame(15)@164"
+}
+
 test "a preview is adopted only if it began as the timer would have" {
   // Each frame's body ends with two frames, which a scanner that starts late takes for real ones.
   outer = concat([station.header(26), frame(10), frame(10)])
