@@ -102,20 +102,34 @@ spec fn size_of_part(part: Part) -> Int {
   }
 }
 
-// Rule 4. A track's plays hold the frames that began under its title, and no others.
+// Rule 4. A track's plays hold the frames that began under its title, and no others. A gap between
+// two frames may hide a change of track, so the frames from there to the next label are left out
+// unless that's where it's due.
 pub proof fn tracks_get_their_own_frames(recording: [u8], title: [u8]) {
   require title.size > 0
   claim credited_to(title, account_of(recording).ledger.plays)
-    == airtime_under(title, layers_of(recording).marks, parts_of(recording), 0, none)
+    == airtime_under(title, layers_of(recording).marks, parts_of(recording), 0, none, Trail {})
 
   parts_cover(layers_of(recording).audio, false)
-  follow_credits(Reading {}, layers_of(recording).marks, parts_of(recording), title, none)
+  follow_credits(Reading {}, layers_of(recording).marks, parts_of(recording), title, none, Trail {})
 }
 
 spec fn credited_to(title: [u8], plays: [Play]) -> Airtime {
   Airtime {
     frames: plays.sum(play => if play.title == title { play.airtime.frames } else { 0 }),
     ticks: plays.sum(play => if play.title == title { play.airtime.ticks } else { 0 }),
+  }
+}
+
+// `marks_left` is how many marks were still to come when the frames last resumed after a gap.
+spec data Trail { has_frame: Bool = false, is_in_gap: Bool = false, marks_left: Int? = none }
+
+spec fn Trail.after(self, part: Part, marks_left: Int) -> Trail {
+  match part {
+    :frame(_) if @has_frame and @is_in_gap => Trail { has_frame: true, marks_left }
+    :frame(_) => Trail { has_frame: true, marks_left: @marks_left }
+    :skipped_byte => Trail { ..self, is_in_gap: true }
+    :cut_off(_) => self
   }
 }
 
@@ -126,10 +140,14 @@ spec fn airtime_under(
   parts: [Part],
   at: Int,
   earlier: List<u8>?,
+  trail: Trail,
 ) -> Airtime {
   part = parts.first() else return Airtime {}
-  later = airtime_under(title, marks, parts[1..], at + size_of_part(part), earlier)
-  if part is :frame(frame) and title_at(at, marks, earlier) == title {
+  ahead = marks_after(at, marks)
+  now = trail.after(part, ahead.size)
+  later = airtime_under(title, marks, parts[1..], at + size_of_part(part), earlier, now)
+  is_unconfirmed = now.marks_left == ahead.size and ahead.first()?.title is none
+  if part is :frame(frame) and title_at(at, marks, earlier) == title and not is_unconfirmed {
     later.plus(Airtime { frames: 1, ticks: frame.ticks })
   } else {
     later
@@ -140,6 +158,11 @@ spec fn airtime_under(
 spec fn title_at(at: Int, marks: [Mark], earlier: List<u8>?) -> List<u8>? {
   mark = marks.first() else return earlier
   if mark.offset > at { earlier } else { title_at(at + mark.size, marks[1..], mark.title) }
+}
+
+spec fn marks_after(at: Int, marks: [Mark]) -> [Mark] {
+  mark = marks.first() else return []
+  if mark.offset > at { marks } else { marks_after(at + mark.size, marks[1..]) }
 }
 
 // A block, and the audio that a station sends after it.

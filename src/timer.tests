@@ -75,6 +75,42 @@ test "a track isn't credited with the frames that follow a dropout" {
   expect outcome(recording[..219]) == "A@0 7, nobody 2, no_valid_frame(15)@164"
 }
 
+// Each track's frames have a duration of their own, so a play's time shows whose frames it holds.
+table Track | title: Str | codes: u8 | ticks: Int {
+  short     | "A"        | 0x80      | 120 * 294
+  medium    | "B"        | 0x83      | 480 * 294
+  long      | "C"        | 0x88      | 2048 * 294
+}
+
+// Every frame, block and interval has an even size. So an odd loss always shows, where another
+// might leave a stream that a station could have sent.
+fn even_broadcast(tracks: [Track]) -> List<u8> {
+  interval = 60
+  sizes = [10, 24, 6, 16, 14, 8]
+  var audio = List<u8>(), frame_count = 0
+  while tracks.get(audio.size / interval) is some(track) {
+    audio.extend(frame(sizes[frame_count % sizes.size], track.codes))
+    frame_count += 1
+  }
+
+  stream(audio, interval, tracks.map(track => track.title))
+}
+
+test "wherever a dropout begins and ends, no play holds another track's frames" {
+  whole = even_broadcast([:short, :short, :medium, :long, :short, :medium])
+  expect time(whole, 64).ledger.unattributed.frames == 0
+
+  // A dropout before the second frame's sound looks like a recording that began mid-stream.
+  for start in 28..whole.size {
+    for end in start + 1..=whole.size by 2 {
+      for play in time(concat([whole[..start], whole[end..]]), 64).ledger.plays {
+        own = Track.all.first_where(track => track.title == play.title) else panic("no such track")
+        expect play.airtime.ticks == play.airtime.frames * own.ticks
+      }
+    }
+  }
+}
+
 test "a preview is adopted only if it began as the timer would have" {
   // Each frame's body ends with two frames, which a scanner that starts late takes for real ones.
   outer = concat([station.header(26), frame(10), frame(10)])

@@ -115,6 +115,7 @@ proof fn follow_credits(
   parts: [Part],
   title: [u8],
   earlier: List<u8>?,
+  trail: Trail,
 ) {
   spec ledger = reading.account.ledger
 
@@ -125,28 +126,43 @@ proof fn follow_credits(
 
   claim credited_to(title, reading.follow(marks, parts).account.ledger.plays)
     == credited_to(title, ledger.plays)
-      .plus(airtime_under(title, marks, parts, reading.offset, earlier))
+      .plus(airtime_under(title, marks, parts, reading.offset, earlier, trail))
 
   if is_due(marks, reading) {
-    follow_credits(reading.with_mark(marks[0]), marks[1..], parts, title, marks[0].title)
-    mark_is_passed(title, marks, parts, reading.offset, earlier)
+    follow_credits(reading.with_mark(marks[0]), marks[1..], parts, title, marks[0].title, trail)
+    mark_is_passed(title, marks, parts, reading.offset, earlier, trail)
     return
   }
 
   if parts.size > 0 {
-    follow_credits(reading.with_part(parts[0]), marks, parts[1..], title, earlier)
+    follow_credits(
+      reading.with_part(parts[0]),
+      marks,
+      parts[1..],
+      title,
+      earlier,
+      trail.after(parts[0], marks.size),
+    )
   }
 }
 
-proof fn mark_is_passed(title: [u8], marks: [Mark], parts: [Part], at: Int, earlier: List<u8>?) {
+proof fn mark_is_passed(
+  title: [u8],
+  marks: [Mark],
+  parts: [Part],
+  at: Int,
+  earlier: List<u8>?,
+  trail: Trail,
+) {
   require marks.size > 0
     and marks[0].offset <= at
     and every part in parts { size_of_part(part) >= 0 }
-  claim airtime_under(title, marks, parts, at, earlier)
-    == airtime_under(title, marks[1..], parts, at + marks[0].size, marks[0].title)
+  claim airtime_under(title, marks, parts, at, earlier, trail)
+    == airtime_under(title, marks[1..], parts, at + marks[0].size, marks[0].title, trail)
 
   if parts.size > 0 {
-    mark_is_passed(title, marks, parts[1..], at + size_of_part(parts[0]), earlier)
+    now = trail.after(parts[0], marks_after(at, marks).size)
+    mark_is_passed(title, marks, parts[1..], at + size_of_part(parts[0]), earlier, now)
   }
 }
 
