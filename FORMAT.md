@@ -46,3 +46,7 @@ block is passed on as audio, apart from a block that's due and that the end of t
 valid header follows it directly. Otherwise the reader moves on by one byte. After a valid frame
 it's in sync, and the next frame is valid if its header is and all of its bytes are there. An invalid
 header puts it out of sync again.
+
+**Credit.** A gap between two valid frames may mean that bytes were lost, and a new label with them.
+So the last label applies to the frames after the gap only if the next block is valid and where
+it's due.

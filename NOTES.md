@@ -8,6 +8,9 @@ SPEC.md leaves these open. Each says what the program does until the owner decid
   is never split.
 - **Who gets the time after a label that can't be read?** Nobody, until the next good label, even if
   that names the same track. If it does, the same play goes on.
+- **Who gets the frames after a gap in the frames?** The track that was on, if the next label is
+  where it's due. Otherwise, or if the recording ends first, nobody, since lost bytes may have hidden
+  a change of track. That can cost a track up to an interval that was really its own.
 - **Is a track that returns after a blank label a new play?** Yes, since the station said that it had
   ended. A track that's played twice with no other label between counts as one long play.
 - **Are "Help!" and "help! " the same track?** No. Titles are compared byte for byte, so the report
@@ -31,8 +34,7 @@ SPEC.md leaves these open. Each says what the program does until the owner decid
 - Up to 8,456 bytes before the first frame are taken for a recording that began mid-stream. They're
   noted, but aren't called damage.
 - Damage inside a frame's sound isn't noticed unless it adds or loses bytes, and the frame counts.
-- Lost bytes bring the next label early, so it's missed. The track before it is credited until the
-  place where that label was due, and from there nobody is until the next one.
+- Lost bytes bring the next label early, so it's missed, and nobody is credited until the one after.
 - Totals are listed longest first, and ties in the order of their first plays.
 - In a title, `\xNN` stands for a byte that isn't UTF-8, a control character or a space at either
   end, and a backslash is doubled.

@@ -35,7 +35,8 @@ Ticks are exact, at 14,112,000 a second. Times are rounded down.
 - **Add up the ticks,** since the rounded times can fall short by a millisecond each.
 - **Label at byte** is where in the file the station announced the play, counting from 0.
 - **Start** is the duration of all the valid frames before the play.
-- **Unattributed** time came before the first label, under a blank one, or after an unreadable one.
+- **Unattributed** time came before the first label, under a blank one or after an unreadable one,
+  or after a dropout that may have hidden a change of track.
 
 `--csv` prints one table for a spreadsheet. Its last row is the sum of the time in all the others.
 Each stretch that had to be skipped is listed on standard error, with its place in the file:
@@ -88,7 +89,8 @@ src/rules.stet then proves the rules in NOTES.md of the plain reading:
    than the label has changes to its title. Each play's title is in a valid block where it says.
 3. At the start and after damage, a frame counts exactly when its header is valid and the next is
    where it predicts.
-4. A track's plays have exactly the number and the time of the frames that began under its title.
+4. A track's plays have exactly the number and the time of the frames that began under its title,
+   less those that follow a gap in the frames when the next label isn't where it's due.
 5. If every label block is valid and where it's due, lifting them out leaves exactly the audio that
    was sent, wherever in a frame they land.
 6. The valid blocks, the valid frames and the sizes in the notices add up to the recording's size.

@@ -36,6 +36,7 @@ pub fn read_recording(recording: [u8]) -> Outcome {
   audio = layers.audio.map(byte => byte.value)
   var outcome = Outcome { missing: layers.missing, cut_label: layers.cut_label }
   var has_ragged_end = false, at = 0, is_in_sync = false
+  var unconfirmed: Int? = none  // A label with a gap in its frames, and no next one in place.
   while at < audio.size {
     if header_at(audio, at) is some((size, ticks))
         and (if is_in_sync {
@@ -43,7 +44,13 @@ pub fn read_recording(recording: [u8]) -> Outcome {
         } else {
           header_at(audio, at + size) is not none
         }) {
-      credit(edit outcome, layers.titles, layers.audio[at].label, ticks)
+      label = layers.audio[at].label
+      is_after_gap = not is_in_sync and outcome.total_ticks > 0
+      if is_after_gap and label is some(offset) and not is_followed(recording, offset) {
+        unconfirmed = label
+      }
+
+      credit(edit outcome, layers.titles, if label == unconfirmed { none } else { label }, ticks)
       at += size
       is_in_sync = true
       continue
@@ -65,6 +72,13 @@ pub fn read_recording(recording: [u8]) -> Outcome {
   outcome.damage_count =
     outcome.missing.size + outcome.skipped.size - Int(has_ragged_start) - Int(has_ragged_end)
   outcome
+}
+
+// Whether the block at that offset has a valid one where it says that the next will be.
+fn is_followed(recording: [u8], offset: Int) -> Bool {
+  (title, interval) = block_at(recording[offset..]) else panic("not a block")
+  due = offset + 11 + title.size + interval
+  due < recording.size and block_at(recording[due..]) is not none
 }
 
 fn credit(edit outcome: Outcome, titles: Map<Int, List<u8>>, label: Int?, ticks: Int) {

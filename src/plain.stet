@@ -131,12 +131,15 @@ fn remainder(byte: u8) -> u8 {
   rest
 }
 
-// `gap` is the notice for the bytes that have been skipped since the last frame.
+// `gap` is the notice for the bytes that have been skipped since the last frame. `doubted` is the
+// frames since a gap under a label, which are entered once it's known whether the next is in place.
 pub spec data Reading {
   account: Account = Account {},
   offset: Int = 0,
   gap: Notice? = none,
   has_frame: Bool = false,
+  has_label: Bool = false,
+  doubted: Airtime? = none,
 }
 
 // Takes the marks and the parts in the order in which they begin in the recording. So a mark that
@@ -155,11 +158,21 @@ pub spec fn Reading.follow(self, marks: [Mark], parts: [Part]) -> Reading {
 pub spec fn Reading.with_mark(self, mark: Mark) -> Reading {
   passed = @moved(mark.size)
   if mark.title is some(title) {
-    return passed.with_ledger(@account.ledger.with_label(title, mark.offset))
+    confirmed = Reading { ..passed.without_doubt(), has_label: true }
+    return confirmed.with_ledger(confirmed.account.ledger.with_label(title, mark.offset))
   }
 
-  passed.with_ledger(@account.ledger.without_label())
-    .telling(Notice { offset: mark.offset, kind: :label_missing, size: 0 })
+  passed.without_label().telling(Notice { offset: mark.offset, kind: :label_missing, size: 0 })
+}
+
+// The label is lost first, so the doubted frames are nobody's.
+pub spec fn Reading.without_label(self) -> Reading {
+  Reading { ..@with_ledger(@account.ledger.without_label()), has_label: false }.without_doubt()
+}
+
+pub spec fn Reading.without_doubt(self) -> Reading {
+  held = @doubted else return self
+  Reading { ..@with_airtime(held), doubted: none }
 }
 
 pub spec fn Reading.with_part(self, part: Part) -> Reading {
@@ -171,10 +184,17 @@ pub spec fn Reading.with_part(self, part: Part) -> Reading {
 }
 
 pub spec fn Reading.with_frames(self, airtime: Airtime) -> Reading {
-  Reading {
-    ..@without_gap(true).with_ledger(@account.ledger.with_frames(airtime)),
-    has_frame: true,
+  resumed = Reading { ..@without_gap(true), has_frame: true }
+  if @doubted is some(held) { return Reading { ..resumed, doubted: held.plus(airtime) } }
+  if @gap is not none and @has_frame and @has_label {
+    return Reading { ..resumed, doubted: airtime }
   }
+
+  resumed.with_airtime(airtime)
+}
+
+pub spec fn Reading.with_airtime(self, airtime: Airtime) -> Reading {
+  @with_ledger(@account.ledger.with_frames(airtime))
 }
 
 pub spec fn Reading.with_gap(self, size: Int) -> Reading {
@@ -193,7 +213,7 @@ pub spec fn Reading.without_gap(self, is_before_frame: Bool) -> Reading {
 pub spec fn Reading.finish(self, cut_off: Notice?) -> Account {
   opaque
 
-  ended = @without_gap(false)
+  ended = @without_label().without_gap(false)
   if cut_off is some(notice) { ended.telling(notice).account } else { ended.account }
 }
 

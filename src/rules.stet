@@ -111,6 +111,7 @@ pub proof fn tracks_get_their_own_frames(recording: [u8], title: [u8]) {
     == airtime_under(title, layers_of(recording).marks, parts_of(recording), 0, none, Trail {})
 
   parts_cover(layers_of(recording).audio, false)
+  marks_are_reached(recording, 0, none)
   follow_credits(Reading {}, layers_of(recording).marks, parts_of(recording), title, none, Trail {})
 }
 

@@ -133,6 +133,7 @@ pub fn Scanner.finish(take self) -> List<Event> {
     same_outlook_there(Setting { account, marks: [], parts: [] }, added, @timeline)
   }
 
+  @timeline.lose_label()
   @timeline.close_gap(false)
   if @cut_off_label.take() is some(notice) { @timeline.emit(:notice(notice)) }
   @take_events()

@@ -28,3 +28,14 @@ test "scanners that start at different places come to be equal" {
   expect first.take_events() != second.take_events()
   expect first == second
 }
+
+test "so they do after a gap, whether or not there are labels" {
+  var audio = station.frames(30, 20)
+  audio[100] = 0
+  recording = if each(true, false) { station.stream(audio, 50, ["A"]) } else { audio }
+  var first = Scanner.new(0), second = Scanner.new(333)
+  first.feed(recording[..555])
+  second.feed(recording[333..555])
+  expect first.take_events() != second.take_events()
+  expect first == second
+}

@@ -41,10 +41,16 @@ type Timeline {
   offset: Size,  // How far the frames have got in the recording.
   gap: Gap? = none,
   has_frame: Bool = false,
+  has_label: Bool = false,  // Whether the last mark was a valid block.
   events: List<Event> = [],
   airtime: Airtime = Airtime {},  // The frames since the last event.
+
+  // The frames since a gap. Lost bytes may have hidden a change of track, so they wait to see
+  // whether the next label is where it's due.
+  doubted: Airtime? = none,
 }
   claim @airtime.frames > 0 or @airtime == Airtime {}
+  claim if @doubted is some(held) { held.frames > 0 }
 
 inline fn Timeline.add_all(edit self, pieces: [frames.Piece]) {
   // Unless a label lies inside a chain, each frame is entered once, under the label that it began
@@ -94,14 +100,56 @@ inline fn Timeline.add_frames(edit self, airtime: Airtime) {
 
   claim @waiting() == (old self).waiting() and @offset == old @offset
 
+  starts_doubt = @gap is not none and @has_frame and @has_label
   if @gap is not none { @close_gap(true) }
+  @has_frame = true
+  if edit @doubted is some(held) {
+    held.add(airtime)
+  } else if starts_doubt {
+    @doubted = airtime
+  } else {
+    @add_airtime(airtime)
+  }
+}
+
+inline fn Timeline.add_airtime(edit self, airtime: Airtime) {
+  proved require airtime.frames > 0
+  claim every account: Account {
+    @reading(account) == (old self).reading(account).with_airtime(airtime.plain())
+  }
+
+  claim identical(self, Timeline { ..old self, airtime: @airtime })
+
   prove every ledger: plain.Ledger {
     ledger.with_frames(@airtime.plain()).with_frames(airtime.plain())
       == ledger.with_frames(@airtime.plain().plus(airtime.plain()))
   }
 
-  @has_frame = true
   @airtime.add(airtime)
+}
+
+// The doubted frames go to whoever is being credited now.
+inline fn Timeline.end_doubt(edit self) {
+  claim every account: Account {
+    @reading(account) == (old self).reading(account).without_doubt()
+  }
+
+  claim identical(self, Timeline { ..old self, airtime: @airtime, doubted: none })
+
+  if @doubted.take() is some(held) { @add_airtime(held) }
+}
+
+// The next label isn't where it's due, or the recording ends first.
+fn Timeline.lose_label(edit self) {
+  claim every account: Account {
+    @reading(account) == (old self).reading(account).without_label()
+  }
+
+  claim @waiting() == (old self).waiting() and @offset == old @offset
+
+  @has_label = false
+  @emit(:label_lost)
+  @end_doubt()
 }
 
 fn Timeline.has_mark_due(self) -> Bool { @marks.first() is some(mark) and mark.offset <= @offset }
@@ -117,10 +165,14 @@ fn Timeline.apply_marks(edit self) {
 
     @offset = sums.of_sizes(@offset, mark.size)
     match mark.label {
-      :title(title) => @emit(:label(title, mark.offset))
-      :repeat => {}
+      :title(title) => {
+        @end_doubt()
+        @has_label = true
+        @emit(:label(title, mark.offset))
+      }
+      :repeat => @end_doubt()
       :missing => {
-        @emit(:label_lost)
+        @lose_label()
         @emit(:notice(Notice { offset: mark.offset, kind: :label_missing }))
       }
     }

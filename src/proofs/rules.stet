@@ -6,17 +6,25 @@ spec fn is_due(marks: [Mark], reading: Reading) -> Bool {
   marks.size > 0 and marks[0].offset <= reading.offset
 }
 
+spec fn last_ledger(reading: Reading, marks: [Mark], parts: [Part]) -> plain.Ledger {
+  reading.follow(marks, parts).without_label().account.ledger
+}
+
+spec fn doubted_in(reading: Reading) -> Airtime { reading.doubted else Airtime {} }
+
 spec fn is_balanced(ledger: plain.Ledger) -> Bool {
   credited(ledger.plays).plus(ledger.unattributed) == ledger.total
 }
 
 proof fn follow_adds_up(reading: Reading, marks: [Mark], parts: [Part]) {
-  spec ledger = reading.follow(marks, parts).account.ledger
+  spec ledger = last_ledger(reading, marks, parts)
 
   require is_balanced(reading.account.ledger)
   decreases marks.size + parts.size
 
-  claim is_balanced(ledger) and ledger.total == reading.account.ledger.total.plus(airtime_in(parts))
+  claim is_balanced(ledger)
+  claim ledger.total
+    == reading.account.ledger.total.plus(doubted_in(reading)).plus(airtime_in(parts))
 
   if is_due(marks, reading) {
     follow_adds_up(reading.with_mark(marks[0]), marks[1..], parts)
@@ -39,7 +47,7 @@ proof fn follow_starts_few_plays(reading: Reading, marks: [Mark], parts: [Part],
 
   decreases marks.size + parts.size
 
-  claim plays_of(title, reading.follow(marks, parts).account.ledger)
+  claim plays_of(title, last_ledger(reading, marks, parts))
     <= plays_of(title, ledger) + changes_to(title, marks, ledger.title)
 
   if is_due(marks, reading) {
@@ -81,7 +89,7 @@ spec fn keeps_to(recording: [u8], ledger: plain.Ledger) -> Bool {
 proof fn follow_keeps_to_marks(recording: [u8], reading: Reading, marks: [Mark], parts: [Part]) {
   require keeps_to(recording, reading.account.ledger) and are_announced(recording, marks)
   decreases marks.size + parts.size
-  claim keeps_to(recording, reading.follow(marks, parts).account.ledger)
+  claim keeps_to(recording, last_ledger(reading, marks, parts))
 
   if is_due(marks, reading) {
     follow_keeps_to_marks(recording, reading.with_mark(marks[0]), marks[1..], parts)
@@ -109,6 +117,13 @@ proof fn part_is_right(audio: [u8], is_in_sync: Bool, index: Int) {
   }
 }
 
+spec fn is_trail_of(reading: Reading, marks_left: Int, trail: Trail) -> Bool {
+  trail.has_frame == reading.has_frame
+    and trail.is_in_gap == (reading.gap is not none)
+    and (trail.marks_left else marks_left) >= marks_left
+    and (reading.doubted is not none) == (reading.has_label and trail.marks_left == marks_left)
+}
+
 proof fn follow_credits(
   reading: Reading,
   marks: [Mark],
@@ -118,14 +133,18 @@ proof fn follow_credits(
   trail: Trail,
 ) {
   spec ledger = reading.account.ledger
+  spec is_confirmed = earlier == title and marks.first()?.title is not none
 
   require title.size > 0 and every part in parts { size_of_part(part) >= 0 }
   require (earlier == title) == (ledger.title == title and not ledger.is_label_lost)
   require if ledger.has_play { ledger.plays.last()?.title == ledger.title }
+  require reading.has_label == (earlier is not none) and is_trail_of(reading, marks.size, trail)
+  require marks_after(reading.offset + size_of(parts), marks).is_empty()
   decreases marks.size + parts.size
 
-  claim credited_to(title, reading.follow(marks, parts).account.ledger.plays)
+  claim credited_to(title, last_ledger(reading, marks, parts).plays)
     == credited_to(title, ledger.plays)
+      .plus(if is_confirmed { doubted_in(reading) } else { Airtime {} })
       .plus(airtime_under(title, marks, parts, reading.offset, earlier, trail))
 
   if is_due(marks, reading) {
@@ -190,6 +209,23 @@ proof fn audio_passes(audio: [u8], later: [u8], offset: Int, due_in: Int) {
     == audio + plain.separate(later, offset + audio.size, due_in - audio.size).audio
 
   if audio.size > 0 { audio_passes(audio[1..], later, offset + 1, due_in - 1) }
+}
+
+// The audio reaches every mark, so a label that would confirm some frames is never left unread.
+proof fn marks_are_reached(bytes: [u8], offset: Int, due_in: Int?) {
+  spec layers = plain.separate(bytes, offset, due_in)
+
+  decreases (bytes.size, Int(due_in is not none))
+
+  claim marks_after(offset + layers.audio.size, layers.marks).is_empty()
+
+  if bytes.size == 0 { return }
+  if plain.block(bytes) is some(block) {
+    marks_are_reached(bytes[block.size..], offset + block.size, block.interval)
+  }
+
+  if due_in == 0 { marks_are_reached(bytes, offset, none) }
+  marks_are_reached(bytes[1..], offset + 1, if due_in is some(left) { left - 1 } else { none })
 }
 
 proof fn layers_cover(bytes: [u8], offset: Int, due_in: Int?) {

@@ -19,6 +19,8 @@ spec fn Timeline.reading(self, account: Account) -> Reading {
       none
     },
     has_frame: @has_frame,
+    has_label: @has_label,
+    doubted: if @doubted is some(held) { held.plain() } else { none },
   }
 }
 
@@ -96,7 +98,7 @@ spec fn is_due(marks: [labels.Mark], offset: Int) -> Bool {
 spec fn with_mark(reading: Reading, mark: labels.Mark) -> Reading {
   match mark.label {
     :title(title) => reading.with_mark(plain.Mark { offset: mark.offset, size: mark.size, title })
-    :repeat => reading.moved(mark.size)
+    :repeat => reading.moved(mark.size).without_doubt()
     :missing => reading.with_mark(plain.Mark { offset: mark.offset, size: mark.size, title: none })
   }
 }
@@ -112,7 +114,8 @@ proof fn repeats_change_nothing(
   spec ledger = reading.account.ledger
 
   require labels.abbreviates(marks, in_full, title)
-  require title is none or (title == ledger.title and not ledger.is_label_lost)
+  require title is none
+    or (title == ledger.title and not ledger.is_label_lost and reading.has_label)
   decreases marks.size + parts.size
 
   claim follow(reading, marks, parts) == reading.follow(in_full, parts)
