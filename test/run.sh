@@ -31,6 +31,10 @@ expect_text out usage
 if [ -c /dev/full ]; then
   expect_exit 3 sh -c '"$PROGRAM" in > /dev/full'
   expect_text err 'the report is incomplete'
+
+  # The report is still written if the notices can't be.
+  expect_exit 3 sh -c '"$PROGRAM" in 2> /dev/full'
+  expect_text out 'Signs of damage: 1.'
 fi
 
 # A report of 50,000 plays is more than a pipe holds, so its reader is gone before it ends.
