@@ -3,6 +3,7 @@
 // Times the tracks in a recorded radio stream.
 import cli
 import io
+import unix { Stderr }
 import ./recording
 import ./report
 
@@ -19,6 +20,11 @@ data Options {
 Options is cli.Cli { file as "FILE", csv as "--csv" }
 
 fn main() -> u8 {
+  // It never ends as usual once a notice is lost, unless their reader chose to leave.
+  claim if result <= exit_damaged {
+    every Stderr.write(_) returned answer { answer is :done | :failed(:closed) }
+  }
+
   options = cli.read<Options>("playtime") catch e { return cli.report(e) }
   found = recording.time(options.file?.path()) catch e {
     return io.report(exit_unreadable, "playtime: {e}")
