@@ -35,6 +35,8 @@ SPEC.md leaves these open. Each says what the program does until the owner decid
   noted, but aren't called damage.
 - Damage inside a frame's sound isn't noticed unless it adds or loses bytes, and the frame counts.
 - Lost bytes bring the next label early, so it's missed, and nobody is credited until the one after.
+- If the notices can't be written, the report still is. If their reader just closes its pipe, the
+  exit code doesn't change either.
 - Totals are listed longest first, and ties in the order of their first plays.
 - In a title, `\xNN` stands for a byte that isn't UTF-8, a control character or a space at either
   end, and a backslash is doubled.

@@ -53,7 +53,7 @@ playtime: damage at byte 5002733: the label that's due here is missing or unread
 | 0 | No damage was found. The recording may still begin or end mid-frame |
 | 1 | There was damage. The report covers all the valid frames |
 | 2 | An option was wrong, or the recording couldn't be read. There's no report |
-| 3 | The report couldn't be written, as when the disk is full |
+| 3 | The report or the list of skipped stretches couldn't be written, as when the disk is full |
 | 141 | The report's reader closed the pipe early, as `head` does to a long one. It replaces 0 or 1 |
 
 ## Speed
@@ -80,6 +80,7 @@ plainest way. **For every recording, the program finds exactly what that plain r
 - A FILE is scanned whole and in order, on one core or several, if nothing changes it meanwhile.
 - No bytes make the scanners or the ledger loop forever or crash, unless memory runs out or a sum
   overflows. That would take a recording of 64 PiB.
+- If a write to standard error fails, the exit code isn't 0 or 1, unless its reader closed the pipe.
 
 src/rules.stet then proves the rules in NOTES.md of the plain reading:
 
@@ -106,7 +107,7 @@ up to the play list, and are sorted longest first with none lost.
   Some have the largest frame, title and interval, and an interval that changes.
 - That all of standard input reaches the scanners.
 - All that's printed: the text, the CSV, the order of ties, that each notice reaches standard error,
-  and the exit codes. The proofs stop at the numbers and the lists that these are made from.
+  and the other exit codes. The proofs stop at the numbers and the lists that these are made from.
 - That a failed read or a file that shrinks never gives a wrong report.
 - That a sound recording's previews are adopted, and that junk doesn't pile up in memory.
 - A recording of over 4 GiB from a separate writer, and recordings that are all false starts.

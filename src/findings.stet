@@ -1,5 +1,6 @@
 // Enters a scanner's events in the ledger, and keeps its notices until they're printed.
 
+import unix { Stderr }
 import ./ledger { Ledger }
 import ./notices { Notice }
 import ./plain { Account }
@@ -10,14 +11,15 @@ pub type Findings {
   pub readonly ledger: Ledger = Ledger.new(),
   pub readonly damage_count: Int = 0,
   pub readonly notices: List<Notice> = [],
-  pub readonly taken: ProofOnly<List<Notice>> = proof_only([]),  // The notices before those.
+  pub readonly printed: ProofOnly<List<Notice>> = proof_only([]),  // The notices before those.
+  pub readonly has_lost_notices: Bool = false,                     // Some couldn't be printed.
 }
   // Each notice of damage is counted once, and a ragged end isn't.
   claim @damage_count
-    == (@taken + @notices).count(notice => notice.kind is :no_valid_frame(_) | :label_missing)
+    == (@printed + @notices).count(notice => notice.kind is :no_valid_frame(_) | :label_missing)
 
 pub spec fn Findings.account(self) -> Account {
-  Account { ledger: @ledger.plain(), notices: (@taken + @notices).map(notice => notice.plain()) }
+  Account { ledger: @ledger.plain(), notices: (@printed + @notices).map(notice => notice.plain()) }
 }
 
 pub fn Findings.new() -> Findings {
@@ -44,10 +46,20 @@ pub fn Findings.enter(edit self, events: [Event]) {
   }
 }
 
-// Returns the notices since the last call.
-pub fn Findings.take_notices(edit self) -> List<Notice> {
-  claim result == old @notices and @notices.is_empty() and @account() == (old self).account()
+// Each write to standard error so far has succeeded, or has found that its reader chose to leave.
+pub spec fn were_notices_written() -> Bool {
+  every Stderr.write(_) returned answer { answer is :done | :failed(:closed) }
+}
 
-  @taken = proof_only(@taken + @notices)
-  replace(edit @notices, [])
+// Prints the notices since the last call. The count goes on if they can't be written.
+pub fn Findings.print_notices(edit self) {
+  claim @notices.is_empty() and @account() == (old self).account()
+  claim @has_lost_notices == (old @has_lost_notices or not were_notices_written())
+
+  if @notices.is_empty() { return }
+  text = @notices.map(notice => "playtime: {notice.message()}\n").join("")
+  @printed = proof_only(@printed + @notices)
+  @notices.clear()
+
+  if Stderr.write(text) is not :done | :failed(:closed) { @has_lost_notices = true }
 }

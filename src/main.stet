@@ -3,7 +3,7 @@
 // Times the tracks in a recorded radio stream.
 import cli
 import io
-import unix { Stderr }
+import ./findings { were_notices_written }
 import ./recording
 import ./report
 
@@ -20,10 +20,8 @@ data Options {
 Options is cli.Cli { file as "FILE", csv as "--csv" }
 
 fn main() -> u8 {
-  // It never ends as usual once a notice is lost, unless their reader chose to leave.
-  claim if result <= exit_damaged {
-    every Stderr.write(_) returned answer { answer is :done | :failed(:closed) }
-  }
+  // It never ends as usual once a notice is lost.
+  claim if result <= exit_damaged { were_notices_written() }
 
   options = cli.read<Options>("playtime") catch e { return cli.report(e) }
   found = recording.time(options.file?.path()) catch e {
@@ -35,6 +33,10 @@ fn main() -> u8 {
     none => report.write_text(found.ledger, found.damage_count, add)
   }) catch e {
     return io.report(exit_output_lost, "playtime: the report is incomplete: {e}")
+  }
+
+  if found.has_lost_notices {
+    return io.report(exit_output_lost, "playtime: the list of skipped stretches is incomplete")
   }
 
   if found.damage_count > 0 { exit_damaged } else { 0 }

@@ -7,8 +7,7 @@
 import cores
 import io
 import system
-import ./findings { Findings }
-import ./notices { Notice }
+import ./findings { Findings, were_notices_written }
 import ./plain
 import ./scanner { Scanner }
 import ./timer { Preview, Timer }
@@ -38,6 +37,8 @@ pub fn time(path: Path?) -> Findings {
     }
   }
 
+  claim if succeeds { result.has_lost_notices or were_notices_written() }
+
   opened: io.File? = if path is some(name) { io.open(name) } else { io.open_stdin() }
   timer = match take opened {
     some(file) => read_file(file, Tuning {})
@@ -45,7 +46,7 @@ pub fn time(path: Path?) -> Findings {
   }
 
   var found = timer.finish()
-  print_notices(found.take_notices())
+  found.print_notices()
   found
 }
 
@@ -62,6 +63,8 @@ fn read_file(take file: io.File, tuning: Tuning) -> Timer {
     if succeeds and io.holds(name, contents) { result.fed == contents }
   }
 
+  claim if succeeds { result.findings.has_lost_notices or were_notices_written() }
+
   stat = file.stat()
   if stat.kind is :file and stat.size > 2 * tuning.min_segment_chunks * tuning.chunk_size {
     read_on_all_cores(file, file.size(), tuning)
@@ -77,16 +80,19 @@ fn read_in_order(take reader: io.Reader) -> Timer {
     if succeeds and io.holds(name, contents) { result.fed == contents }
   }
 
+  claim if succeeds { result.findings.has_lost_notices or were_notices_written() }
+
   var timer = Timer.new()
   while reader.fill(1) > 0 {
     invariant reader.name == name
       and reader.end == system.no_limit
       and timer.fed.size == reader.position()
     invariant is_in_file(name, timer.fed, 0)
+    invariant timer.findings.has_lost_notices or were_notices_written()
 
     timer.feed(reader.buffered())
     reader.skip(reader.buffered().size)
-    print_notices(timer.take_notices())
+    timer.print_notices()
   }
 
   timer
@@ -94,8 +100,12 @@ fn read_in_order(take reader: io.Reader) -> Timer {
 
 // An io.Reader would take at most 64 KiB from a pipe at a time.
 fn read_stdin() -> Timer {
+  claim if succeeds { result.findings.has_lost_notices or were_notices_written() }
+
   var timer = Timer.new(), buffer = List.filled(pipe_chunk_size, u8(0))
   loop {
+    invariant timer.findings.has_lost_notices or were_notices_written()
+
     match Stdin.read_into(edit buffer) {
       :ok(size) => timer.feed(buffer[..size])
       :closed => return timer
@@ -105,7 +115,7 @@ fn read_stdin() -> Timer {
       :malformed => fail stdin_error(:other)
     }
 
-    print_notices(timer.take_notices())
+    timer.print_notices()
   }
 }
 
@@ -117,6 +127,8 @@ fn read_on_all_cores(file: io.File, size: Size, tuning: Tuning) -> Timer {
   claim if succeeds {
     is_in_file(file.name, result.fed, 0) and result.fed.size == size
   }
+
+  claim if succeeds { result.findings.has_lost_notices or were_notices_written() }
 
   core_count = cores.count()
   (whole, _) = cores.fold_stream(
@@ -185,12 +197,15 @@ fn catch_up(edit timer: Timer, file: io.File, end: Size, tuning: Tuning) {
     timer.fed.size == end and is_in_file(file.name, timer.fed[start..], start)
   }
 
-  print_notices(timer.take_notices())
+  claim timer.findings.has_lost_notices
+    == ((old timer).findings.has_lost_notices or not were_notices_written())
+
+  timer.print_notices()
   var buffer = List.filled(min(tuning.chunk_size, end - timer.position()), u8(0))
   while timer.position() < end {
     size = read_chunk(file, timer.position(), end, edit buffer)
     timer.feed(buffer[..size])
-    print_notices(timer.take_notices())
+    timer.print_notices()
   }
 }
 
@@ -203,9 +218,4 @@ fn read_chunk(file: io.File, at: Size, end: Size, edit buffer: [u8]) -> Size {
   size = min(buffer.size, end - at)
   if file.read_at(at, edit buffer[..size]) < size { fail file.error(:busy) }
   size
-}
-
-fn print_notices(found: [Notice]) {
-  if found.is_empty() { return }
-  io.print_error(found.map(notice => "playtime: {notice.message()}").join("\n"))
 }

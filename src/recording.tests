@@ -22,7 +22,7 @@ fn sound_broadcast() -> List<u8> { station.stream(station.frames(80, 20), 50, ["
 fn outcome(scan: fn() -> Timer fails io.Error) -> (List<Play>, Airtime, Airtime, Int, Text) {
   earlier_writes = Stderr.write.calls.size
   var found = scan().finish()
-  print_notices(found.take_notices())
+  found.print_notices()
 
   // These include any writes that a simulation made to fail.
   printed = Stderr.write.calls[earlier_writes..].map(call => call.args.bytes).join([]).utf8_lossy()
@@ -98,6 +98,17 @@ test "a file that grows is read to its first size, and one that shrinks is refus
   file = file_of(station.frames(80, 20))
   expect read_on_all_cores(file, 1000, small).findings.ledger.total.frames == 50
   expect read_on_all_cores(file, 1601, small) fails io.Error { reason: :busy, .. }
+}
+
+test "a notice that can't be written is remembered, and the count goes on" {
+  var recording = station.frames(80, 20)
+  recording[100] = 0
+  recording[1000] = 0
+  (reason, is_lost) = each((system.FsError.full, true), (system.FsError.closed, false))
+  Stderr.write.answer_next(:failed(reason))
+  found = read_on_all_cores(file_of(recording), recording.size, small).finish()
+  expect found.has_lost_notices == is_lost and found.ledger.total.frames == 78
+  expect Stderr.bytes == "playtime: damage at byte 1000: skipped 20 bytes with no valid frame\n"
 }
 
 test "standard input that can't be read isn't taken to have ended" {

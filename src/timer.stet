@@ -2,7 +2,6 @@
 
 import ./findings { Findings }
 import ./ledger { Airtime }
-import ./notices { Notice }
 import ./plain { Account, Later }
 import ./scanner { Scanner, leads_to }
 import ./sums
@@ -95,11 +94,11 @@ pub fn Timer.finish(take self) -> Findings {
   found
 }
 
-// Returns the notices since the last call.
-pub fn Timer.take_notices(edit self) -> List<Notice> {
-  claim @fed == old @fed and result == old @findings.notices
+// Prints the notices since the last call.
+pub fn Timer.print_notices(edit self) {
+  claim @fed == old @fed
 
-  @findings.take_notices()
+  @findings.print_notices()
 }
 
 fn enter_events(edit source: Scanner, edit found: Findings) {
