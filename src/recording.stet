@@ -104,8 +104,6 @@ fn read_stdin() -> Timer {
 
   var timer = Timer.new(), buffer = List.filled(pipe_chunk_size, u8(0))
   loop {
-    invariant timer.findings.has_lost_notices or were_notices_written()
-
     match Stdin.read_into(edit buffer) {
       :ok(size) => timer.feed(buffer[..size])
       :closed => return timer

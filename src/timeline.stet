@@ -120,6 +120,7 @@ inline fn Timeline.add_airtime(edit self, airtime: Airtime) {
 
   claim identical(self, Timeline { ..old self, airtime: @airtime })
 
+  // The ledger gets the same from the sum as from its two parts.
   prove every ledger: plain.Ledger {
     ledger.with_frames(@airtime.plain()).with_frames(airtime.plain())
       == ledger.with_frames(@airtime.plain().plus(airtime.plain()))

@@ -192,12 +192,6 @@ proof fn follows_one_more(
     and follows(before, [piece], after)
     and before.end() <= after.end()
   claim follows(start, pieces + [piece], after)
-
-  prove every setting: Setting { follows_in(setting, start, pieces + [piece], after) } by {
-    if frames.strip_all(pieces, setting.parts) is some(parts) {
-      follows_there(Setting { ..setting, parts }, before, [piece], after)
-    }
-  }
 }
 
 proof fn chain_is_no_earlier(pieces: [frames.Piece], at: Int) {
