@@ -39,6 +39,7 @@ Ticks are exact, at 14,112,000 a second. Times are rounded down.
   or after a dropout that may have hidden a change of track.
 
 `--csv` prints one table for a spreadsheet. Its last row is the sum of the time in all the others.
+Keep the original, since a spreadsheet may round long ticks when it saves a CSV.
 Each stretch that had to be skipped is listed on standard error, with its place in the file:
 
     python3 demo/station.py --damage | tmp/main --csv totals > tmp/totals.csv
@@ -92,10 +93,14 @@ src/rules.stet then proves the rules in NOTES.md of the plain reading:
    where it predicts.
 4. A track's plays have exactly the number and the time of the frames that began under its title,
    less those that follow a gap in the frames when the next label isn't where it's due.
-5. If every label block is valid and where it's due, lifting them out leaves exactly the audio that
-   was sent, wherever in a frame they land.
+5. If a recording begins with a label block, and every later one is valid and where it's due, lifting
+   them out leaves exactly the audio that was sent, wherever in a frame they land.
 6. The valid blocks, the valid frames and the sizes in the notices add up to the recording's size.
-   No skipped byte begins a frame that the next header confirms.
+   No skipped byte begins a frame that the next header confirms, except inside a last frame that's
+   cut short.
+
+These are rules about what the recording shows. Lost bytes that leave the frames or the labels in
+step can still give a track up to an interval of another's time (NOTES.md).
 
 Each track's total has exactly the time, the frames and the number of its own plays. The totals add
 up to the play list, and are sorted longest first with none lost.
@@ -105,6 +110,7 @@ up to the play list, and are sorted longest first with none lost.
   the search for labels resumes, which byte a notice names, and what's called damage. The program is
   compared with a second plain reader, src/model.tests, on generated broadcasts with random damage.
   Some have the largest frame, title and interval, and an interval that changes.
+- That a dropout which puts the frames and the labels out of step gives no track another's frames.
 - That all of standard input reaches the scanners.
 - All that's printed: the text, the CSV, the order of ties, that each notice reaches standard error,
   and the other exit codes. The proofs stop at the numbers and the lists that these are made from.
