@@ -81,6 +81,80 @@ test "ragged ends are noted, but aren't damage" with scenarios {
   })
 }
 
+// 1,152 samples at 44,100 a second, which is 368,640 ticks.
+fn long_frames(count: Int, size: Int) -> List<u8> {
+  List.filled(count, station.frame(size, 0x77)).join([])
+}
+
+test "a long recording with no label is damaged, even if a broadcast follows" with scenarios {
+  unlabeled = long_frames(9000, 400)
+  with_tool(() => {
+    alone = run_command("", input: unlabeled)
+    followed = run_command("", input: unlabeled + station.block("A", 16_000) + long_frames(40, 400))
+    for result in [alone, followed] {
+      expect result.exit_code == 1
+      expect result.stderr == "playtime: damage at byte 0: no label in the first 3,600,000 bytes\n"
+      expect result.stdout.contains("Unattributed      0:03:55.102  3317760000    9000\n")
+      expect result.stdout.contains("Signs of damage: 1.")
+    }
+
+    expect followed.stdout.contains("0:00:01.044  14745600      40        3600000  A\n")
+    expect followed.stdout.contains("    1  0:00:01.044  14745600      40  A\n")
+  })
+}
+
+const empty_report = """
+  Play list
+  Start  Time  Ticks  Frames  Label at byte  Track
+
+  Totals per track
+  Plays  Time  Ticks  Frames  Track
+
+  Summary
+                           Time  Ticks  Frames
+  Credited          0:00:00.000      0       0
+  Unattributed      0:00:00.000      0       0
+  All valid frames  0:00:00.000      0       0
+
+  Ticks are exact, at 14,112,000 a second. Times are rounded down.
+
+  """
+
+fn only_damage(signs: [Str]) -> CommandResult {
+  CommandResult {
+    exit_code: 1,
+    stdout: empty_report
+      + "Signs of damage: {signs.size}. Some airtime may be lost or unattributed.\n",
+    stderr: signs.map(sign => "playtime: damage at byte 0: {sign}\n").join(""),
+  }
+}
+
+test "66,065 bytes may come before the first label, and no more" with scenarios {
+  too_late = "no label in the first 66,066 bytes"
+  ending = "LABL@@\u{7}Song 18-uI3.........."
+  with_tool(() => {
+    expect run_command("", input: ".".repeat(66_065))
+      == only_damage(["skipped 66,065 bytes with no valid frame"])
+    expect run_command("", input: ".".repeat(66_066))
+      == only_damage(["skipped 66,066 bytes with no valid frame", too_late])
+
+    write_file("day.rec", ".".repeat(66_065) + ending)
+    expect run_command("day.rec") == only_damage(["skipped 66,075 bytes with no valid frame"])
+    write_file("day.rec", ".".repeat(66_066) + ending)
+    expect run_command("day.rec")
+      == only_damage(["skipped 66,076 bytes with no valid frame", too_late])
+  })
+}
+
+test "the longest sound stretch with no whole block isn't said to lack a label" with scenarios {
+  whole = station.stream(long_frames(258, 255), 65_535, ["z".repeat(255)])
+  with_tool(() => {
+    result = run_command("", input: whole[1..66_066])
+    expect result.stdout.contains("Unattributed      0:00:06.713  94740480     257\n")
+    expect not result.stderr.contains("no label")
+  })
+}
+
 test "an empty recording has no time" with scenarios {
   with_tool(() => {
     result = run_command("")
