@@ -15,6 +15,17 @@ pub fn random_broadcast(
   stream(audio, 1 + rng.below(max_interval), titles)
 }
 
+// Its first label, if it has one, comes at about the latest byte that's allowed, or well after it.
+pub fn late_broadcast(edit rng: random.Rng) -> List<u8> {
+  size = if rng.below(2) == 0 { 66_064 + rng.below(4) } else { 60_000 + rng.below(40_000) }
+  frame_size = 6 + rng.below(8187)
+  var recording = station.frames(size / frame_size + 1, frame_size)
+  recording.remove_range(0, recording.size - size)
+  if rng.below(3) > 0 { recording.extend(random_broadcast(edit rng)) }
+  for _ in 0..rng.below(3) { damage_near_marker(edit recording, edit rng) }
+  recording
+}
+
 // Some bodies have headers and blocks inside them.
 pub fn random_audio(edit rng: random.Rng, frame_count: Int) -> List<u8> {
   var audio = List<u8>()

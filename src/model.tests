@@ -71,6 +71,10 @@ pub fn read_recording(recording: [u8]) -> Outcome {
     and size <= 8456
   outcome.damage_count =
     outcome.missing.size + outcome.skipped.size - Int(has_ragged_start) - Int(has_ragged_end)
+
+  unlabeled_size = layers.titles.keys().min() else recording.size
+  if unlabeled_size > 66_065 { outcome.damage_count += 1 }
+
   outcome
 }
 

@@ -16,6 +16,7 @@ pub spec type Kind =
   | ends_mid_label
   | no_valid_frame
   | label_missing
+  | starts_unlabeled
 
 // It lifts out the labels, divides the audio that remains, and then enters both in order.
 pub spec fn account_of(recording: [u8]) -> Account {

@@ -207,3 +207,23 @@ spec fn framed_size(parts: [Part]) -> Int {
 }
 
 spec fn told_size(notices: [Notice]) -> Int { notices.sum(notice => notice.size) }
+
+// Rule 7. A recording with over 66,065 bytes before its first valid block is told so once, with
+// their number, and no other recording is.
+pub proof fn unlabeled_start_is_told(recording: [u8]) {
+  spec size = size_before_block(recording)
+  claim about_unlabeled_start(account_of(recording).notices)
+    == if size > 66_065 { [Notice { offset: 0, kind: :starts_unlabeled, size }] } else { [] }
+}
+
+// That's all of the bytes if they hold no valid block.
+spec fn size_before_block(bytes: [u8]) -> Int {
+  claim 0 <= result <= bytes.size
+
+  if bytes.is_empty() or plain.block(bytes) is not none { return 0 }
+  1 + size_before_block(bytes[1..])
+}
+
+spec fn about_unlabeled_start(notices: [Notice]) -> [Notice] {
+  notices.filter(notice => notice.kind is :starts_unlabeled)
+}

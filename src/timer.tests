@@ -1,5 +1,5 @@
 import random
-import ./broadcasts { damage, extreme_broadcast, random_broadcast }
+import ./broadcasts { damage, extreme_broadcast, late_broadcast, random_broadcast }
 import ./model
 import ./station { frame, stream }
 
@@ -190,6 +190,13 @@ test "so are those with the largest frame, title and interval, and an interval t
   for chunk_size in [100 + rng.below(200), 8000 + rng.below(400), 128 << 10] {
     expect as_model_outcome(time(recording, chunk_size)) == expected
   }
+}
+
+test "so are those whose first label comes late, or never" (seed: Int) {
+  var rng = random.new(seed)
+  recording = late_broadcast(edit rng)
+  expect as_model_outcome(time(recording, 100 + rng.below(128 << 10)))
+    == model.read_recording(recording)
 }
 
 test "a shortcut that begins in a frame's sound isn't taken" {
