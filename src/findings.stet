@@ -1,11 +1,16 @@
 // Enters a scanner's events in the ledger, and keeps its notices until they're printed.
 
 import unix { Stderr }
+import ./labels
 import ./ledger { Ledger }
 import ./notices { Notice }
 import ./plain { Account }
 import ./scanner { Event, entered }
 import ./sums
+
+// The longest stretch of a sound stream that holds no whole block: the largest interval, with a cut
+// block at each end.
+const max_unlabeled_size = 65_535 + 2 * (labels.max_block_size - 1)
 
 pub type Findings {
   pub readonly ledger: Ledger = Ledger.new(),
@@ -15,8 +20,9 @@ pub type Findings {
   pub readonly has_lost_notices: Bool = false,                     // Some couldn't be printed.
 }
   // Each notice of damage is counted once, and a ragged end isn't.
-  claim @damage_count
-    == (@printed + @notices).count(notice => notice.kind is :no_valid_frame(_) | :label_missing)
+  claim @damage_count == (@printed + @notices).count(
+    notice => notice.kind is :no_valid_frame(_) | :label_missing | :starts_unlabeled(_)
+  )
 
 pub spec fn Findings.account(self) -> Account {
   Account { ledger: @ledger.plain(), notices: (@printed + @notices).map(notice => notice.plain()) }
@@ -43,6 +49,17 @@ pub fn Findings.enter(edit self, events: [Event]) {
         @notices.push(notice)
       }
     }
+  }
+}
+
+// No label is due before the first, so a scanner can't miss one there. This is for once the whole
+// recording has been entered.
+pub fn Findings.check_start(edit self, recording_size: Size) {
+  claim @account() == (old self).account().with_start_checked(recording_size)
+
+  size = @ledger.first_label_offset else recording_size
+  if size > max_unlabeled_size {
+    @enter([:notice(Notice { offset: 0, kind: :starts_unlabeled(size) })])
   }
 }
 

@@ -26,6 +26,7 @@ pub type Ledger {
   pub readonly plays: List<Play> = [],
   pub readonly unattributed: Airtime = Airtime {},
   pub readonly total: Airtime = Airtime {},
+  pub readonly first_label_offset: Size? = none,  // A blank label counts.
 
   title: Title = [],       // The last label that could be read.
   label_offset: Size = 0,  // Where the label changed to that.
@@ -73,6 +74,7 @@ pub fn Ledger.hear_label(edit self, title: Title, offset: Size) {
 
   @heard = proof_only(@heard + [title])
   @is_label_lost = false
+  if @first_label_offset is none { @first_label_offset = offset }
   if title == @title { return }
   @title = title
   @label_offset = offset
@@ -151,6 +153,7 @@ pub spec fn Ledger.plain(self) -> plain.Ledger {
     label_offset: @label_offset,
     has_play: @has_play,
     is_label_lost: @is_label_lost,
+    first_label_offset: @first_label_offset,
   }
 }
 

@@ -23,6 +23,15 @@ fn main() -> u8 {
   // It never ends as usual once a notice is lost.
   claim if result <= exit_damaged { were_notices_written() }
 
+  // It ends with 0 only if all that it found to tell of was ragged ends.
+  claim every recording.time(_) returned timed {
+    if result == 0 {
+      every notice in timed.account().notices {
+        notice.kind is :starts_mid_frame | :ends_mid_frame | :ends_mid_label
+      }
+    }
+  }
+
   options = cli.read<Options>("playtime") catch e { return cli.report(e) }
   found = recording.time(options.file?.path()) catch e {
     return io.report(exit_unreadable, "playtime: {e}")

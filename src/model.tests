@@ -28,6 +28,8 @@ pub data Outcome {
   missing: List<Int> = [],
   // The offset and size of a last block that's cut short.
   cut_label: (Int, Int)? = none,
+  // The offset and size of the stretch before the first label, if it's too long.
+  unlabeled_start: (Int, Int)? = none,
   damage_count: Int = 0,
 }
 
@@ -73,7 +75,10 @@ pub fn read_recording(recording: [u8]) -> Outcome {
     outcome.missing.size + outcome.skipped.size - Int(has_ragged_start) - Int(has_ragged_end)
 
   unlabeled_size = layers.titles.keys().min() else recording.size
-  if unlabeled_size > 66_065 { outcome.damage_count += 1 }
+  if unlabeled_size > 66_065 {
+    outcome.unlabeled_start = (0, unlabeled_size)
+    outcome.damage_count += 1
+  }
 
   outcome
 }

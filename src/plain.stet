@@ -18,8 +18,18 @@ pub spec type Kind =
   | label_missing
   | starts_unlabeled
 
-// It lifts out the labels, divides the audio that remains, and then enters both in order.
 pub spec fn account_of(recording: [u8]) -> Account {
+  entries_of(recording).with_start_checked(recording.size)
+}
+
+pub spec fn Account.with_start_checked(self, recording_size: Int) -> Account {
+  size = @ledger.first_label_offset else recording_size
+  if size <= 66_065 { return self }
+  Account { ..self, notices: @notices + [Notice { offset: 0, kind: :starts_unlabeled, size }] }
+}
+
+// It lifts out the labels, divides the audio that remains, and then enters both in order.
+pub spec fn entries_of(recording: [u8]) -> Account {
   layers = separate(recording, 0, none)
   Reading {}.follow(layers.marks, divide(layers.audio, false)).finish(layers.cut_off)
 }
@@ -33,6 +43,7 @@ pub spec data Layers { audio: List<u8> = [], marks: List<Mark> = [], cut_off: No
 // many come before the next block, or none during a search.
 pub spec fn separate(bytes: [u8], offset: Int, due_in: Int?) -> Layers {
   decreases (bytes.size, Int(due_in is not none))
+  claim if result.cut_off is some(notice) { notice.kind is :ends_mid_label }
 
   if bytes.size == 0 { return Layers {} }
   if (due_in is none or due_in == 0) and block(bytes) is some(found) {
@@ -244,13 +255,16 @@ pub spec data Ledger {
   label_offset: Int = 0,   // Where the label changed to that.
   has_play: Bool = false,  // Whether a frame has been credited since then.
   is_label_lost: Bool = false,
+  first_label_offset: Int? = none,
 }
 
 pub spec fn Ledger.with_label(self, title: [u8], offset: Int) -> Ledger {
   opaque
 
-  if title == @title { return Ledger { ..self, is_label_lost: false } }
-  Ledger { ..self, title, label_offset: offset, has_play: false, is_label_lost: false }
+  first = @first_label_offset else offset
+  heard = Ledger { ..self, is_label_lost: false, first_label_offset: first }
+  if title == @title { return heard }
+  Ledger { ..heard, title, label_offset: offset, has_play: false }
 }
 
 pub spec fn Ledger.without_label(self) -> Ledger { Ledger { ..self, is_label_lost: true } }

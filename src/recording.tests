@@ -1,7 +1,7 @@
 import random
 import system { FakeDisk, FakeStdin }
 import unix { FakeStderr }
-import ./broadcasts { damage, extreme_broadcast, random_broadcast }
+import ./broadcasts { damage, extreme_broadcast, late_broadcast, random_broadcast }
 import ./ledger { Airtime, Play }
 import ./station
 
@@ -56,6 +56,14 @@ test "so they do with the largest frame, title and interval" (seed: Int) {
 
   file = file_of(recording)
   found = outcome(() => read_on_all_cores(file, recording.size, tuning))
+  expect found == outcome(() => read_in_order(file.reader()))
+}
+
+test "so they do when the first label comes late, or never" (seed: Int) {
+  var rng = random.new(seed)
+  file = file_of(late_broadcast(edit rng))
+  tuning = Tuning { ..small, chunk_size: 8000 + rng.below(20_000) }
+  found = outcome(() => read_on_all_cores(file, file.size(), tuning))
   expect found == outcome(() => read_in_order(file.reader()))
 }
 

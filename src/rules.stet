@@ -206,7 +206,10 @@ spec fn framed_size(parts: [Part]) -> Int {
   parts.sum(part => if part is :frame(frame) { frame.size } else { 0 })
 }
 
-spec fn told_size(notices: [Notice]) -> Int { notices.sum(notice => notice.size) }
+// An unlabeled start isn't skipped.
+spec fn told_size(notices: [Notice]) -> Int {
+  notices.sum(notice => if notice.kind is :starts_unlabeled { 0 } else { notice.size })
+}
 
 // Rule 7. A recording with over 66,065 bytes before its first valid block is told so once, with
 // their number, and no other recording is.
@@ -214,6 +217,11 @@ pub proof fn unlabeled_start_is_told(recording: [u8]) {
   spec size = size_before_block(recording)
   claim about_unlabeled_start(account_of(recording).notices)
     == if size > 66_065 { [Notice { offset: 0, kind: :starts_unlabeled, size }] } else { [] }
+
+  parts_cover(layers_of(recording).audio, false)
+  marks_are_reached(recording, 0, none)
+  search_finds_first_block(recording, 0)
+  follow_hears_first_label(Reading {}, layers_of(recording).marks, parts_of(recording))
 }
 
 // That's all of the bytes if they hold no valid block.

@@ -54,7 +54,7 @@ pub fn Scanner.new(offset: Size) -> Scanner {
   // From the start of a recording, its outlook is the plain reading.
   claim if offset == 0 {
     every later: Later {
-      result.outlook(Account {}, later.bytes) == plain.account_of(later.bytes)
+      result.outlook(Account {}, later.bytes) == plain.entries_of(later.bytes)
     }
   }
 

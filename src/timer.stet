@@ -17,7 +17,7 @@ pub type Timer {
 
 spec fn is_on_course(source: Scanner, so_far: Account, fed: [u8]) -> Bool {
   every later: Later {
-    source.outlook(so_far, later.bytes) == plain.account_of(fed + later.bytes)
+    source.outlook(so_far, later.bytes) == plain.entries_of(fed + later.bytes)
   }
 }
 
@@ -89,8 +89,10 @@ pub fn Timer.finish(take self) -> Findings {
   claim terminates
   claim never panics except [sums.of_sizes, sums.of_counts, Airtime.add]
 
+  size = @position()
   var found = take @findings
   found.enter((take @scanner).finish())
+  found.check_start(size)
   found
 }
 

@@ -54,6 +54,14 @@ test "more junk at the start than a cut could leave is damage" {
   expect outcome("just text") == "nobody 0, no_valid_frame(9)@0"
 }
 
+test "any valid block ends an unlabeled start, and labels that stop later don't make one" {
+  audio = station.frames(10, 7000)
+  expect outcome(audio + station.block("", 9)) == "nobody 10, starts_unlabeled(70000)@0"
+  expect outcome(audio + station.block("", 9)[..10])
+    == "nobody 10, no_valid_frame(10)@70000, starts_unlabeled(70010)@0"
+  expect outcome(station.block("", 7000) + audio) == "nobody 10, label_missing@7011"
+}
+
 test "a damaged header costs its frame, and the play goes on" {
   var recording = stream(station.frames(9, 20), 50, ["A"])
   recording[52] = 0
@@ -151,6 +159,7 @@ fn as_model_outcome(found: Findings) -> model.Outcome {
         result.skipped.push((notice.offset, size))
       :label_missing => result.missing.push(notice.offset)
       :ends_mid_label(size) => result.cut_label = (notice.offset, size)
+      :starts_unlabeled(size) => result.unlabeled_start = (notice.offset, size)
     }
   }
 

@@ -32,3 +32,12 @@ mkfifo named
 cat long.rec > named &
 expect_same "$PROGRAM" named
 wait
+
+# The first label comes after several segments of valid frames, and there is other damage after it.
+PYTHONPATH="$(dirname "$0")/../demo" python3 - <<'END' | cat - long.rec > late.rec
+import station, sys
+sys.stdout.buffer.write((station.header(44100, 1152, 400) + bytes(394)) * 100_000)
+END
+cat late.rec | save pipe "$PROGRAM"
+test "$(grep 'no label' pipe.err)" = 'playtime: damage at byte 0: no label in the first 40,000,000 bytes'
+for cores in 1 2 7; do expect_same env STET_CORES=$cores "$PROGRAM" late.rec; done

@@ -258,11 +258,54 @@ spec fn skipped_size(reading: Reading) -> Int {
   told_size(reading.account.notices) + (reading.gap?.size else 0)
 }
 
+spec fn is_gap_as_opened(reading: Reading) -> Bool {
+  if reading.gap is some(gap) { gap.kind is :no_valid_frame }
+}
+
 proof fn follow_tells(reading: Reading, marks: [Mark], parts: [Part]) {
+  require is_gap_as_opened(reading)
   decreases marks.size + parts.size
+  claim is_gap_as_opened(reading.follow(marks, parts))
   claim skipped_size(reading.follow(marks, parts))
     == skipped_size(reading) + size_of(parts) - framed_size(parts)
 
   if is_due(marks, reading) { follow_tells(reading.with_mark(marks[0]), marks[1..], parts) }
   if parts.size > 0 { follow_tells(reading.with_part(parts[0]), marks, parts[1..]) }
+}
+
+proof fn search_finds_first_block(bytes: [u8], offset: Int) {
+  decreases bytes.size
+  claim match plain.separate(bytes, offset, none).marks.first() {
+    some(mark) => mark.title is not none and mark.offset == offset + size_before_block(bytes)
+    none => size_before_block(bytes) == bytes.size
+  }
+
+  if bytes.size > 0 { search_finds_first_block(bytes[1..], offset + 1) }
+}
+
+proof fn follow_hears_first_label(reading: Reading, marks: [Mark], parts: [Part]) {
+  spec heard = reading.account.ledger.first_label_offset
+
+  require every part in parts { size_of_part(part) >= 0 }
+  require marks_after(reading.offset + size_of(parts), marks).is_empty()
+  require heard is not none or marks.is_empty() or marks[0].title is not none
+  require is_silent_on_start(reading)
+  decreases marks.size + parts.size
+
+  claim reading.follow(marks, parts).account.ledger.first_label_offset
+    == (heard else marks.first()?.offset)
+  claim is_silent_on_start(reading.follow(marks, parts))
+
+  if is_due(marks, reading) {
+    follow_hears_first_label(reading.with_mark(marks[0]), marks[1..], parts)
+    return
+  }
+
+  if parts.size > 0 {
+    follow_hears_first_label(reading.with_part(parts[0]), marks, parts[1..])
+  }
+}
+
+spec fn is_silent_on_start(reading: Reading) -> Bool {
+  about_unlabeled_start(reading.account.notices).is_empty() and is_gap_as_opened(reading)
 }

@@ -36,7 +36,7 @@ proof fn starts_as_plain(scanner: Scanner) {
     and scanner.timeline.waiting().is_empty()
   require scanner.cut_off_label is none
   claim every later: Later {
-    scanner.outlook(Account {}, later.bytes) == plain.account_of(later.bytes)
+    scanner.outlook(Account {}, later.bytes) == plain.entries_of(later.bytes)
   } by {
     layers = scanner.label_scanner.outlook(later.bytes, 0)
     labels.outlook_is_plain(scanner.label_scanner, later.bytes, 0)

@@ -116,6 +116,7 @@ proof fn repeats_change_nothing(
   require labels.abbreviates(marks, in_full, title)
   require title is none
     or (title == ledger.title and not ledger.is_label_lost and reading.has_label)
+  require title is none or ledger.first_label_offset is not none
   decreases marks.size + parts.size
 
   claim follow(reading, marks, parts) == reading.follow(in_full, parts)
