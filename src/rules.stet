@@ -224,6 +224,18 @@ pub proof fn unlabeled_start_is_told(recording: [u8]) {
   follow_hears_first_label(Reading {}, layers_of(recording).marks, parts_of(recording))
 }
 
+// No stretch of a sound stream gets that notice, wherever it begins and ends.
+pub proof fn sound_stretches_are_labeled(turns: [Turn], start: Int, end: Int) {
+  spec stream = turns.flat_map(turn => turn.block + turn.audio)
+
+  require are_sound(turns) and 0 <= start <= end <= stream.size
+
+  claim about_unlabeled_start(account_of(stream[start..end]).notices).is_empty()
+
+  block_comes_soon(turns, start, end)
+  unlabeled_start_is_told(stream[start..end])
+}
+
 // That's all of the bytes if they hold no valid block.
 spec fn size_before_block(bytes: [u8]) -> Int {
   claim 0 <= result <= bytes.size

@@ -309,3 +309,48 @@ proof fn follow_hears_first_label(reading: Reading, marks: [Mark], parts: [Part]
 spec fn is_silent_on_start(reading: Reading) -> Bool {
   about_unlabeled_start(reading.account.notices).is_empty() and is_gap_as_opened(reading)
 }
+
+proof fn block_comes_soon(turns: [Turn], start: Int, end: Int) {
+  spec stream = turns.flat_map(turn => turn.block + turn.audio)
+
+  require are_sound(turns) and 0 <= start <= end <= stream.size
+  decreases turns.size
+
+  claim size_before_block(stream[start..end]) <= 66_065
+
+  if end - start <= 66_065 { return }
+  first = turns[0].block + turns[0].audio
+  later = turns[1..].flat_map(turn => turn.block + turn.audio)
+  prove stream == first + later
+  if start >= first.size {
+    block_comes_soon(turns[1..], start - first.size, end - first.size)
+    prove stream[start..end] == later[start - first.size..end - first.size]
+  } else if start == 0 {
+    first_block_is_whole(turns, end)
+  } else {
+    prove first.size <= 266 + 65_535
+    first_block_is_whole(turns[1..], end - first.size)
+    prove stream[start..end][first.size - start..] == later[..end - first.size]
+    search_stops_by(stream[start..end], first.size - start)
+  }
+}
+
+proof fn first_block_is_whole(turns: [Turn], end: Int) {
+  spec stream = turns.flat_map(turn => turn.block + turn.audio)
+
+  require are_sound(turns) and 266 <= end <= stream.size
+
+  claim plain.block(stream[..end]) is not none
+
+  later = turns[1..].flat_map(turn => turn.block + turn.audio)
+  prove stream == turns[0].block + (turns[0].audio + later)
+  prove stream[..end] == turns[0].block + (turns[0].audio + later)[..end - turns[0].block.size]
+}
+
+proof fn search_stops_by(bytes: [u8], at: Int) {
+  require 0 <= at <= bytes.size and plain.block(bytes[at..]) is not none
+  decreases at
+  claim size_before_block(bytes) <= at
+
+  if at > 0 { search_stops_by(bytes[1..], at - 1) }
+}
