@@ -1,4 +1,5 @@
 // These tests run the real main on a simulated machine.
+import csv
 import server/scenarios { CommandResult, run_command, start_command, write_file }
 import ./station
 
@@ -217,5 +218,25 @@ test "a title can't run as a formula, turn into a number or add a row" with scen
       "unattributed,,0:00:00.000,0,0,",
       "all,,0:00:00.040,564480,4,",
     ])
+  })
+}
+
+test "a title that could pass for a date or a time is marked, in the sheets alone" with scenarios {
+  marked: List<Str> = [
+    "3 AM", "4:30 pm", "December 1963", "MAR12", "21-sep", "Sept. 21, 1978", "7/11", "'3 AM",
+  ]
+  unmarked: List<Str> = ["May", "1999", "Mayday 1", "Maroon 5", "3 AM Eternal", "May 1!"]
+  titles = marked + unmarked
+  recording = station.stream(long_frames(titles.size, 20), 20, titles)
+  with_tool(() => {
+    for name in ["plays", "totals"] {
+      text = run_command("--csv {name}", input: recording).stdout
+      cells = csv.rows(text, ',').map(row => row[row.size - 1])
+      expect cells[1..cells.size - 2]
+        == marked.map(title => "'{title}") + unmarked.map(title => "{title}")
+    }
+
+    text = run_command("", input: recording).stdout
+    for title in titles { expect text.count("  {title}\n") == 2 }
   })
 }
