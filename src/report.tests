@@ -74,11 +74,11 @@ const months =
 
 // README.md's rule, a condition at a time.
 fn meets_date_rule(shown: Str) -> Bool {
-  letters = shown.bytes.map(byte => if byte.is_letter() { byte.lower_ascii() } else { ' ' })
+  spelled = shown.bytes.map(byte => if byte.is_letter() { byte.lower_ascii() } else { ' ' })
   shown.bytes.all(byte => byte.is_letter() or byte.is_digit() or " -/:.,".bytes.has(byte))
     and shown.bytes.any(byte => byte.is_digit())
     and shown.bytes.any(byte => byte.is_letter())
-    and letters.words().all(
+    and spelled.words().all(
       word => word == "am"
         or word == "pm"
         or word == "sept"
