@@ -41,6 +41,8 @@ to the frames that begin after it.
 **Labels.** The reader searches for the first valid block, and from there counts its way to each next
 one. If no valid block is where one is due, it searches on from that byte. All that isn't in a valid
 block is passed on as audio, apart from a block that's due and that the end of the file cuts short.
+If over 66,065 bytes pass before the first valid block, or the end if there's none, that's damage.
+A sound stream's longest such stretch is the largest interval, with 265 bytes of a block at each end.
 
 **Frames.** The reader starts out of sync. There, a frame is valid only if its header is, and another
 valid header follows it directly. Otherwise the reader moves on by one byte. After a valid frame

@@ -40,6 +40,13 @@ Ticks are exact, at 14,112,000 a second. Times are rounded down.
 
 `--csv` prints one table for a spreadsheet. Its last row is the sum of the time in all the others.
 Keep the original, since a spreadsheet may round long ticks when it saves a CSV.
+
+In the CSV, a title has a `'` before it if a spreadsheet would run it or change it as a number. So
+does one that could pass for a date or a time, such as `3 AM` or `Sept. 21, 1978`. That's a title
+with a digit and a letter, and only ASCII letters, digits, spaces and `- / : . ,`, in which each run
+of letters is AM, PM, Sept, an English month or its first three letters, in any case. Other forms,
+such as `May 1st` or `3 p.m.`, and other languages' dates aren't marked.
+
 Each stretch that had to be skipped is listed on standard error, with its place in the file:
 
     python3 demo/station.py --damage | tmp/main --csv totals > tmp/totals.csv
@@ -49,6 +56,13 @@ playtime: damage at byte 5000124: skipped 121 bytes with no valid frame
 playtime: damage at byte 5002733: the label that's due here is missing or unreadable
 ```
 
+It's also damage if over 66,065 bytes come before the first label, or make up a recording that has
+none, since no sound stream goes that long without one. The frames there count as unattributed:
+
+```
+playtime: damage at byte 0: no label in the first 3,600,000 bytes
+```
+
 | Exit code | Meaning |
 |-|-|
 | 0 | No damage was found. The recording may still begin or end mid-frame |
@@ -56,6 +70,9 @@ playtime: damage at byte 5002733: the label that's due here is missing or unread
 | 2 | An option was wrong, or the recording couldn't be read. There's no report |
 | 3 | The report or the list of skipped stretches couldn't be written, as when the disk is full |
 | 141 | The report's reader closed the pipe early, as `head` does to a long one. It replaces 0 or 1 |
+
+Damage that could pass for a ragged end can still exit with 0, as when the first 8,000 bytes are
+zeroed. It gets a note on standard error. NOTES.md has the cases.
 
 ## Speed
 These are for the week at 128 kbit/s (9.8 GB) that `python3 demo/week.py` writes, from the disk
@@ -82,8 +99,9 @@ plainest way. **For every recording, the program finds exactly what that plain r
 - No bytes make the scanners or the ledger loop forever or crash, unless memory runs out or a sum
   overflows. That would take a recording of 64 PiB.
 - If a write to standard error fails, the exit code isn't 0 or 1, unless its reader closed the pipe.
+- The exit code is 0 only if every notice is of a ragged end.
 
-src/rules.stet then proves the rules in NOTES.md of the plain reading:
+src/rules.stet then proves rules 1 to 7 in NOTES.md of the plain reading:
 
 1. Credited and unattributed time add up exactly to the duration of all valid frames. So do the
    counts of frames.
@@ -95,9 +113,12 @@ src/rules.stet then proves the rules in NOTES.md of the plain reading:
    less those that follow a gap in the frames when the next label isn't where it's due.
 5. If a recording begins with a label block, and every later one is valid and where it's due, lifting
    them out leaves exactly the audio that was sent, wherever in a frame they land.
-6. The valid blocks, the valid frames and the sizes in the notices add up to the recording's size.
-   No skipped byte begins a frame that the next header confirms, except inside a last frame that's
-   cut short.
+6. The valid blocks, the valid frames and the skipped sizes in the notices add up to the recording's
+   size. No skipped byte begins a frame that the next header confirms, except inside a last frame
+   that's cut short.
+7. A recording gets the "no label" notice exactly when over 66,065 bytes come before its first valid
+   block, or its end if it has none. It gets just one, with that number. No stretch of a stream whose
+   blocks are all valid and where they're due gets it, wherever the stretch begins and ends.
 
 These are rules about what the recording shows. Lost bytes that leave the frames or the labels in
 step can still give a track up to an interval of another's time (NOTES.md).
@@ -114,6 +135,8 @@ up to the play list, and are sorted longest first with none lost.
 - That all of standard input reaches the scanners.
 - All that's printed: the text, the CSV, the order of ties, that each notice reaches standard error,
   and the other exit codes. The proofs stop at the numbers and the lists that these are made from.
+- Which titles get a `'` in the CSV, and that two titles never get the same cell (rule 8). Both are
+  tried on thousands of short titles.
 - That a failed read or a file that shrinks never gives a wrong report.
 - That a sound recording's previews are adopted, and that junk doesn't pile up in memory.
 - A recording of over 4 GiB from a separate writer, and recordings that are all false starts.
