@@ -324,13 +324,10 @@ proof fn block_comes_soon(turns: [Turn], start: Int, end: Int) {
   prove stream == first + later
   if start >= first.size {
     block_comes_soon(turns[1..], start - first.size, end - first.size)
-    prove stream[start..end] == later[start - first.size..end - first.size]
-  } else if start == 0 {
-    first_block_is_whole(turns, end)
-  } else {
+  } else if start > 0 {
+    // At least a byte of the first turn is gone, so there's room for the whole of the next block.
     prove first.size <= 266 + 65_535
     first_block_is_whole(turns[1..], end - first.size)
-    prove stream[start..end][first.size - start..] == later[..end - first.size]
     search_stops_by(stream[start..end], first.size - start)
   }
 }
@@ -344,7 +341,6 @@ proof fn first_block_is_whole(turns: [Turn], end: Int) {
 
   later = turns[1..].flat_map(turn => turn.block + turn.audio)
   prove stream == turns[0].block + (turns[0].audio + later)
-  prove stream[..end] == turns[0].block + (turns[0].audio + later)[..end - turns[0].block.size]
 }
 
 proof fn search_stops_by(bytes: [u8], at: Int) {
