@@ -4,8 +4,10 @@
 None.
 
 ## Rules that must always hold
-1. Credited and unattributed time add up exactly to the duration of all valid frames.
-2. A repeated label never starts a new play.
+1. Credited and unattributed time add up exactly to the duration of all valid frames. In a
+   statement for a period, they do so with the outside and overlap time, over all the listed
+   recordings.
+2. A repeated label never starts a new play. Between recordings, a hole does.
 3. After damage, a frame header is trusted only when the next one appears where it predicts.
 4. A track's total is exactly the sum of its plays, and holds no other track's time, except after a
    dropout that leaves no gap. If the bytes after one fall in step with the frames or the labels, or
@@ -16,6 +18,9 @@ None.
    one notice that says so, and never exits with 0. No stretch of a sound stream gets that notice.
    It skips no bytes, and changes no play, total or duration.
 8. Two different titles never get the same CSV cell.
+9. With the same list, two adjoining periods add up exactly to the period that spans both, in every
+   track's plays, ticks and frames.
+10. No moment is credited twice, and repeating a line at the list's end changes no track's total.
 
 ## Other rules
 - The stream's bytes are as FORMAT.md lays them out.
@@ -55,3 +60,20 @@ None.
 - CSV has a byte-order mark and CR LF, and a `'` before a title that a spreadsheet would run or
   change as a number, or that could pass for a date (README.md). A sign after a comma can get a `'`
   of its own, which doesn't stand in for that one: `May 1,-Jun` is written as `'May 1,'-Jun`.
+
+### In a statement for a period
+- A TIME has whole seconds, a capital T and Z, and no leap second. It's the year as written that has
+  to be in 1970 to 2999.
+- A name is all that follows the one space, with any spaces at its ends. It may lead out of the list's
+  folder, and `-` is a file of that name. A line with no name, or of spaces alone, is a bad line.
+- A message escapes a name's control characters, and its bytes that aren't UTF-8.
+- The whole list is checked before any recording is read. The first recording that can't be read ends
+  the run, after the notices of those before it.
+- A recording with no valid frame covers nothing, so it neither ends a hole nor divides one.
+- The holes are told last, in order of time, and their times are rounded down.
+- A hole parts two plays even if it isn't told, as when it lies outside the period.
+- Damage in any listed recording is counted and exits with 1, even outside the period or in overlap.
+- Overlap neither parts two plays nor joins them. A recording's first play is its first with a frame
+  that isn't overlap, and a play's Start is that of its first such frame.
+- A label under which no frame begins parts two plays within a recording, but not between two.
+- A play that's continued has no mark in the text, other than a Start before the period.
