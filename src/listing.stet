@@ -1,0 +1,38 @@
+// The list of recordings that a statement is made from.
+
+import io
+import system
+import ./dates { Time }
+
+// The name is as it was listed, so a relative one is in the list's folder.
+pub data Entry { line: Int, start: Time, name: Text }
+
+pub type Problem = bad_line(Int) | no_recordings
+
+pub fn Problem.message(self) -> Text {
+  match self {
+    :bad_line(line) => "line {line}: expected {dates.time_form}, one space and a file's name"
+    :no_recordings => "the list has no recordings"
+  }
+}
+
+// Returns the entries in order of starting time, with ties in the list's order.
+pub fn read_entries(list: Path) -> List<Entry> {
+  var entries = List<Entry>(), line = 0
+  io.reader(list).each_line(text => {
+    line += 1
+    if not text.is_empty() {
+      entries.push(parse(text, line) else fail Problem.bad_line(line))
+    }
+  })
+
+  if entries.is_empty() { fail Problem.no_recordings }
+  entries.sort_by(entry => entry.start.instant)
+  entries
+}
+
+fn parse(text: [u8], line: Int) -> Entry? {
+  (start, some(name)) = text.cut(' ') else return none
+  if name.is_empty() { return none }
+  Entry { line, start: try dates.parse(start), name: system.decode_file_name(name) }
+}
