@@ -2,7 +2,7 @@
 
 part timeline, proofs/scanner, proofs/timeline
 
-import ./frame_header { max_frame_size }
+import ./frame_header { header_size, max_frame_size }
 import ./frames
 import ./labels
 import ./ledger { Airtime, Title }
@@ -154,6 +154,59 @@ pub fn Scanner.take_events(edit self) -> List<Event> {
 
   @timeline.flush_airtime()
   replace(edit @timeline.events, [])
+}
+
+// The frames that it has settled, but that aren't in any event that has been taken.
+pub fn Scanner.pending(self) -> Airtime {
+  var sum = @timeline.airtime
+  if @timeline.doubted is some(held) { sum.add(held) }
+  for event in @timeline.events {
+    if event is :frames(airtime) { sum.add(airtime) }
+  }
+
+  sum
+}
+
+// The duration of each frame that feeding it this input would settle, and with `is_end`, finishing
+// it too. Those give only sums, and are much faster.
+pub fn Scanner.durations(self, input: [u8], is_end: Bool) -> List<Int> {
+  proved require @is_open()
+
+  var frame_scanner = copy @frame_scanner, found = List<frames.Piece>(), durations = List<Int>()
+
+  // These runs are too short for two frames, so each chain has just one.
+  for run in @audio_in(input, is_end).chunks(2 * header_size - 1) {
+    frame_scanner.feed(run, Shortcut {}, edit found)
+    add_durations(edit durations, found)
+    found.clear()
+  }
+
+  if is_end { frame_scanner.finish(edit found) }
+  add_durations(edit durations, found)
+  durations
+}
+
+fn Scanner.audio_in(self, input: [u8], is_end: Bool) -> List<u8> {
+  bytes = concat([@unread, input])
+  var label_scanner = copy @label_scanner, rest = bytes[..], audio = List<u8>()
+  while label_scanner.next(rest, is_end) is some(piece) {
+    decreases label_scanner.steps_left(rest.size)
+
+    if piece is :audio(size) { audio.extend(rest[..size]) }
+    rest = rest[piece.size()..]
+  }
+
+  audio
+}
+
+fn add_durations(edit durations: List<Int>, pieces: [frames.Piece]) {
+  for piece in pieces {
+    match piece {
+      :frame(header) => durations.push(header.ticks)
+      :chain(chain) => durations.push(chain.ticks)
+      :junk(_) | :cut_off(_) => {}
+    }
+  }
 }
 
 // Returns how many bytes it used.

@@ -1,3 +1,5 @@
+import random
+import ./broadcasts { damage, random_broadcast }
 import ./station { block }
 
 test "labels don't pile up during a long stretch of junk" {
@@ -38,4 +40,33 @@ test "so they do after a gap, whether or not there are labels" {
   second.feed(recording[333..555])
   expect first.take_events() != second.take_events()
   expect first == second
+}
+
+fn Airtime.with_frames(take self, durations: [Int]) -> Airtime {
+  @add(Airtime { frames: durations.size, ticks: durations.sum() })
+  self
+}
+
+test "the durations are those of just the frames that each part settles" (seed: Int) {
+  var rng = random.new(seed)
+  var recording = random_broadcast(edit rng), scanner = Scanner.new(0)
+  for _ in 0..rng.below(8) { damage(edit recording, edit rng) }
+  for chunk in recording.chunks(1 + rng.below(400)) {
+    expected = scanner.pending().with_frames(scanner.durations(chunk, false))
+    scanner.feed(chunk)
+    expect scanner.pending() == expected
+  }
+
+  expected = scanner.pending().with_frames(scanner.durations([], true))
+  var total = Airtime {}
+  for event in scanner.finish() {
+    if event is :frames(airtime) { total.add(airtime) }
+  }
+
+  expect total == expected
+}
+
+test "even the smallest frames get a duration each" {
+  audio = List.filled_by(30, at => station.frame(6, u8(0x80 + at % 2))).join([])
+  expect Scanner.new(0).durations(audio, true) == List.filled_by(30, at => 35_280 * (1 + at % 2))
 }
