@@ -2,10 +2,11 @@
 
 import unix { Stderr }
 import ./labels
-import ./ledger { Ledger }
+import ./ledger { Airtime, Ledger }
+import ./logbook { Logbook, Stretch }
 import ./notices { Notice }
 import ./plain { Account }
-import ./scanner { Event, entered }
+import ./scanner { Event, Scanner, entered }
 import ./sums
 
 // The longest stretch of a sound stream that holds no whole block: the largest interval, with a cut
@@ -17,7 +18,8 @@ pub type Findings {
   pub readonly damage_count: Int = 0,
   pub readonly notices: List<Notice> = [],
   pub readonly printed: ProofOnly<List<Notice>> = proof_only([]),  // The notices before those.
-  pub readonly has_lost_notices: Bool = false,                     // Some couldn't be printed.
+  pub readonly has_lost_notices: Bool = false,  // Some couldn't be printed.
+  pub readonly logbook: Logbook?,  // Only a listed recording has one.
 }
   // Each notice of damage is counted once, and a ragged end isn't.
   claim @damage_count == (@printed + @notices).count(
@@ -28,10 +30,10 @@ pub spec fn Findings.account(self) -> Account {
   Account { ledger: @ledger.plain(), notices: (@printed + @notices).map(notice => notice.plain()) }
 }
 
-pub fn Findings.new() -> Findings {
+pub fn Findings.new(take book: Logbook?) -> Findings {
   claim result.account() == Account {}
 
-  Findings {}
+  Findings { logbook: book }
 }
 
 pub fn Findings.enter(edit self, events: [Event]) {
@@ -41,7 +43,13 @@ pub fn Findings.enter(edit self, events: [Event]) {
     invariant @account() == entered((old self).account(), events[..at])
 
     match event {
-      :frames(airtime) => @ledger.add_frames(airtime)
+      :frames(airtime) => {
+        if edit @logbook is some(book) {
+          book.add(Stretch { before: @ledger.total, airtime, credit: @ledger.next_credit() })
+        }
+
+        @ledger.add_frames(airtime)
+      }
       :label(title, offset) => @ledger.hear_label(title, offset)
       :label_lost => @ledger.lose_label()
       :notice(notice) => {
@@ -50,6 +58,28 @@ pub fn Findings.enter(edit self, events: [Event]) {
       }
     }
   }
+}
+
+// Whether the scanner passed one of the logbook's cuts, in frames that haven't been entered yet.
+pub fn Findings.has_cut_between(self, before: Scanner, after: Scanner) -> Bool {
+  @logbook is some(book)
+    and book.has_cut_between(settled(@ledger, before).ticks, settled(@ledger, after).ticks)
+}
+
+// Finds the logbook's cuts among the frames that the scanner would settle with this input.
+pub fn Findings.find_cuts(edit self, source: Scanner, input: [u8], is_end: Bool) {
+  proved require source.is_open()
+  claim identical(self, Findings { ..old self, logbook: @logbook })
+
+  if edit @logbook is some(book) {
+    book.find_cuts(settled(@ledger, source), source.durations(input, is_end))
+  }
+}
+
+fn settled(ledger: Ledger, source: Scanner) -> Airtime {
+  var sum = source.pending()
+  sum.add(ledger.total)
+  sum
 }
 
 // No label is due before the first, so a scanner can't miss one there. This is for once the whole
@@ -74,7 +104,8 @@ pub fn Findings.print_notices(edit self) {
   claim @has_lost_notices == (old @has_lost_notices or not were_notices_written())
 
   if @notices.is_empty() { return }
-  text = @notices.map(notice => "playtime: {notice.message()}\n").join("")
+  name: Text = if @logbook is some(book) { "{book.name}: " } else { "" }
+  text = @notices.map(notice => "playtime: {name}{notice.message()}\n").join("")
   @printed = proof_only(@printed + @notices)
   @notices.clear()
 

@@ -15,6 +15,13 @@ pub fn Airtime.add(edit self, other: Airtime) {
   @ticks += other.ticks
 }
 
+pub fn Airtime.minus(self, other: Airtime) -> Airtime {
+  Airtime { frames: @frames - other.frames, ticks: @ticks - other.ticks }
+}
+
+// Who gets a frame. No two of a recording's plays have the same label offset.
+pub type Credit = play(title: Title, label_offset: Size) | nobody(last_readable_label: Title?)
+
 pub data Play {
   title: Title,
   label_offset: Size,  // Where in the recording the block that announced it begins.
@@ -86,6 +93,15 @@ pub fn Ledger.lose_label(edit self) {
   claim identical(self, Ledger { ..old self, is_label_lost: true })
 
   @is_label_lost = true
+}
+
+// Who would get the frames that were added now.
+pub fn Ledger.next_credit(self) -> Credit {
+  if @is_label_lost or @title.is_empty() {
+    :nobody(if @first_label_offset is none { none } else { @title })
+  } else {
+    :play(@title, @label_offset)
+  }
 }
 
 pub fn Ledger.add_frames(edit self, airtime: Airtime) {

@@ -5,8 +5,8 @@ import crc
 import ./station
 
 // `label` is the offset of the latest valid block before this byte. It's none if there's been no
-// such block, or one has gone missing since.
-data AudioByte { value: u8, offset: Int, label: Int? }
+// such block, or one has gone missing since. `last_readable` outlasts a missing one.
+data AudioByte { value: u8, offset: Int, label: Int?, last_readable: Int? }
 
 // The title of each valid block, by its offset, and the offsets where one was missing.
 data Layers {
@@ -33,11 +33,18 @@ pub data Outcome {
   damage_count: Int = 0,
 }
 
-pub fn read_recording(recording: [u8]) -> Outcome {
+// `last_title` is the last readable label's, and `play` is the label offset of the frame's play.
+pub data Frame { ticks: Int, last_title: List<u8>?, play: Int? }
+
+pub fn read_recording(recording: [u8]) -> Outcome { read_in_full(recording).0 }
+
+pub fn frames_of(recording: [u8]) -> List<Frame> { read_in_full(recording).1 }
+
+fn read_in_full(recording: [u8]) -> (Outcome, List<Frame>) {
   layers = separate(recording)
   audio = layers.audio.map(byte => byte.value)
   var outcome = Outcome { missing: layers.missing, cut_label: layers.cut_label }
-  var has_ragged_end = false, at = 0, is_in_sync = false
+  var has_ragged_end = false, at = 0, is_in_sync = false, frames = List<Frame>()
   var unconfirmed: Int? = none  // A label with a gap in its frames, and no next one in place.
   while at < audio.size {
     if header_at(audio, at) is some((size, ticks))
@@ -52,7 +59,10 @@ pub fn read_recording(recording: [u8]) -> Outcome {
         unconfirmed = label
       }
 
-      credit(edit outcome, layers.titles, if label == unconfirmed { none } else { label }, ticks)
+      play =
+        credit(edit outcome, layers.titles, if label == unconfirmed { none } else { label }, ticks)
+      last_title = layers.audio[at].last_readable.map(offset => layers.titles[offset])
+      frames.push(Frame { ticks, last_title, play })
       at += size
       is_in_sync = true
       continue
@@ -80,7 +90,7 @@ pub fn read_recording(recording: [u8]) -> Outcome {
     outcome.damage_count += 1
   }
 
-  outcome
+  (outcome, frames)
 }
 
 // Whether the block at that offset has a valid one where it says that the next will be.
@@ -90,7 +100,8 @@ fn is_followed(recording: [u8], offset: Int) -> Bool {
   due < recording.size and block_at(recording[due..]) is not none
 }
 
-fn credit(edit outcome: Outcome, titles: Map<Int, List<u8>>, label: Int?, ticks: Int) {
+// Returns the label offset of the play that gets the frame.
+fn credit(edit outcome: Outcome, titles: Map<Int, List<u8>>, label: Int?, ticks: Int) -> Int? {
   start = outcome.total_ticks
   outcome.total_ticks += ticks
   if label is some(offset) and not titles[offset].is_empty() {
@@ -98,6 +109,7 @@ fn credit(edit outcome: Outcome, titles: Map<Int, List<u8>>, label: Int?, ticks:
   } else {
     outcome.unattributed_ticks += ticks
     outcome.unattributed_frames += 1
+    none
   }
 }
 
@@ -107,7 +119,7 @@ fn credit_play(
   label: Int,
   start: Int,
   ticks: Int,
-) {
+) -> Int {
   // A play is known by the first of an unbroken series of equal labels.
   var first = label
   for offset in reverse titles.keys().filter(each_offset => each_offset < first) {
@@ -125,16 +137,19 @@ fn credit_play(
       play.ticks += ticks
     }
   }
+
+  first
 }
 
 fn separate(recording: [u8]) -> Layers {
   var layers = Layers {}, at = 0
-  var due: Int? = none, label: Int? = none
+  var due: Int? = none, label: Int? = none, last_readable: Int? = none
   while at < recording.size {
     rest = recording[at..]
     if (due is none or due == at) and block_at(rest) is some((title, interval)) {
       layers.titles[at] = title
       label = at
+      last_readable = at
       at += 11 + title.size
       due = at + interval
       continue
@@ -152,7 +167,7 @@ fn separate(recording: [u8]) -> Layers {
       label = none
     }
 
-    layers.audio.push(AudioByte { value: rest[0], offset: at, label })
+    layers.audio.push(AudioByte { value: rest[0], offset: at, label, last_readable })
     at += 1
   }
 

@@ -8,6 +8,7 @@ import cores
 import io
 import system
 import ./findings { Findings, were_notices_written }
+import ./logbook { Logbook }
 import ./plain
 import ./scanner { Scanner }
 import ./timer { Preview, Timer }
@@ -27,8 +28,8 @@ pub data Tuning {
   max_events: Size = 4096,
 }
 
-// Reads standard input if there's no path.
-pub fn time(path: Path?) -> Findings {
+// Reads standard input if there's no path. The findings have the logbook, filled in.
+pub fn time(path: Path?, take book: Logbook? = none) -> Findings {
   // If nothing changes a file meanwhile, what's found is the plain reading's account of all of it.
   claim never uses files except [files.read]
   claim every contents: List<u8> {
@@ -41,8 +42,8 @@ pub fn time(path: Path?) -> Findings {
 
   opened: io.File? = if path is some(name) { io.open(name) } else { io.open_stdin() }
   timer = match take opened {
-    some(file) => read_file(file, Tuning {})
-    none => read_stdin()
+    some(file) => read_file(file, Tuning {}, book)
+    none => read_stdin(book)
   }
 
   var found = timer.finish()
@@ -57,7 +58,7 @@ spec fn is_in_file(name: Str, bytes: [u8], offset: Int) -> Bool {
   }
 }
 
-fn read_file(take file: io.File, tuning: Tuning) -> Timer {
+fn read_file(take file: io.File, tuning: Tuning, take book: Logbook?) -> Timer {
   spec name = (old file).name
   claim every contents: List<u8> {
     if succeeds and io.holds(name, contents) { result.fed == contents }
@@ -67,13 +68,13 @@ fn read_file(take file: io.File, tuning: Tuning) -> Timer {
 
   stat = file.stat()
   if stat.kind is :file and stat.size > 2 * tuning.min_segment_chunks * tuning.chunk_size {
-    read_on_all_cores(file, file.size(), tuning)
+    read_on_all_cores(file, file.size(), tuning, book)
   } else {
-    read_in_order(file.into_reader())
+    read_in_order(file.into_reader(), book)
   }
 }
 
-fn read_in_order(take reader: io.Reader) -> Timer {
+fn read_in_order(take reader: io.Reader, take book: Logbook? = none) -> Timer {
   spec name = (old reader).name
   proved require reader.position() == 0 and reader.end == system.no_limit
   claim every contents: List<u8> {
@@ -82,7 +83,7 @@ fn read_in_order(take reader: io.Reader) -> Timer {
 
   claim if succeeds { result.findings.has_lost_notices or were_notices_written() }
 
-  var timer = Timer.new()
+  var timer = Timer.new(book)
   while reader.fill(1) > 0 {
     invariant reader.name == name
       and reader.end == system.no_limit
@@ -99,10 +100,10 @@ fn read_in_order(take reader: io.Reader) -> Timer {
 }
 
 // An io.Reader would take at most 64 KiB from a pipe at a time.
-fn read_stdin() -> Timer {
+fn read_stdin(take book: Logbook? = none) -> Timer {
   claim if succeeds { result.findings.has_lost_notices or were_notices_written() }
 
-  var timer = Timer.new(), buffer = List.filled(pipe_chunk_size, u8(0))
+  var timer = Timer.new(book), buffer = List.filled(pipe_chunk_size, u8(0))
   loop {
     match Stdin.read_into(edit buffer) {
       :ok(size) => timer.feed(buffer[..size])
@@ -121,7 +122,12 @@ fn stdin_error(reason: system.FsError) -> io.Error { io.Error { path: "standard 
 
 type Segment { start: Size, end: Size }
 
-fn read_on_all_cores(file: io.File, size: Size, tuning: Tuning) -> Timer {
+fn read_on_all_cores(
+  file: io.File,
+  size: Size,
+  tuning: Tuning,
+  take book: Logbook? = none,
+) -> Timer {
   claim if succeeds {
     is_in_file(file.name, result.fed, 0) and result.fed.size == size
   }
@@ -133,7 +139,7 @@ fn read_on_all_cores(file: io.File, size: Size, tuning: Tuning) -> Timer {
     Segment { start: 0, end: size },
     (edit rest) => rest.split_off_first(core_count, tuning),
     :in_order,
-    Timer.new(),
+    Timer.new(book),
     // After a failed read, the timer tries the segment itself, and fails in the right place.
     (take segment) => (segment, preview(file, segment, tuning) catch _ { none }),
     (edit timer, take previewed) => {

@@ -2,13 +2,14 @@
 
 import ./findings { Findings }
 import ./ledger { Airtime }
+import ./logbook { Logbook }
 import ./plain { Account, Later }
 import ./scanner { Scanner, leads_to }
 import ./sums
 
 pub type Timer {
   scanner: Scanner = Scanner.new(0),
-  pub readonly findings: Findings = Findings.new(),
+  pub readonly findings: Findings,
   pub readonly fed: ProofOnly<List<u8>> = proof_only([]),  // With the parts that it has adopted.
 }
   // However the recording goes on, the timer will end with the plain reading's account of it.
@@ -21,10 +22,10 @@ spec fn is_on_course(source: Scanner, so_far: Account, fed: [u8]) -> Bool {
   }
 }
 
-pub fn Timer.new() -> Timer {
+pub fn Timer.new(take book: Logbook? = none) -> Timer {
   claim result.fed.is_empty()
 
-  Timer {}
+  Timer { findings: Findings.new(book) }
 }
 
 pub fn Timer.position(self) -> Size {
@@ -39,7 +40,12 @@ pub fn Timer.feed(edit self, input: [u8]) {
   claim terminates
   claim never panics except [sums.of_sizes, sums.of_counts, Airtime.add]
 
+  before: Scanner? = if @findings.logbook is none { none } else { @scanner }
   @scanner.feed(input)
+  if before is some(start) and @findings.has_cut_between(start, @scanner) {
+    @findings.find_cuts(start, input, false)
+  }
+
   @fed = proof_only(@fed + input)
   enter_events(edit @scanner, edit @findings)
 }
@@ -68,14 +74,24 @@ pub fn Preview.feed(edit self, input: [u8]) {
 }
 
 // Skips over the previewed part if that scanner began it just as this one would, and otherwise does
-// nothing.
+// nothing. It can't skip a cut, since it takes the bytes to find one.
 pub fn Timer.adopt(edit self, take preview: Preview) {
   // Either way the timer stays on course, so it ends as one pass over the same bytes would.
-  claim @fed == if preview.before == old @scanner { old @fed + preview.part } else { old @fed }
+  claim @fed
+    == if preview.before == old @scanner
+        and not (old @findings).has_cut_between(preview.before, preview.after) {
+          old @fed + preview.part
+        } else {
+          old @fed
+        }
+
   claim terminates
   claim never panics except [sums.of_counts, Airtime.add]
 
-  if preview.before != @scanner { return }
+  if preview.before != @scanner or @findings.has_cut_between(preview.before, preview.after) {
+    return
+  }
+
   proof scanner.leads_from_an_equal(@scanner, preview.before, preview.part, preview.after)
   @fed = proof_only(@fed + preview.part)
   @scanner = take preview.after
@@ -91,6 +107,7 @@ pub fn Timer.finish(take self) -> Findings {
 
   size = @position()
   var found = take @findings
+  found.find_cuts(@scanner, [], true)
   found.enter((take @scanner).finish())
   found.check_start(size)
   found

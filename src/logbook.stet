@@ -1,0 +1,64 @@
+// A listed recording's valid frames in their order, for a statement to place on its clock.
+//
+// The scanners give only sums of frames, and a statement needs to know which began before certain
+// times, such as the period's end. Those are the cuts. Only the chunk in which one falls is timed a
+// frame at a time.
+
+import ./ledger { Airtime, Credit, Ticks }
+
+// Frames that follow one another, and that are credited alike.
+pub data Stretch {
+  before: Airtime,  // All of the recording's valid frames before it.
+  airtime: Airtime,
+  credit: Credit,
+}
+
+pub type Logbook {
+  pub readonly name: Text,          // What notices call the recording.
+  cuts: List<Ticks>,                // From the recording's start.
+  before_cuts: List<Airtime> = [],  // The frames that began before each cut that has been found.
+  uncut: List<Stretch> = [],
+}
+
+pub fn Logbook.new(name: Str, cuts: [Ticks]) -> Logbook { Logbook { name, cuts } }
+
+pub fn Logbook.add(edit self, take stretch: Stretch) {
+  if edit @uncut.last() is some(last) and last.credit == stretch.credit {
+    last.airtime.add(stretch.airtime)
+  } else {
+    @uncut.push(stretch)
+  }
+}
+
+// Whether frames that began at these two times would be on different sides of a cut.
+pub fn Logbook.has_cut_between(self, earlier: Ticks, later: Ticks) -> Bool {
+  @cuts.any(cut => earlier < cut <= later)
+}
+
+// The durations are of the frames that come next after `before`.
+pub fn Logbook.find_cuts(edit self, take before: Airtime, durations: [Int]) {
+  for ticks in durations {
+    began = before.ticks
+    before.add(Airtime { frames: 1, ticks })
+    if @has_cut_between(began, before.ticks) { @before_cuts.push(before) }
+  }
+}
+
+// All of a stretch's frames begin on the same side of each cut.
+pub fn Logbook.into_stretches(take self) -> List<Stretch> {
+  var stretches = take @uncut
+  for before in @before_cuts { divide(edit stretches, before) }
+  stretches
+}
+
+// Makes a stretch begin after these frames, unless one does already or none follow.
+fn divide(edit stretches: List<Stretch>, before: Airtime) {
+  at = stretches.find_where(
+    stretch => 0 < before.frames - stretch.before.frames < stretch.airtime.frames
+  ) else return
+
+  whole = stretches[at]
+  first = before.minus(whole.before)
+  stretches[at].airtime = first
+  stretches.insert(at + 1, Stretch { ..whole, before, airtime: whole.airtime.minus(first) })
+}
