@@ -1,0 +1,95 @@
+import random
+import ./broadcasts { damage, random_broadcast }
+import ./logbook { Logbook }
+import ./model
+import ./period_model { Listed, Outcome, Sum }
+import ./station
+import ./timer { Timer }
+
+data Tape { start: Int, bytes: List<u8> }
+
+fn statement_of(tapes: [Tape], from: Int, to: Int) -> Statement {
+  var statement = Statement.new(Span { from, to })
+  for at in List.filled_by(tapes.size, at => at).sorted_by(at => tapes[at].start) {
+    start = dates.Time { instant: tapes[at].start, zone: Zone {}, written: "" }
+    entry = Entry { line: at + 1, start, name: "" }
+    var timer = Timer.new(Logbook.new("", statement.cuts_in(entry)))
+    for chunk in tapes[at].bytes.chunks(100) { timer.feed(chunk) }
+    book = timer.finish().logbook else panic("the logbook was lost")
+    for stretch in book.into_stretches() { statement.add(entry, stretch) }
+  }
+
+  statement
+}
+
+fn sum_of(airtime: Airtime) -> Sum { Sum { frames: airtime.frames, ticks: Int(airtime.ticks) } }
+
+fn Statement.outcome(self) -> Outcome {
+  Outcome {
+    plays: @plays.map(dated => period_model.Play {
+      title: dated.play.title,
+      start: Int(dated.play.start),
+      line: dated.line,
+      label_offset: dated.play.label_offset,
+      sum: sum_of(dated.play.airtime),
+    }),
+    credited: sum_of(@credited),
+    unattributed: sum_of(@unattributed),
+    outside: sum_of(@outside),
+    overlap: sum_of(@overlap),
+    all: sum_of(@total),
+    holes: @holes().map(hole => (Int(hole.from), Int(hole.to))),
+  }
+}
+
+// It's within a tick of where a frame begins or ends, or of a minute from there.
+fn awkward_instant(tapes: [Tape], edit rng: random.Rng) -> Int {
+  if tapes.is_empty() { return 0 }
+  tape = tapes[rng.below(tapes.size)]
+  frames = model.frames_of(tape.bytes)
+  count = [0, frames.size, rng.below(frames.size + 1)][rng.below(3)]
+  minutes = [0, 0, 0, 1, -1][rng.below(5)]
+  tape.start
+    + frames[..count].sum(frame => frame.ticks)
+    + minutes * 60 * 14_112_000
+    + rng.below(3)
+    - 1
+}
+
+// Most labels name one track, so that its plays often meet between recordings.
+fn random_recording(edit rng: random.Rng) -> List<u8> {
+  titles = List.filled_by(12, _ => ["", "B", "A", "A", "A", "A", "A"][rng.below(7)])
+  var bytes = match rng.below(3) {
+    0 => random_broadcast(edit rng)
+    else => station.stream(station.frames(rng.below(10), 20), 8 + rng.below(50), titles)
+  }
+
+  for _ in 0..rng.below(3) { damage(edit bytes, edit rng) }
+  bytes
+}
+
+fn random_tapes(edit rng: random.Rng) -> List<Tape> {
+  var tapes = List<Tape>()
+  for _ in 0..=rng.below(6) {
+    tape = Tape { start: awkward_instant(tapes, edit rng), bytes: random_recording(edit rng) }
+    tapes.insert(rng.below(tapes.size + 1), tape)
+  }
+
+  tapes
+}
+
+test "a statement is as the plain model makes it" (seed: Int) {
+  var rng = random.new(seed)
+  for _ in 0..20 {
+    tapes = random_tapes(edit rng)
+    list = List.filled_by(tapes.size, at => Listed {
+      line: at + 1,
+      start: tapes[at].start,
+      frames: model.frames_of(tapes[at].bytes),
+    })
+
+    ends = List.filled_by(3, _ => awkward_instant(tapes, edit rng)).sorted()
+    expect statement_of(tapes, ends[0], ends[2]).outcome()
+      == period_model.state(list, ends[0], ends[2])
+  }
+}
