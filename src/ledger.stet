@@ -29,6 +29,11 @@ pub data Play {
   airtime: Airtime,
 }
 
+// It began before the period, if there is one.
+pub fn Play.is_continued(self, period_start: Ticks?) -> Bool {
+  period_start is some(from) and @start < from
+}
+
 pub type Ledger {
   pub readonly plays: List<Play> = [],
   pub readonly unattributed: Airtime = Airtime {},

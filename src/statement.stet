@@ -3,9 +3,10 @@
 
 import ./dates { Instant, Zone }
 import ./frame_header { ticks_per_second }
-import ./ledger { Airtime, Credit, Play, Ticks }
+import ./ledger { Airtime, Credit, Play, Ticks, Title }
 import ./listing { Entry }
 import ./logbook { Stretch }
+import ./totals { Total }
 
 // The longest that nothing may be recorded for, without that being a hole.
 const max_pause = 60 * ticks_per_second
@@ -100,6 +101,10 @@ fn next_ongoing(take earlier: Ongoing?, entry: Entry, credit: Credit, began: Ins
 fn add_to_play(edit plays: List<DatedPlay>, opening: DatedPlay, airtime: Airtime) {
   if plays.last()?.play.start != opening.play.start { plays.push(opening) }
   plays[plays.size - 1].play.airtime.add(airtime)
+}
+
+pub fn Statement.tracks(self) -> Map<Title, Total> {
+  totals.by_track(@plays.map(dated => dated.play), @period.from)
 }
 
 // The parts of holes that are signs of damage, once all the recordings have been added.

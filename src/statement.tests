@@ -93,3 +93,32 @@ test "a statement is as the plain model makes it" (seed: Int) {
       == period_model.state(list, ends[0], ends[2])
   }
 }
+
+test "two adjoining periods add up to the one that spans both" (seed: Int) {
+  var rng = random.new(seed)
+  for _ in 0..20 {
+    tapes = random_tapes(edit rng)
+    ends = List.filled_by(3, _ => awkward_instant(tapes, edit rng)).sorted()
+    var both = statement_of(tapes, ends[0], ends[1]).tracks()
+    for title, later in statement_of(tapes, ends[1], ends[2]).tracks() {
+      edit total = both.get_or_insert(title, Total {})
+      total.plays += later.plays
+      total.airtime.add(later.airtime)
+    }
+
+    expect both == statement_of(tapes, ends[0], ends[2]).tracks()
+  }
+}
+
+test "repeating a line at the list's end adds only overlap" (seed: Int) {
+  var rng = random.new(seed)
+  for _ in 0..5 {
+    tapes = random_tapes(edit rng)
+    ends = List.filled_by(3, _ => awkward_instant(tapes, edit rng)).sorted()
+    once = statement_of(tapes, ends[0], ends[2]).outcome()
+    for tape in tapes {
+      twice = statement_of(tapes + [tape], ends[0], ends[2]).outcome()
+      expect twice == Outcome { ..once, overlap: twice.overlap, all: twice.all }
+    }
+  }
+}

@@ -1,11 +1,12 @@
 // Adds up the plays of each track.
 
-import ./ledger { Airtime, Play, Title, credited_ticks }
+import ./ledger { Airtime, Play, Ticks, Title, credited_ticks }
 
 pub data Total { plays: Int = 0, airtime: Airtime = Airtime {} }
 
-// The tracks are in the order of their first plays.
-pub fn by_track(plays: [Play]) -> Map<Title, Total> {
+// The tracks are in the order of their first plays. A play that began before the period adds its
+// time, but isn't counted.
+pub fn by_track(plays: [Play], period_start: Ticks? = none) -> Map<Title, Total> {
   // Each track that played has exactly the time, the frames and the number of its own plays.
   claim every title: Title { ticks_of(result, title) == credited_ticks(plays, title) }
   claim every title: Title {
@@ -14,11 +15,14 @@ pub fn by_track(plays: [Play]) -> Map<Title, Total> {
   }
 
   claim every title: Title {
-    plays_of(result, title) == plays.count(play => play.title == title)
+    plays_of(result, title)
+      == plays.count(play => play.title == title and not play.is_continued(period_start))
   }
 
   // No other track is listed.
-  claim every title: Title { result.has(title) == (plays_of(result, title) > 0) }
+  claim every title: Title {
+    result.has(title) == (plays.count(play => play.title == title) > 0)
+  }
 
   // The totals add up to the play list.
   claim result.values().sum(total => total.airtime.ticks) == plays.sum(play => play.airtime.ticks)
@@ -27,7 +31,7 @@ pub fn by_track(plays: [Play]) -> Map<Title, Total> {
   var totals = Map<Title, Total>()
   for play in plays {
     edit total = totals.get_or_insert(play.title, Total {})
-    total.plays += 1
+    if not play.is_continued(period_start) { total.plays += 1 }
     total.airtime.add(play.airtime)
   }
 

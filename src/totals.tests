@@ -12,3 +12,11 @@ test "a track's plays are added up, and titles are compared exactly" {
   ]
   expect by_track([]).is_empty()
 }
+
+test "a play that began before the period adds time, but no play" {
+  plays = [play("a", 1, 10), Play { ..play("b", 2, 20), start: 10 }]
+  expect by_track(plays, 10).values() == [
+    Total { plays: 0, airtime: Airtime { frames: 1, ticks: 10 } },
+    Total { plays: 1, airtime: Airtime { frames: 2, ticks: 20 } },
+  ]
+}
