@@ -1,4 +1,7 @@
 import unicode
+import ./listing { Entry }
+import ./logbook { Stretch }
+import ./statement { Span }
 
 fn written(write: fn(fn([u8]) fails io.Error) fails io.Error) -> Text {
   var bytes = List<u8>()
@@ -15,7 +18,10 @@ fn play_table(plays: [Play]) -> Text {
 
 fn track_table(plays: [Play]) -> Text {
   var rows: List<List<Text>> = [["Plays", "Time", "Ticks", "Frames", "Track"]]
-  for (title, total) in longest_first(plays) { rows.push(track_cells(title, total)) }
+  for (title, total) in longest_first(totals.by_track(plays)) {
+    rows.push(track_cells(title, total))
+  }
+
   unicode.format_table(rows, [:right, :right, :right, :right, :left])
 }
 
@@ -41,8 +47,10 @@ test "the tables are laid out as the plain versions lay them out" (
   }
 
   expect written(add => write_plays(ledger.plays, add)) == play_table(ledger.plays)
-  expect written(add => write_tracks(longest_first(ledger.plays), add)) == track_table(ledger.plays)
-  expect written(add => write_summary(ledger, add)) == summary_table(ledger)
+  expect written(add => write_tracks(longest_first(totals.by_track(ledger.plays)), add))
+    == track_table(ledger.plays)
+  expect written(add => write_summary(ledger.credited(), ledger_sums(ledger), add))
+    == summary_table(ledger)
 }
 
 // Each title's cell, as it's read back from the sheet. The titles differ, and none is blank.
@@ -125,4 +133,63 @@ test "no sign but the five makes a date" {
 test "two different titles never get the same cell" {
   titles = titles_from(["3", "AM", "'", ",", "-", " ", `"`], 5)
   expect Set.of(title_cells(titles, each(Sheet.all))).size == titles.size
+}
+
+fn time_of(text: Str) -> Time { dates.parse(text) else panic("not a TIME") }
+
+test "a statement has each play's date and line, and marks its titles in the sheets" {
+  from = time_of("2027-02-01T00:00:00Z")
+  to = time_of("2027-02-01T01:01:00+01:00")
+  second = Airtime { frames: 100, ticks: 14_112_000 }
+  var made = Statement.new(Span { from: from.instant, to: to.instant })
+  for (line, start, title) in [
+    (12_345, "2027-01-31T18:59:59-05:00", "A"),
+    (1, "2027-02-01T00:00:00Z", "A"),
+    (2, "2027-02-01T00:00:01Z", "3 AM"),
+  ] {
+    stretch = Stretch { before: Airtime {}, airtime: second, credit: :play(title.bytes, 7) }
+    made.add(Entry { line, start: time_of(start), name: "" }, stretch)
+  }
+
+  expect written(add => write_statement_text(made, from, to, 0, add)) == """
+    Period: 2027-02-01T00:00:00Z to 2027-02-01T01:01:00+01:00
+
+    Play list
+                            Start         Time     Ticks  Frames   Line  Label at byte  Track
+    2027-01-31T18:59:59.000-05:00  0:00:01.000  14112000     100  12345              7  A
+         2027-02-01T00:00:01.000Z  0:00:01.000  14112000     100      2              7  3 AM
+
+    Totals per track
+    Plays         Time     Ticks  Frames  Track
+        0  0:00:01.000  14112000     100  A
+        1  0:00:01.000  14112000     100  3 AM
+
+    Summary
+                             Time     Ticks  Frames
+    Credited          0:00:02.000  28224000     200
+    Unattributed      0:00:00.000         0       0
+    Outside period    0:00:01.000  14112000     100
+    Overlap           0:00:00.000         0       0
+    All valid frames  0:00:03.000  42336000     300
+
+    Ticks are exact, at 14,112,000 a second. Times are rounded down.
+
+    """
+
+  plays = csv.rows(written(add => write_statement_sheet(made, :plays, add)), ',')
+  expect plays[1..3].map(row => row.join(",")) == [
+    "continued,2027-01-31T18:59:59.000-05:00,0:00:01.000,14112000,100,12345,7,A",
+    "play,2027-02-01T00:00:01.000Z,0:00:01.000,14112000,100,2,7,'3 AM",
+  ]
+  expect written(add => write_statement_sheet(made, :totals, add))
+    == [
+      "\u{feff}kind,plays,time,ticks,frames,track",
+      "track,0,0:00:01.000,14112000,100,A",
+      `"track","1","0:00:01.000","14112000","100","'3 AM"`,
+      "unattributed,,0:00:00.000,0,0,",
+      "outside,,0:00:01.000,14112000,100,",
+      "overlap,,0:00:00.000,0,0,",
+      "all,,0:00:03.000,42336000,300,",
+      "",
+    ].join("\r\n")
 }
