@@ -109,5 +109,8 @@ pub fn Findings.print_notices(edit self) {
   @printed = proof_only(@printed + @notices)
   @notices.clear()
 
-  if Stderr.write(text) is not :done | :failed(:closed) { @has_lost_notices = true }
+  if not write_notices(text) { @has_lost_notices = true }
 }
+
+// Returns false if they were lost.
+pub fn write_notices(text: Str) -> Bool { Stderr.write(text) is :done | :failed(:closed) }

@@ -7,6 +7,11 @@ import ./dates { Time }
 // The name is as it was listed, so a relative one is in the list's folder.
 pub data Entry { line: Int, start: Time, name: Text }
 
+// The list is the user's own, and may name a file anywhere.
+pub fn Entry.path(self, list_folder: Str) -> Path {
+  system.any_path(if @name.starts_with("/") { @name } else { "{list_folder}/{@name}" })
+}
+
 pub type Problem = bad_line(Int) | no_recordings
 
 pub fn Problem.message(self) -> Text {

@@ -1,11 +1,17 @@
 // playtime [--csv plays|totals] [FILE]
+// playtime --list LIST --from TIME --to TIME [--csv plays|totals]
 //
 // Times the tracks in a recorded radio stream.
 import cli
 import io
+import system
+import ./audit
+import ./dates { Time }
 import ./findings { were_notices_written }
+import ./listing
 import ./recording
 import ./report
+import ./statement { Span }
 
 const exit_damaged: u8 = 1
 const exit_unreadable: u8 = 2
@@ -15,9 +21,19 @@ const exit_output_lost: u8 = 3
 data Options {
   file: cli.FileOrDash?,  // the recording; standard input by default
   csv: report.Sheet?,     // print just this table, for a spreadsheet
+  list: cli.File?,        // make a statement from these recordings, each a line of TIME NAME
+  from: Time?,            // the start of the statement's period, like 2027-01-31T23:00:00+01:00
+  to: Time?,              // the end of that period
 }
+  where (list is none) == (from is none) and (list is none) == (to is none),
+    "--list, --from and --to go together",
+    list is none or file is none, "FILE can't be given with --list",
+    if from is some(start) and to is some(end) { start.instant < end.instant } else { true },
+    "--from has to be before --to"
 
-Options is cli.Cli { file as "FILE", csv as "--csv" }
+Options is cli.Cli {
+  file as "FILE", csv as "--csv", list as "--list LIST", from as "--from TIME", to as "--to TIME"
+}
 
 fn main() -> u8 {
   // It never ends as usual once a notice is lost.
@@ -33,20 +49,52 @@ fn main() -> u8 {
   }
 
   options = cli.read<Options>("playtime") catch e { return cli.report(e) }
-  found = recording.time(options.file?.path()) catch e {
-    return io.report(exit_unreadable, "playtime: {e}")
+  match (options.list, options.from, options.to) {
+    (some(list), some(from), some(to)) => report_period(list, from, to, options.csv)
+    else => report_recording(options.file?.path(), options.csv)
   }
+}
 
-  io.with_stdout(add => match options.csv {
+fn report_recording(path: Path?, csv: report.Sheet?) -> u8 {
+  found = recording.time(path) catch e { return io.report(exit_unreadable, "playtime: {e}") }
+  deliver(found.damage_count, found.has_lost_notices, add => match csv {
     some(sheet) => report.write_spreadsheet(found.ledger, sheet, add)
     none => report.write_text(found.ledger, found.damage_count, add)
-  }) catch e {
+  })
+}
+
+fn report_period(list: cli.File, from: Time, to: Time, csv: report.Sheet?) -> u8 {
+  period = Span { from: from.instant, to: to.instant }
+  folder = list.setting().parent_folder()
+  found = audit.run(list.path(), folder.path_text(), period) catch e {
+    message = match e {
+      io.Error(error) => "{error}"
+      listing.Problem(problem) => "{list.text()}: {problem.message()}"
+      audit.Unreadable(file) => "{file.name}: can't read {file.error}"
+    }
+
+    return io.report(exit_unreadable, "playtime: {system.unquoted_line(message)}")
+  }
+
+  deliver(found.damage_count, found.has_lost_notices, add => match csv {
+    some(sheet) => report.write_statement_sheet(found.statement, sheet, add)
+    none => report.write_statement_text(found.statement, from, to, found.damage_count, add)
+  })
+}
+
+// Prints the report, and returns the exit code.
+fn deliver(
+  damage_count: Int,
+  has_lost_notices: Bool,
+  write: fn(fn([u8]) fails io.Error) fails io.Error,
+) -> u8 {
+  io.with_stdout(write) catch e {
     return io.report(exit_output_lost, "playtime: the report is incomplete: {e}")
   }
 
-  if found.has_lost_notices {
+  if has_lost_notices {
     return io.report(exit_output_lost, "playtime: the list of skipped stretches is incomplete")
   }
 
-  if found.damage_count > 0 { exit_damaged } else { 0 }
+  if damage_count > 0 { exit_damaged } else { 0 }
 }

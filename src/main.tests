@@ -240,3 +240,185 @@ test "a title that could pass for a date or a time is marked, in the sheets alon
     for title in titles { expect text.count("  {title}\n") == 2 }
   })
 }
+
+fn run_period(from: Str, to: Str, more: Str = "--list list.txt") -> CommandResult {
+  run_command("--from {from} --to {to} {more}")
+}
+
+fn empty_statement(from: Str, to: Str) -> Text {
+  """
+    Period: {from} to {to}
+
+    Play list
+    Start  Time  Ticks  Frames  Line  Label at byte  Track
+
+    Totals per track
+    Plays  Time  Ticks  Frames  Track
+
+    Summary
+                             Time  Ticks  Frames
+    Credited          0:00:00.000      0       0
+    Unattributed      0:00:00.000      0       0
+    Outside period    0:00:00.000      0       0
+    Overlap           0:00:00.000      0       0
+    All valid frames  0:00:00.000      0       0
+
+    Ticks are exact, at 14,112,000 a second. Times are rounded down.
+    Signs of damage: 1. Some airtime may be lost or unattributed.
+
+    """
+}
+
+test "a month with only an empty recording is one hole, and a minute isn't" with scenarios {
+  (from, to) = ("2027-03-01T00:00:00+01:00", "2027-04-01T00:00:00+02:00")
+  with_tool(() => {
+    write_file("empty.rec", "")
+    write_file("list.txt", "2027-03-10T06:00:00+01:00 empty.rec\n")
+    expect run_period(from, to) == CommandResult {
+      exit_code: 1,
+      stdout: empty_statement(from, to),
+      stderr: "playtime: damage: nothing recorded from "
+        + "2027-02-28T23:00:00.000Z to 2027-03-31T22:00:00.000Z\n",
+    }
+
+    write_file("list.txt", "2028-02-29T23:59:00Z empty.rec")
+    expect run_period(
+      "2028-02-29T23:59:00Z",
+      "2028-02-29T19:00:00-05:00",
+      "--list list.txt --csv plays",
+    )
+      == sheet([
+        "kind,start,time,ticks,frames,line,label_offset,track",
+        "unattributed,,0:00:00.000,0,0,,,",
+        "outside,,0:00:00.000,0,0,,,",
+        "overlap,,0:00:00.000,0,0,,,",
+        "all,,0:00:00.000,0,0,,,",
+      ])
+  })
+}
+
+test "a recording is in the list's folder, and its notices have its listed name" with scenarios {
+  (from, to) = ("2027-01-01T00:00:00Z", "2027-01-01T00:01:00Z")
+  with_tool(() => {
+    write_file("jan/list.txt", "\u{feff}{from} tapes/day one.rec\r\n\r\n{from} empty.rec\r\n")
+    write_file("jan/tapes/day one.rec", "not audio")
+    write_file("jan/empty.rec", "")
+    expect run_period(from, to, "--list jan/list.txt") == CommandResult {
+      exit_code: 1,
+      stdout: empty_statement(from, to),
+      stderr: "playtime: tapes/day one.rec: damage at byte 0: "
+        + "skipped 9 bytes with no valid frame\n",
+    }
+  })
+}
+
+fn expect_refusal(result: CommandResult, reason: Str) {
+  expect result is CommandResult { exit_code: 2, stdout: "", .. }
+  expect result.stderr.contains(reason)
+}
+
+test "a bad list or period exits with 2, and prints no report" with scenarios {
+  (from, to) = ("2027-02-01T00:00:00Z", "2027-03-01T00:00:00Z")
+  with_tool(() => {
+    expect_refusal(run_period(from, to), `"list.txt": no such file`)
+    write_file("list.txt", "2027-02-28T00:00:00Z in\n\n2027-02-29T00:00:00Z in\n")
+    expect_refusal(run_period(from, to), "list.txt: line 3: ")
+    write_file("list.txt", "\n")
+    expect_refusal(run_period(from, to), "no recordings")
+    write_file("list.txt", "{from} in\n2030-01-01T00:00:00Z gone.rec")
+    expect_refusal(run_period(from, to), "playtime: gone.rec: can't read ")
+
+    write_file("list.txt", "{from} in")
+    expect_refusal(run_period("2027-02-01", to), "a real TIME")
+    expect_refusal(run_period(from, "2027-02-30T00:00:00Z"), "a real TIME")
+    expect_refusal(run_period(to, from), "before --to")
+    expect_refusal(run_period(from, "2027-02-01T01:00:00+01:00"), "before --to")
+    expect_refusal(run_period(from, to, "--list list.txt in"), "FILE can't")
+    expect_refusal(run_period(from, to, "--list list.txt -"), "FILE can't")
+    options: List<Text> = ["--list list.txt", "--from {from}", "--to {to}"]
+    for option in options {
+      expect_refusal(run_command(option), "go together")
+      expect_refusal(run_command(options.filter(other => other != option).join(" ")), "go together")
+    }
+  })
+}
+
+// Each frame lasts for 0.256 seconds, and follows a block of its own.
+fn tape(parts: [(Str, Int)]) -> List<u8> {
+  parts.flat_map(((title, count)) => {
+    List.filled(count, station.block(title, 20) + station.frame(20, 0x08)).join([])
+  })
+}
+
+// The rows of a sheet for a sound list, without their times, which follow from their ticks.
+fn sound_rows(from: Str, to: Str, name: Str = "plays") -> List<Text> {
+  result = run_period(from, to, "--list list.txt --csv {name}")
+  expect result.exit_code == 0 and result.stderr == ""
+  csv.rows(result.stdout, ',')[1..]
+    .map(row => (row[..2] + row[3..]).filter(cell => cell != "").join(" "))
+}
+
+test "the song at midnight is one play, whose time the two periods share" with scenarios {
+  (before, midnight, after) =
+    ("2027-01-31T23:59:00Z", "2027-02-01T00:00:00Z", "2027-02-01T00:01:00Z")
+  with_tool(() => {
+    write_file("a.rec", tape([("A", 20), ("B", 25)]))
+    write_file("b.rec", tape([("B", 20), ("A", 10)]))
+    write_file("list.txt", "2027-02-01T01:00:00+01:00 b.rec\n2027-01-31T23:59:50Z a.rec\n")
+    expect sound_rows(before, midnight) == [
+      "play 2027-01-31T23:59:50.000Z 72253440 20 2 0 A",
+      "play 2027-01-31T23:59:55.120Z 72253440 20 2 640 B",
+      "unattributed 0 0",
+      "outside 104767488 29",
+      "overlap 21676032 6",
+      "all 270950400 75",
+    ]
+    expect sound_rows(midnight, after) == [
+      "continued 2027-01-31T23:59:55.120Z 68640768 19 2 640 B",
+      "play 2027-02-01T01:00:05.120+01:00 36126720 10 1 640 A",
+      "unattributed 0 0",
+      "outside 144506880 40",
+      "overlap 21676032 6",
+      "all 270950400 75",
+    ]
+    expect sound_rows(midnight, after, "totals")[..2]
+      == ["track 0 68640768 19 B", "track 1 36126720 10 A"]
+    expect sound_rows(before, after, "totals")[..2]
+      == ["track 1 140894208 39 B", "track 2 108380160 30 A"]
+  })
+}
+
+const noon = "2027-03-01T12:00:00Z"
+
+test "a play goes on after 60 seconds that aren't recorded, but not after 61" with scenarios {
+  to = "2027-03-01T12:03:00Z"
+  with_tool(() => {
+    write_file("c.rec", tape([("A", 125)]))
+    write_file("list.txt", "{noon} c.rec\n2027-03-01T12:01:32Z c.rec\n")
+    expect sound_rows(noon, to)[..2]
+      == ["play 2027-03-01T12:00:00.000Z 903168000 250 1 0 A", "unattributed 0 0"]
+
+    write_file("list.txt", "{noon} c.rec\n2027-03-01T12:01:33Z c.rec\n")
+    result = run_period(noon, to)
+    expect result.exit_code == 1 and result.stdout.count("Z  0:00:32.000  451584000     125") == 2
+    expect result.stderr
+      == "playtime: damage: nothing recorded from "
+        + "2027-03-01T12:00:32.000Z to 2027-03-01T12:01:33.000Z\n"
+  })
+}
+
+test "a repeated line is overlap, and a blank label parts two recordings' plays" with scenarios {
+  to = "2027-03-01T12:01:30Z"
+  first = "play 2027-03-01T12:00:00.000Z 451584000 125 1 0 A"
+  with_tool(() => {
+    write_file("c.rec", tape([("A", 125)]))
+    write_file("list.txt", "{noon} c.rec\n{noon} c.rec\n")
+    expect sound_rows(noon, to)
+      == [first, "unattributed 0 0", "outside 0 0", "overlap 451584000 125", "all 903168000 250"]
+
+    write_file("d.rec", tape([("", 2), ("A", 123)]))
+    write_file("list.txt", "{noon} c.rec\n2027-03-01T12:00:32Z d.rec\n")
+    expect sound_rows(noon, to)[..3]
+      == [first, "play 2027-03-01T12:00:32.512Z 444358656 123 2 62 A", "unattributed 7225344 2"]
+  })
+}

@@ -1,0 +1,44 @@
+// Reads a list's recordings into a statement, one at a time, and tells of the damage.
+
+import io
+import system
+import ./dates
+import ./findings { were_notices_written }
+import ./listing { Entry }
+import ./logbook { Logbook }
+import ./recording
+import ./statement { Span, Statement }
+
+pub data Audit { statement: Statement, damage_count: Int = 0, has_lost_notices: Bool = false }
+
+pub data Unreadable { name: Text, error: io.Error }
+
+// The folder is the list's.
+pub fn run(list: Path, folder: Str, period: Span) -> Audit {
+  claim never uses files except [files.read]
+  claim if succeeds { result.has_lost_notices or were_notices_written() }
+
+  var audit = Audit { statement: Statement.new(period) }
+  for entry in listing.read_entries(list) { audit.add_recording(entry, folder) }
+  audit.print_holes()
+  audit
+}
+
+fn Audit.add_recording(edit self, entry: Entry, folder: Str) {
+  name: Text = "{system.unquoted_line(entry.name)}"
+  empty = Logbook.new(name, @statement.cuts_in(entry))
+  found = recording.time(entry.path(folder), empty) catch error { fail Unreadable { name, error } }
+  @damage_count += found.damage_count
+  if found.has_lost_notices { @has_lost_notices = true }
+
+  filled = found.logbook else panic("the findings keep the logbook")
+  for stretch in filled.into_stretches() { @statement.add(entry, stretch) }
+}
+
+fn Audit.print_holes(edit self) {
+  for Span { from, to } in @statement.holes() {
+    @damage_count += 1
+    text = "playtime: damage: nothing recorded from {dates.show(from)} to {dates.show(to)}\n"
+    if not findings.write_notices(text) { @has_lost_notices = true }
+  }
+}
