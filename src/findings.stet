@@ -3,7 +3,7 @@
 import unix { Stderr }
 import ./labels
 import ./ledger { Airtime, Ledger }
-import ./logbook { Logbook, Stretch }
+import ./logbook { Logbook, Stretch, is_unused }
 import ./notices { Notice }
 import ./plain { Account }
 import ./scanner { Event, Scanner, entered }
@@ -26,11 +26,15 @@ pub type Findings {
     notice => notice.kind is :no_valid_frame(_) | :label_missing | :starts_unlabeled(_)
   )
 
+  // The logbook has all of the valid frames.
+  claim if @logbook is some(book) { book.airtime() == @ledger.total.plain() }
+
 pub spec fn Findings.account(self) -> Account {
   Account { ledger: @ledger.plain(), notices: (@printed + @notices).map(notice => notice.plain()) }
 }
 
 pub fn Findings.new(take book: Logbook?) -> Findings {
+  proved require is_unused(book)
   claim result.account() == Account {}
 
   Findings { logbook: book }

@@ -5,6 +5,7 @@
 // frame at a time.
 
 import ./ledger { Airtime, Credit, Ticks }
+import ./plain
 
 // Frames that follow one another, and that are credited alike.
 pub data Stretch {
@@ -20,9 +21,24 @@ pub type Logbook {
   uncut: List<Stretch> = [],
 }
 
+pub spec fn Logbook.airtime(self) -> plain.Airtime { airtime_in(@uncut) }
+
+pub spec fn is_unused(book: Logbook?) -> Bool {
+  if book is some(given) { given.airtime() == plain.Airtime {} }
+}
+
+pub spec fn airtime_in(stretches: [Stretch]) -> plain.Airtime {
+  plain.Airtime {
+    frames: stretches.sum(stretch => stretch.airtime.frames),
+    ticks: stretches.sum(stretch => stretch.airtime.ticks),
+  }
+}
+
 pub fn Logbook.new(name: Str, cuts: [Ticks]) -> Logbook { Logbook { name, cuts } }
 
 pub fn Logbook.add(edit self, take stretch: Stretch) {
+  claim @airtime() == (old self).airtime().plus((old stretch).airtime.plain())
+
   if edit @uncut.last() is some(last) and last.credit == stretch.credit {
     last.airtime.add(stretch.airtime)
   } else {
@@ -46,6 +62,8 @@ pub fn Logbook.find_cuts(edit self, take before: Airtime, durations: [Int]) {
 
 // All of a stretch's frames begin on the same side of each cut.
 pub fn Logbook.into_stretches(take self) -> List<Stretch> {
+  claim airtime_in(result) == (old self).airtime()
+
   var stretches = take @uncut
   for before in @before_cuts { divide(edit stretches, before) }
   stretches
@@ -53,6 +71,8 @@ pub fn Logbook.into_stretches(take self) -> List<Stretch> {
 
 // Makes a stretch begin after these frames, unless one does already or none follow.
 fn divide(edit stretches: List<Stretch>, before: Airtime) {
+  claim airtime_in(stretches) == airtime_in(old stretches)
+
   at = stretches.find_where(
     stretch => 0 < before.frames - stretch.before.frames < stretch.airtime.frames
   ) else return

@@ -30,6 +30,8 @@ pub data Tuning {
 
 // Reads standard input if there's no path. The findings have the logbook, filled in.
 pub fn time(path: Path?, take book: Logbook? = none) -> Findings {
+  proved require logbook.is_unused(book)
+
   // If nothing changes a file meanwhile, what's found is the plain reading's account of all of it.
   claim never uses files except [files.read]
   claim every contents: List<u8> {
@@ -60,6 +62,7 @@ spec fn is_in_file(name: Str, bytes: [u8], offset: Int) -> Bool {
 
 fn read_file(take file: io.File, tuning: Tuning, take book: Logbook?) -> Timer {
   spec name = (old file).name
+  proved require logbook.is_unused(book)
   claim every contents: List<u8> {
     if succeeds and io.holds(name, contents) { result.fed == contents }
   }
@@ -76,6 +79,7 @@ fn read_file(take file: io.File, tuning: Tuning, take book: Logbook?) -> Timer {
 
 fn read_in_order(take reader: io.Reader, take book: Logbook? = none) -> Timer {
   spec name = (old reader).name
+  proved require logbook.is_unused(book)
   proved require reader.position() == 0 and reader.end == system.no_limit
   claim every contents: List<u8> {
     if succeeds and io.holds(name, contents) { result.fed == contents }
@@ -101,6 +105,7 @@ fn read_in_order(take reader: io.Reader, take book: Logbook? = none) -> Timer {
 
 // An io.Reader would take at most 64 KiB from a pipe at a time.
 fn read_stdin(take book: Logbook? = none) -> Timer {
+  proved require logbook.is_unused(book)
   claim if succeeds { result.findings.has_lost_notices or were_notices_written() }
 
   var timer = Timer.new(book), buffer = List.filled(pipe_chunk_size, u8(0))
@@ -128,6 +133,7 @@ fn read_on_all_cores(
   tuning: Tuning,
   take book: Logbook? = none,
 ) -> Timer {
+  proved require logbook.is_unused(book)
   claim if succeeds {
     is_in_file(file.name, result.fed, 0) and result.fed.size == size
   }

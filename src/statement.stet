@@ -1,11 +1,14 @@
 // Puts the listed recordings' frames on one clock, and gives each to a play or to nobody in the
 // period, to the time outside it, or to overlap.
 
+part period_rules
+
 import ./dates { Instant, Zone }
 import ./frame_header { ticks_per_second }
 import ./ledger { Airtime, Credit, Play, Ticks, Title }
 import ./listing { Entry }
 import ./logbook { Stretch }
+import ./plain
 import ./totals { Total }
 
 // The longest that nothing may be recorded for, without that being a hole.
@@ -34,6 +37,65 @@ pub type Statement {
   covered_to: Instant? = none,  // The end of the time that the frames so far cover.
   ongoing: Ongoing? = none,     // The play that the next frames may continue, listed or not.
   closed_holes: List<Span> = [],
+  credited_spans: ProofOnly<List<Span>> = proof_only([]),
+}
+  // Credited, unattributed, outside and overlap add up exactly to all the frames.
+  claim @credited.ticks + @unattributed.ticks + @outside.ticks + @overlap.ticks == @total.ticks
+  claim @credited.frames + @unattributed.frames + @outside.frames + @overlap.frames == @total.frames
+  claim @credited.plain() == airtime_in(@plays)
+
+  // No moment is credited twice.
+  claim @credited.ticks == @credited_spans.sum(span => span.to - span.from)
+  claim every later in 0..@credited_spans.size {
+    every earlier in 0..later { @credited_spans[earlier].to <= @credited_spans[later].from }
+  }
+
+  claim every span in @credited_spans { @covered_to is some(end) and span.to <= end }
+  claim every dated in @plays { @covered_to is some(end) and dated.play.start < end }
+
+  // The ongoing play is the last in the list, or else isn't listed and didn't begin in the period.
+  claim if @ongoing is some(Ongoing { opening, .. }) {
+    @covered_to is some(end)
+      and opening.play.start < end
+      and if @plays.last() is some(last) and last.play.start == opening.play.start {
+        last.play.title == opening.play.title
+      } else {
+        not @period.holds(opening.play.start)
+      }
+  }
+
+pub spec data Share { plays: Int = 0, ticks: Int = 0, frames: Int = 0 }
+
+pub spec fn Share.plus(self, other: Share) -> Share {
+  Share { plays: @plays + other.plays, ticks: @ticks + other.ticks, frames: @frames + other.frames }
+}
+
+pub spec fn Statement.share_of(self, title: [u8]) -> Share { share_in(@plays, title, @period.from) }
+
+spec fn share_in(plays: [DatedPlay], title: [u8], period_start: Instant) -> Share {
+  Share {
+    plays: plays.count(dated => dated.play.title == title and dated.play.start >= period_start),
+    ticks: plays.sum(dated => if dated.play.title == title { dated.play.airtime.ticks } else { 0 }),
+    frames: plays.sum(dated => if dated.play.title == title {
+      dated.play.airtime.frames
+    } else {
+      0
+    }),
+  }
+}
+
+spec fn airtime_in(plays: [DatedPlay]) -> plain.Airtime {
+  plain.Airtime {
+    frames: plays.sum(dated => dated.play.airtime.frames),
+    ticks: plays.sum(dated => dated.play.airtime.ticks),
+  }
+}
+
+pub spec fn Statement.differs_only_in_overlap(self, other: Statement) -> Bool {
+  (@period, @plays, @credited, @unattributed, @outside)
+      == (other.period, other.plays, other.credited, other.unattributed, other.outside)
+    and (@covered_to, @ongoing, @closed_holes)
+      == (other.covered_to, other.ongoing, other.closed_holes)
 }
 
 pub fn Statement.new(period: Span) -> Statement { Statement { period } }
@@ -48,20 +110,43 @@ pub fn Statement.cuts_in(self, entry: Entry) -> List<Ticks> {
 // The recordings come in order of starting time. Their stretches are divided at the cuts, so all of
 // one's frames go where its first does.
 pub fn Statement.add(edit self, entry: Entry, stretch: Stretch) {
+  spec start = entry.start.instant + stretch.before.ticks
+  spec is_overlap = (old @covered_to) is some(covered) and start < covered
   require stretch.airtime.ticks > 0
+  claim @total.plain() == (old @total).plain().plus(stretch.airtime.plain())
+
+  // A track gets just its own frames that begin in the period and aren't overlap. It gets a play if
+  // one begins with them.
+  claim every title: Title {
+    @share_of(title) == (old self).share_of(title).plus(
+      if stretch.credit is :play(own, _)
+          and own == title
+          and not is_overlap
+          and @period.from <= start < @period.to {
+        Share {
+          plays: Int(@ongoing is some(now) and now.opening.play.start == start),
+          ticks: stretch.airtime.ticks,
+          frames: stretch.airtime.frames,
+        }
+      } else {
+        Share {}
+      }
+    )
+  }
 
   Stretch { before, airtime, credit } = stretch
   began = entry.start.instant + before.ticks
+  ended = began + airtime.ticks
   @total.add(airtime)
   if @covered_to is some(end) and began < end {
     @overlap.add(airtime)
-    @covered_to = max(end, began + airtime.ticks)
+    @covered_to = max(end, ended)
     return
   }
 
   if hole_in(@period, @covered_to, began) is some(hole) { @closed_holes.push(hole) }
   if @covered_to is some(end) and began - end > max_pause { @ongoing = none }
-  @covered_to = began + airtime.ticks
+  @covered_to = ended
   @ongoing = next_ongoing(@ongoing.take(), entry, credit, began)
 
   if not @period.holds(began) {
@@ -69,6 +154,7 @@ pub fn Statement.add(edit self, entry: Entry, stretch: Stretch) {
   } else if credit is :play(_, _) and @ongoing is some(ongoing) {
     add_to_play(edit @plays, ongoing.opening, airtime)
     @credited.add(airtime)
+    @credited_spans = proof_only(@credited_spans + [Span { from: began, to: ended }])
   } else {
     @unattributed.add(airtime)
   }
@@ -99,11 +185,39 @@ fn next_ongoing(take earlier: Ongoing?, entry: Entry, credit: Credit, began: Ins
 
 // A play is listed with its first frames in the period.
 fn add_to_play(edit plays: List<DatedPlay>, opening: DatedPlay, airtime: Airtime) {
-  if plays.last()?.play.start != opening.play.start { plays.push(opening) }
-  plays[plays.size - 1].play.airtime.add(airtime)
+  spec is_new = (old plays).last()?.play.start != opening.play.start
+  proved require is_new or plays.last()?.play.title == opening.play.title
+  claim airtime_in(plays) == airtime_in(old plays).plus(airtime.plain())
+  claim every title: Title {
+    every from: Instant {
+      added = Share {
+        plays: Int(is_new and opening.play.start >= from),
+        ticks: airtime.ticks,
+        frames: airtime.frames,
+      }
+
+      share_in(plays, title, from) == share_in(old plays, title, from)
+        .plus(if title == opening.play.title { added } else { Share {} })
+    }
+  }
+
+  if edit plays.last() is some(last) and last.play.start == opening.play.start {
+    last.play.airtime.add(airtime)
+  } else {
+    plays.push(DatedPlay { ..opening, play: Play { ..opening.play, airtime } })
+  }
 }
 
 pub fn Statement.tracks(self) -> Map<Title, Total> {
+  claim every title: Title {
+    @share_of(title)
+      == if result.get(title) is some(total) {
+        Share { plays: total.plays, ticks: total.airtime.ticks, frames: total.airtime.frames }
+      } else {
+        Share {}
+      }
+  }
+
   totals.by_track(@plays.map(dated => dated.play), @period.from)
 }
 

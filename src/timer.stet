@@ -23,6 +23,7 @@ spec fn is_on_course(source: Scanner, so_far: Account, fed: [u8]) -> Bool {
 }
 
 pub fn Timer.new(take book: Logbook? = none) -> Timer {
+  proved require logbook.is_unused(book)
   claim result.fed.is_empty()
 
   Timer { findings: Findings.new(book) }

@@ -31,7 +31,7 @@ pub fn by_track(plays: [Play], period_start: Ticks? = none) -> Map<Title, Total>
   var totals = Map<Title, Total>()
   for play in plays {
     edit total = totals.get_or_insert(play.title, Total {})
-    if not play.is_continued(period_start) { total.plays += 1 }
+    total.plays += Int(not play.is_continued(period_start))
     total.airtime.add(play.airtime)
   }
 
