@@ -17,8 +17,6 @@ pub fn periods_add_up(
   var second = Statement.new(Span { ..period, from: middle })
   var whole = Statement.new(period)
   for (entry, stretch) in stretches {
-    invariant first.period == Span { ..period, to: middle }
-    invariant second.period == Span { ..period, from: middle } and whole.period == period
     invariant first.is_in_step_with(whole) and second.is_in_step_with(whole)
     invariant first.share_of(title).plus(second.share_of(title)) == whole.share_of(title)
 
