@@ -4,8 +4,9 @@ the label blocks, and a second hops from frame header to frame header in what's 
 after damage, and the sound is never decoded. FORMAT.md describes the stream, and NOTES.md the rules.
 
     playtime [--csv plays|totals] [FILE]
+    playtime --list LIST --from TIME --to TIME [--csv plays|totals]
 
-It reads standard input if there's no FILE. To build it, and try it on a made-up show:
+It reads standard input if there's no FILE or LIST. To build it, and try it on a made-up show:
 
     stet build
     python3 demo/station.py > tmp/show.rec
@@ -67,12 +68,70 @@ playtime: damage at byte 0: no label in the first 3,600,000 bytes
 |-|-|
 | 0 | No damage was found. The recording may still begin or end mid-frame |
 | 1 | There was damage. The report covers all the valid frames |
-| 2 | An option was wrong, or the recording couldn't be read. There's no report |
+| 2 | An option or the list was wrong, or a file couldn't be read. There's no report |
 | 3 | The report or the list of skipped stretches couldn't be written, as when the disk is full |
 | 141 | The report's reader closed the pipe early, as `head` does to a long one. It replaces 0 or 1 |
 
 Damage that could pass for a ragged end can still exit with 0, as when the first 8,000 bytes are
 zeroed. It gets a note on standard error. NOTES.md has the cases.
+
+## A statement for a period
+`--list` makes one statement from many recordings, with each play's date and time. Each line of LIST
+has a recording's starting TIME, one space and its file's name, which is relative to LIST's folder
+unless it's absolute. A TIME is in 1970 to 2999, and ends in `Z` or an offset within ±14:00. Here the
+show from above is on at midnight, and a second recording begins just before the first ends:
+
+    echo '2027-01-31T23:58:00+01:00 show.rec' > tmp/list.txt
+    echo '2027-02-01T00:08:30+01:00 show.rec' >> tmp/list.txt
+    tmp/main --list tmp/list.txt --from 2027-02-01T00:00:00+01:00 --to 2027-02-01T00:10:00+01:00
+
+```
+Period: 2027-02-01T00:00:00+01:00 to 2027-02-01T00:10:00+01:00
+
+Play list
+                        Start         Time       Ticks  Frames  Line  Label at byte  Track
+2027-01-31T23:58:10.840+01:00  0:01:13.320  1034704896    2807     1         176121  The Carriers - Night Signal
+2027-02-01T00:01:13.327+01:00  0:03:55.481  3323111424   11031     1        3111075  Åsa Lind - Longwave
+2027-02-01T00:05:39.711+01:00  0:02:59.853  2538086400    6885     1        8240375  The Carriers - Night Signal
+2027-02-01T00:08:40.840+01:00  0:01:19.177  1117347840    3031     2         176121  The Carriers - Night Signal
+
+Totals per track
+Plays         Time       Ticks  Frames  Track
+    2  0:05:32.351  4690139136   12723  The Carriers - Night Signal
+    1  0:03:55.481  3323111424   11031  Åsa Lind - Longwave
+
+Summary
+                         Time        Ticks  Frames
+Credited          0:09:27.832   8013250560   23754
+Unattributed      0:00:32.156    453795840    1231
+Outside period    0:11:09.553   9448734720   27648
+Overlap           0:00:09.586    135290880     367
+All valid frames  0:21:19.129  18051072000   53000
+
+Ticks are exact, at 14,112,000 a second. Times are rounded down.
+```
+
+- **The period** holds the frames that begin at or after `--from` and before `--to`. None is split.
+- **Start** is when the play's first frame began, with its recording's offset. **Line** is that
+  recording's line in LIST, and **Label at byte** is within that recording.
+- **A play that began before the period,** like the first here, adds time to its track's total but no
+  play. So two months add up exactly. Its kind in the CSV is `continued`.
+- **Overlap** is the frames that begin before the end of the time that earlier recordings cover,
+  whatever the period. They're in no play, and aren't damage. The recordings are taken in order of
+  starting time, with ties in the list's order.
+- **A play goes on into the next recording** if the title is the same, unless a hole lies between, or
+  a frame whose recording's last readable label was blank or another title.
+- **A hole** is over 60 seconds that no recording covers. If over 60 seconds of it lie in the period,
+  that's damage, and is told in UTC. Every recording's own notices are given too, with its name:
+
+```
+playtime: mon.rec: damage at byte 5000124: skipped 121 bytes with no valid frame
+playtime: damage: nothing recorded from 2027-01-04T23:00:00.000Z to 2027-01-05T23:00:00.000Z
+```
+
+**Lost audio makes later times early.** A frame begins at its recording's TIME plus the valid frames
+before it. So after a dropout, the rest of that recording is dated too early by the time that was
+lost, and the recording seems to end that much sooner.
 
 ## Speed
 These are for the week at 128 kbit/s (9.8 GB) that `python3 demo/week.py` writes, from the disk
@@ -86,6 +145,10 @@ cache, on four cores. Most of the time goes on the kernel's copying.
 So give it the file if you can. One of over 4 MiB is read on all cores, or on as many as
 `STET_CORES` says. On a spinning disk, where that means seeking, try `STET_CORES=1`. Memory grows
 with the number of cores, plays and tracks, and 800,000 plays took 85 MB.
+
+A statement for a month (43 GB, from the disk cache) took about 2.5 s and 11 MB, from daily or hourly
+files that overlap. Running each in turn took 2.4 s for the daily ones, and 4.1 s for the hourly. A
+statement of 800,000 plays took 206 MB.
 
 ## What's proved
 src/plain.stet says what a recording's plays, sums and notices are, by reading all of it in the
@@ -124,7 +187,19 @@ These are rules about what the recording shows. Lost bytes that leave the frames
 step can still give a track up to an interval of another's time (NOTES.md).
 
 Each track's total has exactly the time, the frames and the number of its own plays. The totals add
-up to the play list, and are sorted longest first with none lost.
+up to the play list, and are sorted longest first with none lost. A play that began before the
+period adds its time, but isn't counted.
+
+A statement is made from each recording's *stretches*, which are runs of frames that are credited
+alike, divided at the period's ends and at the end of any overlap. Where they begin and whose they
+are is only tested. These hold for any stretches:
+
+- Credited, unattributed, outside and overlap add up exactly to the valid frames of the recordings
+  that were read, in ticks and in frames. The credited time is exactly that of the play list.
+- Given the same stretches, two adjoining periods add up exactly to the period that spans both, in
+  every track's plays, ticks and frames (rule 9).
+- No two credited stretches share a moment. A recording whose stretches come again with the same
+  start adds only overlap (rule 10).
 
 ## What's only tested
 - That src/plain.stet means what FORMAT.md and NOTES.md say, beyond those rules. That includes where
@@ -132,6 +207,12 @@ up to the play list, and are sorted longest first with none lost.
   compared with a second plain reader, src/model.tests, on generated broadcasts with random damage.
   Some have the largest frame, title and interval, and an interval that changes.
 - That a dropout which puts the frames and the labels out of step gives no track another's frames.
+- Reading a list and its TIMEs, that each of its recordings is read, in order, and finding the
+  stretches. Rule 9 and repeated lines are also tested from the recordings' bytes, where each run
+  divides its stretches differently.
+- Which frames are overlap, where the holes are, and which plays go on between recordings. Statements
+  are compared with a plain model, src/period_model.tests, on generated lists whose times fall within
+  a tick of a frame's edge, or of a minute from one.
 - That all of standard input reaches the scanners.
 - All that's printed: the text, the CSV, the order of ties, that each notice reaches standard error,
   and the other exit codes. The proofs stop at the numbers and the lists that these are made from.
@@ -142,4 +223,5 @@ up to the play list, and are sorted longest first with none lost.
 - A recording of over 4 GiB from a separate writer, and recordings that are all false starts.
 
 The proofs take Stet's library as it's described, with its CRC-32, its files and its threads. In the
-code that reads files and prints the report, some indexes and sums are only checked at run time.
+code that reads files, makes a statement and prints the report, some indexes and sums are only
+checked at run time.
