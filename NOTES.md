@@ -64,8 +64,8 @@ None.
 ### In a statement for a period
 - A TIME has whole seconds, a capital T and Z, and no leap second. It's the year as written that has
   to be in 1970 to 2999.
-- A name is all that follows the one space, with any spaces at its ends. It may lead out of the list's
-  folder, and `-` is a file of that name. A line with no name, or of spaces alone, is a bad line.
+- A name is all that follows the one space, with any spaces at its ends. It may lead out of the
+  list's folder, and `-` is a file of that name. A line with no name, or of spaces alone, is bad.
 - A message escapes a name's control characters, and its bytes that aren't UTF-8.
 - The whole list is checked before any recording is read. The first recording that can't be read ends
   the run, after the notices of those before it.

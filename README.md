@@ -162,7 +162,8 @@ plainest way. **For every recording, the program finds exactly what that plain r
 - No bytes make the scanners or the ledger loop forever or crash, unless memory runs out or a sum
   overflows. That would take a recording of 64 PiB.
 - If a write to standard error fails, the exit code isn't 0 or 1, unless its reader closed the pipe.
-- The exit code is 0 only if every notice is of a ragged end.
+- The exit code is 0 only if every recording's notices are of ragged ends. That a hole exits with 1
+  is only tested.
 
 src/rules.stet then proves rules 1 to 7 in NOTES.md of the plain reading:
 
