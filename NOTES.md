@@ -1,12 +1,15 @@
 # Notes
 
 ## Open questions
-None.
+- Is a play that crosses an end of the period short by its whole time, or by the period's part? The
+  ticket for `--min-play` says only "its time". The program goes by the whole, since the part would
+  break rule 9: at 30 seconds, a play with 20 on each side of midnight would be paid for in neither
+  month, but would be in a statement for both. So a listed play can show a Time under the minimum.
 
 ## Rules that must always hold
 1. Credited and unattributed time add up exactly to the duration of all valid frames. In a
    statement for a period, they do so with the outside and overlap time, over all the listed
-   recordings.
+   recordings. With `--min-play`, the short plays' time is one more part of that sum.
 2. A repeated label never starts a new play. Between recordings, a hole does.
 3. After damage, a frame header is trusted only when the next one appears where it predicts.
 4. A track's total is exactly the sum of its plays, and holds no other track's time, except after a
@@ -19,8 +22,11 @@ None.
    It skips no bytes, and changes no play, total or duration.
 8. Two different titles never get the same CSV cell.
 9. With the same list, two adjoining periods add up exactly to the period that spans both, in every
-   track's plays, ticks and frames.
+   track's plays, ticks and frames. They do so with any `--min-play` that's the same for all three.
 10. No moment is credited twice, and repeating a line at the list's end changes no track's total.
+11. With `--min-play`, Credited and Short plays add up exactly to what's credited without it, in
+    ticks and in frames.
+12. Every play that's still listed with `--min-play` has the same values as without it.
 
 ## Other rules
 - The stream's bytes are as FORMAT.md lays them out.
@@ -54,7 +60,7 @@ None.
 - Lost bytes bring the next label early, so it's missed, and nobody is credited until the one after.
 - If the notices can't be written, the report still is. If their reader just closes its pipe, the
   exit code doesn't change either.
-- Totals are listed longest first, and ties in the order of their first plays.
+- Totals are listed longest first, and ties in the order of their first listed plays.
 - In a title, `\xNN` stands for a byte that isn't UTF-8, a control character or an ASCII space at
   either end, and a backslash is doubled.
 - CSV has a byte-order mark and CR LF, and a `'` before a title that a spreadsheet would run or
@@ -77,3 +83,5 @@ None.
   that isn't overlap, and a play's Start is that of its first such frame.
 - A label under which no frame begins parts two plays within a recording, but not between two.
 - A play that's continued has no mark in the text, other than a Start before the period.
+- A play is short by all of its frames in the listed recordings, in the period or outside it. Overlap
+  adds nothing to its time. Short plays has only the frames that the period holds.
