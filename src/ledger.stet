@@ -1,5 +1,6 @@
 // Gives each valid frame's time to one play, or to nobody.
 
+import ./frame_header { ticks_per_second }
 import ./plain
 
 // The bytes that the station sent. An empty title is a blank label, which says that no track is on.
@@ -34,8 +35,14 @@ pub fn Play.is_continued(self, period_start: Ticks?) -> Bool {
   period_start is some(from) and @start < from
 }
 
+// The fewest seconds that a play is paid for.
+pub type MinPlay = Int where 1 <= it <= 3600
+
+pub fn is_short(ticks: Ticks, min_play: MinPlay) -> Bool { ticks < min_play * ticks_per_second }
+
 pub type Ledger {
   pub readonly plays: List<Play> = [],
+  pub readonly short: Airtime? = none,  // It's none unless short plays have been set aside.
   pub readonly unattributed: Airtime = Airtime {},
   pub readonly total: Airtime = Airtime {},
   pub readonly first_label_offset: Size? = none,  // A blank label counts.
@@ -46,9 +53,11 @@ pub type Ledger {
   is_label_lost: Bool = false,
   heard: ProofOnly<List<Title>> = proof_only([]),  // Every label that it's been given.
 }
-  // Credited and unattributed time add up exactly to the duration of all the frames.
-  claim @plays.sum(play => play.airtime.ticks) + @unattributed.ticks == @total.ticks
-  claim @plays.sum(play => play.airtime.frames) + @unattributed.frames == @total.frames
+  // Credited, short and unattributed time add up exactly to the duration of all the frames.
+  claim @plays.sum(play => play.airtime.ticks) + (@short?.ticks else 0) + @unattributed.ticks
+    == @total.ticks
+  claim @plays.sum(play => play.airtime.frames) + (@short?.frames else 0) + @unattributed.frames
+    == @total.frames
 
   // A repeated label never starts a new play: each play takes a change of label of its own.
   claim @plays.size + Int(not @has_play and @title.size > 0) <= count_changes(@heard)
@@ -146,9 +155,21 @@ pub fn Ledger.add_frames(edit self, airtime: Airtime) {
   @total.add(airtime)
 }
 
+// This is for once all the frames have been added.
+pub fn Ledger.set_aside_short(edit self, min_play: MinPlay) {
+  var short = @short else Airtime {}
+  for play in @plays {
+    if is_short(play.airtime.ticks, min_play) { short.add(play.airtime) }
+  }
+
+  if @plays.last() is some(last) and is_short(last.airtime.ticks, min_play) { @has_play = false }
+  @plays.retain(play => not is_short(play.airtime.ticks, min_play))
+  @short = short
+}
+
 pub fn Ledger.credited(self) -> Airtime {
-  claim result.ticks + @unattributed.ticks == @total.ticks
-  claim result.frames + @unattributed.frames == @total.frames
+  claim result.ticks + (@short?.ticks else 0) + @unattributed.ticks == @total.ticks
+  claim result.frames + (@short?.frames else 0) + @unattributed.frames == @total.frames
 
   var credited = Airtime {}
   for at, play in @plays {

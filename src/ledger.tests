@@ -40,3 +40,20 @@ test outcome {
   "A1BC2D"   => "A@0 0+1, C@3 1+2, 0 of 3"
   "A1BA2"    => "A@0 0+1, A@3 1+2, 0 of 3"
 }
+
+test "a play that's a tick under the minimum is set aside, and its neighbors stay apart" {
+  min_play: MinPlay = each(1, 30, 3600)
+  enough = min_play * 14_112_000
+  var ledger = Ledger.new()
+  for offset, (title, ticks) in [("A", enough), ("J", enough - 1), ("A", enough + 1), ("B", 5)] {
+    ledger.hear_label(title.bytes, offset)
+    ledger.add_frames(Airtime { frames: 2, ticks })
+  }
+
+  before = ledger
+  ledger.set_aside_short(min_play)
+  expect before.short is none
+  expect ledger.plays == [before.plays[0], before.plays[2]]
+  expect ledger.short == Airtime { frames: 4, ticks: enough + 4 }
+  expect ledger.credited() == Airtime { frames: 4, ticks: 2 * enough + 1 }
+}
