@@ -3,7 +3,8 @@
 
 import ./model
 
-const minute = 60 * 14_112_000
+const second = 14_112_000
+const minute = 60 * second
 
 // Times are in ticks since 1970.
 pub data Listed { line: Int, start: Int, frames: List<model.Frame> }
@@ -17,6 +18,7 @@ pub data Play { title: List<u8>, start: Int, line: Int, label_offset: Int, sum: 
 pub data Outcome {
   plays: List<Play>,
   credited: Sum,
+  short: Sum,
   unattributed: Sum,
   outside: Sum,
   overlap: Sum,
@@ -26,14 +28,20 @@ pub data Outcome {
 
 data Placed { frame: model.Frame, line: Int, began: Int, is_overlap: Bool }
 
-pub fn state(list: [Listed], from: Int, to: Int) -> Outcome {
+pub fn state(list: [Listed], from: Int, to: Int, min_seconds: Int = 0) -> Outcome {
   all = place(list)
   kept = all.filter(placed => not placed.is_overlap)
   held = kept.filter(placed => from <= placed.began < to)
   holes = holes_in(list)
+  plays = plays_in(kept, holes)
+  long_plays = plays.filter(frames => sum_of(frames).ticks >= min_seconds * second)
+  short = plays.filter(frames => sum_of(frames).ticks < min_seconds * second).join([])
   Outcome {
-    plays: plays_in(kept, holes).filter_map(frames => listed_play(frames, from, to)),
-    credited: sum_of(held.filter(placed => placed.frame.play is not none)),
+    plays: long_plays.filter_map(frames => listed_play(frames, from, to)),
+    credited: sum_of(
+      held.filter(placed => placed.frame.play is not none and not short.has(placed))
+    ),
+    short: sum_of(held.filter(placed => short.has(placed))),
     unattributed: sum_of(held.filter(placed => placed.frame.play is none)),
     outside: sum_of(kept.filter(placed => placed.began < from or placed.began >= to)),
     overlap: sum_of(all.filter(placed => placed.is_overlap)),

@@ -267,7 +267,7 @@ fn play_cells(play: Play) -> List<Text> {
 }
 
 fn dated_play_cells(dated: DatedPlay) -> List<Text> {
-  DatedPlay { play, line, zone } = dated
+  DatedPlay { play, line, zone, .. } = dated
   [dates.show(play.start, zone)]
     + airtime_cells(play.airtime)
     + ["{line}", "{play.label_offset}", display.title(play.title)]

@@ -5,7 +5,7 @@ part period_rules
 
 import ./dates { Instant, Zone }
 import ./frame_header { ticks_per_second }
-import ./ledger { Airtime, Credit, Play, Ticks, Title }
+import ./ledger { Airtime, Credit, MinPlay, Play, Ticks, Title, is_short }
 import ./listing { Entry }
 import ./logbook { Stretch }
 import ./plain
@@ -20,7 +20,12 @@ pub fn Span.holds(self, instant: Instant) -> Bool { @from <= instant < @to }
 
 // The play's start is an Instant. Its label offset, line and zone are those of the recording that
 // it began in, and its airtime is only what the period holds.
-pub data DatedPlay { play: Play, line: Int, zone: Zone }
+pub data DatedPlay {
+  play: Play,
+  line: Int,
+  zone: Zone,
+  whole_ticks: Ticks = 0,  // The time of all its frames, in the period or outside it.
+}
 
 // The line and the label offset are those of the play's latest frames.
 data Ongoing { opening: DatedPlay, line: Int, label_offset: Size }
@@ -29,6 +34,7 @@ pub type Statement {
   pub readonly period: Span,
   pub readonly plays: List<DatedPlay> = [],
   pub readonly credited: Airtime = Airtime {},
+  pub readonly short: Airtime? = none,  // It's none unless short plays have been set aside.
   pub readonly unattributed: Airtime = Airtime {},
   pub readonly outside: Airtime = Airtime {},
   pub readonly overlap: Airtime = Airtime {},
@@ -39,13 +45,23 @@ pub type Statement {
   closed_holes: List<Span> = [],
   credited_spans: ProofOnly<List<Span>> = proof_only([]),
 }
-  // Credited, unattributed, outside and overlap add up exactly to all the frames.
-  claim @credited.ticks + @unattributed.ticks + @outside.ticks + @overlap.ticks == @total.ticks
-  claim @credited.frames + @unattributed.frames + @outside.frames + @overlap.frames == @total.frames
+  // Credited, short, unattributed, outside and overlap add up exactly to all the frames.
+  claim @credited.ticks
+      + (@short?.ticks else 0)
+      + @unattributed.ticks
+      + @outside.ticks
+      + @overlap.ticks
+    == @total.ticks
+  claim @credited.frames
+      + (@short?.frames else 0)
+      + @unattributed.frames
+      + @outside.frames
+      + @overlap.frames
+    == @total.frames
   claim @credited.plain() == airtime_in(@plays)
 
   // No moment is credited twice.
-  claim @credited.ticks == @credited_spans.sum(span => span.to - span.from)
+  claim @credited.ticks + (@short?.ticks else 0) == @credited_spans.sum(span => span.to - span.from)
   claim every later in 0..@credited_spans.size {
     every earlier in 0..later { @credited_spans[earlier].to <= @credited_spans[later].from }
   }
@@ -148,6 +164,9 @@ pub fn Statement.add(edit self, entry: Entry, stretch: Stretch) {
   if @covered_to is some(end) and began - end > max_pause { @ongoing = none }
   @covered_to = ended
   @ongoing = next_ongoing(@ongoing.take(), entry, credit, began)
+  if credit is :play(_, _) and edit @ongoing is some(ongoing) {
+    lengthen(edit @plays, edit ongoing.opening, airtime.ticks)
+  }
 
   if not @period.holds(began) {
     @outside.add(airtime)
@@ -183,6 +202,14 @@ fn next_ongoing(take earlier: Ongoing?, entry: Entry, credit: Credit, began: Ins
   }
 }
 
+// A play's whole time may grow before it's listed, and after the period has ended.
+fn lengthen(edit plays: List<DatedPlay>, edit opening: DatedPlay, ticks: Ticks) {
+  opening.whole_ticks += ticks
+  if edit plays.last() is some(last) and last.play.start == opening.play.start {
+    last.whole_ticks = opening.whole_ticks
+  }
+}
+
 // A play is listed with its first frames in the period.
 fn add_to_play(edit plays: List<DatedPlay>, opening: DatedPlay, airtime: Airtime) {
   spec is_new = (old plays).last()?.play.start != opening.play.start
@@ -206,6 +233,21 @@ fn add_to_play(edit plays: List<DatedPlay>, opening: DatedPlay, airtime: Airtime
   } else {
     plays.push(DatedPlay { ..opening, play: Play { ..opening.play, airtime } })
   }
+}
+
+// This is for once all the recordings have been added. It goes by a play's whole time, so that
+// adjoining periods agree about one that they share.
+pub fn Statement.set_aside_short(edit self, min_play: MinPlay) {
+  var short = Airtime {}
+  for dated in @plays {
+    if is_short(dated.whole_ticks, min_play) { short.add(dated.play.airtime) }
+  }
+
+  @plays.retain(dated => not is_short(dated.whole_ticks, min_play))
+  @credited = @credited.minus(short)
+  if @short is some(earlier) { short.add(earlier) }
+  @short = short
+  @ongoing = none
 }
 
 pub fn Statement.tracks(self) -> Map<Title, Total> {

@@ -8,7 +8,7 @@ import ./timer { Timer }
 
 data Tape { start: Int, bytes: List<u8> }
 
-fn statement_of(tapes: [Tape], from: Int, to: Int) -> Statement {
+fn statement_of(tapes: [Tape], from: Int, to: Int, min_play: MinPlay? = none) -> Statement {
   var statement = Statement.new(Span { from, to })
   for at in List.filled_by(tapes.size, at => at).sorted_by(at => tapes[at].start) {
     start = dates.Time { instant: tapes[at].start, zone: Zone {}, written: "" }
@@ -19,6 +19,7 @@ fn statement_of(tapes: [Tape], from: Int, to: Int) -> Statement {
     for stretch in book.into_stretches() { statement.add(entry, stretch) }
   }
 
+  if min_play is some(seconds) { statement.set_aside_short(seconds) }
   statement
 }
 
@@ -34,6 +35,7 @@ fn Statement.outcome(self) -> Outcome {
       sum: sum_of(dated.play.airtime),
     }),
     credited: sum_of(@credited),
+    short: sum_of(@short else Airtime {}),
     unattributed: sum_of(@unattributed),
     outside: sum_of(@outside),
     overlap: sum_of(@overlap),
@@ -68,57 +70,87 @@ fn random_recording(edit rng: random.Rng) -> List<u8> {
   bytes
 }
 
-fn random_tapes(edit rng: random.Rng) -> List<Tape> {
+// Its frames last for 0.256 seconds, so its plays fall on both sides of a second or two.
+fn slow_recording(edit rng: random.Rng) -> List<u8> {
+  titles = List.filled_by(12, _ => ["", "B", "A", "A", "A", "A", "A"][rng.below(7)])
+  audio = List.filled(rng.below(16), station.frame(20, 0x08)).join([])
+  var bytes = station.stream(audio, 8 + rng.below(50), titles)
+  for _ in 0..rng.below(2) { damage(edit bytes, edit rng) }
+  bytes
+}
+
+fn random_tapes(edit rng: random.Rng, record: fn(edit random.Rng) -> List<u8>) -> List<Tape> {
   var tapes = List<Tape>()
   for _ in 0..=rng.below(6) {
-    tape = Tape { start: awkward_instant(tapes, edit rng), bytes: random_recording(edit rng) }
+    tape = Tape { start: awkward_instant(tapes, edit rng), bytes: record(edit rng) }
     tapes.insert(rng.below(tapes.size + 1), tape)
   }
 
   tapes
 }
 
+fn model_list(tapes: [Tape]) -> List<Listed> {
+  List.filled_by(tapes.size, at => Listed {
+    line: at + 1,
+    start: tapes[at].start,
+    frames: model.frames_of(tapes[at].bytes),
+  })
+}
+
 test "a statement is as the plain model makes it" (seed: Int) {
   var rng = random.new(seed)
   for _ in 0..20 {
-    tapes = random_tapes(edit rng)
-    list = List.filled_by(tapes.size, at => Listed {
-      line: at + 1,
-      start: tapes[at].start,
-      frames: model.frames_of(tapes[at].bytes),
-    })
-
+    tapes = random_tapes(edit rng, random_recording)
     ends = List.filled_by(3, _ => awkward_instant(tapes, edit rng)).sorted()
     expect statement_of(tapes, ends[0], ends[2]).outcome()
-      == period_model.state(list, ends[0], ends[2])
+      == period_model.state(model_list(tapes), ends[0], ends[2])
   }
+}
+
+fn check_periods_add_up(tapes: [Tape], ends: [Int], min_play: MinPlay?) {
+  var both = statement_of(tapes, ends[0], ends[1], min_play).tracks()
+  for title, later in statement_of(tapes, ends[1], ends[2], min_play).tracks() {
+    edit total = both.get_or_insert(title, Total {})
+    total.plays += later.plays
+    total.airtime.add(later.airtime)
+  }
+
+  expect both == statement_of(tapes, ends[0], ends[2], min_play).tracks()
 }
 
 test "two adjoining periods add up to the one that spans both" (seed: Int) {
   var rng = random.new(seed)
   for _ in 0..20 {
-    tapes = random_tapes(edit rng)
+    tapes = random_tapes(edit rng, random_recording)
     ends = List.filled_by(3, _ => awkward_instant(tapes, edit rng)).sorted()
-    var both = statement_of(tapes, ends[0], ends[1]).tracks()
-    for title, later in statement_of(tapes, ends[1], ends[2]).tracks() {
-      edit total = both.get_or_insert(title, Total {})
-      total.plays += later.plays
-      total.airtime.add(later.airtime)
-    }
-
-    expect both == statement_of(tapes, ends[0], ends[2]).tracks()
+    check_periods_add_up(tapes, ends, none)
   }
 }
 
 test "repeating a line at the list's end adds only overlap" (seed: Int) {
   var rng = random.new(seed)
   for _ in 0..5 {
-    tapes = random_tapes(edit rng)
+    tapes = random_tapes(edit rng, random_recording)
     ends = List.filled_by(3, _ => awkward_instant(tapes, edit rng)).sorted()
     once = statement_of(tapes, ends[0], ends[2]).outcome()
     for tape in tapes {
       twice = statement_of(tapes + [tape], ends[0], ends[2]).outcome()
       expect twice == Outcome { ..once, overlap: twice.overlap, all: twice.all }
     }
+  }
+}
+
+test "with a minimum, the model agrees, periods add up, and a repeat changes no total" (seed: Int) {
+  var rng = random.new(seed)
+  for _ in 0..10 {
+    tapes = random_tapes(edit rng, slow_recording)
+    ends = List.filled_by(3, _ => awkward_instant(tapes, edit rng)).sorted()
+    min_play: MinPlay = 1 + rng.below(2)
+    made = statement_of(tapes, ends[0], ends[2], min_play)
+    expect made.outcome() == period_model.state(model_list(tapes), ends[0], ends[2], min_play)
+    check_periods_add_up(tapes, ends, min_play)
+
+    repeated = tapes + [tapes[rng.below(tapes.size)]]
+    expect statement_of(repeated, ends[0], ends[2], min_play).tracks() == made.tracks()
   }
 }
