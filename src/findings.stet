@@ -2,7 +2,7 @@
 
 import unix { Stderr }
 import ./labels
-import ./ledger { Airtime, Ledger }
+import ./ledger { Airtime, Ledger, MinPlay }
 import ./logbook { Logbook, Stretch, is_unused }
 import ./notices { Notice }
 import ./plain { Account }
@@ -96,6 +96,8 @@ pub fn Findings.check_start(edit self, recording_size: Size) {
     @enter([:notice(Notice { offset: 0, kind: :starts_unlabeled(size) })])
   }
 }
+
+pub fn Findings.set_aside_short(edit self, min_play: MinPlay) { @ledger.set_aside_short(min_play) }
 
 // Each write to standard error so far has succeeded, or has found that its reader chose to leave.
 pub spec fn were_notices_written() -> Bool {

@@ -1,5 +1,5 @@
-// playtime [--csv plays|totals] [FILE]
-// playtime --list LIST --from TIME --to TIME [--csv plays|totals]
+// playtime [--min-play SECONDS] [--csv plays|totals] [FILE]
+// playtime --list LIST --from TIME --to TIME [--min-play SECONDS] [--csv plays|totals]
 //
 // Times the tracks in a recorded radio stream.
 import cli
@@ -8,6 +8,7 @@ import system
 import ./audit
 import ./dates { Time }
 import ./findings { were_notices_written }
+import ./ledger { MinPlay }
 import ./listing
 import ./recording
 import ./report
@@ -21,6 +22,7 @@ const exit_output_lost: u8 = 3
 data Options {
   file: cli.FileOrDash?,  // the recording; standard input by default
   csv: report.Sheet?,     // print just this table, for a spreadsheet
+  min_play: MinPlay?,     // leave out plays shorter than this, and sum them as Short plays
   list: cli.File?,        // make a statement from these recordings, each a line of TIME NAME
   from: Time?,            // the start of the statement's period, like 2027-01-31T23:00:00+01:00
   to: Time?,              // the end of that period
@@ -32,7 +34,12 @@ data Options {
     "--from has to be before --to"
 
 Options is cli.Cli {
-  file as "FILE", csv as "--csv", list as "--list LIST", from as "--from TIME", to as "--to TIME"
+  file as "FILE",
+  csv as "--csv",
+  min_play as "--min-play SECONDS",
+  list as "--list LIST",
+  from as "--from TIME",
+  to as "--to TIME"
 }
 
 fn main() -> u8 {
@@ -50,23 +57,24 @@ fn main() -> u8 {
 
   options = cli.read<Options>("playtime") catch e { return cli.report(e) }
   match (options.list, options.from, options.to) {
-    (some(list), some(from), some(to)) => report_period(list, from, to, options.csv)
-    else => report_recording(options.file?.path(), options.csv)
+    (some(list), some(from), some(to)) => report_period(list, from, to, options)
+    else => report_recording(options.file?.path(), options)
   }
 }
 
-fn report_recording(path: Path?, csv: report.Sheet?) -> u8 {
-  found = recording.time(path) catch e { return io.report(exit_unreadable, "playtime: {e}") }
-  deliver(found.damage_count, found.has_lost_notices, add => match csv {
+fn report_recording(path: Path?, options: Options) -> u8 {
+  var found = recording.time(path) catch e { return io.report(exit_unreadable, "playtime: {e}") }
+  if options.min_play is some(seconds) { found.set_aside_short(seconds) }
+  deliver(found.damage_count, found.has_lost_notices, add => match options.csv {
     some(sheet) => report.write_spreadsheet(found.ledger, sheet, add)
     none => report.write_text(found.ledger, found.damage_count, add)
   })
 }
 
-fn report_period(list: cli.File, from: Time, to: Time, csv: report.Sheet?) -> u8 {
+fn report_period(list: cli.File, from: Time, to: Time, options: Options) -> u8 {
   period = Span { from: from.instant, to: to.instant }
   folder = list.setting().parent_folder()
-  found = audit.run(list.path(), folder.path_text(), period) catch e {
+  var found = audit.run(list.path(), folder.path_text(), period) catch e {
     message = match e {
       io.Error(error) => "{error}"
       listing.Problem(problem) => "{list.text()}: {problem.message()}"
@@ -76,7 +84,8 @@ fn report_period(list: cli.File, from: Time, to: Time, csv: report.Sheet?) -> u8
     return io.report(exit_unreadable, "playtime: {system.unquoted_line(message)}")
   }
 
-  deliver(found.damage_count, found.has_lost_notices, add => match csv {
+  if options.min_play is some(seconds) { found.statement.set_aside_short(seconds) }
+  deliver(found.damage_count, found.has_lost_notices, add => match options.csv {
     some(sheet) => report.write_statement_sheet(found.statement, sheet, add)
     none => report.write_statement_text(found.statement, from, to, found.damage_count, add)
   })

@@ -46,6 +46,7 @@ fn write_footer(damage_count: Int, add: fn([u8]) fails io.Error) {
 // last add up to it. A sheet tells them from a track by their kind, since a station could send any
 // title.
 table SumKind  | heading: Str       | in_sheet: Str {
+  short        | "Short plays"      | "short"
   unattributed | "Unattributed"     | "unattributed"
   outside      | "Outside period"   | "outside"
   overlap      | "Overlap"          | "overlap"
@@ -53,16 +54,20 @@ table SumKind  | heading: Str       | in_sheet: Str {
 }
 
 fn ledger_sums(ledger: Ledger) -> List<(SumKind, Airtime)> {
-  [(:unattributed, ledger.unattributed), (:all_frames, ledger.total)]
+  short_row(ledger.short) + [(:unattributed, ledger.unattributed), (:all_frames, ledger.total)]
 }
 
 fn statement_sums(statement: Statement) -> List<(SumKind, Airtime)> {
-  [
+  short_row(statement.short) + [
     (:unattributed, statement.unattributed),
     (:outside, statement.outside),
     (:overlap, statement.overlap),
     (:all_frames, statement.total),
   ]
+}
+
+fn short_row(short: Airtime?) -> List<(SumKind, Airtime)> {
+  if short is some(airtime) { [(:short, airtime)] } else { [] }
 }
 
 pub type Sheet = plays | totals
