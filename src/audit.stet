@@ -21,6 +21,7 @@ pub spec fn were_recordings_sound() -> Bool {
 pub fn run(list: Path, folder: Str, period: Span) -> Audit {
   claim never uses files except [files.read]
   claim if succeeds { result.has_lost_notices or were_notices_written() }
+  claim if succeeds { result.statement.short is none }
   claim if succeeds and result.damage_count <= 0 { were_recordings_sound() }
 
   var audit = Audit { statement: Statement.new(period) }

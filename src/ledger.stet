@@ -157,14 +157,34 @@ pub fn Ledger.add_frames(edit self, airtime: Airtime) {
 
 // This is for once all the frames have been added.
 pub fn Ledger.set_aside_short(edit self, min_play: MinPlay) {
+  // Just the plays of at least that many seconds are left, as they were and in their order.
+  claim @plays == long_plays(old @plays, min_play)
+
+  // These don't change, so all that the plays lose is in the short time.
+  claim @unattributed == old @unattributed and @total == old @total
+
   var short = @short else Airtime {}
-  for play in @plays {
+  for at, play in @plays {
+    invariant short.plain().plus(airtime_in(long_plays(@plays[..at], min_play)))
+      == (@short else Airtime {}).plain().plus(airtime_in(@plays[..at]))
+
     if is_short(play.airtime.ticks, min_play) { short.add(play.airtime) }
   }
 
   if @plays.last() is some(last) and is_short(last.airtime.ticks, min_play) { @has_play = false }
   @plays.retain(play => not is_short(play.airtime.ticks, min_play))
   @short = short
+}
+
+spec fn long_plays(plays: [Play], min_play: MinPlay) -> [Play] {
+  plays.filter(play => play.airtime.ticks >= min_play * 14_112_000)
+}
+
+spec fn airtime_in(plays: [Play]) -> plain.Airtime {
+  plain.Airtime {
+    frames: plays.sum(play => play.airtime.frames),
+    ticks: plays.sum(play => play.airtime.ticks),
+  }
 }
 
 pub fn Ledger.credited(self) -> Airtime {

@@ -100,6 +100,12 @@ spec fn share_in(plays: [DatedPlay], title: [u8], period_start: Instant) -> Shar
   }
 }
 
+spec fn DatedPlay.is_long(self, min_play: MinPlay) -> Bool { @whole_ticks >= min_play * 14_112_000 }
+
+spec fn long_plays(plays: [DatedPlay], min_play: MinPlay) -> [DatedPlay] {
+  plays.filter(dated => dated.is_long(min_play))
+}
+
 spec fn airtime_in(plays: [DatedPlay]) -> plain.Airtime {
   plain.Airtime {
     frames: plays.sum(dated => dated.play.airtime.frames),
@@ -238,8 +244,22 @@ fn add_to_play(edit plays: List<DatedPlay>, opening: DatedPlay, airtime: Airtime
 // This is for once all the recordings have been added. It goes by a play's whole time, so that
 // adjoining periods agree about one that they share.
 pub fn Statement.set_aside_short(edit self, min_play: MinPlay) {
+  // Just the plays of at least that many seconds are left, as they were and in their order.
+  claim @plays == long_plays(old @plays, min_play)
+
+  // No credited time is lost, and no other sum changes.
+  claim @credited.ticks + (@short?.ticks else 0)
+    == old @credited.ticks + ((old @short)?.ticks else 0)
+  claim @credited.frames + (@short?.frames else 0)
+    == old @credited.frames + ((old @short)?.frames else 0)
+  claim (@unattributed, @outside, @overlap, @total)
+    == old (@unattributed, @outside, @overlap, @total)
+
   var short = Airtime {}
-  for dated in @plays {
+  for at, dated in @plays {
+    invariant short.plain().plus(airtime_in(long_plays(@plays[..at], min_play)))
+      == airtime_in(@plays[..at])
+
     if is_short(dated.whole_ticks, min_play) { short.add(dated.play.airtime) }
   }
 
