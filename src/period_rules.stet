@@ -28,6 +28,79 @@ pub fn periods_add_up(
   proof_only(first.share_of(title).plus(second.share_of(title)) == whole.share_of(title))
 }
 
+// Rule 9 again, with the short plays set aside.
+pub fn long_plays_add_up(
+  stretches: [(Entry, Stretch)],
+  period: Span,
+  middle: Instant,
+  title: Title,
+  min_play: MinPlay,
+) -> ProofOnly<Bool> {
+  require period.from <= middle <= period.to
+  claim result
+
+  var first = Statement.new(Span { ..period, to: middle })
+  var second = Statement.new(Span { ..period, from: middle })
+  var whole = Statement.new(period)
+  for (entry, stretch) in stretches {
+    invariant first.is_in_step_with(whole) and second.is_in_step_with(whole)
+    invariant first.share_of(title).plus(second.share_of(title)) == whole.share_of(title)
+    invariant first.long_share_of(title, min_play).plus(second.long_share_of(title, min_play))
+      == whole.long_share_of(title, min_play)
+    invariant first.waiting_share_of(title, min_play).plus(second.waiting_share_of(title, min_play))
+      == whole.waiting_share_of(title, min_play)
+
+    first.add_for(entry, stretch, title, min_play)
+    second.add_for(entry, stretch, title, min_play)
+    whole.add_for(entry, stretch, title, min_play)
+  }
+
+  first.set_aside_short(min_play)
+  second.set_aside_short(min_play)
+  whole.set_aside_short(min_play)
+  proof_only(first.share_of(title).plus(second.share_of(title)) == whole.share_of(title))
+}
+
+// What the track would keep if the short plays were set aside now.
+spec fn Statement.long_share_of(self, title: [u8], min_play: MinPlay) -> Share {
+  share_in(long_plays(@plays, min_play), title, @period.from)
+}
+
+// What the track has in the ongoing play, if that's still short.
+spec fn Statement.waiting_share_of(self, title: [u8], min_play: MinPlay) -> Share {
+  if @plays.last() is some(last)
+      and @ongoing?.opening.play.start == last.play.start
+      and not last.is_long(min_play) {
+    share_in([last], title, @period.from)
+  } else {
+    Share {}
+  }
+}
+
+// It's `add`, with one more claim: what a track gains waits until its play is long, and is dropped
+// if the play ends first.
+fn Statement.add_for(edit self, entry: Entry, stretch: Stretch, title: Title, min_play: MinPlay) {
+  spec was_kept = (old self).long_share_of(title, min_play)
+  spec was_waiting = (old self).waiting_share_of(title, min_play)
+  claim {
+    gained = @share_of(title).minus((old self).share_of(title))
+    goes_on = @ongoing?.opening.play.start == (old @ongoing)?.opening.play.start
+    due = if goes_on { was_waiting.plus(gained) } else { gained }
+    if @ongoing is some(now) and now.opening.is_long(min_play) {
+      @long_share_of(title, min_play) == was_kept.plus(due)
+        and @waiting_share_of(title, min_play) == Share {}
+    } else {
+      @long_share_of(title, min_play) == was_kept and @waiting_share_of(title, min_play) == due
+    }
+  }
+
+  @add(entry, stretch)
+}
+
+spec fn Share.minus(self, other: Share) -> Share {
+  Share { plays: @plays - other.plays, ticks: @ticks - other.ticks, frames: @frames - other.frames }
+}
+
 spec fn Statement.is_in_step_with(self, other: Statement) -> Bool {
   @covered_to == other.covered_to and @ongoing == other.ongoing
 }

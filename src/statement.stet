@@ -5,7 +5,7 @@ part period_rules
 
 import ./dates { Instant, Zone }
 import ./frame_header { ticks_per_second }
-import ./ledger { Airtime, Credit, MinPlay, Play, Ticks, Title, is_short }
+import ./ledger { Airtime, MinPlay, Play, Ticks, Title, is_short }
 import ./listing { Entry }
 import ./logbook { Stretch }
 import ./plain
@@ -24,7 +24,7 @@ pub data DatedPlay {
   play: Play,
   line: Int,
   zone: Zone,
-  whole_ticks: Ticks = 0,  // The time of all its frames, in the period or outside it.
+  whole_ticks: Ticks,  // The time of all its frames, in the period or outside it.
 }
 
 // The line and the label offset are those of the play's latest frames.
@@ -69,12 +69,16 @@ pub type Statement {
   claim every span in @credited_spans { @covered_to is some(end) and span.to <= end }
   claim every dated in @plays { @covered_to is some(end) and dated.play.start < end }
 
+  // No play is short if the period alone holds enough of it.
+  claim every dated in @plays { dated.whole_ticks >= dated.play.airtime.ticks }
+
   // The ongoing play is the last in the list, or else isn't listed and didn't begin in the period.
   claim if @ongoing is some(Ongoing { opening, .. }) {
     @covered_to is some(end)
       and opening.play.start < end
+      and opening.whole_ticks >= 0
       and if @plays.last() is some(last) and last.play.start == opening.play.start {
-        last.play.title == opening.play.title
+        last.play.title == opening.play.title and last.whole_ticks == opening.whole_ticks
       } else {
         not @period.holds(opening.play.start)
       }
@@ -137,6 +141,16 @@ pub fn Statement.add(edit self, entry: Entry, stretch: Stretch) {
   require stretch.airtime.ticks > 0
   claim @total.plain() == (old @total).plain().plus(stretch.airtime.plain())
 
+  // The period has no say in what's covered or ongoing, and so none in a play's whole time.
+  claim @covered_to == max(old @covered_to else start, start + stretch.airtime.ticks)
+  claim @ongoing
+    == if is_overlap {
+      old @ongoing
+    } else {
+      follows_hole = (old @covered_to) is some(covered) and start - covered > max_pause
+      next_ongoing(if follows_hole { none } else { old @ongoing }, entry, stretch, start)
+    }
+
   // A track gets just its own frames that begin in the period and aren't overlap. It gets a play if
   // one begins with them.
   claim every title: Title {
@@ -169,10 +183,8 @@ pub fn Statement.add(edit self, entry: Entry, stretch: Stretch) {
   if hole_in(@period, @covered_to, began) is some(hole) { @closed_holes.push(hole) }
   if @covered_to is some(end) and began - end > max_pause { @ongoing = none }
   @covered_to = ended
-  @ongoing = next_ongoing(@ongoing.take(), entry, credit, began)
-  if credit is :play(_, _) and edit @ongoing is some(ongoing) {
-    lengthen(edit @plays, edit ongoing.opening, airtime.ticks)
-  }
+  @ongoing = next_ongoing(@ongoing.take(), entry, stretch, began)
+  if @ongoing is some(ongoing) { update_whole_time(edit @plays, ongoing.opening) }
 
   if not @period.holds(began) {
     @outside.add(airtime)
@@ -185,9 +197,14 @@ pub fn Statement.add(edit self, entry: Entry, stretch: Stretch) {
   }
 }
 
-// The play that's ongoing after frames with this credit, which aren't overlap.
-fn next_ongoing(take earlier: Ongoing?, entry: Entry, credit: Credit, began: Instant) -> Ongoing? {
-  match credit {
+// The play that's ongoing after this stretch, which isn't overlap.
+fn next_ongoing(
+  take earlier: Ongoing?,
+  entry: Entry,
+  stretch: Stretch,
+  began: Instant,
+) -> Ongoing? {
+  match stretch.credit {
     :nobody(label) => if label is none or label == earlier?.opening.play.title {
       earlier
     } else {
@@ -198,19 +215,26 @@ fn next_ongoing(take earlier: Ongoing?, entry: Entry, credit: Credit, began: Ins
       if take earlier is some(ongoing)
           and ongoing.opening.play.title == title
           and (ongoing.line != entry.line or ongoing.label_offset == label_offset) {
-        return Ongoing { ..ongoing, line: entry.line, label_offset }
+        var opening = take ongoing.opening
+        opening.whole_ticks += stretch.airtime.ticks
+        return Ongoing { opening, line: entry.line, label_offset }
       }
 
       play = Play { title, label_offset, start: began, airtime: Airtime {} }
-      opening = DatedPlay { play, line: entry.line, zone: entry.start.zone }
+      opening = DatedPlay {
+        play,
+        line: entry.line,
+        zone: entry.start.zone,
+        whole_ticks: stretch.airtime.ticks,
+      }
+
       Ongoing { opening, line: entry.line, label_offset }
     }
   }
 }
 
-// A play's whole time may grow before it's listed, and after the period has ended.
-fn lengthen(edit plays: List<DatedPlay>, edit opening: DatedPlay, ticks: Ticks) {
-  opening.whole_ticks += ticks
+// A listed play's whole time goes on growing after the period has ended.
+fn update_whole_time(edit plays: List<DatedPlay>, opening: DatedPlay) {
   if edit plays.last() is some(last) and last.play.start == opening.play.start {
     last.whole_ticks = opening.whole_ticks
   }
