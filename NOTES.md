@@ -61,6 +61,7 @@
 - If the notices can't be written, the report still is. If their reader just closes its pipe, the
   exit code doesn't change either.
 - Totals are listed longest first, and ties in the order of their first listed plays.
+- The SECONDS of `--min-play` may have a `+` or leading zeros.
 - In a title, `\xNN` stands for a byte that isn't UTF-8, a control character or an ASCII space at
   either end, and a backslash is doubled.
 - CSV has a byte-order mark and CR LF, and a `'` before a title that a spreadsheet would run or

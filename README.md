@@ -3,8 +3,8 @@ Reads a recorded radio stream, and reports exactly how long each track played. O
 the label blocks, and a second hops from frame header to frame header in what's left. Both recover
 after damage, and the sound is never decoded. FORMAT.md describes the stream, and NOTES.md the rules.
 
-    playtime [--csv plays|totals] [FILE]
-    playtime --list LIST --from TIME --to TIME [--csv plays|totals]
+    playtime [--min-play SECONDS] [--csv plays|totals] [FILE]
+    playtime --list LIST --from TIME --to TIME [--min-play SECONDS] [--csv plays|totals]
 
 It reads standard input if there's no FILE or LIST. To build it, and try it on a made-up show:
 
@@ -133,6 +133,32 @@ playtime: damage: nothing recorded from 2027-01-04T23:00:00.000Z to 2027-01-05T2
 before it. So after a dropout, the rest of that recording is dated too early by the time that was
 lost, and the recording seems to end that much sooner.
 
+## Plays that are too short to pay for
+`--min-play SECONDS` leaves each play of less than SECONDS out of the play list, its track's total
+and Credited. SECONDS is a whole number from 1 to 3600. It works with a FILE, standard input or
+`--list`. With a minimum of three minutes, the show's last play goes:
+
+    tmp/main --min-play 180 tmp/show.rec
+
+```
+Summary
+                         Time       Ticks  Frames
+Credited          0:06:57.967  5898362880   18017
+Short plays       0:02:59.853  2538086400    6885
+Unattributed      0:00:41.743   589086720    1598
+All valid frames  0:10:39.564  9025536000   26500
+```
+
+- **Short plays** is what was left out, and is there even at zero. Its kind in the CSV is `short`.
+- **The exact ticks decide,** so a play of exactly SECONDS stays. Unattributed frames in the middle
+  of a play add nothing to its time, and nor does overlap.
+- **The other plays stay as they were,** and those on either side of a short one aren't joined. A
+  track with no play left has no total. A short play isn't damage.
+- **In a statement, a play's whole time decides,** including any outside the period, so that two
+  months still add up exactly. With a minimum of 30, a song with 20 seconds on each side of midnight
+  is listed in both months, with 20 in each. Only the listed recordings count toward that time, so
+  list those just before and after the period too.
+
 ## Speed
 These are for the week at 128 kbit/s (9.8 GB) that `python3 demo/week.py` writes, from the disk
 cache, on four cores. Most of the time goes on the kernel's copying.
@@ -148,7 +174,7 @@ with the number of cores, plays and tracks, and 800,000 plays took 85 MB.
 
 A statement for a month (43 GB, from the disk cache) took about 2.5 s and 11 MB, from daily or hourly
 files that overlap. Running each in turn took 2.4 s for the daily ones, and 4.1 s for the hourly. A
-statement of 800,000 plays took 206 MB.
+statement of 800,000 plays took 210 MB.
 
 ## What's proved
 src/plain.stet says what a recording's plays, sums and notices are, by reading all of it in the
@@ -191,14 +217,20 @@ Each track's total has exactly the time, the frames and the number of its own pl
 up to the play list, and are sorted longest first with none lost. A play that began before the
 period adds its time, but isn't counted.
 
+Setting short plays aside leaves exactly the plays whose time is at least the minimum, unchanged and
+in their order (rule 12). Short plays gains just the ticks and frames that Credited loses, and no
+other sum changes (rule 11).
+
 A statement is made from each recording's *stretches*, which are runs of frames that are credited
 alike, divided at the period's ends and at the end of any overlap. Where they begin and whose they
 are is only tested. These hold for any stretches:
 
-- Credited, unattributed, outside and overlap add up exactly to the valid frames of the recordings
-  that were read, in ticks and in frames. The credited time is exactly that of the play list.
+- Credited, short, unattributed, outside and overlap add up exactly to the valid frames of the
+  recordings that were read, in ticks and in frames. The credited time is exactly the play list's.
 - Given the same stretches, two adjoining periods add up exactly to the period that spans both, in
-  every track's plays, ticks and frames (rule 9).
+  every track's plays, ticks and frames (rule 9). They do so with any minimum, too.
+- A play isn't short if the period alone holds the minimum of it. That its whole time is exactly that
+  of its frames is only tested.
 - No two credited stretches share a moment. A recording whose stretches come again with the same
   start adds only overlap (rule 10).
 
@@ -214,6 +246,7 @@ are is only tested. These hold for any stretches:
 - Which frames are overlap, where the holes are, and which plays go on between recordings. Statements
   are compared with a plain model, src/period_model.tests, on generated lists whose times fall within
   a tick of a frame's edge, or of a minute from one.
+- Reading `--min-play`, and that short plays are set aside just when it's given.
 - That all of standard input reaches the scanners.
 - All that's printed: the text, the CSV, the order of ties, that each notice reaches standard error,
   and the other exit codes. The proofs stop at the numbers and the lists that these are made from.

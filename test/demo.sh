@@ -27,3 +27,8 @@ echo '2027-02-01T00:08:30+01:00 show.rec' >> list.txt
 "$PROGRAM" --list list.txt --from 2027-02-01T00:00:00+01:00 --to 2027-02-01T00:10:00+01:00 > out
 grep -q '^2027-01-31T23:58:10.840+01:00  0:01:13.320 ' out
 grep -q '^    2  0:05:32.351  4690139136   12723  The Carriers' out
+
+# README.md's minimum, which the last play misses by 0.147 seconds.
+"$PROGRAM" --min-play 180 show.rec > out
+grep -q '^Credited          0:06:57.967  5898362880   18017$' out
+grep -q '^Short plays       0:02:59.853  2538086400    6885$' out
