@@ -179,6 +179,7 @@ statement of 800,000 plays took 210 MB.
 ## What's proved
 src/plain.stet says what a recording's plays, sums and notices are, by reading all of it in the
 plainest way. **For every recording, the program finds exactly what that plain reading does.**
+Less is proved of a statement for a period, which has its own list below.
 
 - It accepts exactly the headers and the label blocks that FORMAT.md calls valid, and a frame's
   duration is exactly its samples divided by its rate.
@@ -221,18 +222,25 @@ Setting short plays aside leaves exactly the plays whose time is at least the mi
 in their order (rule 12). Short plays gains just the ticks and frames that Credited loses, and no
 other sum changes (rule 11).
 
-A statement is made from each recording's *stretches*, which are runs of frames that are credited
-alike, divided at the period's ends and at the end of any overlap. Where they begin and whose they
-are is only tested. These hold for any stretches:
+### In a statement for a period
+A statement cuts each recording into *stretches*, which are runs of frames that all go to one play
+or to nobody. It also cuts at the period's ends and where overlap ends. Then it joins the stretches
+into plays. **The cutting and the joining are only tested.** So in a statement, it's only tested that
+a repeated label starts no new play (rule 2), that a track gets its own frames (rule 4), and that a
+play's Start and whole time are right. These are proved:
 
-- Credited, short, unattributed, outside and overlap add up exactly to the valid frames of the
-  recordings that were read, in ticks and in frames. The credited time is exactly the play list's.
-- Given the same stretches, two adjoining periods add up exactly to the period that spans both, in
-  every track's plays, ticks and frames (rule 9). They do so with any minimum, too.
-- A play isn't short if the period alone holds the minimum of it. That its whole time is exactly that
-  of its frames is only tested.
-- No two credited stretches share a moment. A recording whose stretches come again with the same
-  start adds only overlap (rule 10).
+- Credited, Short plays, Unattributed, Outside period and Overlap add up exactly to the valid frames
+  of the recordings that were read, in ticks and in frames. Credited is exactly the play list's sum.
+- A play isn't short if its time inside the period reaches the minimum.
+- No moment is credited twice (rule 10), going by each recording's TIME and its valid frames. The
+  same audio can still be: after a dropout or with a wrong TIME, a song that's in two overlapping
+  recordings can count in both.
+- Two adjoining periods add up exactly to the period that spans both, in every track's plays, ticks
+  and frames, with or without a minimum (rule 9).
+- A recording that's listed again with the same TIME adds only overlap (rule 10).
+
+The last two are proved only where the recordings are cut at the same places each time. Another
+period or a repeated line can move the cuts, and that case is only tested.
 
 ## What's only tested
 - That src/plain.stet means what FORMAT.md and NOTES.md say, beyond those rules. That includes where
@@ -240,12 +248,11 @@ are is only tested. These hold for any stretches:
   compared with a second plain reader, src/model.tests, on generated broadcasts with random damage.
   Some have the largest frame, title and interval, and an interval that changes.
 - That a dropout which puts the frames and the labels out of step gives no track another's frames.
-- Reading a list and its TIMEs, that each of its recordings is read, in order, and finding the
-  stretches. Rule 9 and repeated lines are also tested from the recordings' bytes, where each run
-  divides its stretches differently.
-- Which frames are overlap, where the holes are, and which plays go on between recordings. Statements
-  are compared with a plain model, src/period_model.tests, on generated lists whose times fall within
-  a tick of a frame's edge, or of a minute from one.
+- Reading a list and its TIMEs, and that each of its recordings is read, in order.
+- In a statement, which frames are Unattributed, Outside period or Overlap, where the holes are, and
+  where each play begins and ends. Statements are compared with a plain model,
+  src/period_model.tests, on generated lists whose times fall within a tick of a frame's edge, or of
+  a minute from one.
 - Reading `--min-play`, and that short plays are set aside just when it's given.
 - That all of standard input reaches the scanners.
 - All that's printed: the text, the CSV, the order of ties, that each notice reaches standard error,
