@@ -47,3 +47,50 @@ block) unless they're described, and times are in seconds from the period's star
 8. **The sheets mark `$5`, but not `£5`, `€5` or `#N/A`.** README.md says that a title is marked if a
    spreadsheet would change it as a number. I had no spreadsheet to try these in. The mark inside
    `Up,'-Down`, for the title `Up,-Down`, would also keep it from matching a catalog.
+
+## 2027-01-08, at 6acd487
+**No bug found.** This review looked where the one above didn't.
+
+### What I tried
+- 9,000 recordings, checked against what the station sent rather than a model of the reader. All
+  3,000 sound stretches, some cut inside a block, were exact and exited with 0. The rest had bytes
+  lost, zeroed, garbled or added. Just one gave a track another's time, and that was rule 4's
+  exception: a dropout that fell in step with the frames.
+- 1,680 statements whose period begins or ends within a frame of a read's or a segment's edge, from a
+  file on one to nine cores and through a pipe. Each had just the frames that begin in its period.
+- The 9.8 GB week as a FILE, through a pipe and as eight daily statements. The days added up exactly
+  to the week, with and without a minimum, and the times were as README.md says.
+- 444 runs with errors injected into system calls, and 90 with the disk cache partly or wholly cold.
+  Sockets, a reset connection, non-blocking pipes, signals, low limits, and a writer or a reader that
+  stalls for 130 s. Each gave the right report, or failed with an exit code other than 0 or 1.
+- Lists reached through `..`, linked folders, odd folder names and standard input, and lists with
+  other line endings or encodings. 46 titles such as `5:15`, `+/-` and `1-800-273-8255` in the CSV.
+
+### For the owner to decide
+These follow from the tickets or NOTES.md, and are new since the list above. The same conventions
+hold: each exits with 0 and no notice unless it says otherwise, and a frame is 0.256 s.
+
+1. **With a list for each month, the song at midnight is still counted twice.** a.rec, at 0, has 150
+   frames of `B` and 100 of `A`. b.rec, at 64, has 100 of `A` and 150 of `C`. The periods 0 to 64 and
+   64 to 128, each listing only its own file, both give `A` a play. With `--min-play 30`, neither
+   pays for its 51.2 s. Rule 9 needs the same list, but README.md says to list the neighbouring
+   recordings only under `--min-play`.
+2. **Audio that's sent twice is paid for twice, and can cost another track its play.** A station
+   plays 125 frames each of `A`, `B`, `C` and `D`. a.rec, at 0, has `A` and `B`, but 60 frames into
+   `B` it reconnects and gets the last 32 s again. b.rec, at 64, has `C` and `D`. `A` and `B` get two
+   plays each, and `C` gets none, since it's all overlap. If the repeat begins mid-frame the exit code
+   is 1, with the same plays. README.md warns only of lost audio, which moves times the other way.
+3. **Unrecorded time can go untold.** No row of the summary has it.
+   - Forty recordings of 32 s, one every 92 s, leave 40 minutes of a 61-minute period unrecorded.
+   - A hole from 32 to 152 is told for the period 0 to 184, but for neither 0 to 92 nor 92 to 184.
+4. **Overlap goes to the earlier recording, even where that credits nobody.** Line 1, at 0, has 250
+   frames and no block. Line 2, also at 0, is a sound backup with 125 frames each of `A` and `B`.
+   Nothing is credited. A longer first recording would get rule 7's notice.
+5. **A day whose labels are stuck passes as sound.** 24 hours of blank labels credit nobody, and 24
+   hours of `A` are one play. An empty FILE exits with 0 too. The ticket that added rule 7 worried
+   about a script that passes "a day on which nobody was credited".
+6. **With `--min-play 30`, the labels' spelling and spacing decide what's paid.** A jingle of 80
+   frames (20.48 s), played twice in a row, is one paid play. A song whose label changes from `Help!`
+   to `Help! ` after 100 of its 200 frames is two short plays.
+7. **If LIST is a link, its names are relative to the link's folder.** With `now.txt` linked to
+   `march/list.txt`, the name `a.rec` reads `./a.rec` if there is one, and never `march/a.rec`.
