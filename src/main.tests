@@ -561,3 +561,35 @@ test "a play's frames outside the period count toward the minimum, but overlap d
       """)
   })
 }
+
+test "one name at two times is refused, and both lines are named" with scenarios {
+  with_tool(() => {
+    write_file("mon.rec", "")
+    write_file("tue.rec", "")
+    write_file(
+      "list.txt",
+      "{noon} mon.rec\n2027-03-02T12:00:00Z tue.rec\n\n2027-03-03T12:00:00Z mon.rec\n",
+    )
+    expect run_period(noon, "2027-03-01T12:01:00Z") == CommandResult {
+      exit_code: 2,
+      stderr: "playtime: list.txt: line 4: the same name is on line 1, at a different time\n",
+    }
+  })
+}
+
+test "one name at one instant is allowed in any offset, as is another spelling" with scenarios {
+  with_tool(() => {
+    write_file("mon.rec", "")
+    write_file(
+      "list.txt",
+      "{noon} mon.rec\n2027-03-01T13:00:00+01:00 mon.rec\n2027-03-01T12:00:30Z ./mon.rec\n",
+    )
+    expect run_period(noon, "2027-03-01T12:01:00Z", "--list list.txt --csv totals") == sheet([
+      "kind,plays,time,ticks,frames,track",
+      "unattributed,,0:00:00.000,0,0,",
+      "outside,,0:00:00.000,0,0,",
+      "overlap,,0:00:00.000,0,0,",
+      "all,,0:00:00.000,0,0,",
+    ])
+  })
+}
