@@ -23,6 +23,15 @@ pub fn Problem.message(self) -> Text {
 
 // Returns the entries in order of starting time, with ties in the list's order.
 pub fn read_entries(list: Path) -> List<Entry> {
+  // No name is at two different instants.
+  claim if succeeds {
+    every one in result {
+      every other in result {
+        if one.name == other.name { one.start.instant == other.start.instant }
+      }
+    }
+  }
+
   var entries = List<Entry>(), line = 0
   io.reader(list).each_line(text => {
     line += 1
