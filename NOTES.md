@@ -27,6 +27,7 @@
 11. With `--min-play`, Credited and Short plays add up exactly to what's credited without it, in
     ticks and in frames.
 12. Every play that's still listed with `--min-play` has the same values as without it.
+13. A list with one name at two different instants never gives a report.
 
 ## Other rules
 - The stream's bytes are as FORMAT.md lays them out.
@@ -74,8 +75,8 @@
 - A name is all that follows the one space, with any spaces at its ends. It may lead out of the
   list's folder, and `-` is a file of that name. A line with no name, or of spaces alone, is bad.
 - A message escapes a name's control characters, and its bytes that aren't UTF-8.
-- The whole list is checked before any recording is read. The first recording that can't be read ends
-  the run, after the notices of those before it.
+- The whole list is checked before any recording is read, and only its first bad line is told. The
+  first recording that can't be read ends the run, after the notices of those before it.
 - A recording with no valid frame covers nothing, so it neither ends a hole nor divides one.
 - The holes are told last, in order of time, and their times are rounded down.
 - A hole parts two plays even if it isn't told, as when it lies outside the period.

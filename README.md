@@ -81,8 +81,9 @@ has a recording's starting TIME, one space and its file's name, which is relativ
 unless it's absolute. A TIME is in 1970 to 2999, and ends in `Z` or an offset within ±14:00. Here the
 show from above is on at midnight, and a second recording begins just before the first ends:
 
+    cp tmp/show.rec tmp/next.rec
     echo '2027-01-31T23:58:00+01:00 show.rec' > tmp/list.txt
-    echo '2027-02-01T00:08:30+01:00 show.rec' >> tmp/list.txt
+    echo '2027-02-01T00:08:30+01:00 next.rec' >> tmp/list.txt
     tmp/main --list tmp/list.txt --from 2027-02-01T00:00:00+01:00 --to 2027-02-01T00:10:00+01:00
 
 ```
@@ -128,6 +129,11 @@ Ticks are exact, at 14,112,000 a second. Times are rounded down.
 playtime: mon.rec: damage at byte 5000124: skipped 121 bytes with no valid frame
 playtime: damage: nothing recorded from 2027-01-04T23:00:00.000Z to 2027-01-05T23:00:00.000Z
 ```
+
+**A name can have only one starting time.** A list that has one name at two different instants exits
+with 2, and the message names both lines. The same name at the same instant is overlap, whatever its
+offset. Names are compared byte for byte, so a copy, a link or another spelling, such as `./mon.rec`
+for `mon.rec`, isn't noticed, and can be paid for twice.
 
 **Lost audio makes later times early.** A frame begins at its recording's TIME plus the valid frames
 before it. So after a dropout, the rest of that recording is dated too early by the time that was
@@ -229,6 +235,7 @@ into plays. **The cutting and the joining are only tested.** So in a statement, 
 a repeated label starts no new play (rule 2), that a track gets its own frames (rule 4), and that a
 play's Start and whole time are right. These are proved:
 
+- A list that's accepted has no name at two different instants (rule 13).
 - Credited, Short plays, Unattributed, Outside period and Overlap add up exactly to the valid frames
   of the recordings that were read, in ticks and in frames. Credited is exactly the play list's sum.
 - A play isn't short if its time inside the period reaches the minimum.
@@ -248,7 +255,8 @@ period or a repeated line can move the cuts, and that case is only tested.
   compared with a second plain reader, src/model.tests, on generated broadcasts with random damage.
   Some have the largest frame, title and interval, and an interval that changes.
 - That a dropout which puts the frames and the labels out of step gives no track another's frames.
-- Reading a list and its TIMEs, and that each of its recordings is read, in order.
+- Reading a list and its TIMEs, that a good one is accepted and a refused one gives no report, and
+  that each of its recordings is read, in order.
 - In a statement, which frames are Unattributed, Outside period or Overlap, where the holes are, and
   where each play begins and ends. Statements are compared with a plain model,
   src/period_model.tests, on generated lists whose times fall within a tick of a frame's edge, or of

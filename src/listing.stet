@@ -12,11 +12,13 @@ pub fn Entry.path(self, list_folder: Str) -> Path {
   system.any_path(if @name.starts_with("/") { @name } else { "{list_folder}/{@name}" })
 }
 
-pub type Problem = bad_line(Int) | no_recordings
+pub type Problem = bad_line(Int) | second_time(line: Int, first_line: Int) | no_recordings
 
 pub fn Problem.message(self) -> Text {
   match self {
     :bad_line(line) => "line {line}: expected {dates.time_form}, one space and a file's name"
+    :second_time(line, first_line) =>
+      "line {line}: the same name is on line {first_line}, at a different time"
     :no_recordings => "the list has no recordings"
   }
 }
@@ -32,12 +34,18 @@ pub fn read_entries(list: Path) -> List<Entry> {
     }
   }
 
-  var entries = List<Entry>(), line = 0
+  var entries = List<Entry>(), first_by_name = Map<Text, Entry>(), line = 0
   io.reader(list).each_line(text => {
-    line += 1
-    if not text.is_empty() {
-      entries.push(parse(text, line) else fail Problem.bad_line(line))
+    invariant every entry in entries {
+      first_by_name.get(entry.name)?.start.instant == entry.start.instant
     }
+
+    line += 1
+    if text.is_empty() { return }
+    entry = parse(text, line) else fail Problem.bad_line(line)
+    first = first_by_name.get_or_insert(entry.name, entry)
+    if first.start.instant != entry.start.instant { fail Problem.second_time(line, first.line) }
+    entries.push(entry)
   })
 
   if entries.is_empty() { fail Problem.no_recordings }

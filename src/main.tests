@@ -397,11 +397,12 @@ test "a play goes on after 60 seconds that aren't recorded, but not after 61" wi
   to = "2027-03-01T12:03:00Z"
   with_tool(() => {
     write_file("c.rec", tape([("A", 125)]))
-    write_file("list.txt", "{noon} c.rec\n2027-03-01T12:01:32Z c.rec\n")
+    write_file("copy.rec", tape([("A", 125)]))
+    write_file("list.txt", "{noon} c.rec\n2027-03-01T12:01:32Z copy.rec\n")
     expect sound_rows(noon, to)[..2]
       == ["play 2027-03-01T12:00:00.000Z 903168000 250 1 0 A", "unattributed 0 0"]
 
-    write_file("list.txt", "{noon} c.rec\n2027-03-01T12:01:33Z c.rec\n")
+    write_file("list.txt", "{noon} c.rec\n2027-03-01T12:01:33Z copy.rec\n")
     result = run_period(noon, to)
     expect result.exit_code == 1 and result.stdout.count("Z  0:00:32.000  451584000     125") == 2
     expect result.stderr

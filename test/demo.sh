@@ -22,8 +22,9 @@ grep -q 'damage at byte 5002733: the label' err
 test "$(grep -c '^"play",' out)" = 3
 
 # README.md's statement. The song at midnight gives its track time, but no play.
+cp show.rec next.rec
 echo '2027-01-31T23:58:00+01:00 show.rec' > list.txt
-echo '2027-02-01T00:08:30+01:00 show.rec' >> list.txt
+echo '2027-02-01T00:08:30+01:00 next.rec' >> list.txt
 "$PROGRAM" --list list.txt --from 2027-02-01T00:00:00+01:00 --to 2027-02-01T00:10:00+01:00 > out
 grep -q '^2027-01-31T23:58:10.840+01:00  0:01:13.320 ' out
 grep -q '^    2  0:05:32.351  4690139136   12723  The Carriers' out

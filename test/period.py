@@ -37,6 +37,9 @@ def check_cuts_in_large_files():
     with open("jan/show.rec", "wb") as out:
         subprocess.run([sys.executable, os.path.join(DEMO, "station.py")], stdout=out, check=True)
     starts, start, end = [640 * n - 10 * n * n for n in range(32)], 333, 10_000
+    listed = [(seconds, f"show-{seconds}.rec") for seconds in starts]
+    for _, name in listed:
+        os.link("jan/show.rec", f"jan/{name}")
 
     expected, covered_to = {kind: [0, 0] for kind in ["outside", "overlap", "all"]}, 0
     for seconds in starts:
@@ -53,7 +56,7 @@ def check_cuts_in_large_files():
         covered_to = clock
 
     for cores in [1, 2, 7]:
-        result, rows = run([(seconds, "show.rec") for seconds in starts], start, end, cores)
+        result, rows = run(listed, start, end, cores)
         assert (result.returncode, result.stderr) == (0, b"")
         assert {r["kind"]: [int(r["frames"]), int(r["ticks"])] for r in rows[-3:]} == expected
         assert sum(int(r["ticks"]) for r in rows[:-1]) == expected["all"][1]
