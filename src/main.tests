@@ -594,3 +594,42 @@ test "one name at one instant is allowed in any offset, as is another spelling" 
     ])
   })
 }
+
+fn after_noon(seconds: Int) -> Text {
+  "2027-03-01T{12 + seconds / 3600}:{(seconds / 60 % 60).zero_pad(2)}:{(seconds % 60).zero_pad(2)}Z"
+}
+
+// Lists a recording of 32 seconds at each start. The period begins at noon, and all are in seconds.
+fn run_spaced(starts: [Int], to: Int) -> CommandResult {
+  for start in starts { write_file("{start}.rec", tape([("A", 125)])) }
+  write_file("list.txt", starts.map(start => "{after_noon(start)} {start}.rec\n").join(""))
+  run_period(noon, after_noon(to))
+}
+
+fn pause_note(time: Str) -> Text {
+  "playtime: note: short pauses leave {time} of the period unrecorded\n"
+}
+
+test "many short pauses are told in one note, and aren't damage" with scenarios {
+  with_tool(() => {
+    result = run_spaced(List.filled_by(40, at => 92 * at), 3660)
+    expect result.exit_code == 0 and result.stderr == pause_note("0:39:40.000")
+    expect result.stdout.contains("    1  0:21:20.000  18063360000    5000  A\n")
+    expect not result.stdout.contains("damage")
+  })
+}
+
+test "pauses are told if they're over 60 seconds in all, without the holes" with scenarios {
+  with_tool(() => {
+    expect run_spaced([0, 92], 124) is CommandResult { exit_code: 0, stderr: "", .. }
+    longer = run_spaced([0, 92], 125)
+    expect longer.exit_code == 0 and longer.stderr == pause_note("0:01:01.000")
+
+    with_hole = run_spaced([0, 92, 200], 240)
+    expect with_hole.exit_code == 1 and with_hole.stdout.contains("Signs of damage: 1.")
+    expect with_hole.stderr
+      == "playtime: damage: nothing recorded from "
+        + "2027-03-01T12:02:04.000Z to 2027-03-01T12:03:20.000Z\n"
+        + pause_note("0:01:08.000")
+  })
+}
