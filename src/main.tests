@@ -1,5 +1,6 @@
 // These tests run the real main on a simulated machine.
 import csv
+import random
 import server/scenarios { CommandResult, run_command, start_command, write_file }
 import ./station
 
@@ -599,11 +600,11 @@ fn after_noon(seconds: Int) -> Text {
   "2027-03-01T{12 + seconds / 3600}:{(seconds / 60 % 60).zero_pad(2)}:{(seconds % 60).zero_pad(2)}Z"
 }
 
-// Lists a recording of 32 seconds at each start. The period begins at noon, and all are in seconds.
-fn run_spaced(starts: [Int], to: Int) -> CommandResult {
+// Lists a recording of 32 seconds at each start. The times are in seconds after noon.
+fn run_spaced(starts: [Int], to: Int, from: Int = 0) -> CommandResult {
   for start in starts { write_file("{start}.rec", tape([("A", 125)])) }
   write_file("list.txt", starts.map(start => "{after_noon(start)} {start}.rec\n").join(""))
-  run_period(noon, after_noon(to))
+  run_period(after_noon(from), after_noon(to))
 }
 
 fn pause_note(time: Str) -> Text {
@@ -631,5 +632,35 @@ test "pauses are told if they're over 60 seconds in all, without the holes" with
       == "playtime: damage: nothing recorded from "
         + "2027-03-01T12:02:04.000Z to 2027-03-01T12:03:20.000Z\n"
         + pause_note("0:01:08.000")
+  })
+}
+
+test "each unrecorded second is in a hole or the note, unless at most 60 are left" (seed: Int)
+    with scenarios {
+  var rng = random.new(seed)
+  starts = List.filled_by(1 + rng.below(7), _ => rng.below(400))
+  from = rng.below(150)
+  to = from + 1 + rng.below(350)
+  with_tool(() => {
+    var told = "", left = 0, quiet_from = from
+    for second in from..=to {
+      if second < to and not starts.any(start => start <= second < start + 32) { continue }
+      if second - quiet_from > 60 {
+        span = "{after_noon(quiet_from)} to {after_noon(second)}".replace("Z", ".000Z")
+        told.add("playtime: damage: nothing recorded from {span}\n")
+      } else {
+        left += second - quiet_from
+      }
+
+      quiet_from = second + 1
+    }
+
+    result = run_spaced(starts, to, from)
+    expect result.exit_code == Int(told != "")
+    if left > 60 {
+      told.add(pause_note("0:0{left / 60}:{(left % 60).zero_pad(2)}.000"))
+    }
+
+    expect result.stderr == told
   })
 }
