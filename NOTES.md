@@ -28,6 +28,7 @@
     ticks and in frames.
 12. Every play that's still listed with `--min-play` has the same values as without it.
 13. A list with one name at two different instants never gives a report.
+14. No more than 60 seconds of a period go unrecorded without my being told.
 
 ## Other rules
 - The stream's bytes are as FORMAT.md lays them out.
@@ -78,7 +79,9 @@
 - The whole list is checked before any recording is read, and only its first bad line is told. The
   first recording that can't be read ends the run, after the notices of those before it.
 - A recording with no valid frame covers nothing, so it neither ends a hole nor divides one.
-- The holes are told last, in order of time, and their times are rounded down.
+- The holes are told after the recordings' notices, in order of time, and their times are rounded
+  down. A hole with at most 60 seconds in the period adds those to the short pauses.
+- If the note of short pauses can't be written, the exit code is 3, as for any other notice.
 - A hole parts two plays even if it isn't told, as when it lies outside the period.
 - Damage in any listed recording is counted and exits with 1, even outside the period or in overlap.
 - Overlap neither parts two plays nor joins them. A recording's first play is its first with a frame

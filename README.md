@@ -130,6 +130,14 @@ playtime: mon.rec: damage at byte 5000124: skipped 121 bytes with no valid frame
 playtime: damage: nothing recorded from 2027-01-04T23:00:00.000Z to 2027-01-05T23:00:00.000Z
 ```
 
+**The rest of the period's unrecorded time is added up,** including any at its ends. If that's over
+60 seconds, standard error ends with this note. It isn't damage, and changes neither the report nor
+the exit code:
+
+```
+playtime: note: short pauses leave 0:39:40.000 of the period unrecorded
+```
+
 **A name can have only one starting time.** A list that has one name at two different instants exits
 with 2, and the message names both lines. The same name at the same instant is overlap, whatever its
 offset. Names are compared byte for byte, so a copy, a link or another spelling, such as `./mon.rec`
@@ -257,10 +265,10 @@ period or a repeated line can move the cuts, and that case is only tested.
 - That a dropout which puts the frames and the labels out of step gives no track another's frames.
 - Reading a list and its TIMEs, that a good one is accepted and a refused one gives no report, and
   that each of its recordings is read, in order.
-- In a statement, which frames are Unattributed, Outside period or Overlap, where the holes are, and
-  where each play begins and ends. Statements are compared with a plain model,
-  src/period_model.tests, on generated lists whose times fall within a tick of a frame's edge, or of
-  a minute from one.
+- In a statement, which frames are Unattributed, Outside period or Overlap, where the holes are, what
+  the pauses add up to, and where each play begins and ends. Statements are compared with a plain
+  model, src/period_model.tests, on generated lists whose times fall within a tick of a frame's
+  edge, or of a minute from one.
 - Reading `--min-play`, and that short plays are set aside just when it's given.
 - That all of standard input reaches the scanners.
 - All that's printed: the text, the CSV, the order of ties, that each notice reaches standard error,

@@ -3,6 +3,7 @@
 import io
 import system
 import ./dates
+import ./display
 import ./findings { were_notices_written }
 import ./listing { Entry }
 import ./logbook { Logbook }
@@ -31,7 +32,7 @@ pub fn run(list: Path, folder: Str, period: Span) -> Audit {
     audit.add_recording(entry, folder)
   }
 
-  audit.print_holes()
+  audit.print_unrecorded()
   audit
 }
 
@@ -57,10 +58,17 @@ fn Audit.add_recording(edit self, entry: Entry, folder: Str) {
   }
 }
 
-fn Audit.print_holes(edit self) {
+fn Audit.print_unrecorded(edit self) {
   for Span { from, to } in @statement.holes() {
     @damage_count += 1
-    text = "playtime: damage: nothing recorded from {dates.show(from)} to {dates.show(to)}\n"
-    if not findings.write_notices(text) { @has_lost_notices = true }
+    @tell("damage: nothing recorded from {dates.show(from)} to {dates.show(to)}")
   }
+
+  if @statement.pauses() is some(ticks) {
+    @tell("note: short pauses leave {display.clock(ticks)} of the period unrecorded")
+  }
+}
+
+fn Audit.tell(edit self, message: Str) {
+  if not findings.write_notices("playtime: {message}\n") { @has_lost_notices = true }
 }

@@ -351,13 +351,13 @@ fn tape(parts: [(Str, Int)]) -> List<u8> {
   })
 }
 
-fn sound_rows(from: Str, to: Str, name: Str = "plays") -> List<Text> {
-  rows_of(run_period(from, to, "--list list.txt --csv {name}"))
+fn sound_rows(from: Str, to: Str, name: Str = "plays", notes: Str = "") -> List<Text> {
+  rows_of(run_period(from, to, "--list list.txt --csv {name}"), notes)
 }
 
 // The rows of a sheet with no damage, without their times, which follow from their ticks.
-fn rows_of(result: CommandResult) -> List<Text> {
-  expect result.exit_code == 0 and result.stderr == ""
+fn rows_of(result: CommandResult, notes: Str = "") -> List<Text> {
+  expect result.exit_code == 0 and result.stderr == notes
   csv.rows(result.stdout, ',')[1..]
     .map(row => (row[..2] + row[3..]).filter(cell => cell != "").join(" "))
 }
@@ -387,7 +387,7 @@ test "the song at midnight is one play, whose time the two periods share" with s
     ]
     expect sound_rows(midnight, after, "totals")[..2]
       == ["track 0 68640768 19 B", "track 1 36126720 10 A"]
-    expect sound_rows(before, after, "totals")[..2]
+    expect sound_rows(before, after, "totals", pause_note("0:01:42.320"))[..2]
       == ["track 1 140894208 39 B", "track 2 108380160 30 A"]
   })
 }
@@ -400,7 +400,7 @@ test "a play goes on after 60 seconds that aren't recorded, but not after 61" wi
     write_file("c.rec", tape([("A", 125)]))
     write_file("copy.rec", tape([("A", 125)]))
     write_file("list.txt", "{noon} c.rec\n2027-03-01T12:01:32Z copy.rec\n")
-    expect sound_rows(noon, to)[..2]
+    expect sound_rows(noon, to, notes: pause_note("0:01:56.000"))[..2]
       == ["play 2027-03-01T12:00:00.000Z 903168000 250 1 0 A", "unattributed 0 0"]
 
     write_file("list.txt", "{noon} c.rec\n2027-03-01T12:01:33Z copy.rec\n")

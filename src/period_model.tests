@@ -24,6 +24,7 @@ pub data Outcome {
   overlap: Sum,
   all: Sum,
   holes: List<(Int, Int)>,
+  pauses: Int?,
 }
 
 data Placed { frame: model.Frame, line: Int, began: Int, is_overlap: Bool }
@@ -36,6 +37,10 @@ pub fn state(list: [Listed], from: Int, to: Int, min_seconds: Int = 0) -> Outcom
   plays = plays_in(kept, holes)
   long_plays = plays.filter(frames => sum_of(frames).ticks >= min_seconds * second)
   short = plays.filter(frames => sum_of(frames).ticks < min_seconds * second).join([])
+  told_holes = holes
+    .map(((start, end)) => (max(start, from), min(end, to)))
+    .filter(((start, end)) => end - start > minute)
+  pauses = uncovered_time(list, from, to) - told_holes.sum(((start, end)) => end - start)
   Outcome {
     plays: long_plays.filter_map(frames => listed_play(frames, from, to)),
     credited: sum_of(
@@ -46,9 +51,8 @@ pub fn state(list: [Listed], from: Int, to: Int, min_seconds: Int = 0) -> Outcom
     outside: sum_of(kept.filter(placed => placed.began < from or placed.began >= to)),
     overlap: sum_of(all.filter(placed => placed.is_overlap)),
     all: sum_of(all),
-    holes: holes
-      .map(((start, end)) => (max(start, from), min(end, to)))
-      .filter(((start, end)) => end - start > minute),
+    holes: told_holes,
+    pauses: if pauses > minute { pauses } else { none },
   }
 }
 
@@ -82,6 +86,19 @@ fn holes_in(list: [Listed]) -> List<(Int, Int)> {
   }
 
   holes
+}
+
+fn uncovered_time(list: [Listed], from: Int, to: Int) -> Int {
+  ends = list.flat_map(listed => [listed.start, listed.end()])
+  edges = ([from, to] + ends.filter(end => from < end < to)).sorted()
+  var sum = 0
+  for at in 1..edges.size {
+    if not list.any(listed => listed.start <= edges[at - 1] < listed.end()) {
+      sum += edges[at] - edges[at - 1]
+    }
+  }
+
+  sum
 }
 
 // Each play's frames, whatever the period.

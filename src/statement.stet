@@ -11,12 +11,15 @@ import ./logbook { Stretch }
 import ./plain
 import ./totals { Total }
 
-// The longest that nothing may be recorded for, without that being a hole.
+// The longest that nothing may be recorded for, without that being a hole. It's also the most that
+// a period's pauses may add up to, without being told.
 const max_pause = 60 * ticks_per_second
 
 pub data Span { from: Instant, to: Instant }
 
 pub fn Span.holds(self, instant: Instant) -> Bool { @from <= instant < @to }
+
+fn Span.ticks(self) -> Ticks { @to - @from }
 
 // The play's start is an Instant. Its label offset, line and zone are those of the recording that
 // it began in, and its airtime is only what the period holds.
@@ -40,9 +43,9 @@ pub type Statement {
   pub readonly overlap: Airtime = Airtime {},
   pub readonly total: Airtime = Airtime {},
 
-  covered_to: Instant? = none,  // The end of the time that the frames so far cover.
-  ongoing: Ongoing? = none,     // The play that the next frames may continue, listed or not.
-  closed_holes: List<Span> = [],
+  covered_to: Instant? = none,   // The end of the time that the frames so far cover.
+  ongoing: Ongoing? = none,      // The play that the next frames may continue, listed or not.
+  passed_over: List<Span> = [],  // The period's parts before `covered_to` that nothing covers.
   credited_spans: ProofOnly<List<Span>> = proof_only([]),
 }
   // Credited, short, unattributed, outside and overlap add up exactly to all the frames.
@@ -120,8 +123,8 @@ spec fn airtime_in(plays: [DatedPlay]) -> plain.Airtime {
 pub spec fn Statement.differs_only_in_overlap(self, other: Statement) -> Bool {
   (@period, @plays, @credited, @unattributed, @outside)
       == (other.period, other.plays, other.credited, other.unattributed, other.outside)
-    and (@covered_to, @ongoing, @closed_holes)
-      == (other.covered_to, other.ongoing, other.closed_holes)
+    and (@covered_to, @ongoing, @passed_over)
+      == (other.covered_to, other.ongoing, other.passed_over)
 }
 
 pub fn Statement.new(period: Span) -> Statement { Statement { period } }
@@ -180,7 +183,7 @@ pub fn Statement.add(edit self, entry: Entry, stretch: Stretch) {
     return
   }
 
-  if hole_in(@period, @covered_to, began) is some(hole) { @closed_holes.push(hole) }
+  if uncovered_part(@period, @covered_to, began) is some(part) { @passed_over.push(part) }
   if @covered_to is some(end) and began - end > max_pause { @ongoing = none }
   @covered_to = ended
   @ongoing = next_ongoing(@ongoing.take(), entry, stretch, began)
@@ -309,13 +312,23 @@ pub fn Statement.tracks(self) -> Map<Title, Total> {
 
 // The parts of holes that are signs of damage, once all the recordings have been added.
 pub fn Statement.holes(self) -> List<Span> {
-  var holes = copy @closed_holes
-  if hole_in(@period, @covered_to, @period.to) is some(last) { holes.push(last) }
-  holes
+  @unrecorded().filter(part => part.ticks() > max_pause)
 }
 
-// The period's part of a stretch that nothing covers, if that part is too long.
-fn hole_in(period: Span, covered_to: Instant?, resumed: Instant) -> Span? {
+// The rest of the period's unrecorded time, if there's enough of it to tell.
+pub fn Statement.pauses(self) -> Ticks? {
+  sum = @unrecorded().filter(part => part.ticks() <= max_pause).sum(part => part.ticks())
+  if sum > max_pause { sum } else { none }
+}
+
+fn Statement.unrecorded(self) -> List<Span> {
+  var parts = copy @passed_over
+  if uncovered_part(@period, @covered_to, @period.to) is some(last) { parts.push(last) }
+  parts
+}
+
+// The period's part of a stretch that nothing covers.
+fn uncovered_part(period: Span, covered_to: Instant?, resumed: Instant) -> Span? {
   part = Span { from: max(covered_to else period.from, period.from), to: min(resumed, period.to) }
-  if part.to - part.from > max_pause { part } else { none }
+  if part.from < part.to { part } else { none }
 }

@@ -41,6 +41,7 @@ fn Statement.outcome(self) -> Outcome {
     overlap: sum_of(@overlap),
     all: sum_of(@total),
     holes: @holes().map(hole => (Int(hole.from), Int(hole.to))),
+    pauses: @pauses().map(ticks => Int(ticks)),
   }
 }
 
@@ -153,4 +154,11 @@ test "with a minimum, the model agrees, periods add up, and a repeat changes no 
     repeated = tapes + [tapes[rng.below(tapes.size)]]
     expect statement_of(repeated, ends[0], ends[2], min_play).tracks() == made.tracks()
   }
+}
+
+test "the pauses' exact sum decides whether they're told" {
+  second = 14_112_000
+  tapes = [Tape { start: 30 * second, bytes: station.frames(100, 6) }]
+  expect statement_of(tapes, 0, 61 * second).pauses() is none
+  expect statement_of(tapes, 0, 61 * second + 1).pauses() == 60 * second + 1
 }

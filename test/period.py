@@ -86,8 +86,9 @@ def check_names():
 
 
 def check_lost_notices():
-    """The first loses a recording's notice, and the second a hole's. The report is still written."""
-    for listed, end in [([(0, "list.txt"), (1, "link")], 60), ([(0, "link")], 600)]:
+    """These lose a recording's notice, a hole's and the pauses'. The report is still written."""
+    cases = [([(0, "list.txt"), (1, "link")], 60), ([(0, "link")], 600), ([(50, "link")], 100)]
+    for listed, end in cases:
         with open("/dev/full", "wb") as full:
             result, rows = run(listed, 0, end, stderr=full)
         assert (result.returncode, rows[-1]["frames"]) == (3, "100")
