@@ -116,7 +116,8 @@ Ticks are exact, at 14,112,000 a second. Times are rounded down.
 - **Start** is when the play's first frame began, with its recording's offset. **Line** is that
   recording's line in LIST, and **Label at byte** is within that recording.
 - **A play that began before the period,** like the first here, adds time to its track's total but no
-  play. So two months add up exactly. Its kind in the CSV is `continued`.
+  play. Its kind in the CSV is `continued`. So two months add up exactly, if their lists both have
+  all of the recordings that such a play is in.
 - **Overlap** is the frames that begin before the end of the time that earlier recordings cover,
   whatever the period. They're in no play, and aren't damage. The recordings are taken in order of
   starting time, with ties in the list's order.
@@ -137,6 +138,12 @@ the exit code:
 ```
 playtime: note: short pauses leave 0:39:40.000 of the period unrecorded
 ```
+
+**Always list the recordings just before and just after the period,** as well as its own. The program
+can't know of a recording that isn't listed, and gives no notice of one. If each month lists just its
+own files, the song at midnight gets a play in both months. With `--min-play`, each month also judges
+it by its own part, so at 30 seconds, a song of 51 can be paid for in neither. If a play runs right
+through a neighboring recording, list the next one too.
 
 **A name can have only one starting time.** A list that has one name at two different instants exits
 with 2, and the message names both lines. The same name at the same instant is overlap, whatever its
@@ -171,7 +178,7 @@ All valid frames  0:10:39.564  9025536000   26500
 - **In a statement, a play's whole time decides,** including any outside the period, so that two
   months still add up exactly. With a minimum of 30, a song with 20 seconds on each side of midnight
   is listed in both months, with 20 in each. Only the listed recordings count toward that time, so
-  list those just before and after the period too.
+  always list those just before and after the period too.
 
 ## Speed
 These are for the week at 128 kbit/s (9.8 GB) that `python3 demo/week.py` writes, from the disk

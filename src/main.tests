@@ -664,3 +664,23 @@ test "each unrecorded second is in a hole or the note, unless at most 60 are lef
     expect result.stderr == told
   })
 }
+
+test "the song at midnight counts once only if both periods list both recordings" with scenarios {
+  (midnight, end) = (after_noon(64), after_noon(128))
+  minimum = "--list list.txt --min-play 30 --csv totals"
+  with_tool(() => {
+    write_file("a.rec", tape([("B", 150), ("A", 100)]))
+    write_file("b.rec", tape([("A", 100), ("C", 150)]))
+    for (from, to, name) in [(noon, midnight[..], "a.rec"), (midnight[..], end[..], "b.rec")] {
+      write_file("list.txt", "{from} {name}\n")
+      expect sound_rows(from, to, "totals")[1] == "track 1 361267200 100 A"
+      expect rows_of(run_period(from, to, minimum))[1] == "short 361267200 100"
+    }
+
+    write_file("list.txt", "{noon} a.rec\n{midnight} b.rec\n")
+    for options in ["--list list.txt --csv totals", minimum] {
+      expect rows_of(run_period(noon, midnight, options))[1] == "track 1 361267200 100 A"
+      expect rows_of(run_period(midnight, end, options))[1] == "track 0 361267200 100 A"
+    }
+  })
+}
