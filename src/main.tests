@@ -684,3 +684,97 @@ test "the song at midnight counts once only if both periods list both recordings
     }
   })
 }
+
+// Each lasts for 0.256 seconds.
+fn slow_frames(count: Int, size: Int = 20) -> List<u8> {
+  List.filled(count, station.frame(size, 0x08)).join([])
+}
+
+// The rows are those of the totals, and each notice follows "playtime: ".
+fn expect_totals(recording: [u8], exit_code: u8, rows: [Str], notices: [Str]) {
+  expect run_command("--csv totals", input: recording) == CommandResult {
+    ..sheet(["kind,plays,time,ticks,frames,track"] + rows),
+    exit_code,
+    stderr: notices.map(notice => "playtime: {notice}\n").join(""),
+  }
+}
+
+const no_time: List<Str> = ["unattributed,,0:00:00.000,0,0,", "all,,0:00:00.000,0,0,"]
+
+test "a label whose damaged size reaches past the end hides no frame or label" with scenarios {
+  var recording = station.stream(slow_frames(9), 60, ["A"])
+  recording[78] = 255
+  signs: List<Str> = [
+    "damage at byte 72: the label that's due here is missing or unreadable",
+    "damage at byte 72: skipped 12 bytes with no valid frame",
+  ]
+  with_tool(() => {
+    expect_totals(
+      recording,
+      1,
+      [
+        "track,1,0:00:01.536,21676032,6,A",
+        "unattributed,,0:00:00.768,10838016,3,",
+        "all,,0:00:02.304,32514048,9,",
+      ],
+      signs,
+    )
+    expect_totals(
+      recording[..144],
+      1,
+      [
+        "track,1,0:00:00.768,10838016,3,A",
+        "unattributed,,0:00:00.768,10838016,3,",
+        "all,,0:00:01.536,21676032,6,",
+      ],
+      signs,
+    )
+    expect_totals(
+      recording[..89],
+      0,
+      [
+        "track,1,0:00:00.768,10838016,3,A",
+        "unattributed,,0:00:00.000,0,0,",
+        "all,,0:00:00.768,10838016,3,",
+      ],
+      ["note at byte 72: the recording ends 17 bytes into a label"],
+    )
+  })
+}
+
+test "a label that reaches past the end is damage if just a valid block follows" with scenarios {
+  good = "LABL\u{0}\u{4}\u{7}Song 70h03,"
+  with_tool(() => {
+    expect_totals("{good}....LABL@@z{good}", 1, no_time, [
+      "damage at byte 22: the label that's due here is missing or unreadable",
+      "damage at byte 18: skipped 11 bytes with no valid frame",
+    ])
+  })
+}
+
+test "a sound recording that ends inside its only label gets just notes" with scenarios {
+  longest = station.stream(slow_frames(258, 255), 65_535, ["z".repeat(255)])[1..=66_065]
+  with_tool(() => {
+    expect_totals(
+      longest,
+      0,
+      ["unattributed,,0:01:05.792,928456704,257,", "all,,0:01:05.792,928456704,257,"],
+      [
+        "note at byte 0: skipped 265 bytes before the first frame",
+        "note at byte 65800: the recording ends 265 bytes into a label",
+      ],
+    )
+    expect_totals(
+      slow_frames(4)[..70] + station.block("Song 18", 70)[..15],
+      0,
+      ["unattributed,,0:00:00.768,10838016,3,", "all,,0:00:00.768,10838016,3,"],
+      [
+        "note at byte 60: the recording ends 10 bytes into a frame",
+        "note at byte 70: the recording ends 15 bytes into a label",
+      ],
+    )
+    expect_totals("LABL@@\u{7}Song", 0, no_time, [
+      "note at byte 0: the recording ends 11 bytes into a label",
+    ])
+  })
+}
