@@ -26,6 +26,17 @@ pub fn late_broadcast(edit rng: random.Rng) -> List<u8> {
   recording
 }
 
+// It ends soon after a block begins, which may be its first, and may claim too long a title.
+pub fn ragged_broadcast(edit rng: random.Rng) -> List<u8> {
+  var recording = random_broadcast(edit rng)
+  from = rng.below(recording.size + 1)
+  at = from + (recording[from..].find_bytes("LABL") else 0)
+  if rng.below(2) == 0 and at + 6 < recording.size { recording[at + 6] = u8(rng.below(256)) }
+  recording.truncate(at + rng.below([8, 30, 280][rng.below(3)]))
+  if rng.below(2) == 0 { recording.remove_range(0, max(at - rng.below(40), 0)) }
+  recording
+}
+
 // Some bodies have headers and blocks inside them.
 pub fn random_audio(edit rng: random.Rng, frame_count: Int) -> List<u8> {
   var audio = List<u8>()

@@ -155,13 +155,12 @@ fn separate(recording: [u8]) -> Layers {
       continue
     }
 
-    if due == at {
-      is_short = rest.size < 7 or rest.size < 11 + Int(rest[6])
-      if is_short and "LABL".bytes.starts_with(rest.first_items(4)) {
-        layers.cut_label = (at, rest.size)
-        break
-      }
+    if (due == at or (due is none and rest.starts_with("LABL"))) and is_cut_short(rest) {
+      layers.cut_label = (at, rest.size)
+      break
+    }
 
+    if due == at {
       layers.missing.push(at)
       due = none
       label = none
@@ -172,6 +171,17 @@ fn separate(recording: [u8]) -> Layers {
   }
 
   layers
+}
+
+// Whether these last bytes begin a block that would run past the end, and hold nothing valid.
+fn is_cut_short(rest: [u8]) -> Bool {
+  if not "LABL".bytes.starts_with(rest.first_items(4)) { return false }
+  if rest.size >= 7 and rest.size >= 11 + Int(rest[6]) { return false }
+  for at in 1..rest.size {
+    if block_at(rest[at..]) is not none or header_at(rest, at) is not none { return false }
+  }
+
+  true
 }
 
 // Returns the title and the interval.

@@ -247,3 +247,18 @@ spec fn size_before_block(bytes: [u8]) -> Int {
 spec fn about_unlabeled_start(notices: [Notice]) -> [Notice] {
   notices.filter(notice => notice.kind is :starts_unlabeled)
 }
+
+// Rule 15. A cut label is the recording's last bytes, and no valid block or header begins in them.
+pub proof fn cut_label_hides_nothing(recording: [u8]) {
+  claim every notice in account_of(recording).notices {
+    if notice.kind is :ends_mid_label { is_bare_end(recording, notice) }
+  }
+}
+
+spec fn is_bare_end(recording: [u8], notice: Notice) -> Bool {
+  0 <= notice.offset
+    and notice.offset + notice.size == recording.size
+    and every at in notice.offset..recording.size {
+      plain.block(recording[at..]) is none and plain.header(recording[at..]) is none
+    }
+}

@@ -1,5 +1,7 @@
 import random
-import ./broadcasts { damage, extreme_broadcast, late_broadcast, random_broadcast }
+import ./broadcasts {
+  damage, extreme_broadcast, late_broadcast, ragged_broadcast, random_broadcast,
+}
 import ./model
 import ./station { frame, stream }
 
@@ -119,6 +121,35 @@ test "wherever a dropout begins and ends, no play holds another track's frames" 
   }
 }
 
+test "whatever size a label claims for its title, every frame is counted" {
+  whole = stream(station.frames(18, 10), 20, ["A"])
+  for at in 0..whole.size by 32 {
+    for size in 2..256 {
+      var recording = copy whole
+      recording[at + 6] = u8(size)
+      found = time(recording, 64)
+      expect found.ledger.total.frames == 18 and (found.damage_count > 0) == (at > 0)
+    }
+  }
+}
+
+test "a stretch of a sound stream has just its whole frames, and no damage" {
+  interval = each(7, 25, 40, 53)
+  block_size = 15
+  whole = stream(station.frames(12, 10), interval, ["Song"])
+  offsets = List.filled_by(120, at => at + (at / interval + 1) * block_size)
+  for start in 0..whole.size {
+    for end in start..=whole.size {
+      frames = offsets.chunks(10).list().count(frame => start <= frame[0] and frame[9] < end)
+
+      // A lone frame has no header to confirm it, and a search needs the whole of a marker.
+      if frames < 2 or 0 < end - start.round_up(block_size + interval) < 4 { continue }
+      found = time(whole[start..end], 64)
+      expect found.ledger.total.frames == frames and found.damage_count == 0
+    }
+  }
+}
+
 test "a preview is adopted only if it began as the timer would have" {
   // Each frame's body ends with two frames, which a scanner that starts late takes for real ones.
   outer = concat([station.header(26), frame(10), frame(10)])
@@ -206,6 +237,14 @@ test "so are those whose first label comes late, or never" (seed: Int) {
   recording = late_broadcast(edit rng)
   expect as_model_outcome(time(recording, 100 + rng.below(128 << 10)))
     == model.read_recording(recording)
+}
+
+test "so are those that end in or soon after a block" (seed: Int) {
+  var rng = random.new(seed)
+  for _ in 0..20 {
+    recording = ragged_broadcast(edit rng)
+    expect as_model_outcome(time(recording, 1 + rng.below(300))) == model.read_recording(recording)
+  }
 }
 
 test "a shortcut that begins in a frame's sound isn't taken" {
