@@ -40,9 +40,14 @@ to the frames that begin after it.
 ## Reading a damaged recording
 **Labels.** The reader searches for the first valid block, and from there counts its way to each next
 one. If no valid block is where one is due, it searches on from that byte. All that isn't in a valid
-block is passed on as audio, apart from a block that's due and that the end of the file cuts short.
+block is passed on as audio, apart from a cut label.
 If over 66,065 bytes pass before the first valid block, or the end if there's none, that's damage.
 A sound stream's longest such stretch is the largest interval, with 265 bytes of a block at each end.
+
+**A cut label.** A block that would run past the recording's end is a cut label just when both of
+these are true. Any other such block is like one with a wrong checksum.
+- It's due, or a search reaches it and all four bytes of its marker are there.
+- No valid block and no valid frame header begins after its first byte.
 
 **Frames.** The reader starts out of sync. There, a frame is valid only if its header is, and another
 valid header follows it directly. Otherwise the reader moves on by one byte. After a valid frame

@@ -29,6 +29,7 @@
 12. Every play that's still listed with `--min-play` has the same values as without it.
 13. A list with one name at two different instants never gives a report.
 14. No more than 60 seconds of a period go unrecorded without my being told.
+15. No valid block or valid frame header is ever skipped as part of a cut label.
 
 ## Other rules
 - The stream's bytes are as FORMAT.md lays them out.
@@ -47,8 +48,8 @@
 - Damage that could pass for a ragged end gets a note and exit code 0, within rule 7. Examples are
   8,000 zeroed bytes at the start, a broken first label, and 20 whole frames behind a last header
   that claims more bytes than are left.
-- A block that the end of the file cuts short is a ragged end only if it was due. During a search
-  its bytes are audio, so a sound stretch with no whole block can be said to have damage there.
+- A cut label is as FORMAT.md says, and a search takes the first that it reaches. It's no valid
+  block, so its bytes count toward rule 7's 66,065.
 - Rule 7's notice comes after all the others. A blank label counts as a valid block for it.
 - The start of a recording is treated like damage: its first frame needs the next header too.
 - The end of the file doesn't stand in for a header, so a lone last frame after damage isn't counted.

@@ -75,6 +75,16 @@ playtime: damage at byte 0: no label in the first 3,600,000 bytes
 Damage that could pass for a ragged end can still exit with 0, as when the first 8,000 bytes are
 zeroed. It gets a note on standard error. NOTES.md has the cases.
 
+A block that would run past the recording's end is taken for a cut label, which gets just a note,
+unless a valid block or frame header begins inside it. FORMAT.md has the exact rule. **The last bytes
+of a recording can still be mistaken either way:**
+
+- A damaged label passes for a cut one if no whole header or block follows it. During a search for a
+  label, so can `LABL` in the last frame's sound, and then that frame isn't counted.
+- A label that really was cut is read as audio if its title holds a valid header or block, or if a
+  search finds less than the four bytes of its marker. That can be called damage, or can complete a
+  frame that was cut short.
+
 ## A statement for a period
 `--list` makes one statement from many recordings, with each play's date and time. Each line of LIST
 has a recording's starting TIME, one space and its file's name, which is relative to LIST's folder

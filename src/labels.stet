@@ -1,9 +1,10 @@
-// The outer scanner. It divides a recording into label blocks and the audio between them, and knows
-// nothing of frames. FORMAT.md has a block's layout.
+// The outer scanner. It divides a recording into label blocks and the audio between them, and looks
+// for frames only in a block that seems to be cut short. FORMAT.md has a block's layout.
 
 part proofs/labels
 
 import crc
+import ./frame_header
 import ./plain
 
 const marker = "LABL"
@@ -96,15 +97,26 @@ pub fn Scanner.next(edit self, input: [u8], is_end: Bool) -> Piece? {
       :label(block)
     }
     :incomplete if not is_end => none
+    :incomplete if @is_cut_label(input) => :cut_off(input.size)
     _ if @state is :searching => :audio(distance_to_marker(input))
-    :incomplete => :cut_off(input.size)
-    :invalid => {
+    :incomplete | :invalid => {
       // Lost or added bytes may have moved every later block, so counting on would miss them all.
       @state = :searching
       @last_block.clear()
       :missing
     }
   }
+}
+
+// The bytes begin a block that would run past the recording's end. If anything valid follows, it's
+// the block's size that is wrong.
+fn Scanner.is_cut_label(self, rest: [u8]) -> Bool {
+  if @state is :searching and rest.size < marker.size { return false }
+  for at in 1..rest.size {
+    if parse(rest[at..]) is :valid(_) or frame_header.parse(rest[at..]) is not none { return false }
+  }
+
+  true
 }
 
 // Returns how many bytes can be passed over before another block could begin, which is at least

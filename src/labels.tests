@@ -36,7 +36,9 @@ test "blocks are lifted out of the audio, wherever the recording begins" {
   expect pieces([]) == ""
   expect pieces(concat([block("A", 3), "abc", block("", 3), "def"])) == "[A]abc[]def"
   expect pieces(concat(["LAB", block("A", 3), "abc", block("B", 3), "d"])) == "LAB[A]abc[B]d"
-  expect pieces("no LABL here") == "no LABL here"
+  expect pieces("no LABL here") == "no [cut off 9]"
+  expect pieces("no LABL here".repeat(10) + ".".repeat(110))
+    == "no LABL here".repeat(10) + ".".repeat(110)
 }
 
 test "a block is a repeat only if all of it is the same, and none was missing in between" {
@@ -84,4 +86,24 @@ test "a last block that's cut short anywhere isn't audio" {
   for kept in 1..block("B", 3).size {
     expect pieces(concat([block("A", 3), "abc", block("B", 3)[..kept]])) == "[A]abc[cut off {kept}]"
   }
+}
+
+test "during a search, a cut block needs the whole of its marker" {
+  for kept in 1..block("B", 3).size {
+    ending: Text = if kept < 4 { "LABL"[..kept] } else { "[cut off {kept}]" }
+    expect pieces(concat(["abc", block("B", 3)[..kept]])) == "abc{ending}"
+    expect pieces(concat([block("A", 2), "abc", block("B", 3)[..kept]]))
+      == "[A]ab[missing]c{ending}"
+  }
+}
+
+test "a block isn't cut if a valid block or header begins in it, though a later one can be" {
+  too_long = "LABL@@z"
+  header = station.header(20)
+  expect pieces(concat([too_long, block("B", 3)])) == "{too_long}[B]"
+  expect pieces(concat(["LABL", header])) == "LABL{header.utf8_lossy()}"
+  expect pieces(concat([too_long, header[..5]])) == "[cut off 12]"
+  expect pieces(concat([too_long, too_long])) == "[cut off 14]"
+  expect pieces(concat([block("A", 1), "a", too_long, header, too_long]))
+    == "[A]a[missing]{too_long}{header.utf8_lossy()}[cut off 7]"
 }

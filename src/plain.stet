@@ -54,11 +54,11 @@ pub spec fn separate(bytes: [u8], offset: Int, due_in: Int?) -> Layers {
     }
   }
 
-  if due_in == 0 {
-    if is_unfinished_block(bytes) {
-      return Layers { cut_off: Notice { offset, kind: :ends_mid_label, size: bytes.size } }
-    }
+  if is_cut_label(bytes, due_in) {
+    return Layers { cut_off: Notice { offset, kind: :ends_mid_label, size: bytes.size } }
+  }
 
+  if due_in == 0 {
     rest = separate(bytes, offset, none)
     return Layers { ..rest, marks: [Mark { offset, size: 0, title: none }] + rest.marks }
   }
@@ -79,6 +79,13 @@ pub spec fn block(bytes: [u8]) -> Block? {
   if interval == 0 or bytes.size < end + 4 { return none }
   if big_endian(bytes[end..end + 4]) != crc.crc32(0, bytes[..end]) { return none }
   Block { size: end + 4, interval, title: bytes[7..end] }
+}
+
+// Whether these bytes, which are the recording's last, are a block that its end cut short.
+pub spec fn is_cut_label(bytes: [u8], due_in: Int?) -> Bool {
+  (due_in == 0 or (due_in is none and bytes.size >= 4))
+    and is_unfinished_block(bytes)
+    and every at in 1..bytes.size { block(bytes[at..]) is none and header(bytes[at..]) is none }
 }
 
 pub spec fn is_unfinished_block(bytes: [u8]) -> Bool {

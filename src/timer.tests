@@ -60,7 +60,7 @@ test "any valid block ends an unlabeled start, and labels that stop later don't 
   audio = station.frames(10, 7000)
   expect outcome(audio + station.block("", 9)) == "nobody 10, starts_unlabeled(70000)@0"
   expect outcome(audio + station.block("", 9)[..10])
-    == "nobody 10, no_valid_frame(10)@70000, starts_unlabeled(70010)@0"
+    == "nobody 10, ends_mid_label(10)@70000, starts_unlabeled(70010)@0"
   expect outcome(station.block("", 7000) + audio) == "nobody 10, label_missing@7011"
 }
 
