@@ -80,7 +80,7 @@ unless a valid block or frame header begins inside it. FORMAT.md has the exact r
 of a recording can still be mistaken either way:**
 
 - A damaged label passes for a cut one if no whole header or block follows it. During a search for a
-  label, so can `LABL` in the last frame's sound, and then that frame isn't counted.
+  label, so can `LABL` in the last frame, and then that frame isn't counted.
 - A label that really was cut is read as audio if its title holds a valid header or block, or if a
   search finds less than the four bytes of its marker. That can be called damage, or can complete a
   frame that was cut short.
@@ -223,7 +223,7 @@ Less is proved of a statement for a period, which has its own list below.
 - The exit code is 0 only if every recording's notices are of ragged ends. That a hole exits with 1
   is only tested.
 
-src/rules.stet then proves rules 1 to 7 in NOTES.md of the plain reading:
+src/rules.stet then proves rules 1 to 7 and 15 in NOTES.md of the plain reading:
 
 1. Credited and unattributed time add up exactly to the duration of all valid frames. So do the
    counts of frames.
@@ -241,6 +241,9 @@ src/rules.stet then proves rules 1 to 7 in NOTES.md of the plain reading:
 7. A recording gets the "no label" notice exactly when over 66,065 bytes come before its first valid
    block, or its end if it has none. It gets just one, with that number. No stretch of a stream whose
    blocks are all valid and where they're due gets it, wherever the stretch begins and ends.
+
+Rule 15 is that a cut label is the recording's last bytes, and that no valid block or valid frame
+header begins in them.
 
 These are rules about what the recording shows. Lost bytes that leave the frames or the labels in
 step can still give a track up to an interval of another's time (NOTES.md).
@@ -279,6 +282,8 @@ period or a repeated line can move the cuts, and that case is only tested.
   the search for labels resumes, which byte a notice names, and what's called damage. The program is
   compared with a second plain reader, src/model.tests, on generated broadcasts with random damage.
   Some have the largest frame, title and interval, and an interval that changes.
+- That a stretch of a sound stream with two whole frames isn't called damaged, short of the limits
+  at a recording's end that are given above.
 - That a dropout which puts the frames and the labels out of step gives no track another's frames.
 - Reading a list and its TIMEs, that a good one is accepted and a refused one gives no report, and
   that each of its recordings is read, in order.

@@ -111,6 +111,9 @@ pub fn Scanner.next(edit self, input: [u8], is_end: Bool) -> Piece? {
 // The bytes begin a block that would run past the recording's end. If anything valid follows, it's
 // the block's size that is wrong.
 fn Scanner.is_cut_label(self, rest: [u8]) -> Bool {
+  proved require plain.is_unfinished_block(rest) and (@state is :searching or @state == :due_in(0))
+  claim result == plain.is_cut_label(rest, @due_in())
+
   if @state is :searching and rest.size < marker.size { return false }
   for at in 1..rest.size {
     if parse(rest[at..]) is :valid(_) or frame_header.parse(rest[at..]) is not none { return false }

@@ -253,6 +253,9 @@ pub proof fn cut_label_hides_nothing(recording: [u8]) {
   claim every notice in account_of(recording).notices {
     if notice.kind is :ends_mid_label { is_bare_end(recording, notice) }
   }
+
+  cut_is_bare(recording, 0, none)
+  follow_tells_of_no_cut(Reading {}, layers_of(recording).marks, parts_of(recording))
 }
 
 spec fn is_bare_end(recording: [u8], notice: Notice) -> Bool {

@@ -27,8 +27,8 @@ spec fn separate(bytes: [u8], offset: Int, due_in: Int?, last_block: [u8]) -> La
       .behind_mark(Mark { offset, size: found.size, label })
   }
 
+  if plain.is_cut_label(bytes, due_in) { return Layers {}.behind_cut(offset, bytes.size) }
   if due_in == 0 {
-    if plain.is_unfinished_block(bytes) { return Layers {}.behind_cut(offset, bytes.size) }
     return separate(bytes, offset, none, []).behind_mark(Mark { offset, size: 0, label: :missing })
   }
 
@@ -72,7 +72,12 @@ pub spec fn is_justified(
     and found.size == piece.size()
     and after.due_in() == found.interval
     and after.last_block == input[..found.size]
-  is_false_start = plain.block(input) is none and (is_end or not plain.is_unfinished_block(input))
+  is_false_start = plain.block(input) is none
+    and if is_end {
+      not plain.is_cut_label(input, due_in)
+    } else {
+      not plain.is_unfinished_block(input)
+    }
 
   input.size > 0 and piece.size() <= input.size and match piece {
     :audio(size) => size > 0
@@ -86,12 +91,8 @@ pub spec fn is_justified(
     :label(block) =>
       is_block and plain.block(input) == block.plain() and after.last_block != before.last_block
     :repeat(_) => is_block and after.last_block == before.last_block
-    :missing => due_in == 0
-      and plain.block(input) is none
-      and not plain.is_unfinished_block(input)
-      and after.due_in() is none
-    :cut_off(size) =>
-      due_in == 0 and is_end and size == input.size and plain.is_unfinished_block(input)
+    :missing => due_in == 0 and is_false_start and after.due_in() is none
+    :cut_off(size) => is_end and size == input.size and plain.is_cut_label(input, due_in)
   }
 }
 
@@ -234,7 +235,9 @@ proof fn is_audio(bytes: [u8], size: Int, offset: Int, due_in: Int?, last_block:
   require if due_in is some(left) {
     size <= left
   } else {
-    every at in 0..size { plain.block(bytes[at..]) is none }
+    every at in 0..size {
+      plain.block(bytes[at..]) is none and not plain.is_cut_label(bytes[at..], none)
+    }
   }
 
   decreases size

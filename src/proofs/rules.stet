@@ -280,7 +280,19 @@ proof fn search_finds_first_block(bytes: [u8], offset: Int) {
     none => size_before_block(bytes) == bytes.size
   }
 
-  if bytes.size > 0 { search_finds_first_block(bytes[1..], offset + 1) }
+  if plain.is_cut_label(bytes, none) {
+    search_finds_nothing(bytes)
+  } else if bytes.size > 0 {
+    search_finds_first_block(bytes[1..], offset + 1)
+  }
+}
+
+proof fn search_finds_nothing(bytes: [u8]) {
+  require every at in 0..bytes.size { plain.block(bytes[at..]) is none }
+  decreases bytes.size
+  claim size_before_block(bytes) == bytes.size
+
+  if bytes.size > 0 { search_finds_nothing(bytes[1..]) }
 }
 
 proof fn follow_hears_first_label(reading: Reading, marks: [Mark], parts: [Part]) {
@@ -349,4 +361,39 @@ proof fn search_stops_by(bytes: [u8], at: Int) {
   claim size_before_block(bytes) <= at
 
   if at > 0 { search_stops_by(bytes[1..], at - 1) }
+}
+
+proof fn cut_is_bare(recording: [u8], offset: Int, due_in: Int?) {
+  require 0 <= offset <= recording.size
+  decreases (recording.size - offset, Int(due_in is not none))
+  claim if plain.separate(recording[offset..], offset, due_in).cut_off is some(notice) {
+    is_bare_end(recording, notice)
+  }
+
+  if offset == recording.size { return }
+  if plain.block(recording[offset..]) is some(block) {
+    cut_is_bare(recording, offset + block.size, block.interval)
+  }
+
+  if due_in == 0 { cut_is_bare(recording, offset, none) }
+  cut_is_bare(recording, offset + 1, if due_in is some(left) { left - 1 } else { none })
+}
+
+spec fn is_silent_on_cut(reading: Reading) -> Bool {
+  is_gap_as_opened(reading)
+    and every notice in reading.account.notices { notice.kind is not :ends_mid_label }
+}
+
+proof fn follow_tells_of_no_cut(reading: Reading, marks: [Mark], parts: [Part]) {
+  require is_silent_on_cut(reading)
+  decreases marks.size + parts.size
+  claim is_silent_on_cut(reading.follow(marks, parts))
+
+  if is_due(marks, reading) {
+    follow_tells_of_no_cut(reading.with_mark(marks[0]), marks[1..], parts)
+  }
+
+  if parts.size > 0 {
+    follow_tells_of_no_cut(reading.with_part(parts[0]), marks, parts[1..])
+  }
 }
