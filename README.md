@@ -264,6 +264,9 @@ a repeated label starts no new play (rule 2), that a track gets its own frames (
 play's Start and whole time are right. These are proved:
 
 - A list that's accepted has no name at two different instants (rule 13).
+- Each moment of the period that no frame covers is counted as unrecorded. The holes and the short
+  pauses add up to that time, or leave at most 60 seconds if there's no note (rule 14). That no
+  recorded moment is counted too, and that they're printed, is only tested.
 - Credited, Short plays, Unattributed, Outside period and Overlap add up exactly to the valid frames
   of the recordings that were read, in ticks and in frames. Credited is exactly the play list's sum.
 - A play isn't short if its time inside the period reaches the minimum.
@@ -287,10 +290,10 @@ period or a repeated line can move the cuts, and that case is only tested.
 - That a dropout which puts the frames and the labels out of step gives no track another's frames.
 - Reading a list and its TIMEs, that a good one is accepted and a refused one gives no report, and
   that each of its recordings is read, in order.
-- In a statement, which frames are Unattributed, Outside period or Overlap, where the holes are, what
-  the pauses add up to, and where each play begins and ends. Statements are compared with a plain
-  model, src/period_model.tests, on generated lists whose times fall within a tick of a frame's
-  edge, or of a minute from one.
+- In a statement, which frames are Unattributed, Outside period or Overlap, where the holes are, and
+  where each play begins and ends. Statements are compared with a plain model,
+  src/period_model.tests, on generated lists whose times fall within a tick of a frame's edge, or of
+  a minute from one.
 - Reading `--min-play`, and that short plays are set aside just when it's given.
 - That all of standard input reaches the scanners.
 - All that's printed: the text, the CSV, the order of ties, that each notice reaches standard error,

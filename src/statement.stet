@@ -47,6 +47,7 @@ pub type Statement {
   ongoing: Ongoing? = none,      // The play that the next frames may continue, listed or not.
   passed_over: List<Span> = [],  // The period's parts before `covered_to` that nothing covers.
   credited_spans: ProofOnly<List<Span>> = proof_only([]),
+  recorded_spans: ProofOnly<List<Span>> = proof_only([]),  // One for each stretch.
 }
   // Credited, short, unattributed, outside and overlap add up exactly to all the frames.
   claim @credited.ticks
@@ -72,6 +73,13 @@ pub type Statement {
   claim every span in @credited_spans { @covered_to is some(end) and span.to <= end }
   claim every dated in @plays { @covered_to is some(end) and dated.play.start < end }
 
+  // No moment of the period so far is forgotten.
+  claim every instant: Instant {
+    if @period.holds(instant) and @covered_to is some(end) and instant < end {
+      is_within(@recorded_spans, instant) or is_within(@passed_over, instant)
+    }
+  }
+
   // No play is short if the period alone holds enough of it.
   claim every dated in @plays { dated.whole_ticks >= dated.play.airtime.ticks }
 
@@ -86,6 +94,12 @@ pub type Statement {
         not @period.holds(opening.play.start)
       }
   }
+
+spec fn is_within(spans: [Span], instant: Instant) -> Bool {
+  any span in spans { span.from <= instant < span.to }
+}
+
+spec fn ticks_in(spans: [Span]) -> Int { spans.sum(span => span.to - span.from) }
 
 pub spec data Share { plays: Int = 0, ticks: Int = 0, frames: Int = 0 }
 
@@ -143,6 +157,8 @@ pub fn Statement.add(edit self, entry: Entry, stretch: Stretch) {
   spec is_overlap = (old @covered_to) is some(covered) and start < covered
   require stretch.airtime.ticks > 0
   claim @total.plain() == (old @total).plain().plus(stretch.airtime.plain())
+  claim @recorded_spans
+    == old @recorded_spans + [Span { from: start, to: start + stretch.airtime.ticks }]
 
   // The period has no say in what's covered or ongoing, and so none in a play's whole time.
   claim @covered_to == max(old @covered_to else start, start + stretch.airtime.ticks)
@@ -177,6 +193,7 @@ pub fn Statement.add(edit self, entry: Entry, stretch: Stretch) {
   began = entry.start.instant + before.ticks
   ended = began + airtime.ticks
   @total.add(airtime)
+  @recorded_spans = proof_only(@recorded_spans + [Span { from: began, to: ended }])
   if @covered_to is some(end) and began < end {
     @overlap.add(airtime)
     @covered_to = max(end, ended)
@@ -317,11 +334,22 @@ pub fn Statement.holes(self) -> List<Span> {
 
 // The rest of the period's unrecorded time, if there's enough of it to tell.
 pub fn Statement.pauses(self) -> Ticks? {
-  sum = @unrecorded().filter(part => part.ticks() <= max_pause).sum(part => part.ticks())
+  // With the holes, that leaves at most 60 seconds untold, and nothing if there's a note.
+  spec left = ticks_in(@unrecorded()) - ticks_in(@holes())
+  claim if result is some(told) { told == left } else { left <= 60 * 14_112_000 }
+
+  sum = @unrecorded().sum(part => part.ticks()) - @holes().sum(hole => hole.ticks())
   if sum > max_pause { sum } else { none }
 }
 
 fn Statement.unrecorded(self) -> List<Span> {
+  // It has every moment of the period that no frame covers.
+  claim every instant: Instant {
+    if @period.holds(instant) {
+      is_within(@recorded_spans, instant) or is_within(result, instant)
+    }
+  }
+
   var parts = copy @passed_over
   if uncovered_part(@period, @covered_to, @period.to) is some(last) { parts.push(last) }
   parts
