@@ -1,10 +1,7 @@
 # Notes
 
 ## Open questions
-- Is a play that crosses an end of the period short by its whole time, or by the period's part? The
-  ticket for `--min-play` says only "its time". The program goes by the whole, since the part would
-  break rule 9: at 30 seconds, a play with 20 on each side of midnight would be paid for in neither
-  month, but would be in a statement for both. So a listed play can show a Time under the minimum.
+None.
 
 ## Rules that must always hold
 1. Credited and unattributed time add up exactly to the duration of all valid frames. In a
@@ -90,4 +87,5 @@
 - A label under which no frame begins parts two plays within a recording, but not between two.
 - A play that's continued has no mark in the text, other than a Start before the period.
 - A play is short by all of its frames in the listed recordings, in the period or outside it. Overlap
-  adds nothing to its time. Short plays has only the frames that the period holds.
+  adds nothing to its time. Short plays has only the frames that the period holds, and a listed play
+  can show a Time under the minimum.
