@@ -47,6 +47,8 @@ None.
   that claims more bytes than are left.
 - A cut label is as FORMAT.md says, and a search takes the first that it reaches. It's no valid
   block, so its bytes count toward rule 7's 66,065.
+- Rule 15 goes by where a header begins. One that begins before a cut label's marker and runs into it
+  is a header that the label interrupted.
 - Rule 7's notice comes after all the others. A blank label counts as a valid block for it.
 - The start of a recording is treated like damage: its first frame needs the next header too.
 - The end of the file doesn't stand in for a header, so a lone last frame after damage isn't counted.
