@@ -223,7 +223,7 @@ Less is proved of a statement for a period, which has its own list below.
 - The exit code is 0 only if every recording's notices are of ragged ends. That a hole exits with 1
   is only tested.
 
-src/rules.stet then proves rules 1 to 7 and 15 in NOTES.md of the plain reading:
+src/rules.stet then proves rules 1 to 7 in NOTES.md of the plain reading:
 
 1. Credited and unattributed time add up exactly to the duration of all valid frames. So do the
    counts of frames.
@@ -237,13 +237,11 @@ src/rules.stet then proves rules 1 to 7 and 15 in NOTES.md of the plain reading:
    them out leaves exactly the audio that was sent, wherever in a frame they land.
 6. The valid blocks, the valid frames and the skipped sizes in the notices add up to the recording's
    size. No skipped byte begins a frame that the next header confirms, except inside a last frame
-   that's cut short.
+   that's cut short. A cut label is the recording's last bytes, and no valid block or valid frame
+   header begins in them.
 7. A recording gets the "no label" notice exactly when over 66,065 bytes come before its first valid
    block, or its end if it has none. It gets just one, with that number. No stretch of a stream whose
    blocks are all valid and where they're due gets it, wherever the stretch begins and ends.
-
-Rule 15 is that a cut label is the recording's last bytes, and that no valid block or valid frame
-header begins in them.
 
 These are rules about what the recording shows. Lost bytes that leave the frames or the labels in
 step can still give a track up to an interval of another's time (NOTES.md).
@@ -253,8 +251,8 @@ up to the play list, and are sorted longest first with none lost. A play that be
 period adds its time, but isn't counted.
 
 Setting short plays aside leaves exactly the plays whose time is at least the minimum, unchanged and
-in their order (rule 12). Short plays gains just the ticks and frames that Credited loses, and no
-other sum changes (rule 11).
+in their order. Short plays gains just the ticks and frames that Credited loses, and no
+other sum changes (rule 1).
 
 ### In a statement for a period
 A statement cuts each recording into *stretches*, which are runs of frames that all go to one play
@@ -263,9 +261,9 @@ into plays. **The cutting and the joining are only tested.** So in a statement, 
 a repeated label starts no new play (rule 2), that a track gets its own frames (rule 4), and that a
 play's Start and whole time are right. These are proved:
 
-- A list that's accepted has no name at two different instants (rule 13).
+- A list that's accepted has no name at two different instants (rule 10).
 - Each moment of the period that no frame covers is counted as unrecorded. The holes and the short
-  pauses add up to that time, or leave at most 60 seconds if there's no note (rule 14). That no
+  pauses add up to that time, or leave at most 60 seconds if there's no note (rule 11). That no
   recorded moment is counted too, and that they're printed, is only tested.
 - Credited, Short plays, Unattributed, Outside period and Overlap add up exactly to the valid frames
   of the recordings that were read, in ticks and in frames. Credited is exactly the play list's sum.

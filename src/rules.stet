@@ -248,7 +248,8 @@ spec fn about_unlabeled_start(notices: [Notice]) -> [Notice] {
   notices.filter(notice => notice.kind is :starts_unlabeled)
 }
 
-// Rule 15. A cut label is the recording's last bytes, and no valid block or header begins in them.
+// Rule 6 again. A cut label is the recording's last bytes, and no valid block or header begins in
+// them.
 pub proof fn cut_label_hides_nothing(recording: [u8]) {
   claim every notice in account_of(recording).notices {
     if notice.kind is :ends_mid_label { is_bare_end(recording, notice) }
