@@ -2,7 +2,7 @@
 import csv
 import random
 import server/scenarios { CommandResult, run_command, start_command, write_file }
-import ./station
+import ./station { about_26_ms, about_quarter_second }
 
 // Each label covers 100 frames of 10 ms.
 fn broadcast() -> List<u8> {
@@ -83,16 +83,12 @@ test "ragged ends are noted, but aren't damage" with scenarios {
   })
 }
 
-// 1,152 samples at 44,100 a second, which is 368,640 ticks.
-fn long_frames(count: Int, size: Int) -> List<u8> {
-  List.filled(count, station.frame(size, 0x77)).join([])
-}
-
 test "a long recording with no label is damaged, even if a broadcast follows" with scenarios {
-  unlabeled = long_frames(9000, 400)
+  unlabeled = station.frames(9000, 400, about_26_ms)
+  labeled = station.block("A", 16_000) + station.frames(40, 400, about_26_ms)
   with_tool(() => {
     alone = run_command("", input: unlabeled)
-    followed = run_command("", input: unlabeled + station.block("A", 16_000) + long_frames(40, 400))
+    followed = run_command("", input: unlabeled + labeled)
     for result in [alone, followed] {
       expect result.exit_code == 1
       expect result.stderr == "playtime: damage at byte 0: no label in the first 3,600,000 bytes\n"
@@ -145,15 +141,6 @@ test "66,065 bytes may come before the first label, and no more" with scenarios 
     write_file("day.rec", ".".repeat(66_066) + ending)
     expect run_command("day.rec")
       == only_damage(["skipped 66,076 bytes with no valid frame", too_late])
-  })
-}
-
-test "the longest sound stretch with no whole block isn't said to lack a label" with scenarios {
-  whole = station.stream(long_frames(258, 255), 65_535, ["z".repeat(255)])
-  with_tool(() => {
-    result = run_command("", input: whole[1..66_066])
-    expect result.stdout.contains("Unattributed      0:00:06.713  94740480     257\n")
-    expect not result.stderr.contains("no label")
   })
 }
 
@@ -228,7 +215,7 @@ test "a title that could pass for a date or a time is marked, in the sheets alon
   ]
   unmarked: List<Str> = ["May", "1999", "Mayday 1", "Maroon 5", "3 AM Eternal", "May 1!"]
   titles = marked + unmarked
-  recording = station.stream(long_frames(titles.size, 20), 20, titles)
+  recording = station.stream(station.frames(titles.size, 20, about_26_ms), 20, titles)
   with_tool(() => {
     for name in ["plays", "totals"] {
       text = run_command("--csv {name}", input: recording).stdout
@@ -347,7 +334,7 @@ test "a bad list or period exits with 2, and prints no report" with scenarios {
 // Each frame lasts for 0.256 seconds, and follows a block of its own.
 fn tape(parts: [(Str, Int)]) -> List<u8> {
   parts.flat_map(((title, count)) => {
-    List.filled(count, station.block(title, 20) + station.frame(20, 0x08)).join([])
+    List.filled(count, station.block(title, 20) + station.frame(20, about_quarter_second)).join([])
   })
 }
 
@@ -685,11 +672,6 @@ test "the song at midnight counts once only if both periods list both recordings
   })
 }
 
-// Each lasts for 0.256 seconds.
-fn slow_frames(count: Int, size: Int = 20) -> List<u8> {
-  List.filled(count, station.frame(size, 0x08)).join([])
-}
-
 // The rows are those of the totals, and each notice follows "playtime: ".
 fn expect_totals(recording: [u8], exit_code: u8, rows: [Str], notices: [Str]) {
   expect run_command("--csv totals", input: recording) == CommandResult {
@@ -702,7 +684,7 @@ fn expect_totals(recording: [u8], exit_code: u8, rows: [Str], notices: [Str]) {
 const no_time: List<Str> = ["unattributed,,0:00:00.000,0,0,", "all,,0:00:00.000,0,0,"]
 
 test "a label whose damaged size reaches past the end hides no frame or label" with scenarios {
-  var recording = station.stream(slow_frames(9), 60, ["A"])
+  var recording = station.stream(station.frames(9, 20, about_quarter_second), 60, ["A"])
   recording[78] = 255
   signs: List<Str> = [
     "damage at byte 72: the label that's due here is missing or unreadable",
@@ -753,7 +735,10 @@ test "a label that reaches past the end is damage if just a valid block follows"
 }
 
 test "a sound recording that ends inside its only label gets just notes" with scenarios {
-  longest = station.stream(slow_frames(258, 255), 65_535, ["z".repeat(255)])[1..=66_065]
+  audio = station.frames(258, 255, about_quarter_second)
+
+  // This is the longest sound stretch with no whole block, so it isn't said to lack a label.
+  longest = station.stream(audio, 65_535, ["z".repeat(255)])[1..=66_065]
   with_tool(() => {
     expect_totals(
       longest,
@@ -765,7 +750,7 @@ test "a sound recording that ends inside its only label gets just notes" with sc
       ],
     )
     expect_totals(
-      slow_frames(4)[..70] + station.block("Song 18", 70)[..15],
+      station.frames(4, 20, about_quarter_second)[..70] + station.block("Song 18", 70)[..15],
       0,
       ["unattributed,,0:00:00.768,10838016,3,", "all,,0:00:00.768,10838016,3,"],
       [

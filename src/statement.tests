@@ -59,31 +59,31 @@ fn awkward_instant(tapes: [Tape], edit rng: random.Rng) -> Int {
     - 1
 }
 
+// The long frames make plays that fall on both sides of a minimum of a second or two.
+table Style   | codes: u8                    | max_frames: Int | max_faults: Int {
+  varied      | station.ten_ms               | 9               | 2
+  long_frames | station.about_quarter_second | 15              | 1
+}
+
 // Most labels name one track, so that its plays often meet between recordings.
-fn random_recording(edit rng: random.Rng) -> List<u8> {
+fn random_recording(edit rng: random.Rng, style: Style) -> List<u8> {
   titles = List.filled_by(12, _ => ["", "B", "A", "A", "A", "A", "A"][rng.below(7)])
-  var bytes = match rng.below(3) {
-    0 => random_broadcast(edit rng)
-    else => station.stream(station.frames(rng.below(10), 20), 8 + rng.below(50), titles)
+  var bytes = if style is :varied and rng.below(3) == 0 {
+    random_broadcast(edit rng)
+  } else {
+    audio = station.frames(rng.below(style.max_frames + 1), 20, style.codes)
+    station.stream(audio, 8 + rng.below(50), titles)
   }
 
-  for _ in 0..rng.below(3) { damage(edit bytes, edit rng) }
+  for _ in 0..rng.below(style.max_faults + 1) { damage(edit bytes, edit rng) }
   bytes
 }
 
-// Its frames last for 0.256 seconds, so its plays fall on both sides of a second or two.
-fn slow_recording(edit rng: random.Rng) -> List<u8> {
-  titles = List.filled_by(12, _ => ["", "B", "A", "A", "A", "A", "A"][rng.below(7)])
-  audio = List.filled(rng.below(16), station.frame(20, 0x08)).join([])
-  var bytes = station.stream(audio, 8 + rng.below(50), titles)
-  for _ in 0..rng.below(2) { damage(edit bytes, edit rng) }
-  bytes
-}
-
-fn random_tapes(edit rng: random.Rng, record: fn(edit random.Rng) -> List<u8>) -> List<Tape> {
+fn random_tapes(edit rng: random.Rng, style: Style) -> List<Tape> {
   var tapes = List<Tape>()
   for _ in 0..=rng.below(6) {
-    tape = Tape { start: awkward_instant(tapes, edit rng), bytes: record(edit rng) }
+    start = awkward_instant(tapes, edit rng)
+    tape = Tape { start, bytes: random_recording(edit rng, style) }
     tapes.insert(rng.below(tapes.size + 1), tape)
   }
 
@@ -101,7 +101,7 @@ fn model_list(tapes: [Tape]) -> List<Listed> {
 test "a statement is as the plain model makes it" (seed: Int) {
   var rng = random.new(seed)
   for _ in 0..20 {
-    tapes = random_tapes(edit rng, random_recording)
+    tapes = random_tapes(edit rng, :varied)
     ends = List.filled_by(3, _ => awkward_instant(tapes, edit rng)).sorted()
     expect statement_of(tapes, ends[0], ends[2]).outcome()
       == period_model.state(model_list(tapes), ends[0], ends[2])
@@ -122,7 +122,7 @@ fn check_periods_add_up(tapes: [Tape], ends: [Int], min_play: MinPlay?) {
 test "two adjoining periods add up to the one that spans both" (seed: Int) {
   var rng = random.new(seed)
   for _ in 0..20 {
-    tapes = random_tapes(edit rng, random_recording)
+    tapes = random_tapes(edit rng, :varied)
     ends = List.filled_by(3, _ => awkward_instant(tapes, edit rng)).sorted()
     check_periods_add_up(tapes, ends, none)
   }
@@ -131,7 +131,7 @@ test "two adjoining periods add up to the one that spans both" (seed: Int) {
 test "repeating a line at the list's end adds only overlap" (seed: Int) {
   var rng = random.new(seed)
   for _ in 0..5 {
-    tapes = random_tapes(edit rng, random_recording)
+    tapes = random_tapes(edit rng, :varied)
     ends = List.filled_by(3, _ => awkward_instant(tapes, edit rng)).sorted()
     once = statement_of(tapes, ends[0], ends[2]).outcome()
     for tape in tapes {
@@ -144,7 +144,7 @@ test "repeating a line at the list's end adds only overlap" (seed: Int) {
 test "with a minimum, the model agrees, periods add up, and a repeat changes no total" (seed: Int) {
   var rng = random.new(seed)
   for _ in 0..10 {
-    tapes = random_tapes(edit rng, slow_recording)
+    tapes = random_tapes(edit rng, :long_frames)
     ends = List.filled_by(3, _ => awkward_instant(tapes, edit rng)).sorted()
     min_play: MinPlay = 1 + rng.below(2)
     made = statement_of(tapes, ends[0], ends[2], min_play)

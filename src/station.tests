@@ -5,8 +5,10 @@ import crc
 pub const rates = [8000, 11025, 12000, 16000, 22050, 24000, 32000, 44100, 48000, 88200, 96000]
 pub const sample_counts = [120, 240, 384, 480, 576, 960, 1024, 1152, 2048]
 
-// The codes of a frame that lasts 10 ms: 480 samples at 48,000 a second.
-pub const ten_ms: u8 = 0x83
+// A header's codes, named for how long its frame lasts.
+pub const ten_ms: u8 = 0x83                // 480 samples at 48,000 a second: 141,120 ticks
+pub const about_26_ms: u8 = 0x77           // 1,152 at 44,100: 368,640 ticks
+pub const about_quarter_second: u8 = 0x08  // 2,048 at 8,000: 0.256 seconds, or 3,612,672 ticks
 
 pub fn crc8(bytes: [u8]) -> u8 {
   var remainder = 0
@@ -48,5 +50,6 @@ pub fn stream(audio: [u8], interval: Int, titles: [Str]) -> List<u8> {
   bytes
 }
 
-// That many frames of 10 ms.
-pub fn frames(count: Int, size: Int) -> List<u8> { List.filled(count, frame(size)).join([]) }
+pub fn frames(count: Int, size: Int, codes: u8 = ten_ms) -> List<u8> {
+  List.filled(count, frame(size, codes)).join([])
+}
