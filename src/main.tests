@@ -118,29 +118,30 @@ const empty_report = """
 
   """
 
-fn only_damage(signs: [Str]) -> CommandResult {
-  CommandResult {
-    exit_code: 1,
-    stdout: empty_report
-      + "Signs of damage: {signs.size}. Some airtime may be lost or unattributed.\n",
-    stderr: signs.map(sign => "playtime: damage at byte 0: {sign}\n").join(""),
-  }
+fn damage_line(signs: Int) -> Text {
+  "Signs of damage: {signs}. Some airtime may be lost or unattributed.\n"
 }
 
 test "66,065 bytes may come before the first label, and no more" with scenarios {
-  too_late = "no label in the first 66,066 bytes"
   ending = "LABL@@\u{7}Song 18-uI3.........."
+  too_late = "damage at byte 0: no label in the first 66,066 bytes"
+  (one_sign, two_signs) = (empty_report + damage_line(1), empty_report + damage_line(2))
   with_tool(() => {
     expect run_command("", input: ".".repeat(66_065))
-      == only_damage(["skipped 66,065 bytes with no valid frame"])
-    expect run_command("", input: ".".repeat(66_066))
-      == only_damage(["skipped 66,066 bytes with no valid frame", too_late])
+      == outcome(1, one_sign, ["damage at byte 0: skipped 66,065 bytes with no valid frame"])
+    expect run_command("", input: ".".repeat(66_066)) == outcome(1, two_signs, [
+      "damage at byte 0: skipped 66,066 bytes with no valid frame",
+      too_late,
+    ])
 
     write_file("day.rec", ".".repeat(66_065) + ending)
-    expect run_command("day.rec") == only_damage(["skipped 66,075 bytes with no valid frame"])
-    write_file("day.rec", ".".repeat(66_066) + ending)
     expect run_command("day.rec")
-      == only_damage(["skipped 66,076 bytes with no valid frame", too_late])
+      == outcome(1, one_sign, ["damage at byte 0: skipped 66,075 bytes with no valid frame"])
+    write_file("day.rec", ".".repeat(66_066) + ending)
+    expect run_command("day.rec") == outcome(1, two_signs, [
+      "damage at byte 0: skipped 66,076 bytes with no valid frame",
+      too_late,
+    ])
   })
 }
 
@@ -169,27 +170,33 @@ test "a reader that goes away ends the tool with 141" with scenarios {
   })
 }
 
-fn sheet(lines: [Str]) -> CommandResult {
-  CommandResult { stdout: "\u{feff}{lines.join("\r\n")}\r\n" }
+// All that a run gives. Each notice has a line of its own, after "playtime: ".
+fn outcome(exit_code: u8, stdout: Str, notices: [Text] = []) -> CommandResult {
+  CommandResult { exit_code, stdout, stderr: told(notices) }
 }
+
+fn told(notices: [Text]) -> Text { notices.map(notice => "playtime: {notice}\n").join("") }
+
+fn sheet(lines: [Str]) -> Text { "\u{feff}{lines.join("\r\n")}\r\n" }
+
+fn totals_sheet(rows: [Str]) -> Text { sheet(["kind,plays,time,ticks,frames,track"] + rows) }
 
 test "each table can be printed for a spreadsheet" with scenarios {
   with_tool(() => {
-    expect run_command("--csv plays in") == sheet([
+    expect run_command("--csv plays in") == outcome(0, sheet([
       "kind,start,time,ticks,frames,label_offset,track",
       "play,0:00:01.000,0:00:02.000,28224000,200,1011,Alpha",
       "play,0:00:03.000,0:00:04.000,56448000,400,3043,Béta",
       "play,0:00:07.000,0:00:01.000,14112000,100,7107,Alpha",
       "unattributed,,0:00:01.000,14112000,100,,",
       "all,,0:00:08.000,112896000,800,,",
-    ])
-    expect run_command("--csv totals in") == sheet([
-      "kind,plays,time,ticks,frames,track",
+    ]))
+    expect run_command("--csv totals in") == outcome(0, totals_sheet([
       "track,1,0:00:04.000,56448000,400,Béta",
       "track,2,0:00:03.000,42336000,300,Alpha",
       "unattributed,,0:00:01.000,14112000,100,",
       "all,,0:00:08.000,112896000,800,",
-    ])
+    ]))
     expect run_command("--csv other in") is CommandResult { exit_code: 2, stdout: "", .. }
   })
 }
@@ -197,15 +204,14 @@ test "each table can be printed for a spreadsheet" with scenarios {
 test "a title can't run as a formula, turn into a number or add a row" with scenarios {
   recording = station.stream(station.frames(4, 10), 10, ["=1+1", "007", `Hey, "You"`, "a\nall"])
   with_tool(() => {
-    expect run_command("--csv totals", input: recording) == sheet([
-      "kind,plays,time,ticks,frames,track",
+    expect run_totals(recording) == outcome(0, totals_sheet([
       `"track","1","0:00:00.010","141120","1","'=1+1"`,
       `"track","1","0:00:00.010","141120","1","'007"`,
       `track,1,0:00:00.010,141120,1,"Hey, ""You"""`,
       `track,1,0:00:00.010,141120,1,a\x0aall`,
       "unattributed,,0:00:00.000,0,0,",
       "all,,0:00:00.040,564480,4,",
-    ])
+    ]))
   })
 }
 
@@ -229,8 +235,8 @@ test "a title that could pass for a date or a time is marked, in the sheets alon
   })
 }
 
-fn run_period(from: Str, to: Str, more: Str = "--list list.txt") -> CommandResult {
-  run_command("--from {from} --to {to} {more}")
+fn run_period(from: Str, to: Str, options: Str = "", list: Str = "list.txt") -> CommandResult {
+  run_command("--list {list} --from {from} --to {to} {options}")
 }
 
 fn empty_statement(from: Str, to: Str) -> Text {
@@ -252,7 +258,6 @@ fn empty_statement(from: Str, to: Str) -> Text {
     All valid frames  0:00:00.000      0       0
 
     Ticks are exact, at 14,112,000 a second. Times are rounded down.
-    Signs of damage: 1. Some airtime may be lost or unattributed.
 
     """
 }
@@ -262,26 +267,19 @@ test "a month with only an empty recording is one hole, and a minute isn't" with
   with_tool(() => {
     write_file("empty.rec", "")
     write_file("list.txt", "2027-03-10T06:00:00+01:00 empty.rec\n")
-    expect run_period(from, to) == CommandResult {
-      exit_code: 1,
-      stdout: empty_statement(from, to),
-      stderr: "playtime: damage: nothing recorded from "
-        + "2027-02-28T23:00:00.000Z to 2027-03-31T22:00:00.000Z\n",
-    }
+    expect run_period(from, to) == outcome(1, empty_statement(from, to) + damage_line(1), [
+      "damage: nothing recorded from 2027-02-28T23:00:00.000Z to 2027-03-31T22:00:00.000Z",
+    ])
 
     write_file("list.txt", "2028-02-29T23:59:00Z empty.rec")
-    expect run_period(
-      "2028-02-29T23:59:00Z",
-      "2028-02-29T19:00:00-05:00",
-      "--list list.txt --csv plays",
-    )
-      == sheet([
+    expect run_period("2028-02-29T23:59:00Z", "2028-02-29T19:00:00-05:00", "--csv plays")
+      == outcome(0, sheet([
         "kind,start,time,ticks,frames,line,label_offset,track",
         "unattributed,,0:00:00.000,0,0,,,",
         "outside,,0:00:00.000,0,0,,,",
         "overlap,,0:00:00.000,0,0,,,",
         "all,,0:00:00.000,0,0,,,",
-      ])
+      ]))
   })
 }
 
@@ -291,12 +289,10 @@ test "a recording is in the list's folder, and its notices have its listed name"
     write_file("jan/list.txt", "\u{feff}{from} tapes/day one.rec\r\n\r\n{from} empty.rec\r\n")
     write_file("jan/tapes/day one.rec", "not audio")
     write_file("jan/empty.rec", "")
-    expect run_period(from, to, "--list jan/list.txt") == CommandResult {
-      exit_code: 1,
-      stdout: empty_statement(from, to),
-      stderr: "playtime: tapes/day one.rec: damage at byte 0: "
-        + "skipped 9 bytes with no valid frame\n",
-    }
+    expect run_period(from, to, list: "jan/list.txt")
+      == outcome(1, empty_statement(from, to) + damage_line(1), [
+        "tapes/day one.rec: damage at byte 0: skipped 9 bytes with no valid frame",
+      ])
   })
 }
 
@@ -321,8 +317,8 @@ test "a bad list or period exits with 2, and prints no report" with scenarios {
     expect_refusal(run_period(from, "2027-02-30T00:00:00Z"), "a real TIME")
     expect_refusal(run_period(to, from), "before --to")
     expect_refusal(run_period(from, "2027-02-01T01:00:00+01:00"), "before --to")
-    expect_refusal(run_period(from, to, "--list list.txt in"), "FILE can't")
-    expect_refusal(run_period(from, to, "--list list.txt -"), "FILE can't")
+    expect_refusal(run_period(from, to, "in"), "FILE can't")
+    expect_refusal(run_period(from, to, "-"), "FILE can't")
     options: List<Text> = ["--list list.txt", "--from {from}", "--to {to}"]
     for option in options {
       expect_refusal(run_command(option), "go together")
@@ -338,13 +334,9 @@ fn tape(parts: [(Str, Int)]) -> List<u8> {
   })
 }
 
-fn sound_rows(from: Str, to: Str, name: Str = "plays", notes: Str = "") -> List<Text> {
-  rows_of(run_period(from, to, "--list list.txt --csv {name}"), notes)
-}
-
 // The rows of a sheet with no damage, without their times, which follow from their ticks.
-fn rows_of(result: CommandResult, notes: Str = "") -> List<Text> {
-  expect result.exit_code == 0 and result.stderr == notes
+fn rows_of(result: CommandResult, notes: [Text] = []) -> List<Text> {
+  expect result.exit_code == 0 and result.stderr == told(notes)
   csv.rows(result.stdout, ',')[1..]
     .map(row => (row[..2] + row[3..]).filter(cell => cell != "").join(" "))
 }
@@ -356,7 +348,7 @@ test "the song at midnight is one play, whose time the two periods share" with s
     write_file("a.rec", tape([("A", 20), ("B", 25)]))
     write_file("b.rec", tape([("B", 20), ("A", 10)]))
     write_file("list.txt", "2027-02-01T01:00:00+01:00 b.rec\n2027-01-31T23:59:50Z a.rec\n")
-    expect sound_rows(before, midnight) == [
+    expect rows_of(run_period(before, midnight, "--csv plays")) == [
       "play 2027-01-31T23:59:50.000Z 72253440 20 2 0 A",
       "play 2027-01-31T23:59:55.120Z 72253440 20 2 640 B",
       "unattributed 0 0",
@@ -364,7 +356,7 @@ test "the song at midnight is one play, whose time the two periods share" with s
       "overlap 21676032 6",
       "all 270950400 75",
     ]
-    expect sound_rows(midnight, after) == [
+    expect rows_of(run_period(midnight, after, "--csv plays")) == [
       "continued 2027-01-31T23:59:55.120Z 68640768 19 2 640 B",
       "play 2027-02-01T01:00:05.120+01:00 36126720 10 1 640 A",
       "unattributed 0 0",
@@ -372,9 +364,9 @@ test "the song at midnight is one play, whose time the two periods share" with s
       "overlap 21676032 6",
       "all 270950400 75",
     ]
-    expect sound_rows(midnight, after, "totals")[..2]
+    expect rows_of(run_period(midnight, after, "--csv totals"))[..2]
       == ["track 0 68640768 19 B", "track 1 36126720 10 A"]
-    expect sound_rows(before, after, "totals", pause_note("0:01:42.320"))[..2]
+    expect rows_of(run_period(before, after, "--csv totals"), [pause_note("0:01:42.320")])[..2]
       == ["track 1 140894208 39 B", "track 2 108380160 30 A"]
   })
 }
@@ -387,15 +379,15 @@ test "a play goes on after 60 seconds that aren't recorded, but not after 61" wi
     write_file("c.rec", tape([("A", 125)]))
     write_file("copy.rec", tape([("A", 125)]))
     write_file("list.txt", "{noon} c.rec\n2027-03-01T12:01:32Z copy.rec\n")
-    expect sound_rows(noon, to, notes: pause_note("0:01:56.000"))[..2]
+    expect rows_of(run_period(noon, to, "--csv plays"), [pause_note("0:01:56.000")])[..2]
       == ["play 2027-03-01T12:00:00.000Z 903168000 250 1 0 A", "unattributed 0 0"]
 
     write_file("list.txt", "{noon} c.rec\n2027-03-01T12:01:33Z copy.rec\n")
     result = run_period(noon, to)
     expect result.exit_code == 1 and result.stdout.count("Z  0:00:32.000  451584000     125") == 2
-    expect result.stderr
-      == "playtime: damage: nothing recorded from "
-        + "2027-03-01T12:00:32.000Z to 2027-03-01T12:01:33.000Z\n"
+    expect result.stderr == told([
+      "damage: nothing recorded from 2027-03-01T12:00:32.000Z to 2027-03-01T12:01:33.000Z",
+    ])
   })
 }
 
@@ -405,12 +397,12 @@ test "a repeated line is overlap, and a blank label parts two recordings' plays"
   with_tool(() => {
     write_file("c.rec", tape([("A", 125)]))
     write_file("list.txt", "{noon} c.rec\n{noon} c.rec\n")
-    expect sound_rows(noon, to)
+    expect rows_of(run_period(noon, to, "--csv plays"))
       == [first, "unattributed 0 0", "outside 0 0", "overlap 451584000 125", "all 903168000 250"]
 
     write_file("d.rec", tape([("", 2), ("A", 123)]))
     write_file("list.txt", "{noon} c.rec\n2027-03-01T12:00:32Z d.rec\n")
-    expect sound_rows(noon, to)[..3]
+    expect rows_of(run_period(noon, to, "--csv plays"))[..3]
       == [first, "play 2027-03-01T12:00:32.512Z 444358656 123 2 62 A", "unattributed 7225344 2"]
   })
 }
@@ -422,28 +414,21 @@ test "with --min-play, the row of short plays is there even at zero" with scenar
       == CommandResult { stdout: empty_report.replace("Unattributed", "{row}Unattributed") }
 
     write_file("day.rec", "not audio")
-    expect run_command("--min-play 3600 --csv totals day.rec") == CommandResult {
-      ..sheet([
-        "kind,plays,time,ticks,frames,track",
-        "short,,0:00:00.000,0,0,",
-        "unattributed,,0:00:00.000,0,0,",
-        "all,,0:00:00.000,0,0,",
-      ]),
-      exit_code: 1,
-      stderr: "playtime: damage at byte 0: skipped 9 bytes with no valid frame\n",
-    }
+    sums = totals_sheet(["short,,{no_time},", "unattributed,,{no_time},", "all,,{no_time},"])
+    expect run_command("--min-play 3600 --csv totals day.rec")
+      == outcome(1, sums, ["damage at byte 0: skipped 9 bytes with no valid frame"])
 
     write_file("empty.rec", "")
     write_file("list.txt", "{noon} empty.rec\n")
-    expect run_period(noon, "2027-03-01T12:01:00Z", "--min-play 1 --list list.txt --csv plays")
-      == sheet([
+    expect run_period(noon, "2027-03-01T12:01:00Z", "--min-play 1 --csv plays")
+      == outcome(0, sheet([
         "kind,start,time,ticks,frames,line,label_offset,track",
         "short,,0:00:00.000,0,0,,,",
         "unattributed,,0:00:00.000,0,0,,,",
         "outside,,0:00:00.000,0,0,,,",
         "overlap,,0:00:00.000,0,0,,,",
         "all,,0:00:00.000,0,0,,,",
-      ])
+      ]))
   })
 }
 
@@ -506,7 +491,7 @@ test "an unattributed frame adds nothing to the play around it" with scenarios {
   recording[1927] = 'Z'
   with_tool(() => {
     expect run_command("--min-play 32 --csv plays", input: recording) == CommandResult {
-      ..sheet([
+      stdout: sheet([
         "kind,start,time,ticks,frames,label_offset,track",
         "short,,0:00:31.744,447971328,124,,",
         "unattributed,,0:00:00.256,3612672,1,,",
@@ -518,7 +503,7 @@ test "an unattributed frame adds nothing to the play around it" with scenarios {
   })
 }
 
-const plays_of_30_seconds = "--list list.txt --min-play 30 --csv plays"
+const plays_of_30_seconds = "--min-play 30 --csv plays"
 
 test "a play that goes on into the next recording is measured across both" with scenarios {
   with_tool(() => {
@@ -540,7 +525,7 @@ test "a play's frames outside the period count toward the minimum, but overlap d
       == ["play 2027-03-01T12:00:00.000Z 285401088 79 1 0 A", "short 0 0"]
     expect rows_of(run_period(in_song, in_jingle, plays_of_30_seconds))[..2]
       == ["continued 2027-03-01T12:00:00.000Z 292626432 81 1 0 A", "short 130056192 36"]
-    expect run_period(in_song, in_jingle, "--list list.txt --min-play 30").stdout.contains("""
+    expect run_period(in_song, in_jingle, "--min-play 30").stdout.contains("""
       Credited          0:00:20.736   292626432      81
       Short plays       0:00:09.216   130056192      36
       Unattributed      0:00:00.000           0       0
@@ -573,13 +558,12 @@ test "one name at one instant is allowed in any offset, as is another spelling" 
       "list.txt",
       "{noon} mon.rec\n2027-03-01T13:00:00+01:00 mon.rec\n2027-03-01T12:00:30Z ./mon.rec\n",
     )
-    expect run_period(noon, "2027-03-01T12:01:00Z", "--list list.txt --csv totals") == sheet([
-      "kind,plays,time,ticks,frames,track",
+    expect run_period(noon, "2027-03-01T12:01:00Z", "--csv totals") == outcome(0, totals_sheet([
       "unattributed,,0:00:00.000,0,0,",
       "outside,,0:00:00.000,0,0,",
       "overlap,,0:00:00.000,0,0,",
       "all,,0:00:00.000,0,0,",
-    ])
+    ]))
   })
 }
 
@@ -594,14 +578,12 @@ fn run_spaced(starts: [Int], to: Int, from: Int = 0) -> CommandResult {
   run_period(after_noon(from), after_noon(to))
 }
 
-fn pause_note(time: Str) -> Text {
-  "playtime: note: short pauses leave {time} of the period unrecorded\n"
-}
+fn pause_note(time: Str) -> Text { "note: short pauses leave {time} of the period unrecorded" }
 
 test "many short pauses are told in one note, and aren't damage" with scenarios {
   with_tool(() => {
     result = run_spaced(List.filled_by(40, at => 92 * at), 3660)
-    expect result.exit_code == 0 and result.stderr == pause_note("0:39:40.000")
+    expect result.exit_code == 0 and result.stderr == told([pause_note("0:39:40.000")])
     expect result.stdout.contains("    1  0:21:20.000  18063360000    5000  A\n")
     expect not result.stdout.contains("damage")
   })
@@ -611,14 +593,14 @@ test "pauses are told if they're over 60 seconds in all, without the holes" with
   with_tool(() => {
     expect run_spaced([0, 92], 124) is CommandResult { exit_code: 0, stderr: "", .. }
     longer = run_spaced([0, 92], 125)
-    expect longer.exit_code == 0 and longer.stderr == pause_note("0:01:01.000")
+    expect longer.exit_code == 0 and longer.stderr == told([pause_note("0:01:01.000")])
 
     with_hole = run_spaced([0, 92, 200], 240)
     expect with_hole.exit_code == 1 and with_hole.stdout.contains("Signs of damage: 1.")
-    expect with_hole.stderr
-      == "playtime: damage: nothing recorded from "
-        + "2027-03-01T12:02:04.000Z to 2027-03-01T12:03:20.000Z\n"
-        + pause_note("0:01:08.000")
+    expect with_hole.stderr == told([
+      "damage: nothing recorded from 2027-03-01T12:02:04.000Z to 2027-03-01T12:03:20.000Z",
+      pause_note("0:01:08.000"),
+    ])
   })
 }
 
@@ -629,12 +611,12 @@ test "each unrecorded second is in a hole or the note, unless at most 60 are lef
   from = rng.below(150)
   to = from + 1 + rng.below(350)
   with_tool(() => {
-    var told = "", left = 0, quiet_from = from
+    var notices = List<Text>(), left = 0, quiet_from = from
     for second in from..=to {
       if second < to and not starts.any(start => start <= second < start + 32) { continue }
       if second - quiet_from > 60 {
         span = "{after_noon(quiet_from)} to {after_noon(second)}".replace("Z", ".000Z")
-        told.add("playtime: damage: nothing recorded from {span}\n")
+        notices.push("damage: nothing recorded from {span}")
       } else {
         left += second - quiet_from
       }
@@ -643,91 +625,79 @@ test "each unrecorded second is in a hole or the note, unless at most 60 are lef
     }
 
     result = run_spaced(starts, to, from)
-    expect result.exit_code == Int(told != "")
+    expect result.exit_code == Int(not notices.is_empty())
     if left > 60 {
-      told.add(pause_note("0:0{left / 60}:{(left % 60).zero_pad(2)}.000"))
+      notices.push(pause_note("0:0{left / 60}:{(left % 60).zero_pad(2)}.000"))
     }
 
-    expect result.stderr == told
+    expect result.stderr == told(notices)
   })
 }
 
 test "the song at midnight counts once only if both periods list both recordings" with scenarios {
   (midnight, end) = (after_noon(64), after_noon(128))
-  minimum = "--list list.txt --min-play 30 --csv totals"
+  minimum = "--min-play 30 --csv totals"
   with_tool(() => {
     write_file("a.rec", tape([("B", 150), ("A", 100)]))
     write_file("b.rec", tape([("A", 100), ("C", 150)]))
     for (from, to, name) in [(noon, midnight[..], "a.rec"), (midnight[..], end[..], "b.rec")] {
       write_file("list.txt", "{from} {name}\n")
-      expect sound_rows(from, to, "totals")[1] == "track 1 361267200 100 A"
+      expect rows_of(run_period(from, to, "--csv totals"))[1] == "track 1 361267200 100 A"
       expect rows_of(run_period(from, to, minimum))[1] == "short 361267200 100"
     }
 
     write_file("list.txt", "{noon} a.rec\n{midnight} b.rec\n")
-    for options in ["--list list.txt --csv totals", minimum] {
+    for options in ["--csv totals", minimum] {
       expect rows_of(run_period(noon, midnight, options))[1] == "track 1 361267200 100 A"
       expect rows_of(run_period(midnight, end, options))[1] == "track 0 361267200 100 A"
     }
   })
 }
 
-// The rows are those of the totals, and each notice follows "playtime: ".
-fn expect_totals(recording: [u8], exit_code: u8, rows: [Str], notices: [Str]) {
-  expect run_command("--csv totals", input: recording) == CommandResult {
-    ..sheet(["kind,plays,time,ticks,frames,track"] + rows),
-    exit_code,
-    stderr: notices.map(notice => "playtime: {notice}\n").join(""),
-  }
+fn run_totals(recording: [u8]) -> CommandResult { run_command("--csv totals", input: recording) }
+
+fn all_unattributed(cells: Str) -> Text {
+  totals_sheet(["unattributed,,{cells},", "all,,{cells},"])
 }
 
-const no_time: List<Str> = ["unattributed,,0:00:00.000,0,0,", "all,,0:00:00.000,0,0,"]
+const no_time = "0:00:00.000,0,0"
 
 test "a label whose damaged size reaches past the end hides no frame or label" with scenarios {
   var recording = station.stream(station.frames(9, 20, about_quarter_second), 60, ["A"])
   recording[78] = 255
-  signs: List<Str> = [
+  signs: List<Text> = [
     "damage at byte 72: the label that's due here is missing or unreadable",
     "damage at byte 72: skipped 12 bytes with no valid frame",
   ]
   with_tool(() => {
-    expect_totals(
-      recording,
-      1,
-      [
-        "track,1,0:00:01.536,21676032,6,A",
-        "unattributed,,0:00:00.768,10838016,3,",
-        "all,,0:00:02.304,32514048,9,",
-      ],
-      signs,
-    )
-    expect_totals(
-      recording[..144],
-      1,
-      [
-        "track,1,0:00:00.768,10838016,3,A",
-        "unattributed,,0:00:00.768,10838016,3,",
-        "all,,0:00:01.536,21676032,6,",
-      ],
-      signs,
-    )
-    expect_totals(
-      recording[..89],
-      0,
-      [
-        "track,1,0:00:00.768,10838016,3,A",
-        "unattributed,,0:00:00.000,0,0,",
-        "all,,0:00:00.768,10838016,3,",
-      ],
-      ["note at byte 72: the recording ends 17 bytes into a label"],
-    )
+    all_nine = totals_sheet([
+      "track,1,0:00:01.536,21676032,6,A",
+      "unattributed,,0:00:00.768,10838016,3,",
+      "all,,0:00:02.304,32514048,9,",
+    ])
+    expect run_totals(recording) == outcome(1, all_nine, signs)
+
+    first_six = totals_sheet([
+      "track,1,0:00:00.768,10838016,3,A",
+      "unattributed,,0:00:00.768,10838016,3,",
+      "all,,0:00:01.536,21676032,6,",
+    ])
+    expect run_totals(recording[..144]) == outcome(1, first_six, signs)
+
+    first_three = totals_sheet([
+      "track,1,0:00:00.768,10838016,3,A",
+      "unattributed,,0:00:00.000,0,0,",
+      "all,,0:00:00.768,10838016,3,",
+    ])
+    expect run_totals(recording[..89])
+      == outcome(0, first_three, ["note at byte 72: the recording ends 17 bytes into a label"])
   })
 }
 
 test "a label that reaches past the end is damage if just a valid block follows" with scenarios {
   good = "LABL\u{0}\u{4}\u{7}Song 70h03,"
   with_tool(() => {
-    expect_totals("{good}....LABL@@z{good}", 1, no_time, [
+    expect run_totals("{good}....LABL@@z{good}") == outcome(1, all_unattributed(no_time), [
       "damage at byte 22: the label that's due here is missing or unreadable",
       "damage at byte 18: skipped 11 bytes with no valid frame",
     ])
@@ -739,26 +709,17 @@ test "a sound recording that ends inside its only label gets just notes" with sc
 
   // This is the longest sound stretch with no whole block, so it isn't said to lack a label.
   longest = station.stream(audio, 65_535, ["z".repeat(255)])[1..=66_065]
+  short = station.frames(4, 20, about_quarter_second)[..70] + station.block("Song 18", 70)[..15]
   with_tool(() => {
-    expect_totals(
-      longest,
-      0,
-      ["unattributed,,0:01:05.792,928456704,257,", "all,,0:01:05.792,928456704,257,"],
-      [
-        "note at byte 0: skipped 265 bytes before the first frame",
-        "note at byte 65800: the recording ends 265 bytes into a label",
-      ],
-    )
-    expect_totals(
-      station.frames(4, 20, about_quarter_second)[..70] + station.block("Song 18", 70)[..15],
-      0,
-      ["unattributed,,0:00:00.768,10838016,3,", "all,,0:00:00.768,10838016,3,"],
-      [
-        "note at byte 60: the recording ends 10 bytes into a frame",
-        "note at byte 70: the recording ends 15 bytes into a label",
-      ],
-    )
-    expect_totals("LABL@@\u{7}Song", 0, no_time, [
+    expect run_totals(longest) == outcome(0, all_unattributed("0:01:05.792,928456704,257"), [
+      "note at byte 0: skipped 265 bytes before the first frame",
+      "note at byte 65800: the recording ends 265 bytes into a label",
+    ])
+    expect run_totals(short) == outcome(0, all_unattributed("0:00:00.768,10838016,3"), [
+      "note at byte 60: the recording ends 10 bytes into a frame",
+      "note at byte 70: the recording ends 15 bytes into a label",
+    ])
+    expect run_totals("LABL@@\u{7}Song") == outcome(0, all_unattributed(no_time), [
       "note at byte 0: the recording ends 11 bytes into a label",
     ])
   })
