@@ -1,20 +1,11 @@
-// These tests run the real main on a simulated machine.
+// The real main on a simulated machine. The tests of each larger subject are in end_to_end/.
 import csv
 import random
 import server/scenarios { CommandResult, run_command, start_command, write_file }
 import ./station { about_26_ms, about_quarter_second }
-
-// Each label covers 100 frames of 10 ms.
-fn broadcast() -> List<u8> {
-  titles = ["", "Alpha", "Alpha", "Béta", "Béta", "Béta", "Béta", "Alpha"]
-  station.stream(station.frames(800, 10), 1000, titles)
-}
-
-fn with_tool(scene: fn()) {
-  scenarios.run(main, autostart: false, () => {
-    write_file("in", broadcast())
-    scene()
-  })
+import ./end_to_end/tool {
+  after_noon, broadcast, damage_line, empty_report, empty_statement, expect_refusal, no_time, noon,
+  outcome, pause_note, rows_of, run_period, run_totals, sheet, tape, told, totals_sheet, with_tool,
 }
 
 const broadcast_report = """
@@ -101,27 +92,6 @@ test "a long recording with no label is damaged, even if a broadcast follows" wi
   })
 }
 
-const empty_report = """
-  Play list
-  Start  Time  Ticks  Frames  Label at byte  Track
-
-  Totals per track
-  Plays  Time  Ticks  Frames  Track
-
-  Summary
-                           Time  Ticks  Frames
-  Credited          0:00:00.000      0       0
-  Unattributed      0:00:00.000      0       0
-  All valid frames  0:00:00.000      0       0
-
-  Ticks are exact, at 14,112,000 a second. Times are rounded down.
-
-  """
-
-fn damage_line(signs: Int) -> Text {
-  "Signs of damage: {signs}. Some airtime may be lost or unattributed.\n"
-}
-
 test "66,065 bytes may come before the first label, and no more" with scenarios {
   ending = "LABL@@\u{7}Song 18-uI3.........."
   too_late = "damage at byte 0: no label in the first 66,066 bytes"
@@ -169,17 +139,6 @@ test "a reader that goes away ends the tool with 141" with scenarios {
     expect process.wait_for_exit(1m) == 141
   })
 }
-
-// All that a run gives. Each notice has a line of its own, after "playtime: ".
-fn outcome(exit_code: u8, stdout: Str, notices: [Text] = []) -> CommandResult {
-  CommandResult { exit_code, stdout, stderr: told(notices) }
-}
-
-fn told(notices: [Text]) -> Text { notices.map(notice => "playtime: {notice}\n").join("") }
-
-fn sheet(lines: [Str]) -> Text { "\u{feff}{lines.join("\r\n")}\r\n" }
-
-fn totals_sheet(rows: [Str]) -> Text { sheet(["kind,plays,time,ticks,frames,track"] + rows) }
 
 test "each table can be printed for a spreadsheet" with scenarios {
   with_tool(() => {
@@ -235,33 +194,6 @@ test "a title that could pass for a date or a time is marked, in the sheets alon
   })
 }
 
-fn run_period(from: Str, to: Str, options: Str = "", list: Str = "list.txt") -> CommandResult {
-  run_command("--list {list} --from {from} --to {to} {options}")
-}
-
-fn empty_statement(from: Str, to: Str) -> Text {
-  """
-    Period: {from} to {to}
-
-    Play list
-    Start  Time  Ticks  Frames  Line  Label at byte  Track
-
-    Totals per track
-    Plays  Time  Ticks  Frames  Track
-
-    Summary
-                             Time  Ticks  Frames
-    Credited          0:00:00.000      0       0
-    Unattributed      0:00:00.000      0       0
-    Outside period    0:00:00.000      0       0
-    Overlap           0:00:00.000      0       0
-    All valid frames  0:00:00.000      0       0
-
-    Ticks are exact, at 14,112,000 a second. Times are rounded down.
-
-    """
-}
-
 test "a month with only an empty recording is one hole, and a minute isn't" with scenarios {
   (from, to) = ("2027-03-01T00:00:00+01:00", "2027-04-01T00:00:00+02:00")
   with_tool(() => {
@@ -296,11 +228,6 @@ test "a recording is in the list's folder, and its notices have its listed name"
   })
 }
 
-fn expect_refusal(result: CommandResult, reason: Str) {
-  expect result is CommandResult { exit_code: 2, stdout: "", .. }
-  expect result.stderr.contains(reason)
-}
-
 test "a bad list or period exits with 2, and prints no report" with scenarios {
   (from, to) = ("2027-02-01T00:00:00Z", "2027-03-01T00:00:00Z")
   with_tool(() => {
@@ -325,20 +252,6 @@ test "a bad list or period exits with 2, and prints no report" with scenarios {
       expect_refusal(run_command(options.filter(other => other != option).join(" ")), "go together")
     }
   })
-}
-
-// Each frame lasts for 0.256 seconds, and follows a block of its own.
-fn tape(parts: [(Str, Int)]) -> List<u8> {
-  parts.flat_map(((title, count)) => {
-    List.filled(count, station.block(title, 20) + station.frame(20, about_quarter_second)).join([])
-  })
-}
-
-// The rows of a sheet with no damage, without their times, which follow from their ticks.
-fn rows_of(result: CommandResult, notes: [Text] = []) -> List<Text> {
-  expect result.exit_code == 0 and result.stderr == told(notes)
-  csv.rows(result.stdout, ',')[1..]
-    .map(row => (row[..2] + row[3..]).filter(cell => cell != "").join(" "))
 }
 
 test "the song at midnight is one play, whose time the two periods share" with scenarios {
@@ -370,8 +283,6 @@ test "the song at midnight is one play, whose time the two periods share" with s
       == ["track 1 140894208 39 B", "track 2 108380160 30 A"]
   })
 }
-
-const noon = "2027-03-01T12:00:00Z"
 
 test "a play goes on after 60 seconds that aren't recorded, but not after 61" with scenarios {
   to = "2027-03-01T12:03:00Z"
@@ -567,18 +478,12 @@ test "one name at one instant is allowed in any offset, as is another spelling" 
   })
 }
 
-fn after_noon(seconds: Int) -> Text {
-  "2027-03-01T{12 + seconds / 3600}:{(seconds / 60 % 60).zero_pad(2)}:{(seconds % 60).zero_pad(2)}Z"
-}
-
 // Lists a recording of 32 seconds at each start. The times are in seconds after noon.
 fn run_spaced(starts: [Int], to: Int, from: Int = 0) -> CommandResult {
   for start in starts { write_file("{start}.rec", tape([("A", 125)])) }
   write_file("list.txt", starts.map(start => "{after_noon(start)} {start}.rec\n").join(""))
   run_period(after_noon(from), after_noon(to))
 }
-
-fn pause_note(time: Str) -> Text { "note: short pauses leave {time} of the period unrecorded" }
 
 test "many short pauses are told in one note, and aren't damage" with scenarios {
   with_tool(() => {
@@ -654,13 +559,9 @@ test "the song at midnight counts once only if both periods list both recordings
   })
 }
 
-fn run_totals(recording: [u8]) -> CommandResult { run_command("--csv totals", input: recording) }
-
 fn all_unattributed(cells: Str) -> Text {
   totals_sheet(["unattributed,,{cells},", "all,,{cells},"])
 }
-
-const no_time = "0:00:00.000,0,0"
 
 test "a label whose damaged size reaches past the end hides no frame or label" with scenarios {
   var recording = station.stream(station.frames(9, 20, about_quarter_second), 60, ["A"])
