@@ -3,7 +3,8 @@
 import server/scenarios { run_command, write_file }
 import /src/station { about_26_ms, about_quarter_second }
 import ./tool {
-  broadcast, damage_line, empty_report, no_time, outcome, run_totals, totals_sheet, with_tool,
+  broadcast, damage_line, empty_report, no_time, outcome, run_totals, sheet, totals_sheet,
+  with_tool,
 }
 
 fn all_unattributed(cells: Str) -> Text {
@@ -146,5 +147,20 @@ test "a label that reaches past the end is damage if just a valid block follows"
       "damage at byte 22: the label that's due here is missing or unreadable",
       "damage at byte 18: skipped 11 bytes with no valid frame",
     ])
+  })
+}
+
+test "damage and a cut label are both told" with scenarios {
+  sums = sheet([
+    "kind,start,time,ticks,frames,label_offset,track",
+    "unattributed,,0:00:00.000,0,0,,",
+    "all,,0:00:00.000,0,0,,",
+  ])
+  with_tool(() => {
+    expect run_command("--csv plays -", input: "LABL\u{0}\u{4}\u{7}Song 70h03,....L")
+      == outcome(1, sums, [
+        "damage at byte 18: skipped 4 bytes with no valid frame",
+        "note at byte 22: the recording ends 1 byte into a label",
+      ])
   })
 }

@@ -2,7 +2,8 @@
 
 import server/scenarios { CommandResult, run_command, write_file }
 import ./tool {
-  damage_line, empty_statement, expect_refusal, noon, outcome, run_period, totals_sheet, with_tool,
+  after_noon, damage_line, empty_statement, expect_refusal, noon, outcome, run_period, totals_sheet,
+  with_tool,
 }
 
 test "a recording is in the list's folder, and its notices have its listed name" with scenarios {
@@ -18,6 +19,35 @@ test "a recording is in the list's folder, and its notices have its listed name"
   })
 }
 
+test "a recording named - is a file, and not standard input" with scenarios {
+  options = "--list list.txt --from {noon} --to {after_noon(60)} --min-play +030 --csv totals"
+  sums = totals_sheet([
+    "short,,0:00:00.000,0,0,",
+    "unattributed,,0:00:00.000,0,0,",
+    "outside,,0:00:00.000,0,0,",
+    "overlap,,0:00:00.000,0,0,",
+    "all,,0:00:00.000,0,0,",
+  ])
+  with_tool(() => {
+    write_file("-", "x")
+    write_file("list.txt", "{noon} -\n")
+    expect run_command(options, input: "not audio")
+      == outcome(1, sums, ["-: damage at byte 0: skipped 1 byte with no valid frame"])
+  })
+}
+
+test "a recording that can't be read ends the run, after earlier ones' notices" with scenarios {
+  with_tool(() => {
+    write_file("a.rec", "not audio")
+    write_file("list.txt", "{after_noon(30)} gone.rec\n{noon} a.rec\n")
+    expect_refusal(
+      run_period(noon, after_noon(60)),
+      "playtime: a.rec: damage at byte 0: skipped 9 bytes with no valid frame\n"
+        + "playtime: gone.rec: can't read",
+    )
+  })
+}
+
 test "a bad list or period exits with 2, and prints no report" with scenarios {
   (from, to) = ("2027-02-01T00:00:00Z", "2027-03-01T00:00:00Z")
   with_tool(() => {
@@ -26,6 +56,8 @@ test "a bad list or period exits with 2, and prints no report" with scenarios {
     expect_refusal(run_period(from, to), "list.txt: line 3: ")
     write_file("list.txt", "\n")
     expect_refusal(run_period(from, to), "no recordings")
+    write_file("list.txt", "\n\r\n")
+    expect_refusal(run_period(from, to), "the list has no recordings")
     write_file("list.txt", "{from} in\n2030-01-01T00:00:00Z gone.rec")
     expect_refusal(run_period(from, to), "playtime: gone.rec: can't read ")
 
@@ -34,6 +66,7 @@ test "a bad list or period exits with 2, and prints no report" with scenarios {
     expect_refusal(run_period(from, "2027-02-30T00:00:00Z"), "a real TIME")
     expect_refusal(run_period(to, from), "before --to")
     expect_refusal(run_period(from, "2027-02-01T01:00:00+01:00"), "before --to")
+    expect_refusal(run_period(noon, "2027-03-01T13:00:00+01:00"), "--from has to be before --to")
     expect_refusal(run_period(from, to, "in"), "FILE can't")
     expect_refusal(run_period(from, to, "-"), "FILE can't")
     options: List<Text> = ["--list list.txt", "--from {from}", "--to {to}"]

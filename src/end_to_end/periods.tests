@@ -1,6 +1,7 @@
 // Plays that meet the end of a period or of a recording, and overlap.
 
 import server/scenarios { write_file }
+import /src/station { about_quarter_second }
 import ./tool { after_noon, noon, pause_note, rows_of, run_period, tape, told, with_tool }
 
 test "the song at midnight is one play, whose time the two periods share" with scenarios {
@@ -84,5 +85,29 @@ test "a repeated line is overlap, and a blank label parts two recordings' plays"
     write_file("list.txt", "{noon} c.rec\n2027-03-01T12:00:32Z d.rec\n")
     expect rows_of(run_period(noon, to, "--csv plays"))[..3]
       == [first, "play 2027-03-01T12:00:32.512Z 444358656 123 2 62 A", "unattributed 7225344 2"]
+  })
+}
+
+test "overlap goes to the earlier line, even if that credits nobody" with scenarios {
+  with_tool(() => {
+    write_file("bare.rec", station.frames(250, 20, about_quarter_second))
+    write_file("sound.rec", tape([("A", 125), ("B", 125)]))
+    write_file("list.txt", "{noon} bare.rec\n{noon} sound.rec\n")
+    expect rows_of(run_period(noon, after_noon(64), "--csv plays")) == [
+      "unattributed 903168000 250",
+      "outside 0 0",
+      "overlap 903168000 250",
+      "all 1806336000 500",
+    ]
+
+    write_file("list.txt", "{noon} sound.rec\n{noon} bare.rec\n")
+    expect rows_of(run_period(noon, after_noon(64), "--csv plays")) == [
+      "play 2027-03-01T12:00:00.000Z 451584000 125 1 0 A",
+      "play 2027-03-01T12:00:32.000Z 451584000 125 1 4000 B",
+      "unattributed 0 0",
+      "outside 0 0",
+      "overlap 903168000 250",
+      "all 1806336000 500",
+    ]
   })
 }

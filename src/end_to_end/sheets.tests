@@ -3,7 +3,13 @@
 import csv
 import server/scenarios { CommandResult, run_command }
 import /src/station { about_26_ms }
-import ./tool { outcome, run_totals, sheet, totals_sheet, with_tool }
+import ./tool { outcome, run_totals, sheet, tape, totals_sheet, with_tool }
+
+// The titles as they're read back from a sheet that has two sums.
+fn title_cells(text: Str) -> List<Text> {
+  rows = csv.rows(text, ',')
+  rows[1..rows.size - 2].map(row => row[row.size - 1])
+}
 
 test "each table can be printed for a spreadsheet" with scenarios {
   with_tool(() => {
@@ -48,13 +54,22 @@ test "a title that could pass for a date or a time is marked, in the sheets alon
   recording = station.stream(station.frames(titles.size, 20, about_26_ms), 20, titles)
   with_tool(() => {
     for name in ["plays", "totals"] {
-      text = run_command("--csv {name}", input: recording).stdout
-      cells = csv.rows(text, ',').map(row => row[row.size - 1])
-      expect cells[1..cells.size - 2]
+      expect title_cells(run_command("--csv {name}", input: recording).stdout)
         == marked.map(title => "'{title}") + unmarked.map(title => "{title}")
     }
 
     text = run_command("", input: recording).stdout
     for title in titles { expect text.count("  {title}\n") == 2 }
+  })
+}
+
+test "$5 is marked, but other currencies and a spreadsheet's errors aren't" with scenarios {
+  recording = tape([("$5", 2), ("£5", 2), ("€5", 2), ("#N/A", 2)])
+  with_tool(() => {
+    for name in ["plays", "totals"] {
+      result = run_command("--csv {name}", input: recording)
+      expect result.exit_code == 0 and result.stderr == ""
+      expect title_cells(result.stdout) == ["'$5", "£5", "€5", "#N/A"]
+    }
   })
 }

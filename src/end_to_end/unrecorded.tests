@@ -88,3 +88,17 @@ test "each unrecorded second is in a hole or the note, unless at most 60 are lef
     expect result.stderr == told(notices)
   })
 }
+
+test "a hole before 1970 is told in UTC, after the recording's own damage" with scenarios {
+  (from, to) = ("1970-01-01T00:00:00+14:00", "1970-01-01T00:01:01+14:00")
+  row = "Short plays       0:00:00.000      0       0\n"
+  report = empty_statement(from, to).replace("Unattributed", "{row}Unattributed") + damage_line(2)
+  with_tool(() => {
+    write_file("a.rec", "not audio")
+    write_file("list.txt", "{from} a.rec\n")
+    expect run_period(from, to, "--min-play 30") == outcome(1, report, [
+      "a.rec: damage at byte 0: skipped 9 bytes with no valid frame",
+      "damage: nothing recorded from 1969-12-31T10:00:00.000Z to 1969-12-31T10:01:01.000Z",
+    ])
+  })
+}
