@@ -1,11 +1,11 @@
 // Lays out the play list and the totals, and passes them on a row at a time.
 
-import csv
 import io
 import ./dates { Time }
 import ./display
 import ./frame_header { ticks_per_second }
 import ./ledger { Airtime, Ledger, Play, Title }
+import ./spreadsheet { CsvRows }
 import ./statement { DatedPlay, Statement }
 import ./totals { Total }
 
@@ -132,50 +132,6 @@ fn write_sheet<T>(
   add(rows.line(headings))
   for item in items { add(rows.line(cells(item))) }
   for (kind, airtime) in sums { add(rows.line([kind.in_sheet, ""] + airtime_cells(airtime))) }
-}
-
-type CsvRows { for_words: csv.Writer, for_dates: csv.Writer, width: Size }
-
-// The title comes last. As :words, one such as 007 or 3-4 isn't changed into a number or a date,
-// and as :codes, nor is 3 AM. The writer has to add the mark, since it would double one of ours.
-fn CsvRows.new(width: Size) -> CsvRows {
-  others = List.filled(width - 1, csv.ColumnFormat.general)
-  CsvRows {
-    for_words: csv.Writer.for_people(',', others + [:words]),
-    for_dates: csv.Writer.for_people(',', others + [:codes]),
-    width,
-  }
-}
-
-fn CsvRows.line(edit self, take cells: List<Text>) -> Text {
-  cells.grow_to(@width, "")
-  edit writer = if could_pass_for_date(cells[@width - 1]) { @for_dates } else { @for_words }
-  writer.write_row(cells)
-  writer.take_text()
-}
-
-const letters = ascii_set_where(byte => byte.is_letter())
-const between_date_words = ascii_set("0123456789 -/:.,")
-
-const month_names: List<Text> = [
-  "january", "february", "march", "april", "may", "june", "july", "august", "september", "october",
-  "november", "december",
-]
-
-const date_words: List<Text> =
-  month_names + month_names.map(name => "{name[..3]}") + ["sept", "am", "pm"]
-
-// It has a digit and a word, and all its words are those of an English date or time.
-fn could_pass_for_date(title: [u8]) -> Bool {
-  var at = title.skip(0, between_date_words)
-  if at == title.size or not title.any(byte => byte.is_digit()) { return false }
-  while at < title.size {
-    end = title.skip(at, letters)
-    if not date_words.any(word => title[at..end].equals_no_case_ascii(word)) { return false }
-    at = title.skip(end, between_date_words)
-  }
-
-  true
 }
 
 // A larger number is never shorter, so each column's largest gives its width.
