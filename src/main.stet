@@ -11,7 +11,7 @@ import ./findings { were_notices_written }
 import ./ledger { MinPlay }
 import ./listing
 import ./recording
-import ./report
+import ./report { Report, Sheet }
 import ./statement { Span }
 
 const exit_damaged: u8 = 1
@@ -21,7 +21,7 @@ const exit_output_lost: u8 = 3
 // Lists the plays in a recorded radio stream, and totals how long each track played.
 data Options {
   file: cli.FileOrDash?,  // the recording; standard input by default
-  csv: report.Sheet?,     // print just this table, for a spreadsheet
+  csv: Sheet?,            // print just this table, for a spreadsheet
   min_play: MinPlay?,     // leave out plays shorter than this, and sum them as Short plays
   list: cli.File?,        // make a statement from these recordings, each a line of TIME NAME
   from: Time?,            // the start of the statement's period, like 2027-01-31T23:00:00+01:00
@@ -65,10 +65,7 @@ fn main() -> u8 {
 fn report_recording(path: Path?, options: Options) -> u8 {
   var found = recording.time(path) catch e { return io.report(exit_unreadable, "playtime: {e}") }
   if options.min_play is some(seconds) { found.set_aside_short(seconds) }
-  deliver(found.damage_count, found.has_lost_notices, add => match options.csv {
-    some(sheet) => report.write_spreadsheet(found.ledger, sheet, add)
-    none => report.write_text(found.ledger, found.damage_count, add)
-  })
+  deliver(:of_recording(found.ledger), options.csv, found.damage_count, found.has_lost_notices)
 }
 
 fn report_period(list: cli.File, from: Time, to: Time, options: Options) -> u8 {
@@ -85,19 +82,16 @@ fn report_period(list: cli.File, from: Time, to: Time, options: Options) -> u8 {
   }
 
   if options.min_play is some(seconds) { found.statement.set_aside_short(seconds) }
-  deliver(found.damage_count, found.has_lost_notices, add => match options.csv {
-    some(sheet) => report.write_statement_sheet(found.statement, sheet, add)
-    none => report.write_statement_text(found.statement, from, to, found.damage_count, add)
-  })
+  made = Report.of_period(found.statement, from, to)
+  deliver(made, options.csv, found.damage_count, found.has_lost_notices)
 }
 
 // Prints the report, and returns the exit code.
-fn deliver(
-  damage_count: Int,
-  has_lost_notices: Bool,
-  write: fn(fn([u8]) fails io.Error) fails io.Error,
-) -> u8 {
-  io.with_stdout(write) catch e {
+fn deliver(made: Report, csv: Sheet?, damage_count: Int, has_lost_notices: Bool) -> u8 {
+  io.with_stdout(add => match csv {
+    some(sheet) => made.write_sheet(sheet, add)
+    none => made.write_text(damage_count, add)
+  }) catch e {
     return io.report(exit_output_lost, "playtime: the report is incomplete: {e}")
   }
 

@@ -1,5 +1,6 @@
 import csv
 import unicode
+import ./display
 import ./listing { Entry }
 import ./logbook { Stretch }
 import ./statement { Span }
@@ -12,30 +13,41 @@ pub fn written(write: fn(fn([u8]) fails io.Error) fails io.Error) -> Text {
 
 // The plain versions hold all the rows, and measure every cell.
 fn play_table(plays: [Play]) -> Text {
-  var rows: List<List<Text>> = [["Start", "Time", "Ticks", "Frames", "Label at byte", "Track"]]
-  for play in plays { rows.push(play_cells(play)) }
-  unicode.format_table(rows, [:right, :right, :right, :right, :right, :left])
+  var cells: List<List<Text>> = [["Start", "Time", "Ticks", "Frames", "Label at byte", "Track"]]
+  for play in plays {
+    cells.push(
+      [display.clock(play.start)]
+        + airtime_cells(play.airtime)
+        + ["{play.label_offset}", display.title(play.title)]
+    )
+  }
+
+  unicode.format_table(cells, [:right, :right, :right, :right, :right, :left])
 }
 
 fn track_table(plays: [Play]) -> Text {
-  var rows: List<List<Text>> = [["Plays", "Time", "Ticks", "Frames", "Track"]]
+  var cells: List<List<Text>> = [["Plays", "Time", "Ticks", "Frames", "Track"]]
   for (title, total) in longest_first(totals.by_track(plays)) {
-    rows.push(track_cells(title, total))
+    cells.push(["{total.plays}"] + airtime_cells(total.airtime) + [display.title(title)])
   }
 
-  unicode.format_table(rows, [:right, :right, :right, :right, :left])
+  unicode.format_table(cells, [:right, :right, :right, :right, :left])
+}
+
+fn airtime_cells(airtime: Airtime) -> List<Text> {
+  [display.clock(airtime.ticks), "{airtime.ticks}", "{airtime.frames}"]
 }
 
 fn summary_table(ledger: Ledger) -> Text {
   var credited = Airtime {}
   for play in ledger.plays { credited.add(play.airtime) }
-  rows: List<List<Text>> = [
+  cells: List<List<Text>> = [
     ["", "Time", "Ticks", "Frames"],
     ["Credited"] + airtime_cells(credited),
     ["Unattributed"] + airtime_cells(ledger.unattributed),
     ["All valid frames"] + airtime_cells(ledger.total),
   ]
-  unicode.format_table(rows, [:left, :right, :right, :right])
+  unicode.format_table(cells, [:left, :right, :right, :right])
 }
 
 test "the tables are laid out as the plain versions lay them out" (
@@ -47,11 +59,13 @@ test "the tables are laid out as the plain versions lay them out" (
     ledger.add_frames(Airtime { frames: 1 + Int(frames), ticks })
   }
 
-  expect written(add => write_plays(ledger.plays, add)) == play_table(ledger.plays)
-  expect written(add => write_tracks(longest_first(totals.by_track(ledger.plays)), add))
-    == track_table(ledger.plays)
-  expect written(add => write_summary(ledger.credited(), ledger_sums(ledger), add))
-    == summary_table(ledger)
+  expect written(add => Report.of_recording(ledger).write_text(0, add))
+    == [
+      "Play list\n{play_table(ledger.plays)}",
+      "Totals per track\n{track_table(ledger.plays)}",
+      "Summary\n{summary_table(ledger)}",
+      "Ticks are exact, at 14,112,000 a second. Times are rounded down.\n",
+    ].join("\n")
 }
 
 fn time_of(text: Str) -> Time { dates.parse(text) else panic("not a TIME") }
@@ -70,7 +84,8 @@ test "a statement has each play's date and line, and marks its titles in the she
     made.add(Entry { line, start: time_of(start), name: "" }, stretch)
   }
 
-  expect written(add => write_statement_text(made, from, to, 0, add)) == """
+  report = Report.of_period(made, from, to)
+  expect written(add => report.write_text(0, add)) == """
     Period: 2027-02-01T00:00:00Z to 2027-02-01T01:01:00+01:00
 
     Play list
@@ -95,12 +110,12 @@ test "a statement has each play's date and line, and marks its titles in the she
 
     """
 
-  plays = csv.rows(written(add => write_statement_sheet(made, :plays, add)), ',')
+  plays = csv.rows(written(add => report.write_sheet(:plays, add)), ',')
   expect plays[1..3].map(row => row.join(",")) == [
     "continued,2027-01-31T18:59:59.000-05:00,0:00:01.000,14112000,100,12345,7,A",
     "play,2027-02-01T00:00:01.000Z,0:00:01.000,14112000,100,2,7,'3 AM",
   ]
-  expect written(add => write_statement_sheet(made, :totals, add))
+  expect written(add => report.write_sheet(:totals, add))
     == [
       "\u{feff}kind,plays,time,ticks,frames,track",
       "track,0,0:00:01.000,14112000,100,A",

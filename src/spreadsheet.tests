@@ -1,6 +1,6 @@
 import ./display
 import ./ledger { Airtime, Ledger }
-import ./report { Sheet, write_spreadsheet, written }
+import ./report { Report, Sheet, written }
 
 // Each title's cell, as it's read back from the sheet. The titles differ, and none is blank.
 fn title_cells(titles: [Text], sheet: Sheet) -> List<Text> {
@@ -10,8 +10,8 @@ fn title_cells(titles: [Text], sheet: Sheet) -> List<Text> {
     ledger.add_frames(Airtime { frames: 1, ticks: 1 })
   }
 
-  rows = csv.rows(written(add => write_spreadsheet(ledger, sheet, add)), ',')
-  rows[1..rows.size - 2].map(row => row[row.size - 1])
+  lines = csv.rows(written(add => Report.of_recording(ledger).write_sheet(sheet, add)), ',')
+  lines[1..lines.size - 2].map(row => row[row.size - 1])
 }
 
 // Every title that's made of at least one of the pieces, and at most that many.
