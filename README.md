@@ -255,11 +255,11 @@ in their order. Short plays gains just the ticks and frames that Credited loses,
 other sum changes (rule 1).
 
 ### In a statement for a period
-A statement cuts each recording into *stretches*, which are runs of frames that all go to one play
-or to nobody. It also cuts at the period's ends and where overlap ends. Then it joins the stretches
-into plays. **The cutting and the joining are only tested.** So in a statement, it's only tested that
-a repeated label starts no new play (rule 2), that a track gets its own frames (rule 4), and that a
-play's Start and whole time are right. These are proved:
+A statement divides each recording into *stretches*, which are runs of frames that all go to one
+play or to nobody. It also divides them at the period's ends and where overlap ends. Then it joins
+the stretches into plays. **The dividing and the joining are only tested.** So in a statement, it's
+only tested that a repeated label starts no new play (rule 2), that a track gets its own frames
+(rule 4), and that a play's Start and whole time are right. These are proved:
 
 - A list that's accepted has no name at two different instants (rule 10).
 - Each moment of the period that no frame covers is counted as unrecorded. The holes and the short
@@ -275,8 +275,8 @@ play's Start and whole time are right. These are proved:
   and frames, with or without a minimum (rule 9).
 - A recording that's listed again with the same TIME adds only overlap (rule 10).
 
-The last two are proved only where the recordings are cut at the same places each time. Another
-period or a repeated line can move the cuts, and that case is only tested.
+The last two are proved only where the recordings are divided at the same places each time. Another
+period or a repeated line can move those places, and that case is only tested.
 
 ## What's only tested
 - That src/plain.stet means what FORMAT.md and NOTES.md say, beyond those rules. That includes where

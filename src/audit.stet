@@ -43,7 +43,7 @@ fn Audit.add_recording(edit self, entry: Entry, folder: Str) {
   }
 
   name: Text = "{system.unquoted_line(entry.name)}"
-  empty = Logbook.new(name, @statement.cuts_in(entry))
+  empty = Logbook.new(name, @statement.boundaries_in(entry))
   found = recording.time(entry.path(folder), empty) catch error { fail Unreadable { name, error } }
   @damage_count += found.damage_count
   if found.has_lost_notices { @has_lost_notices = true }

@@ -64,19 +64,20 @@ pub fn Findings.enter(edit self, events: [Event]) {
   }
 }
 
-// Whether the scanner passed one of the logbook's cuts, in frames that haven't been entered yet.
-pub fn Findings.has_cut_between(self, before: Scanner, after: Scanner) -> Bool {
+// Whether the scanner passed one of the logbook's boundaries, in frames that haven't been entered
+// yet.
+pub fn Findings.has_boundary_between(self, before: Scanner, after: Scanner) -> Bool {
   @logbook is some(book)
-    and book.has_cut_between(settled(@ledger, before).ticks, settled(@ledger, after).ticks)
+    and book.has_boundary_between(settled(@ledger, before).ticks, settled(@ledger, after).ticks)
 }
 
-// Finds the logbook's cuts among the frames that the scanner would settle with this input.
-pub fn Findings.find_cuts(edit self, source: Scanner, input: [u8], is_end: Bool) {
+// Finds the logbook's boundaries among the frames that the scanner would settle with this input.
+pub fn Findings.find_boundaries(edit self, source: Scanner, input: [u8], is_end: Bool) {
   proved require source.is_open()
   claim identical(self, Findings { ..old self, logbook: @logbook })
 
   if edit @logbook is some(book) {
-    book.find_cuts(settled(@ledger, source), source.durations(input, is_end))
+    book.find_boundaries(settled(@ledger, source), source.durations(input, is_end))
   }
 }
 

@@ -12,12 +12,12 @@ import ./sums
 // The pieces cover the audio exactly, in order.
 pub type Piece =
   | frame(Header)
-  | chain(SomeFrames)  // One or more valid frames, all in the same run.
-  | junk(Stretch)      // Bytes where no valid frame begins. The next piece may be more of them.
-  | cut_off(Stretch)   // The start of a frame that the end of the audio cut short.
+  | chain(SomeFrames)   // One or more valid frames, all in the same run.
+  | junk(SomeBytes)     // Bytes where no valid frame begins. The next piece may be more of them.
+  | cut_off(SomeBytes)  // The start of a frame that the end of the audio cut short.
 
 pub type SomeFrames = Chain where it.frames > 0
-pub type Stretch = Size where it > 0
+pub type SomeBytes = Size where it > 0
 
 // The parts after this piece, or none if they don't begin with just what it stands for.
 pub spec fn Piece.strip(self, parts: [Part]) -> [Part]? {
@@ -117,7 +117,7 @@ fn Sync.skip_junk(edit self, audio: [u8]) -> Verdict {
 }
 
 // If there's no marker after the first byte, it leaves the last, which may be half of one.
-inline fn distance_to_marker(audio: [u8]) -> Stretch {
+inline fn distance_to_marker(audio: [u8]) -> SomeBytes {
   require audio.size > 0
   claim result <= audio.size and has_no_marker(audio, result)
 

@@ -26,7 +26,10 @@ pub type Credit = play(title: Title, label_offset: Size) | nobody(last_readable_
 pub data Play {
   title: Title,
   label_offset: Size,  // Where in the recording the block that announced it begins.
-  start: Ticks,        // The duration of all the valid frames before it.
+
+  // When its first frame began. In a ledger, that's the duration of all the valid frames before it,
+  // and in a statement it's an Instant.
+  start: Ticks,
   airtime: Airtime,
 }
 

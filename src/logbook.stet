@@ -1,8 +1,8 @@
 // A listed recording's valid frames in their order, for a statement to place on its clock.
 //
 // The scanners give only sums of frames, and a statement needs to know which began before certain
-// times, such as the period's end. Those are the cuts. Only the chunk in which one falls is timed a
-// frame at a time.
+// times, such as the period's end. Those are the boundaries. Only the chunk in which one falls is
+// timed a frame at a time.
 
 import ./ledger { Airtime, Credit, Ticks }
 import ./plain
@@ -15,13 +15,14 @@ pub data Stretch {
 }
 
 pub type Logbook {
-  pub readonly name: Text,          // What notices call the recording.
-  cuts: List<Ticks>,                // From the recording's start.
-  before_cuts: List<Airtime> = [],  // The frames that began before each cut that has been found.
-  uncut: List<Stretch> = [],
+  pub readonly name: Text,  // What notices call the recording.
+  boundaries: List<Ticks>,  // From the recording's start.
+  // The frames that began before each boundary that has been found.
+  before_boundaries: List<Airtime> = [],
+  undivided: List<Stretch> = [],
 }
 
-pub spec fn Logbook.airtime(self) -> plain.Airtime { airtime_in(@uncut) }
+pub spec fn Logbook.airtime(self) -> plain.Airtime { airtime_in(@undivided) }
 
 pub spec fn is_unused(book: Logbook?) -> Bool {
   if book is some(given) { given.airtime() == plain.Airtime {} }
@@ -34,38 +35,38 @@ pub spec fn airtime_in(stretches: [Stretch]) -> plain.Airtime {
   }
 }
 
-pub fn Logbook.new(name: Str, cuts: [Ticks]) -> Logbook { Logbook { name, cuts } }
+pub fn Logbook.new(name: Str, boundaries: [Ticks]) -> Logbook { Logbook { name, boundaries } }
 
 pub fn Logbook.add(edit self, take stretch: Stretch) {
   claim @airtime() == (old self).airtime().plus((old stretch).airtime.plain())
 
-  if edit @uncut.last() is some(last) and last.credit == stretch.credit {
+  if edit @undivided.last() is some(last) and last.credit == stretch.credit {
     last.airtime.add(stretch.airtime)
   } else {
-    @uncut.push(stretch)
+    @undivided.push(stretch)
   }
 }
 
-// Whether frames that began at these two times would be on different sides of a cut.
-pub fn Logbook.has_cut_between(self, earlier: Ticks, later: Ticks) -> Bool {
-  @cuts.any(cut => earlier < cut <= later)
+// Whether frames that began at these two times would be on different sides of a boundary.
+pub fn Logbook.has_boundary_between(self, earlier: Ticks, later: Ticks) -> Bool {
+  @boundaries.any(boundary => earlier < boundary <= later)
 }
 
 // The durations are of the frames that come next after `before`.
-pub fn Logbook.find_cuts(edit self, take before: Airtime, durations: [Int]) {
+pub fn Logbook.find_boundaries(edit self, take before: Airtime, durations: [Int]) {
   for ticks in durations {
     began = before.ticks
     before.add(Airtime { frames: 1, ticks })
-    if @has_cut_between(began, before.ticks) { @before_cuts.push(before) }
+    if @has_boundary_between(began, before.ticks) { @before_boundaries.push(before) }
   }
 }
 
-// All of a stretch's frames begin on the same side of each cut.
+// All of a stretch's frames begin on the same side of each boundary.
 pub fn Logbook.into_stretches(take self) -> List<Stretch> {
   claim airtime_in(result) == (old self).airtime()
 
-  var stretches = take @uncut
-  for before in @before_cuts { divide(edit stretches, before) }
+  var stretches = take @undivided
+  for before in @before_boundaries { divide(edit stretches, before) }
   stretches
 }
 

@@ -50,9 +50,9 @@ pub fn long_plays_add_up(
     invariant first.waiting_share_of(title, min_play).plus(second.waiting_share_of(title, min_play))
       == whole.waiting_share_of(title, min_play)
 
-    first.add_for(entry, stretch, title, min_play)
-    second.add_for(entry, stretch, title, min_play)
-    whole.add_for(entry, stretch, title, min_play)
+    first.add_and_claim_long_share(entry, stretch, title, min_play)
+    second.add_and_claim_long_share(entry, stretch, title, min_play)
+    whole.add_and_claim_long_share(entry, stretch, title, min_play)
   }
 
   first.set_aside_short(min_play)
@@ -79,7 +79,13 @@ spec fn Statement.waiting_share_of(self, title: [u8], min_play: MinPlay) -> Shar
 
 // It's `add`, with one more claim: what a track gains waits until its play is long, and is dropped
 // if the play ends first.
-fn Statement.add_for(edit self, entry: Entry, stretch: Stretch, title: Title, min_play: MinPlay) {
+fn Statement.add_and_claim_long_share(
+  edit self,
+  entry: Entry,
+  stretch: Stretch,
+  title: Title,
+  min_play: MinPlay,
+) {
   spec was_kept = (old self).long_share_of(title, min_play)
   spec was_waiting = (old self).waiting_share_of(title, min_play)
   claim {

@@ -130,8 +130,8 @@ fn stretches_of(take timer: Timer) -> List<Stretch> {
   (timer.finish().logbook else panic("the logbook was lost")).into_stretches()
 }
 
-// A stretch ends only where the credit changes or a cut is passed.
-fn plain_stretches(frames: [model.Frame], cuts: [Ticks]) -> List<Stretch> {
+// A stretch ends only where the credit changes or a boundary is passed.
+fn plain_stretches(frames: [model.Frame], boundaries: [Ticks]) -> List<Stretch> {
   var stretches = List<Stretch>(), before = Airtime {}
   for frame in frames {
     airtime = Airtime { frames: 1, ticks: frame.ticks }
@@ -142,7 +142,9 @@ fn plain_stretches(frames: [model.Frame], cuts: [Ticks]) -> List<Stretch> {
 
     if edit stretches.last() is some(last)
         and last.credit == credit
-        and cuts.all(cut => (last.before.ticks < cut) == (before.ticks < cut)) {
+        and boundaries.all(
+          boundary => (last.before.ticks < boundary) == (before.ticks < boundary)
+        ) {
       last.airtime.add(airtime)
     } else {
       stretches.push(Stretch { before, airtime, credit })
@@ -154,37 +156,39 @@ fn plain_stretches(frames: [model.Frame], cuts: [Ticks]) -> List<Stretch> {
   stretches
 }
 
-// Each cut is within a tick of where a frame begins or ends.
-fn check_cuts(recording: [u8], chunk_size: Size, edit rng: random.Rng) {
+// Each boundary is within a tick of where a frame begins or ends.
+fn check_boundaries(recording: [u8], chunk_size: Size, edit rng: random.Rng) {
   frames = model.frames_of(recording)
-  cuts = List.filled_by(3, _ => {
+  boundaries = List.filled_by(3, _ => {
     i128(frames[..rng.below(frames.size + 1)].sum(frame => frame.ticks) + rng.below(3) - 1)
   })
 
-  book = Logbook.new("in", cuts)
+  book = Logbook.new("in", boundaries)
   file = file_of(recording)
-  expected = plain_stretches(frames, cuts)
+  expected = plain_stretches(frames, boundaries)
   expect stretches_of(read_in_order(file.reader(), book)) == expected
   expect stretches_of(read_on_all_cores(file, recording.size, Tuning { ..small, chunk_size }, book))
     == expected
 }
 
-test "a logbook has the model's frames, divided at the cuts, on one core or several" (seed: Int) {
+test "a logbook has the model's frames, divided at the boundaries, on one core or several" (
+  seed: Int,
+) {
   var rng = random.new(seed)
   for faults in 0..6 {
     var recording = random_broadcast(edit rng)
     for _ in 0..faults { damage(edit recording, edit rng) }
-    check_cuts(recording, 10 + rng.below(200), edit rng)
+    check_boundaries(recording, 10 + rng.below(200), edit rng)
   }
 }
 
 test "so it does with the largest frame, title and interval" (seed: Int) {
   var rng = random.new(seed)
   recording = extreme_broadcast(edit rng, faults: rng.below(8))
-  check_cuts(recording, 8000 + rng.below(80_000), edit rng)
+  check_boundaries(recording, 8000 + rng.below(80_000), edit rng)
 }
 
-test "a cut is found among frames that only the end of the recording settles" {
+test "a boundary is found among frames that only the end of the recording settles" {
   file = file_of(station.header(8000) + station.frames(5, 20))
   stretches = stretches_of(read_in_order(file.reader(), Logbook.new("in", [141_121])))
   expect stretches.map(stretch => stretch.airtime.frames) == [2, 3]

@@ -144,14 +144,14 @@ pub spec fn Statement.differs_only_in_overlap(self, other: Statement) -> Bool {
 pub fn Statement.new(period: Span) -> Statement { Statement { period } }
 
 // The times in the next recording at which its stretches have to be divided.
-pub fn Statement.cuts_in(self, entry: Entry) -> List<Ticks> {
+pub fn Statement.boundaries_in(self, entry: Entry) -> List<Ticks> {
   var instants: List<Instant> = [@period.from, @period.to]
   if @covered_to is some(end) { instants.push(end) }
   instants.map(instant => instant - entry.start.instant)
 }
 
-// The recordings come in order of starting time. Their stretches are divided at the cuts, so all of
-// one's frames go where its first does.
+// The recordings come in order of starting time. Their stretches are divided at the boundaries, so
+// all of one's frames go where its first does.
 pub fn Statement.add(edit self, entry: Entry, stretch: Stretch) {
   spec start = entry.start.instant + stretch.before.ticks
   spec is_overlap = (old @covered_to) is some(covered) and start < covered

@@ -41,10 +41,12 @@ pub fn Timer.feed(edit self, input: [u8]) {
   claim terminates
   claim never panics except [sums.of_sizes, sums.of_counts, Airtime.add]
 
+  // Feeding gives only sums of frames. If those pass a boundary, the input is scanned again to find
+  // it, and that takes the scanner as it was. Without a logbook there are none, so no copy is made.
   before: Scanner? = if @findings.logbook is none { none } else { @scanner }
   @scanner.feed(input)
-  if before is some(start) and @findings.has_cut_between(start, @scanner) {
-    @findings.find_cuts(start, input, false)
+  if before is some(start) and @findings.has_boundary_between(start, @scanner) {
+    @findings.find_boundaries(start, input, false)
   }
 
   @fed = proof_only(@fed + input)
@@ -75,12 +77,12 @@ pub fn Preview.feed(edit self, input: [u8]) {
 }
 
 // Skips over the previewed part if that scanner began it just as this one would, and otherwise does
-// nothing. It can't skip a cut, since it takes the bytes to find one.
+// nothing. It can't skip a boundary, since it takes the bytes to find one.
 pub fn Timer.adopt(edit self, take preview: Preview) {
   // Either way the timer stays on course, so it ends as one pass over the same bytes would.
   claim @fed
     == if preview.before == old @scanner
-        and not (old @findings).has_cut_between(preview.before, preview.after) {
+        and not (old @findings).has_boundary_between(preview.before, preview.after) {
           old @fed + preview.part
         } else {
           old @fed
@@ -89,7 +91,7 @@ pub fn Timer.adopt(edit self, take preview: Preview) {
   claim terminates
   claim never panics except [sums.of_counts, Airtime.add]
 
-  if preview.before != @scanner or @findings.has_cut_between(preview.before, preview.after) {
+  if preview.before != @scanner or @findings.has_boundary_between(preview.before, preview.after) {
     return
   }
 
@@ -108,7 +110,7 @@ pub fn Timer.finish(take self) -> Findings {
 
   size = @position()
   var found = take @findings
-  found.find_cuts(@scanner, [], true)
+  found.find_boundaries(@scanner, [], true)
   found.enter((take @scanner).finish())
   found.check_start(size)
   found

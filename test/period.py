@@ -32,8 +32,8 @@ def run(listed, start, end, cores=4, stderr=subprocess.PIPE):
     return result, list(csv.DictReader(io.StringIO(result.stdout.decode("utf-8-sig"))))
 
 
-def check_cuts_in_large_files():
-    """The show takes 639.564 seconds. Its copies overlap by more each time, so the cuts move."""
+def check_boundaries_in_large_files():
+    """The show takes 639.564 seconds. Each copy overlaps by more, so the boundaries move."""
     with open("jan/show.rec", "wb") as out:
         subprocess.run([sys.executable, os.path.join(DEMO, "station.py")], stdout=out, check=True)
     starts, start, end = [640 * n - 10 * n * n for n in range(32)], 333, 10_000
@@ -95,7 +95,7 @@ def check_lost_notices():
 
 
 os.mkdir("jan")
-check_cuts_in_large_files()
+check_boundaries_in_large_files()
 check_names()
 if os.path.exists("/dev/full"):
     check_lost_notices()
