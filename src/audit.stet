@@ -1,74 +1,58 @@
-// Reads a list's recordings into a statement, one at a time, and tells of the damage.
+// Reads a list's recordings into a statement, one at a time.
 
 import io
 import system
-import ./dates
-import ./display
-import ./findings { were_notices_written }
 import ./listing { Entry }
 import ./logbook { Logbook }
+import ./notices { Teller, damage_in }
 import ./recording
 import ./statement { Span, Statement }
-
-pub data Audit { statement: Statement, damage_count: Int = 0, has_lost_notices: Bool = false }
 
 pub data Unreadable { name: Text, error: io.Error }
 
 pub spec fn were_recordings_sound() -> Bool {
-  every recording.time(_) returned timed { timed.damage_count == 0 }
+  every recording.time(_) returned timed { damage_in(timed.account().notices) == 0 }
 }
 
 // The folder is the list's.
-pub fn run(list: Path, folder: Str, period: Span) -> Audit {
+pub fn run(list: Path, folder: Str, period: Span, edit teller: Teller) -> Statement {
   claim never uses files except [files.read]
-  claim if succeeds { result.has_lost_notices or were_notices_written() }
-  claim if succeeds { result.statement.short is none }
-  claim if succeeds and result.damage_count <= 0 { were_recordings_sound() }
+  claim if succeeds { teller.has_marked_losses(old teller) }
+  claim if succeeds { result.short is none }
+  claim if succeeds and teller.damage_count <= old teller.damage_count { were_recordings_sound() }
 
-  var audit = Audit { statement: Statement.new(period) }
+  var made = Statement.new(period)
   for entry in listing.read_entries(list) {
-    invariant audit.damage_count >= 0 and (audit.damage_count > 0 or were_recordings_sound())
+    invariant teller.damage_count >= old teller.damage_count
+    invariant teller.damage_count > old teller.damage_count or were_recordings_sound()
 
-    audit.add_recording(entry, folder)
+    add_recording(edit made, entry, folder, edit teller)
   }
 
-  audit.print_unrecorded()
-  audit
+  for hole in made.holes() { teller.tell_of_hole(hole.from, hole.to) }
+  if made.pauses() is some(ticks) { teller.tell_of_pauses(ticks) }
+  made
 }
 
-fn Audit.add_recording(edit self, entry: Entry, folder: Str) {
+fn add_recording(edit made: Statement, entry: Entry, folder: Str, edit teller: Teller) {
   // The statement gets all of the recording's valid frames.
   claim every recording.time(_) returned timed {
-    @statement.total.plain() == (old @statement).total.plain().plus(timed.ledger.total.plain())
+    made.total.plain() == (old made).total.plain().plus(timed.ledger.total.plain())
   }
 
   name: Text = "{system.unquoted_line(entry.name)}"
-  empty = Logbook.new(name, @statement.boundaries_in(entry))
-  found = recording.time(entry.path(folder), empty) catch error { fail Unreadable { name, error } }
-  @damage_count += found.damage_count
-  if found.has_lost_notices { @has_lost_notices = true }
+  teller.name_recording(name)
+  empty = Logbook.new(made.boundaries_in(entry))
+  found = recording.time(entry.path(folder), edit teller, empty) catch error {
+    fail Unreadable { name, error }
+  }
 
   filled = found.logbook else panic("the findings keep the logbook")
   stretches = filled.into_stretches()
   for at, stretch in stretches {
-    invariant @statement.total.plain()
-      == (old @statement).total.plain().plus(logbook.airtime_in(stretches[..at]))
+    invariant made.total.plain()
+      == (old made).total.plain().plus(logbook.airtime_in(stretches[..at]))
 
-    @statement.add(entry, stretch)
+    made.add(entry, stretch)
   }
-}
-
-fn Audit.print_unrecorded(edit self) {
-  for Span { from, to } in @statement.holes() {
-    @damage_count += 1
-    @tell("damage: nothing recorded from {dates.show(from)} to {dates.show(to)}")
-  }
-
-  if @statement.pauses() is some(ticks) {
-    @tell("note: short pauses leave {display.clock(ticks)} of the period unrecorded")
-  }
-}
-
-fn Audit.tell(edit self, message: Str) {
-  if not findings.write_notices("playtime: {message}\n") { @has_lost_notices = true }
 }

@@ -1,13 +1,11 @@
-// Enters a scanner's events in the ledger, and keeps its notices until they're printed.
+// Enters a scanner's events in the ledger, and keeps its notices until they're taken.
 
-import unix { Stderr }
 import ./labels
 import ./ledger { Airtime, Ledger, MinPlay }
 import ./logbook { Logbook, Stretch, is_unused }
 import ./notices { Notice }
 import ./plain { Account }
 import ./scanner { Event, Scanner, entered }
-import ./sums
 
 // The longest stretch of a sound stream that holds no whole block: the largest interval, with a cut
 // block at each end.
@@ -15,22 +13,20 @@ const max_unlabeled_size = 65_535 + 2 * (labels.max_block_size - 1)
 
 pub type Findings {
   pub readonly ledger: Ledger = Ledger.new(),
-  pub readonly damage_count: Int = 0,
   pub readonly notices: List<Notice> = [],
-  pub readonly printed: ProofOnly<List<Notice>> = proof_only([]),  // The notices before those.
-  pub readonly has_lost_notices: Bool = false,  // Some couldn't be printed.
   pub readonly logbook: Logbook?,  // Only a listed recording has one.
-}
-  // Each notice of damage is counted once, and a ragged end isn't.
-  claim @damage_count == (@printed + @notices).count(
-    notice => notice.kind is :no_valid_frame(_) | :label_missing | :starts_unlabeled(_)
-  )
 
+  earlier_notices: ProofOnly<List<Notice>> = proof_only([]),  // They've been taken.
+}
   // The logbook has all of the valid frames.
   claim if @logbook is some(book) { book.airtime() == @ledger.total.plain() }
 
 pub spec fn Findings.account(self) -> Account {
-  Account { ledger: @ledger.plain(), notices: (@printed + @notices).map(notice => notice.plain()) }
+  Account { ledger: @ledger.plain(), notices: @taken() + @notices.map(notice => notice.plain()) }
+}
+
+pub spec fn Findings.taken(self) -> [plain.Notice] {
+  @earlier_notices.map(notice => notice.plain())
 }
 
 pub fn Findings.new(take book: Logbook?) -> Findings {
@@ -56,10 +52,7 @@ pub fn Findings.enter(edit self, events: [Event]) {
       }
       :label(title, offset) => @ledger.hear_label(title, offset)
       :label_lost => @ledger.lose_label()
-      :notice(notice) => {
-        if notice.is_damage() { @damage_count = sums.of_counts(@damage_count, 1) }
-        @notices.push(notice)
-      }
+      :notice(notice) => @notices.push(notice)
     }
   }
 }
@@ -100,24 +93,11 @@ pub fn Findings.check_start(edit self, recording_size: Size) {
 
 pub fn Findings.set_aside_short(edit self, min_play: MinPlay) { @ledger.set_aside_short(min_play) }
 
-// Each write to standard error so far has succeeded, or has found that its reader chose to leave.
-pub spec fn were_notices_written() -> Bool {
-  every Stderr.write(_) returned answer { answer is :done | :failed(:closed) }
-}
-
-// Prints the notices since the last call. The count goes on if they can't be written.
-pub fn Findings.print_notices(edit self) {
+// Returns the notices since the last call.
+pub fn Findings.take_notices(edit self) -> List<Notice> {
   claim @notices.is_empty() and @account() == (old self).account()
-  claim @has_lost_notices == (old @has_lost_notices or not were_notices_written())
+  claim @taken() == (old self).taken() + result.map(notice => notice.plain())
 
-  if @notices.is_empty() { return }
-  name: Text = if @logbook is some(book) { "{book.name}: " } else { "" }
-  text = @notices.map(notice => "playtime: {name}{notice.message()}\n").join("")
-  @printed = proof_only(@printed + @notices)
-  @notices.clear()
-
-  if not write_notices(text) { @has_lost_notices = true }
+  @earlier_notices = proof_only(@earlier_notices + @notices)
+  replace(edit @notices, [])
 }
-
-// Returns false if they were lost.
-pub fn write_notices(text: Str) -> Bool { Stderr.write(text) is :done | :failed(:closed) }

@@ -15,7 +15,6 @@ pub data Stretch {
 }
 
 pub type Logbook {
-  pub readonly name: Text,  // What notices call the recording.
   boundaries: List<Ticks>,  // From the recording's start.
   // The frames that began before each boundary that has been found.
   before_boundaries: List<Airtime> = [],
@@ -35,7 +34,7 @@ pub spec fn airtime_in(stretches: [Stretch]) -> plain.Airtime {
   }
 }
 
-pub fn Logbook.new(name: Str, boundaries: [Ticks]) -> Logbook { Logbook { name, boundaries } }
+pub fn Logbook.new(boundaries: [Ticks]) -> Logbook { Logbook { boundaries } }
 
 pub fn Logbook.add(edit self, take stretch: Stretch) {
   claim @airtime() == (old self).airtime().plus((old stretch).airtime.plain())

@@ -7,9 +7,9 @@ import io
 import system
 import ./audit
 import ./dates { Time }
-import ./findings { were_notices_written }
 import ./ledger { MinPlay }
 import ./listing
+import ./notices { Teller, were_notices_written }
 import ./recording
 import ./report { Report, Sheet }
 import ./statement { Span }
@@ -63,15 +63,20 @@ fn main() -> u8 {
 }
 
 fn report_recording(path: Path?, options: Options) -> u8 {
-  var found = recording.time(path) catch e { return io.report(exit_unreadable, "playtime: {e}") }
+  var teller = Teller.new()
+  var found = recording.time(path, edit teller) catch e {
+    return io.report(exit_unreadable, "playtime: {e}")
+  }
+
   if options.min_play is some(seconds) { found.set_aside_short(seconds) }
-  deliver(:of_recording(found.ledger), options.csv, found.damage_count, found.has_lost_notices)
+  deliver(:of_recording(found.ledger), options.csv, teller)
 }
 
 fn report_period(list: cli.File, from: Time, to: Time, options: Options) -> u8 {
   period = Span { from: from.instant, to: to.instant }
   folder = list.setting().parent_folder()
-  var found = audit.run(list.path(), folder.path_text(), period) catch e {
+  var teller = Teller.new()
+  var found = audit.run(list.path(), folder.path_text(), period, edit teller) catch e {
     message = match e {
       io.Error(error) => "{error}"
       listing.Problem(problem) => "{list.text()}: {problem.message()}"
@@ -81,23 +86,22 @@ fn report_period(list: cli.File, from: Time, to: Time, options: Options) -> u8 {
     return io.report(exit_unreadable, "playtime: {system.unquoted_line(message)}")
   }
 
-  if options.min_play is some(seconds) { found.statement.set_aside_short(seconds) }
-  made = Report.of_period(found.statement, from, to)
-  deliver(made, options.csv, found.damage_count, found.has_lost_notices)
+  if options.min_play is some(seconds) { found.set_aside_short(seconds) }
+  deliver(:of_period(found, from, to), options.csv, teller)
 }
 
 // Prints the report, and returns the exit code.
-fn deliver(made: Report, csv: Sheet?, damage_count: Int, has_lost_notices: Bool) -> u8 {
+fn deliver(made: Report, csv: Sheet?, teller: Teller) -> u8 {
   io.with_stdout(add => match csv {
     some(sheet) => made.write_sheet(sheet, add)
-    none => made.write_text(damage_count, add)
+    none => made.write_text(teller.damage_count, add)
   }) catch e {
     return io.report(exit_output_lost, "playtime: the report is incomplete: {e}")
   }
 
-  if has_lost_notices {
+  if teller.has_lost_notices {
     return io.report(exit_output_lost, "playtime: the list of skipped stretches is incomplete")
   }
 
-  if damage_count > 0 { exit_damaged } else { 0 }
+  if teller.damage_count > 0 { exit_damaged } else { 0 }
 }

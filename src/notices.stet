@@ -1,5 +1,10 @@
-// Tells the user about the parts of a recording that couldn't be counted or credited.
+// Tells the user, on standard error, of what couldn't be counted or credited: parts of a recording,
+// and a period's unrecorded time.
 
+import unix { Stderr }
+import ./dates { Instant }
+import ./display
+import ./ledger { Ticks }
 import ./plain
 
 // The offset is in the recording. A size leaves out any valid label blocks inside the stretch.
@@ -21,7 +26,7 @@ pub fn Notice.is_damage(self) -> Bool {
   }
 }
 
-pub fn Notice.message(self) -> Text {
+fn Notice.message(self) -> Text {
   what = match @kind {
     :starts_mid_frame(size) => "skipped {size.with_noun("byte", "bytes")} before the first frame"
     :ends_mid_frame(size) => "the recording ends {size.with_noun("byte", "bytes")} into a frame"
@@ -45,4 +50,59 @@ pub spec fn Notice.plain(self) -> plain.Notice {
   }
 
   plain.Notice { offset: @offset, kind, size }
+}
+
+pub spec fn damage_in(notices: [plain.Notice]) -> Int {
+  notices.count(notice => notice.kind is :no_valid_frame | :label_missing | :starts_unlabeled)
+}
+
+// Each write to standard error so far has succeeded, or has found that its reader chose to leave.
+pub spec fn were_notices_written() -> Bool {
+  every Stderr.write(_) returned answer { answer is :done | :failed(:closed) }
+}
+
+// A run has one, which prints its notices and keeps what the exit code depends on.
+pub type Teller {
+  pub readonly damage_count: Int = 0,
+  pub readonly has_lost_notices: Bool = false,  // Some couldn't be printed.
+
+  recording_prefix: Text = "",
+}
+
+pub fn Teller.new() -> Teller { Teller {} }
+
+// Since it was `before`, it has counted each of these that's damage just once, and no ragged end.
+pub spec fn Teller.has_counted(self, before: Teller, notices: [plain.Notice]) -> Bool {
+  @damage_count == before.damage_count + damage_in(notices)
+}
+
+// Since it was `before`, it has marked a loss exactly if a write has failed.
+pub spec fn Teller.has_marked_losses(self, before: Teller) -> Bool {
+  @has_lost_notices == (before.has_lost_notices or not were_notices_written())
+}
+
+// The notices from now on are of a listed recording, and begin with its name.
+pub fn Teller.name_recording(edit self, name: Str) { @recording_prefix = "{name}: " }
+
+pub fn Teller.tell(edit self, notices: [Notice]) {
+  claim @has_counted(old self, notices.map(notice => notice.plain()))
+  claim @has_marked_losses(old self)
+
+  if notices.is_empty() { return }
+  @damage_count += notices.count(notice => notice.is_damage())
+  @print(notices.map(notice => "playtime: {@recording_prefix}{notice.message()}\n").join(""))
+}
+
+pub fn Teller.tell_of_hole(edit self, from: Instant, to: Instant) {
+  @damage_count += 1
+  @print("playtime: damage: nothing recorded from {dates.show(from)} to {dates.show(to)}\n")
+}
+
+pub fn Teller.tell_of_pauses(edit self, ticks: Ticks) {
+  @print("playtime: note: short pauses leave {display.clock(ticks)} of the period unrecorded\n")
+}
+
+// The run goes on if the lines can't be written.
+fn Teller.print(edit self, lines: Str) {
+  if Stderr.write(lines) is not :done | :failed(:closed) { @has_lost_notices = true }
 }

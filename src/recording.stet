@@ -1,4 +1,4 @@
-// Reads a recording into a timer, and prints the notices as they come.
+// Reads a recording into a timer, and tells its notices as they come.
 //
 // Most of the time goes on the kernel's copying, so a large file is read on all cores. Each core
 // previews a segment, and the timer adopts the previews in order. It scans for itself whatever it
@@ -7,8 +7,9 @@
 import cores
 import io
 import system
-import ./findings { Findings, were_notices_written }
+import ./findings { Findings }
 import ./logbook { Logbook }
+import ./notices { Teller }
 import ./plain
 import ./scanner { Scanner }
 import ./timer { Preview, Timer }
@@ -29,7 +30,7 @@ pub data Tuning {
 }
 
 // Reads standard input if there's no path. The findings have the logbook, filled in.
-pub fn time(path: Path?, take book: Logbook? = none) -> Findings {
+pub fn time(path: Path?, edit teller: Teller, take book: Logbook? = none) -> Findings {
   proved require logbook.is_unused(book)
 
   // If nothing changes a file meanwhile, what's found is the plain reading's account of all of it.
@@ -40,17 +41,26 @@ pub fn time(path: Path?, take book: Logbook? = none) -> Findings {
     }
   }
 
-  claim if succeeds { result.has_lost_notices or were_notices_written() }
+  // The teller gets all of the recording's notices.
+  claim if succeeds {
+    teller.has_counted(old teller, result.account().notices)
+      and teller.has_marked_losses(old teller)
+  }
 
   opened: io.File? = if path is some(name) { io.open(name) } else { io.open_stdin() }
   timer = match take opened {
-    some(file) => read_file(file, Tuning {}, book)
-    none => read_stdin(book)
+    some(file) => read_file(file, Tuning {}, edit teller, book)
+    none => read_stdin(edit teller, book)
   }
 
   var found = timer.finish()
-  found.print_notices()
+  teller.tell(found.take_notices())
   found
+}
+
+// The teller has had just the notices that have been taken from the timer.
+spec fn has_told(before: Teller, timer: Timer, after: Teller) -> Bool {
+  after.has_counted(before, timer.findings.taken()) and after.has_marked_losses(before)
 }
 
 // If nothing has changed the file, it has these bytes at that offset.
@@ -60,24 +70,29 @@ spec fn is_in_file(name: Str, bytes: [u8], offset: Int) -> Bool {
   }
 }
 
-fn read_file(take file: io.File, tuning: Tuning, take book: Logbook?) -> Timer {
+fn read_file(
+  take file: io.File,
+  tuning: Tuning,
+  edit teller: Teller,
+  take book: Logbook?,
+) -> Timer {
   spec name = (old file).name
   proved require logbook.is_unused(book)
   claim every contents: List<u8> {
     if succeeds and io.holds(name, contents) { result.fed == contents }
   }
 
-  claim if succeeds { result.findings.has_lost_notices or were_notices_written() }
+  claim if succeeds { has_told(old teller, result, teller) }
 
   stat = file.stat()
   if stat.kind is :file and stat.size > 2 * tuning.min_segment_chunks * tuning.chunk_size {
-    read_on_all_cores(file, file.size(), tuning, book)
+    read_on_all_cores(file, file.size(), tuning, edit teller, book)
   } else {
-    read_in_order(file.into_reader(), book)
+    read_in_order(file.into_reader(), edit teller, book)
   }
 }
 
-fn read_in_order(take reader: io.Reader, take book: Logbook? = none) -> Timer {
+fn read_in_order(take reader: io.Reader, edit teller: Teller, take book: Logbook? = none) -> Timer {
   spec name = (old reader).name
   proved require logbook.is_unused(book)
   proved require reader.position() == 0 and reader.end == system.no_limit
@@ -85,7 +100,7 @@ fn read_in_order(take reader: io.Reader, take book: Logbook? = none) -> Timer {
     if succeeds and io.holds(name, contents) { result.fed == contents }
   }
 
-  claim if succeeds { result.findings.has_lost_notices or were_notices_written() }
+  claim if succeeds { has_told(old teller, result, teller) }
 
   var timer = Timer.new(book)
   while reader.fill(1) > 0 {
@@ -93,20 +108,20 @@ fn read_in_order(take reader: io.Reader, take book: Logbook? = none) -> Timer {
       and reader.end == system.no_limit
       and timer.fed.size == reader.position()
     invariant is_in_file(name, timer.fed, 0)
-    invariant timer.findings.has_lost_notices or were_notices_written()
+    invariant has_told(old teller, timer, teller)
 
     timer.feed(reader.buffered())
     reader.skip(reader.buffered().size)
-    timer.print_notices()
+    teller.tell(timer.take_notices())
   }
 
   timer
 }
 
 // An io.Reader would take at most 64 KiB from a pipe at a time.
-fn read_stdin(take book: Logbook? = none) -> Timer {
+fn read_stdin(edit teller: Teller, take book: Logbook? = none) -> Timer {
   proved require logbook.is_unused(book)
-  claim if succeeds { result.findings.has_lost_notices or were_notices_written() }
+  claim if succeeds { has_told(old teller, result, teller) }
 
   var timer = Timer.new(book), buffer = List.filled(pipe_chunk_size, u8(0))
   loop {
@@ -119,7 +134,7 @@ fn read_stdin(take book: Logbook? = none) -> Timer {
       :malformed => fail stdin_error(:other)
     }
 
-    timer.print_notices()
+    teller.tell(timer.take_notices())
   }
 }
 
@@ -127,10 +142,14 @@ fn stdin_error(reason: system.FsError) -> io.Error { io.Error { path: "standard 
 
 type Segment { start: Size, end: Size }
 
+// What the cores hand on from each segment to the next.
+type Progress { timer: Timer, teller: Teller }
+
 fn read_on_all_cores(
   file: io.File,
   size: Size,
   tuning: Tuning,
+  edit teller: Teller,
   take book: Logbook? = none,
 ) -> Timer {
   proved require logbook.is_unused(book)
@@ -138,24 +157,25 @@ fn read_on_all_cores(
     is_in_file(file.name, result.fed, 0) and result.fed.size == size
   }
 
-  claim if succeeds { result.findings.has_lost_notices or were_notices_written() }
+  claim if succeeds { has_told(old teller, result, teller) }
 
   core_count = cores.count()
   (whole, _) = cores.fold_stream(
     Segment { start: 0, end: size },
     (edit rest) => rest.split_off_first(core_count, tuning),
     :in_order,
-    Timer.new(book),
+    Progress { timer: Timer.new(book), teller },
     // After a failed read, the timer tries the segment itself, and fails in the right place.
     (take segment) => (segment, preview(file, segment, tuning) catch _ { none }),
-    (edit timer, take previewed) => {
+    (edit progress, take previewed) => {
       (segment, found) = take previewed
-      if take found is some(ahead) { timer.adopt(ahead) }
-      catch_up(edit timer, file, segment.end, tuning)
+      if take found is some(ahead) { progress.timer.adopt(ahead) }
+      catch_up(edit progress.timer, edit progress.teller, file, segment.end, tuning)
     },
   )
 
-  whole
+  teller = take whole.teller
+  take whole.timer
 }
 
 // The segments get smaller toward the end, so that the cores finish together.
@@ -200,22 +220,23 @@ fn preview(file: io.File, segment: Segment, tuning: Tuning) -> Preview? {
   ahead
 }
 
-fn catch_up(edit timer: Timer, file: io.File, end: Size, tuning: Tuning) {
+fn catch_up(edit timer: Timer, edit teller: Teller, file: io.File, end: Size, tuning: Tuning) {
   spec start = (old timer).fed.size
   claim (old timer).fed.is_prefix_of(timer.fed)
   claim if succeeds {
     timer.fed.size == end and is_in_file(file.name, timer.fed[start..], start)
   }
 
-  claim timer.findings.has_lost_notices
-    == ((old timer).findings.has_lost_notices or not were_notices_written())
+  claim teller.has_marked_losses(old teller)
+  claim teller.damage_count - notices.damage_in(timer.findings.taken())
+    == (old teller).damage_count - notices.damage_in((old timer).findings.taken())
 
-  timer.print_notices()
+  teller.tell(timer.take_notices())
   var buffer = List.filled(min(tuning.chunk_size, end - timer.position()), u8(0))
   while timer.position() < end {
     size = read_chunk(file, timer.position(), end, edit buffer)
     timer.feed(buffer[..size])
-    timer.print_notices()
+    teller.tell(timer.take_notices())
   }
 }
 

@@ -21,14 +21,17 @@ fn file_of(recording: [u8]) -> io.File {
 fn sound_broadcast() -> List<u8> { station.stream(station.frames(80, 20), 50, ["A", "A", "B"]) }
 
 // All that a user is told: the plays, the other two sums, the signs of damage and the notices.
-fn outcome(scan: fn() -> Timer fails io.Error) -> (List<Play>, Airtime, Airtime, Int, Text) {
+fn outcome(
+  scan: fn(edit Teller) -> Timer fails io.Error,
+) -> (List<Play>, Airtime, Airtime, Int, Text) {
   earlier_writes = Stderr.write.calls.size
-  var found = scan().finish()
-  found.print_notices()
+  var teller = Teller.new()
+  var found = scan(edit teller).finish()
+  teller.tell(found.take_notices())
 
   // These include any writes that a simulation made to fail.
   printed = Stderr.write.calls[earlier_writes..].map(call => call.args.bytes).join([]).utf8_lossy()
-  (found.ledger.plays, found.ledger.unattributed, found.ledger.total, found.damage_count, printed)
+  (found.ledger.plays, found.ledger.unattributed, found.ledger.total, teller.damage_count, printed)
 }
 
 test "several cores find what one pass finds, however the file is divided" (seed: Int) {
@@ -43,8 +46,8 @@ test "several cores find what one pass finds, however the file is divided" (seed
   }
 
   file = file_of(recording)
-  found = outcome(() => read_on_all_cores(file, recording.size, tuning))
-  expect found == outcome(() => read_in_order(file.reader()))
+  found = outcome((edit teller) => read_on_all_cores(file, recording.size, tuning, edit teller))
+  expect found == outcome((edit teller) => read_in_order(file.reader(), edit teller))
 }
 
 test "so they do with the largest frame, title and interval" (seed: Int) {
@@ -57,34 +60,40 @@ test "so they do with the largest frame, title and interval" (seed: Int) {
   }
 
   file = file_of(recording)
-  found = outcome(() => read_on_all_cores(file, recording.size, tuning))
-  expect found == outcome(() => read_in_order(file.reader()))
+  found = outcome((edit teller) => read_on_all_cores(file, recording.size, tuning, edit teller))
+  expect found == outcome((edit teller) => read_in_order(file.reader(), edit teller))
 }
 
 test "so they do when the first label comes late, or never" (seed: Int) {
   var rng = random.new(seed)
   file = file_of(late_broadcast(edit rng))
   tuning = Tuning { ..small, chunk_size: 8000 + rng.below(20_000) }
-  found = outcome(() => read_on_all_cores(file, file.size(), tuning))
-  expect found == outcome(() => read_in_order(file.reader()))
+  found = outcome((edit teller) => read_on_all_cores(file, file.size(), tuning, edit teller))
+  expect found == outcome((edit teller) => read_in_order(file.reader(), edit teller))
 }
 
 test "the cores may finish in any order, and a fault never gives a wrong report" {
   var recording = sound_broadcast()
   recording.remove_range(700, 730)
   file = file_of(recording)
-  expected = outcome(() => read_in_order(file.reader()))
+  expected = outcome((edit teller) => read_in_order(file.reader(), edit teller))
   simulate(() => {
-    found = outcome(() => read_on_all_cores(file, recording.size, small)) catch _ { return }
+    found = outcome(
+      (edit teller) => read_on_all_cores(file, recording.size, small, edit teller)
+    ) catch _ {
+      return
+    }
+
     expect found == expected
   })
 }
 
 test "a segment whose preview can't be read is read again" {
   file = file_of(sound_broadcast())
-  expected = outcome(() => read_in_order(file.reader()))
+  expected = outcome((edit teller) => read_in_order(file.reader(), edit teller))
   Disk.read_at_yielding.answer_next(:failed(:other))
-  expect outcome(() => read_on_all_cores(file, file.size(), small)) == expected
+  expect outcome((edit teller) => read_on_all_cores(file, file.size(), small, edit teller))
+    == expected
 }
 
 test "each preview of a sound recording is adopted" {
@@ -106,8 +115,9 @@ test "a preview stops once it has too many events" {
 
 test "a file that grows is read to its first size, and one that shrinks is refused" {
   file = file_of(station.frames(80, 20))
-  expect read_on_all_cores(file, 1000, small).findings.ledger.total.frames == 50
-  expect read_on_all_cores(file, 1601, small) fails io.Error { reason: :busy, .. }
+  var teller = Teller.new()
+  expect read_on_all_cores(file, 1000, small, edit teller).findings.ledger.total.frames == 50
+  expect read_on_all_cores(file, 1601, small, edit teller) fails io.Error { reason: :busy, .. }
 }
 
 test "a notice that can't be written is remembered, and the count goes on" {
@@ -116,14 +126,16 @@ test "a notice that can't be written is remembered, and the count goes on" {
   recording[1000] = 0
   (reason, is_lost) = each((system.FsError.full, true), (system.FsError.closed, false))
   Stderr.write.answer_next(:failed(reason))
-  found = read_on_all_cores(file_of(recording), recording.size, small).finish()
-  expect found.has_lost_notices == is_lost and found.ledger.total.frames == 78
+  var teller = Teller.new()
+  found = read_on_all_cores(file_of(recording), recording.size, small, edit teller).finish()
+  expect teller.has_lost_notices == is_lost and found.ledger.total.frames == 78
   expect Stderr.bytes == "playtime: damage at byte 1000: skipped 20 bytes with no valid frame\n"
 }
 
 test "standard input that can't be read isn't taken to have ended" {
   Stdin.read_into.answer_next(:failed(:denied))
-  expect read_stdin() fails io.Error { path: "standard input", reason: :denied, .. }
+  var teller = Teller.new()
+  expect read_stdin(edit teller) fails io.Error { path: "standard input", reason: :denied, .. }
 }
 
 fn stretches_of(take timer: Timer) -> List<Stretch> {
@@ -163,12 +175,14 @@ fn check_boundaries(recording: [u8], chunk_size: Size, edit rng: random.Rng) {
     i128(frames[..rng.below(frames.size + 1)].sum(frame => frame.ticks) + rng.below(3) - 1)
   })
 
-  book = Logbook.new("in", boundaries)
+  book = Logbook.new(boundaries)
   file = file_of(recording)
   expected = plain_stretches(frames, boundaries)
-  expect stretches_of(read_in_order(file.reader(), book)) == expected
-  expect stretches_of(read_on_all_cores(file, recording.size, Tuning { ..small, chunk_size }, book))
-    == expected
+  var teller = Teller.new()
+  expect stretches_of(read_in_order(file.reader(), edit teller, book)) == expected
+  expect stretches_of(
+    read_on_all_cores(file, recording.size, Tuning { ..small, chunk_size }, edit teller, book)
+  ) == expected
 }
 
 test "a logbook has the model's frames, divided at the boundaries, on one core or several" (
@@ -190,6 +204,7 @@ test "so it does with the largest frame, title and interval" (seed: Int) {
 
 test "a boundary is found among frames that only the end of the recording settles" {
   file = file_of(station.header(8000) + station.frames(5, 20))
-  stretches = stretches_of(read_in_order(file.reader(), Logbook.new("in", [141_121])))
+  var teller = Teller.new()
+  stretches = stretches_of(read_in_order(file.reader(), edit teller, Logbook.new([141_121])))
   expect stretches.map(stretch => stretch.airtime.frames) == [2, 3]
 }

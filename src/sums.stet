@@ -4,5 +4,5 @@
 // It would take a recording of 64 PiB.
 pub inline fn of_sizes(size: Size, more: Size) -> Size { size + more }
 
-// It would take 2^63 notices, or over 13 TiB in a single run of audio.
+// It would take over 13 TiB in a single run of audio.
 pub inline fn of_counts(count: Int, more: u32) -> Int { count + more }

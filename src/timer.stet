@@ -3,6 +3,7 @@
 import ./findings { Findings }
 import ./ledger { Airtime }
 import ./logbook { Logbook }
+import ./notices { Notice }
 import ./plain { Account, Later }
 import ./scanner { Scanner, leads_to }
 import ./sums
@@ -89,7 +90,7 @@ pub fn Timer.adopt(edit self, take preview: Preview) {
         }
 
   claim terminates
-  claim never panics except [sums.of_counts, Airtime.add]
+  claim never panics except [Airtime.add]
 
   if preview.before != @scanner or @findings.has_boundary_between(preview.before, preview.after) {
     return
@@ -116,11 +117,12 @@ pub fn Timer.finish(take self) -> Findings {
   found
 }
 
-// Prints the notices since the last call.
-pub fn Timer.print_notices(edit self) {
+// Returns the notices since the last call.
+pub fn Timer.take_notices(edit self) -> List<Notice> {
   claim @fed == old @fed
+  claim @findings.taken() == (old @findings).taken() + result.map(notice => notice.plain())
 
-  @findings.print_notices()
+  @findings.take_notices()
 }
 
 fn enter_events(edit source: Scanner, edit found: Findings) {

@@ -12,6 +12,8 @@ fn time(recording: [u8], chunk_size: Int) -> Findings {
   timer.finish()
 }
 
+fn Findings.damage_count(self) -> Int { @notices.count(notice => notice.is_damage()) }
+
 // Shows each play as TITLE@OFFSET FRAMES, then the unattributed frames, and then each notice.
 fn outcome(recording: [u8]) -> Text {
   found = time(recording, 7)
@@ -128,7 +130,7 @@ test "whatever size a label claims for its title, every frame is counted" {
       var recording = copy whole
       recording[at + 6] = u8(size)
       found = time(recording, 64)
-      expect found.ledger.total.frames == 18 and (found.damage_count > 0) == (at > 0)
+      expect found.ledger.total.frames == 18 and (found.damage_count() > 0) == (at > 0)
     }
   }
 }
@@ -145,7 +147,7 @@ test "a stretch of a sound stream has just its whole frames, and no damage" {
       // A lone frame has no header to confirm it, and a search needs the whole of a marker.
       if frames < 2 or 0 < end - start.round_up(block_size + interval) < 4 { continue }
       found = time(whole[start..end], 64)
-      expect found.ledger.total.frames == frames and found.damage_count == 0
+      expect found.ledger.total.frames == frames and found.damage_count() == 0
     }
   }
 }
@@ -181,7 +183,7 @@ fn as_model_outcome(found: Findings) -> model.Outcome {
     unattributed_ticks: Int(found.ledger.unattributed.ticks),
     unattributed_frames: found.ledger.unattributed.frames,
     total_ticks: Int(found.ledger.total.ticks),
-    damage_count: found.damage_count,
+    damage_count: found.damage_count(),
   }
 
   for notice in found.notices {
