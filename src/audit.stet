@@ -3,7 +3,7 @@
 import io
 import system
 import ./listing { Entry }
-import ./logbook { Logbook }
+import ./logbook
 import ./notices { Teller, damage_in }
 import ./recording
 import ./statement { Span, Statement }
@@ -11,7 +11,7 @@ import ./statement { Span, Statement }
 pub data Unreadable { name: Text, error: io.Error }
 
 pub spec fn were_recordings_sound() -> Bool {
-  every recording.time(_) returned timed { damage_in(timed.account().notices) == 0 }
+  every recording.time(_) returned timed { damage_in(timed.findings.account().notices) == 0 }
 }
 
 // The folder is the list's.
@@ -37,21 +37,19 @@ pub fn run(list: Path, folder: Str, period: Span, edit teller: Teller) -> Statem
 fn add_recording(edit made: Statement, entry: Entry, folder: Str, edit teller: Teller) {
   // The statement gets all of the recording's valid frames.
   claim every recording.time(_) returned timed {
-    made.total.plain() == (old made).total.plain().plus(timed.ledger.total.plain())
+    made.total.plain() == (old made).total.plain().plus(timed.findings.ledger.total.plain())
   }
 
   name: Text = "{system.unquoted_line(entry.name)}"
   teller.name_recording(name)
-  empty = Logbook.new(made.boundaries_in(entry))
-  found = recording.time(entry.path(folder), edit teller, empty) catch error {
+  boundaries = made.boundaries_in(entry)
+  timed = recording.time(entry.path(folder), edit teller, boundaries) catch error {
     fail Unreadable { name, error }
   }
 
-  filled = found.logbook else panic("the findings keep the logbook")
-  stretches = filled.into_stretches()
-  for at, stretch in stretches {
+  for at, stretch in timed.stretches {
     invariant made.total.plain()
-      == (old made).total.plain().plus(logbook.airtime_in(stretches[..at]))
+      == (old made).total.plain().plus(logbook.airtime_in(timed.stretches[..at]))
 
     made.add(entry, stretch)
   }

@@ -6,6 +6,7 @@
 
 import ./ledger { Airtime, Credit, Ticks }
 import ./plain
+import ./scanner { Scanner }
 
 // Frames that follow one another, and that are credited alike.
 pub data Stretch {
@@ -15,23 +16,23 @@ pub data Stretch {
 }
 
 pub type Logbook {
-  boundaries: List<Ticks>,  // From the recording's start.
-  // The frames that began before each boundary that has been found.
-  before_boundaries: List<Airtime> = [],
+  boundaries: List<Ticks>,                // From the recording's start.
+  before_boundaries: List<Airtime> = [],  // The frames that began before each that has been found.
   undivided: List<Stretch> = [],
 }
 
 pub spec fn Logbook.airtime(self) -> plain.Airtime { airtime_in(@undivided) }
-
-pub spec fn is_unused(book: Logbook?) -> Bool {
-  if book is some(given) { given.airtime() == plain.Airtime {} }
-}
 
 pub spec fn airtime_in(stretches: [Stretch]) -> plain.Airtime {
   plain.Airtime {
     frames: stretches.sum(stretch => stretch.airtime.frames),
     ticks: stretches.sum(stretch => stretch.airtime.ticks),
   }
+}
+
+// If there's a logbook, it has just these frames.
+pub spec fn has_frames(book: Logbook?, frames: Airtime) -> Bool {
+  if book is some(kept) { kept.airtime() == frames.plain() }
 }
 
 pub fn Logbook.new(boundaries: [Ticks]) -> Logbook { Logbook { boundaries } }
@@ -46,18 +47,38 @@ pub fn Logbook.add(edit self, take stretch: Stretch) {
   }
 }
 
+// Whether a scanner passed a boundary, in frames that haven't been added yet.
+pub fn Logbook.has_boundary_between(self, before: Scanner, after: Scanner) -> Bool {
+  @are_parted(@settled_by(before).ticks, @settled_by(after).ticks)
+}
+
+// Finds the boundaries among the frames that the scanner would settle with this input.
+pub fn Logbook.find_boundaries(edit self, source: Scanner, input: [u8], is_end: Bool) {
+  proved require source.is_open()
+  claim @airtime() == (old self).airtime()
+
+  var before = @settled_by(source)
+  for ticks in source.durations(input, is_end) {
+    began = before.ticks
+    before.add(Airtime { frames: 1, ticks })
+    if @are_parted(began, before.ticks) { @before_boundaries.push(before) }
+  }
+}
+
 // Whether frames that began at these two times would be on different sides of a boundary.
-pub fn Logbook.has_boundary_between(self, earlier: Ticks, later: Ticks) -> Bool {
+fn Logbook.are_parted(self, earlier: Ticks, later: Ticks) -> Bool {
   @boundaries.any(boundary => earlier < boundary <= later)
 }
 
-// The durations are of the frames that come next after `before`.
-pub fn Logbook.find_boundaries(edit self, take before: Airtime, durations: [Int]) {
-  for ticks in durations {
-    began = before.ticks
-    before.add(Airtime { frames: 1, ticks })
-    if @has_boundary_between(began, before.ticks) { @before_boundaries.push(before) }
+// The frames that have been added, and those that the scanner has still to pass on.
+fn Logbook.settled_by(self, source: Scanner) -> Airtime {
+  var sum = source.pending()
+  if @undivided.last() is some(last) {
+    sum.add(last.before)
+    sum.add(last.airtime)
   }
+
+  sum
 }
 
 // All of a stretch's frames begin on the same side of each boundary.

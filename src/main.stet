@@ -49,7 +49,7 @@ fn main() -> u8 {
   // It ends with 0 only if all that it found to tell of was ragged ends.
   claim every recording.time(_) returned timed {
     if result == 0 {
-      every notice in timed.account().notices {
+      every notice in timed.findings.account().notices {
         notice.kind is :starts_mid_frame | :ends_mid_frame | :ends_mid_label
       }
     }
@@ -64,19 +64,19 @@ fn main() -> u8 {
 
 fn report_recording(path: Path?, options: Options) -> u8 {
   var teller = Teller.new()
-  var found = recording.time(path, edit teller) catch e {
+  var timed = recording.time(path, edit teller) catch e {
     return io.report(exit_unreadable, "playtime: {e}")
   }
 
-  if options.min_play is some(seconds) { found.set_aside_short(seconds) }
-  deliver(:of_recording(found.ledger), options.csv, teller)
+  if options.min_play is some(seconds) { timed.findings.set_aside_short(seconds) }
+  deliver(:of_recording(timed.findings.ledger), options.csv, teller)
 }
 
 fn report_period(list: cli.File, from: Time, to: Time, options: Options) -> u8 {
   period = Span { from: from.instant, to: to.instant }
   folder = list.setting().parent_folder()
   var teller = Teller.new()
-  var found = audit.run(list.path(), folder.path_text(), period, edit teller) catch e {
+  var made = audit.run(list.path(), folder.path_text(), period, edit teller) catch e {
     message = match e {
       io.Error(error) => "{error}"
       listing.Problem(problem) => "{list.text()}: {problem.message()}"
@@ -86,8 +86,8 @@ fn report_period(list: cli.File, from: Time, to: Time, options: Options) -> u8 {
     return io.report(exit_unreadable, "playtime: {system.unquoted_line(message)}")
   }
 
-  if options.min_play is some(seconds) { found.set_aside_short(seconds) }
-  deliver(:of_period(found, from, to), options.csv, teller)
+  if options.min_play is some(seconds) { made.set_aside_short(seconds) }
+  deliver(:of_period(made, from, to), options.csv, teller)
 }
 
 // Prints the report, and returns the exit code.

@@ -7,12 +7,12 @@
 import cores
 import io
 import system
-import ./findings { Findings }
-import ./logbook { Logbook }
+import ./ledger { Ticks }
+import ./logbook
 import ./notices { Teller }
 import ./plain
 import ./scanner { Scanner }
-import ./timer { Preview, Timer }
+import ./timer { Preview, Timed, Timer }
 
 // The runtime enlarges a busy pipe to twice this. A read that emptied it would often leave this
 // program asleep until the writer woke.
@@ -29,33 +29,36 @@ pub data Tuning {
   max_events: Size = 4096,
 }
 
-// Reads standard input if there's no path. The findings have the logbook, filled in.
-pub fn time(path: Path?, edit teller: Teller, take book: Logbook? = none) -> Findings {
-  proved require logbook.is_unused(book)
-
+// Reads standard input if there's no path. Given boundaries, it also returns the frames as
+// stretches that are divided at them.
+pub fn time(path: Path?, edit teller: Teller, boundaries: [Ticks]? = none) -> Timed {
   // If nothing changes a file meanwhile, what's found is the plain reading's account of all of it.
   claim never uses files except [files.read]
   claim every contents: List<u8> {
     if succeeds and path is some(name) and io.holds(name.display(), contents) {
-      result.account() == plain.account_of(contents)
+      result.findings.account() == plain.account_of(contents)
     }
+  }
+
+  claim if succeeds and boundaries is not none {
+    logbook.airtime_in(result.stretches) == result.findings.ledger.total.plain()
   }
 
   // The teller gets all of the recording's notices.
   claim if succeeds {
-    teller.has_counted(old teller, result.account().notices)
+    teller.has_counted(old teller, result.findings.account().notices)
       and teller.has_marked_losses(old teller)
   }
 
   opened: io.File? = if path is some(name) { io.open(name) } else { io.open_stdin() }
   timer = match take opened {
-    some(file) => read_file(file, Tuning {}, edit teller, book)
-    none => read_stdin(edit teller, book)
+    some(file) => read_file(file, Tuning {}, edit teller, boundaries)
+    none => read_stdin(edit teller, boundaries)
   }
 
-  var found = timer.finish()
-  teller.tell(found.take_notices())
-  found
+  var timed = timer.finish()
+  teller.tell(timed.findings.take_notices())
+  timed
 }
 
 // The teller has had just the notices that have been taken from the timer.
@@ -74,35 +77,39 @@ fn read_file(
   take file: io.File,
   tuning: Tuning,
   edit teller: Teller,
-  take book: Logbook?,
+  boundaries: [Ticks]?,
 ) -> Timer {
   spec name = (old file).name
-  proved require logbook.is_unused(book)
   claim every contents: List<u8> {
     if succeeds and io.holds(name, contents) { result.fed == contents }
   }
 
   claim if succeeds { has_told(old teller, result, teller) }
+  claim if succeeds { result.has_logbook() == (boundaries is not none) }
 
   stat = file.stat()
   if stat.kind is :file and stat.size > 2 * tuning.min_segment_chunks * tuning.chunk_size {
-    read_on_all_cores(file, file.size(), tuning, edit teller, book)
+    read_on_all_cores(file, file.size(), tuning, edit teller, boundaries)
   } else {
-    read_in_order(file.into_reader(), edit teller, book)
+    read_in_order(file.into_reader(), edit teller, boundaries)
   }
 }
 
-fn read_in_order(take reader: io.Reader, edit teller: Teller, take book: Logbook? = none) -> Timer {
+fn read_in_order(
+  take reader: io.Reader,
+  edit teller: Teller,
+  boundaries: [Ticks]? = none,
+) -> Timer {
   spec name = (old reader).name
-  proved require logbook.is_unused(book)
   proved require reader.position() == 0 and reader.end == system.no_limit
   claim every contents: List<u8> {
     if succeeds and io.holds(name, contents) { result.fed == contents }
   }
 
   claim if succeeds { has_told(old teller, result, teller) }
+  claim if succeeds { result.has_logbook() == (boundaries is not none) }
 
-  var timer = Timer.new(book)
+  var timer = Timer.new(boundaries)
   while reader.fill(1) > 0 {
     invariant reader.name == name
       and reader.end == system.no_limit
@@ -119,11 +126,11 @@ fn read_in_order(take reader: io.Reader, edit teller: Teller, take book: Logbook
 }
 
 // An io.Reader would take at most 64 KiB from a pipe at a time.
-fn read_stdin(edit teller: Teller, take book: Logbook? = none) -> Timer {
-  proved require logbook.is_unused(book)
+fn read_stdin(edit teller: Teller, boundaries: [Ticks]? = none) -> Timer {
   claim if succeeds { has_told(old teller, result, teller) }
+  claim if succeeds { result.has_logbook() == (boundaries is not none) }
 
-  var timer = Timer.new(book), buffer = List.filled(pipe_chunk_size, u8(0))
+  var timer = Timer.new(boundaries), buffer = List.filled(pipe_chunk_size, u8(0))
   loop {
     match Stdin.read_into(edit buffer) {
       :ok(size) => timer.feed(buffer[..size])
@@ -150,21 +157,21 @@ fn read_on_all_cores(
   size: Size,
   tuning: Tuning,
   edit teller: Teller,
-  take book: Logbook? = none,
+  boundaries: [Ticks]? = none,
 ) -> Timer {
-  proved require logbook.is_unused(book)
   claim if succeeds {
     is_in_file(file.name, result.fed, 0) and result.fed.size == size
   }
 
   claim if succeeds { has_told(old teller, result, teller) }
+  claim if succeeds { result.has_logbook() == (boundaries is not none) }
 
   core_count = cores.count()
   (whole, _) = cores.fold_stream(
     Segment { start: 0, end: size },
     (edit rest) => rest.split_off_first(core_count, tuning),
     :in_order,
-    Progress { timer: Timer.new(book), teller },
+    Progress { timer: Timer.new(boundaries), teller },
     // After a failed read, the timer tries the segment itself, and fails in the right place.
     (take segment) => (segment, preview(file, segment, tuning) catch _ { none }),
     (edit progress, take previewed) => {
@@ -222,7 +229,7 @@ fn preview(file: io.File, segment: Segment, tuning: Tuning) -> Preview? {
 
 fn catch_up(edit timer: Timer, edit teller: Teller, file: io.File, end: Size, tuning: Tuning) {
   spec start = (old timer).fed.size
-  claim (old timer).fed.is_prefix_of(timer.fed)
+  claim (old timer).fed.is_prefix_of(timer.fed) and timer.has_logbook() == (old timer).has_logbook()
   claim if succeeds {
     timer.fed.size == end and is_in_file(file.name, timer.fed[start..], start)
   }

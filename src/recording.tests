@@ -2,7 +2,7 @@ import random
 import system { FakeDisk, FakeStdin }
 import unix { FakeStderr }
 import ./broadcasts { damage, extreme_broadcast, late_broadcast, random_broadcast }
-import ./ledger { Airtime, Credit, Play, Ticks }
+import ./ledger { Airtime, Credit, Play }
 import ./logbook { Stretch }
 import ./model
 import ./station
@@ -26,7 +26,7 @@ fn outcome(
 ) -> (List<Play>, Airtime, Airtime, Int, Text) {
   earlier_writes = Stderr.write.calls.size
   var teller = Teller.new()
-  var found = scan(edit teller).finish()
+  var found = scan(edit teller).finish().findings
   teller.tell(found.take_notices())
 
   // These include any writes that a simulation made to fail.
@@ -127,7 +127,8 @@ test "a notice that can't be written is remembered, and the count goes on" {
   (reason, is_lost) = each((system.FsError.full, true), (system.FsError.closed, false))
   Stderr.write.answer_next(:failed(reason))
   var teller = Teller.new()
-  found = read_on_all_cores(file_of(recording), recording.size, small, edit teller).finish()
+  found =
+    read_on_all_cores(file_of(recording), recording.size, small, edit teller).finish().findings
   expect teller.has_lost_notices == is_lost and found.ledger.total.frames == 78
   expect Stderr.bytes == "playtime: damage at byte 1000: skipped 20 bytes with no valid frame\n"
 }
@@ -136,10 +137,6 @@ test "standard input that can't be read isn't taken to have ended" {
   Stdin.read_into.answer_next(:failed(:denied))
   var teller = Teller.new()
   expect read_stdin(edit teller) fails io.Error { path: "standard input", reason: :denied, .. }
-}
-
-fn stretches_of(take timer: Timer) -> List<Stretch> {
-  (timer.finish().logbook else panic("the logbook was lost")).into_stretches()
 }
 
 // A stretch ends only where the credit changes or a boundary is passed.
@@ -175,14 +172,13 @@ fn check_boundaries(recording: [u8], chunk_size: Size, edit rng: random.Rng) {
     i128(frames[..rng.below(frames.size + 1)].sum(frame => frame.ticks) + rng.below(3) - 1)
   })
 
-  book = Logbook.new(boundaries)
   file = file_of(recording)
   expected = plain_stretches(frames, boundaries)
+  tuning = Tuning { ..small, chunk_size }
   var teller = Teller.new()
-  expect stretches_of(read_in_order(file.reader(), edit teller, book)) == expected
-  expect stretches_of(
-    read_on_all_cores(file, recording.size, Tuning { ..small, chunk_size }, edit teller, book)
-  ) == expected
+  expect read_in_order(file.reader(), edit teller, boundaries).finish().stretches == expected
+  expect read_on_all_cores(file, recording.size, tuning, edit teller, boundaries).finish().stretches
+    == expected
 }
 
 test "a logbook has the model's frames, divided at the boundaries, on one core or several" (
@@ -205,6 +201,6 @@ test "so it does with the largest frame, title and interval" (seed: Int) {
 test "a boundary is found among frames that only the end of the recording settles" {
   file = file_of(station.header(8000) + station.frames(5, 20))
   var teller = Teller.new()
-  stretches = stretches_of(read_in_order(file.reader(), edit teller, Logbook.new([141_121])))
+  stretches = read_in_order(file.reader(), edit teller, [141_121]).finish().stretches
   expect stretches.map(stretch => stretch.airtime.frames) == [2, 3]
 }

@@ -1,6 +1,5 @@
 import random
 import ./broadcasts { damage, random_broadcast }
-import ./logbook { Logbook }
 import ./model
 import ./period_model { Listed, Outcome, Sum }
 import ./station
@@ -13,10 +12,9 @@ fn statement_of(tapes: [Tape], from: Int, to: Int, min_play: MinPlay? = none) ->
   for at in List.filled_by(tapes.size, at => at).sorted_by(at => tapes[at].start) {
     start = dates.Time { instant: tapes[at].start, zone: Zone {}, written: "" }
     entry = Entry { line: at + 1, start, name: "" }
-    var timer = Timer.new(Logbook.new(statement.boundaries_in(entry)))
+    var timer = Timer.new(statement.boundaries_in(entry))
     for chunk in tapes[at].bytes.chunks(100) { timer.feed(chunk) }
-    book = timer.finish().logbook else panic("the logbook was lost")
-    for stretch in book.into_stretches() { statement.add(entry, stretch) }
+    for stretch in timer.finish().stretches { statement.add(entry, stretch) }
   }
 
   if min_play is some(seconds) { statement.set_aside_short(seconds) }

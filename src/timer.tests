@@ -9,7 +9,7 @@ import ./station { frame, stream }
 fn time(recording: [u8], chunk_size: Int) -> Findings {
   var timer = Timer.new()
   for chunk in recording.chunks(chunk_size) { timer.feed(chunk) }
-  timer.finish()
+  timer.finish().findings
 }
 
 fn Findings.damage_count(self) -> Int { @notices.count(notice => notice.is_damage()) }
