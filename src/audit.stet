@@ -2,11 +2,12 @@
 
 import io
 import system
+import ./coverage { Span }
 import ./listing { Entry }
 import ./logbook
 import ./notices { Teller, damage_in }
 import ./recording
-import ./statement { Span, Statement }
+import ./statement { Statement }
 
 pub data Unreadable { name: Text, error: io.Error }
 
@@ -29,8 +30,8 @@ pub fn run(list: Path, folder: Str, period: Span, edit teller: Teller) -> Statem
     add_recording(edit made, entry, folder, edit teller)
   }
 
-  for hole in made.holes() { teller.tell_of_hole(hole.from, hole.to) }
-  if made.pauses() is some(ticks) { teller.tell_of_pauses(ticks) }
+  for hole in made.coverage.holes() { teller.tell_of_hole(hole.from, hole.to) }
+  if made.coverage.pauses() is some(ticks) { teller.tell_of_pauses(ticks) }
   made
 }
 

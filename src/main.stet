@@ -6,13 +6,13 @@ import cli
 import io
 import system
 import ./audit
+import ./coverage { Span }
 import ./dates { Time }
 import ./ledger { MinPlay }
 import ./listing
 import ./notices { Teller, were_notices_written }
 import ./recording
 import ./report { Report, Sheet }
-import ./statement { Span }
 
 const exit_damaged: u8 = 1
 const exit_unreadable: u8 = 2

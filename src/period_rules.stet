@@ -63,7 +63,7 @@ pub fn long_plays_add_up(
 
 // What the track would keep if the short plays were set aside now.
 spec fn Statement.long_share_of(self, title: [u8], min_play: MinPlay) -> Share {
-  share_in(long_plays(@plays, min_play), title, @period.from)
+  share_in(long_plays(@plays, min_play), title, @period().from)
 }
 
 // What the track has in the ongoing play, if that's still short.
@@ -71,7 +71,7 @@ spec fn Statement.waiting_share_of(self, title: [u8], min_play: MinPlay) -> Shar
   if @plays.last() is some(last)
       and @ongoing?.opening.play.start == last.play.start
       and not last.is_long(min_play) {
-    share_in([last], title, @period.from)
+    share_in([last], title, @period().from)
   } else {
     Share {}
   }
@@ -108,7 +108,7 @@ spec fn Share.minus(self, other: Share) -> Share {
 }
 
 spec fn Statement.is_in_step_with(self, other: Statement) -> Bool {
-  @covered_to == other.covered_to and @ongoing == other.ongoing
+  @coverage.end == other.coverage.end and @ongoing == other.ongoing
 }
 
 // Rule 10. A recording that comes again with the same start changes only the overlap and the total,
@@ -146,7 +146,7 @@ pub fn repeat_is_overlap(
 
 spec fn Statement.covers(self, entry: Entry, stretches: [Stretch]) -> Bool {
   every stretch in stretches {
-    @covered_to is some(end)
+    @coverage.end is some(end)
       and entry.start.instant + stretch.before.ticks + stretch.airtime.ticks <= end
   }
 }

@@ -82,7 +82,7 @@ fn Report.play_row(self, at: Size) -> Row {
       dated = statement.plays[at]
       Row {
         ..row_of(dated.play),
-        kind: if dated.play.is_continued(statement.period.from) { "continued" } else { "play" },
+        kind: if dated.play.is_continued(statement.period().from) { "continued" } else { "play" },
         start: :date(dated.play.start, dated.zone),
         line: :number(dated.line),
       }

@@ -1,9 +1,9 @@
 import csv
 import unicode
+import ./coverage { Span }
 import ./display
 import ./listing { Entry }
 import ./logbook { Stretch }
-import ./statement { Span }
 
 pub fn written(write: fn(fn([u8]) fails io.Error) fails io.Error) -> Text {
   var bytes = List<u8>()

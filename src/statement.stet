@@ -3,23 +3,13 @@
 
 part period_rules
 
+import ./coverage { Coverage, Span }
 import ./dates { Instant, Zone }
-import ./frame_header { ticks_per_second }
 import ./ledger { Airtime, MinPlay, Play, Ticks, Title, is_short }
 import ./listing { Entry }
 import ./logbook { Stretch }
 import ./plain
 import ./totals { Total }
-
-// The longest that nothing may be recorded for, without that being a hole. It's also the most that
-// a period's pauses may add up to, without being told.
-const max_pause = 60 * ticks_per_second
-
-pub data Span { from: Instant, to: Instant }
-
-pub fn Span.holds(self, instant: Instant) -> Bool { @from <= instant < @to }
-
-fn Span.ticks(self) -> Ticks { @to - @from }
 
 // The play's start is an Instant. Its label offset, line and zone are those of the recording that
 // it began in, and its airtime is only what the period holds.
@@ -34,7 +24,7 @@ pub data DatedPlay {
 data Ongoing { opening: DatedPlay, line: Int, label_offset: Size }
 
 pub type Statement {
-  pub readonly period: Span,
+  pub readonly coverage: Coverage,
   pub readonly plays: List<DatedPlay> = [],
   pub readonly credited: Airtime = Airtime {},
   pub readonly short: Airtime? = none,  // It's none unless short plays have been set aside.
@@ -43,11 +33,8 @@ pub type Statement {
   pub readonly overlap: Airtime = Airtime {},
   pub readonly total: Airtime = Airtime {},
 
-  covered_to: Instant? = none,   // The end of the time that the frames so far cover.
-  ongoing: Ongoing? = none,      // The play that the next frames may continue, listed or not.
-  passed_over: List<Span> = [],  // The period's parts before `covered_to` that nothing covers.
+  ongoing: Ongoing? = none,  // The play that the next frames may continue, listed or not.
   credited_spans: ProofOnly<List<Span>> = proof_only([]),
-  recorded_spans: ProofOnly<List<Span>> = proof_only([]),  // One for each stretch.
 }
   // Credited, short, unattributed, outside and overlap add up exactly to all the frames.
   claim @credited.ticks
@@ -70,36 +57,23 @@ pub type Statement {
     every earlier in 0..later { @credited_spans[earlier].to <= @credited_spans[later].from }
   }
 
-  claim every span in @credited_spans { @covered_to is some(end) and span.to <= end }
-  claim every dated in @plays { @covered_to is some(end) and dated.play.start < end }
-
-  // No moment of the period so far is forgotten.
-  claim every instant: Instant {
-    if @period.holds(instant) and @covered_to is some(end) and instant < end {
-      is_within(@recorded_spans, instant) or is_within(@passed_over, instant)
-    }
-  }
+  claim every span in @credited_spans { @coverage.end is some(end) and span.to <= end }
+  claim every dated in @plays { @coverage.end is some(end) and dated.play.start < end }
 
   // No play is short if the period alone holds enough of it.
   claim every dated in @plays { dated.whole_ticks >= dated.play.airtime.ticks }
 
   // The ongoing play is the last in the list, or else isn't listed and didn't begin in the period.
   claim if @ongoing is some(Ongoing { opening, .. }) {
-    @covered_to is some(end)
+    @coverage.end is some(end)
       and opening.play.start < end
       and opening.whole_ticks >= 0
       and if @plays.last() is some(last) and last.play.start == opening.play.start {
         last.play.title == opening.play.title and last.whole_ticks == opening.whole_ticks
       } else {
-        not @period.holds(opening.play.start)
+        not @period().holds(opening.play.start)
       }
   }
-
-spec fn is_within(spans: [Span], instant: Instant) -> Bool {
-  any span in spans { span.from <= instant < span.to }
-}
-
-spec fn ticks_in(spans: [Span]) -> Int { spans.sum(span => span.to - span.from) }
 
 pub spec data Share { plays: Int = 0, ticks: Int = 0, frames: Int = 0 }
 
@@ -107,7 +81,9 @@ pub spec fn Share.plus(self, other: Share) -> Share {
   Share { plays: @plays + other.plays, ticks: @ticks + other.ticks, frames: @frames + other.frames }
 }
 
-pub spec fn Statement.share_of(self, title: [u8]) -> Share { share_in(@plays, title, @period.from) }
+pub spec fn Statement.share_of(self, title: [u8]) -> Share {
+  share_in(@plays, title, @period().from)
+}
 
 spec fn share_in(plays: [DatedPlay], title: [u8], period_start: Instant) -> Share {
   Share {
@@ -135,18 +111,20 @@ spec fn airtime_in(plays: [DatedPlay]) -> plain.Airtime {
 }
 
 pub spec fn Statement.differs_only_in_overlap(self, other: Statement) -> Bool {
-  (@period, @plays, @credited, @unattributed, @outside)
-      == (other.period, other.plays, other.credited, other.unattributed, other.outside)
-    and (@covered_to, @ongoing, @passed_over)
-      == (other.covered_to, other.ongoing, other.passed_over)
+  (@period(), @plays, @credited, @unattributed, @outside)
+      == (other.period(), other.plays, other.credited, other.unattributed, other.outside)
+    and (@coverage.end, @ongoing, @coverage.unrecorded)
+      == (other.coverage.end, other.ongoing, other.coverage.unrecorded)
 }
 
-pub fn Statement.new(period: Span) -> Statement { Statement { period } }
+pub fn Statement.new(period: Span) -> Statement { Statement { coverage: Coverage.new(period) } }
+
+pub fn Statement.period(self) -> Span { @coverage.period }
 
 // The times in the next recording at which its stretches have to be divided.
 pub fn Statement.boundaries_in(self, entry: Entry) -> List<Ticks> {
-  var instants: List<Instant> = [@period.from, @period.to]
-  if @covered_to is some(end) { instants.push(end) }
+  var instants: List<Instant> = [@period().from, @period().to]
+  if @coverage.end is some(end) { instants.push(end) }
   instants.map(instant => instant - entry.start.instant)
 }
 
@@ -154,19 +132,19 @@ pub fn Statement.boundaries_in(self, entry: Entry) -> List<Ticks> {
 // all of one's frames go where its first does.
 pub fn Statement.add(edit self, entry: Entry, stretch: Stretch) {
   spec start = entry.start.instant + stretch.before.ticks
-  spec is_overlap = (old @covered_to) is some(covered) and start < covered
+  spec is_overlap = (old @coverage.end) is some(covered) and start < covered
   require stretch.airtime.ticks > 0
   claim @total.plain() == (old @total).plain().plus(stretch.airtime.plain())
-  claim @recorded_spans
-    == old @recorded_spans + [Span { from: start, to: start + stretch.airtime.ticks }]
+  claim @coverage.recorded
+    == old @coverage.recorded + [Span { from: start, to: start + stretch.airtime.ticks }]
 
   // The period has no say in what's covered or ongoing, and so none in a play's whole time.
-  claim @covered_to == max(old @covered_to else start, start + stretch.airtime.ticks)
+  claim @coverage.end == max(old @coverage.end else start, start + stretch.airtime.ticks)
   claim @ongoing
     == if is_overlap {
       old @ongoing
     } else {
-      follows_hole = (old @covered_to) is some(covered) and start - covered > max_pause
+      follows_hole = (old @coverage.end) is some(covered) and start - covered > 60 * 14_112_000
       next_ongoing(if follows_hole { none } else { old @ongoing }, entry, stretch, start)
     }
 
@@ -177,7 +155,7 @@ pub fn Statement.add(edit self, entry: Entry, stretch: Stretch) {
       if stretch.credit is :play(own, _)
           and own == title
           and not is_overlap
-          and @period.from <= start < @period.to {
+          and @period().from <= start < @period().to {
         Share {
           plays: Int(@ongoing is some(now) and now.opening.play.start == start),
           ticks: stretch.airtime.ticks,
@@ -191,27 +169,25 @@ pub fn Statement.add(edit self, entry: Entry, stretch: Stretch) {
 
   Stretch { before, airtime, credit } = stretch
   began = entry.start.instant + before.ticks
-  ended = began + airtime.ticks
+  span = Span { from: began, to: began + airtime.ticks }
+  repeats = @coverage.reaches_past(began)
+  if @coverage.has_hole_before(began) { @ongoing = none }
+  @coverage.add(span)
   @total.add(airtime)
-  @recorded_spans = proof_only(@recorded_spans + [Span { from: began, to: ended }])
-  if @covered_to is some(end) and began < end {
+  if repeats {
     @overlap.add(airtime)
-    @covered_to = max(end, ended)
     return
   }
 
-  if uncovered_part(@period, @covered_to, began) is some(part) { @passed_over.push(part) }
-  if @covered_to is some(end) and began - end > max_pause { @ongoing = none }
-  @covered_to = ended
   @ongoing = next_ongoing(@ongoing.take(), entry, stretch, began)
   if @ongoing is some(ongoing) { update_whole_time(edit @plays, ongoing.opening) }
 
-  if not @period.holds(began) {
+  if not @period().holds(began) {
     @outside.add(airtime)
   } else if credit is :play(_, _) and @ongoing is some(ongoing) {
     add_to_play(edit @plays, ongoing.opening, airtime)
     @credited.add(airtime)
-    @credited_spans = proof_only(@credited_spans + [Span { from: began, to: ended }])
+    @credited_spans = proof_only(@credited_spans + [span])
   } else {
     @unattributed.add(airtime)
   }
@@ -324,39 +300,5 @@ pub fn Statement.tracks(self) -> Map<Title, Total> {
       }
   }
 
-  totals.by_track(@plays.map(dated => dated.play), @period.from)
-}
-
-// The parts of holes that are signs of damage, once all the recordings have been added.
-pub fn Statement.holes(self) -> List<Span> {
-  @unrecorded().filter(part => part.ticks() > max_pause)
-}
-
-// The rest of the period's unrecorded time, if there's enough of it to tell.
-pub fn Statement.pauses(self) -> Ticks? {
-  // With the holes, that leaves at most 60 seconds untold, and nothing if there's a note.
-  spec left = ticks_in(@unrecorded()) - ticks_in(@holes())
-  claim if result is some(told) { told == left } else { left <= 60 * 14_112_000 }
-
-  sum = @unrecorded().sum(part => part.ticks()) - @holes().sum(hole => hole.ticks())
-  if sum > max_pause { sum } else { none }
-}
-
-fn Statement.unrecorded(self) -> List<Span> {
-  // It has every moment of the period that no frame covers.
-  claim every instant: Instant {
-    if @period.holds(instant) {
-      is_within(@recorded_spans, instant) or is_within(result, instant)
-    }
-  }
-
-  var parts = copy @passed_over
-  if uncovered_part(@period, @covered_to, @period.to) is some(last) { parts.push(last) }
-  parts
-}
-
-// The period's part of a stretch that nothing covers.
-fn uncovered_part(period: Span, covered_to: Instant?, resumed: Instant) -> Span? {
-  part = Span { from: max(covered_to else period.from, period.from), to: min(resumed, period.to) }
-  if part.from < part.to { part } else { none }
+  totals.by_track(@plays.map(dated => dated.play), @period().from)
 }

@@ -38,8 +38,8 @@ fn Statement.outcome(self) -> Outcome {
     outside: sum_of(@outside),
     overlap: sum_of(@overlap),
     all: sum_of(@total),
-    holes: @holes().map(hole => (Int(hole.from), Int(hole.to))),
-    pauses: @pauses().map(ticks => Int(ticks)),
+    holes: @coverage.holes().map(hole => (Int(hole.from), Int(hole.to))),
+    pauses: @coverage.pauses().map(ticks => Int(ticks)),
   }
 }
 
@@ -157,6 +157,6 @@ test "with a minimum, the model agrees, periods add up, and a repeat changes no 
 test "the pauses' exact sum decides whether they're told" {
   second = 14_112_000
   tapes = [Tape { start: 30 * second, bytes: station.frames(100, 6) }]
-  expect statement_of(tapes, 0, 61 * second).pauses() is none
-  expect statement_of(tapes, 0, 61 * second + 1).pauses() == 60 * second + 1
+  expect statement_of(tapes, 0, 61 * second).coverage.pauses() is none
+  expect statement_of(tapes, 0, 61 * second + 1).coverage.pauses() == 60 * second + 1
 }
