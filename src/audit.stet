@@ -19,7 +19,7 @@ pub spec fn were_recordings_sound() -> Bool {
 pub fn run(list: Path, folder: Str, period: Span, edit teller: Teller) -> Statement {
   claim never uses files except [files.read]
   claim if succeeds { teller.has_marked_losses(old teller) }
-  claim if succeeds { result.short is none }
+  claim if succeeds { result.is_finished() and result.short is none }
   claim if succeeds and teller.damage_count <= old teller.damage_count { were_recordings_sound() }
 
   var made = Statement.new(period)
@@ -30,6 +30,7 @@ pub fn run(list: Path, folder: Str, period: Span, edit teller: Teller) -> Statem
     add_recording(edit made, entry, folder, edit teller)
   }
 
+  made.finish()
   for hole in made.coverage.holes() { teller.tell_of_hole(hole.from, hole.to) }
   if made.coverage.pauses() is some(ticks) { teller.tell_of_pauses(ticks) }
   made

@@ -3,6 +3,21 @@
 
 part of statement
 
+// The period has no say in what's covered or ongoing, and so none in a play's whole time.
+pub fn period_has_no_say(
+  take one: Statement,
+  take other: Statement,
+  entry: Entry,
+  stretch: Stretch,
+) -> ProofOnly<Bool> {
+  proved require one.is_in_step_with(other)
+  claim result
+
+  one.add(entry, stretch)
+  other.add(entry, stretch)
+  proof_only(one.is_in_step_with(other))
+}
+
 // Rule 9. Two adjoining periods add up to the one that spans both, for every track.
 pub fn periods_add_up(
   stretches: [(Entry, Stretch)],
@@ -55,6 +70,9 @@ pub fn long_plays_add_up(
     whole.add_and_claim_long_share(entry, stretch, title, min_play)
   }
 
+  first.finish()
+  second.finish()
+  whole.finish()
   first.set_aside_short(min_play)
   second.set_aside_short(min_play)
   whole.set_aside_short(min_play)
@@ -63,15 +81,15 @@ pub fn long_plays_add_up(
 
 // What the track would keep if the short plays were set aside now.
 spec fn Statement.long_share_of(self, title: [u8], min_play: MinPlay) -> Share {
-  share_in(long_plays(@plays, min_play), title, @period().from)
+  share_in(long_plays(@play_list.listed(), min_play), title, @period().from)
 }
 
 // What the track has in the ongoing play, if that's still short.
 spec fn Statement.waiting_share_of(self, title: [u8], min_play: MinPlay) -> Share {
-  if @plays.last() is some(last)
-      and @ongoing?.opening.play.start == last.play.start
-      and not last.is_long(min_play) {
-    share_in([last], title, @period().from)
+  if @play_list.ongoing is some(Ongoing { dated, .. })
+      and dated.play.airtime.ticks > 0
+      and not dated.is_long(min_play) {
+    share_in([dated], title, @period().from)
   } else {
     Share {}
   }
@@ -90,9 +108,9 @@ fn Statement.add_and_claim_long_share(
   spec was_waiting = (old self).waiting_share_of(title, min_play)
   claim {
     gained = @share_of(title).minus((old self).share_of(title))
-    goes_on = @ongoing?.opening.play.start == (old @ongoing)?.opening.play.start
+    goes_on = @play_list.ongoing?.dated.play.start == (old @play_list).ongoing?.dated.play.start
     due = if goes_on { was_waiting.plus(gained) } else { gained }
-    if @ongoing is some(now) and now.opening.is_long(min_play) {
+    if @play_list.ongoing is some(now) and now.dated.is_long(min_play) {
       @long_share_of(title, min_play) == was_kept.plus(due)
         and @waiting_share_of(title, min_play) == Share {}
     } else {
@@ -107,8 +125,18 @@ spec fn Share.minus(self, other: Share) -> Share {
   Share { plays: @plays - other.plays, ticks: @ticks - other.ticks, frames: @frames - other.frames }
 }
 
+// They differ at most in what their periods hold.
 spec fn Statement.is_in_step_with(self, other: Statement) -> Bool {
-  @coverage.end == other.coverage.end and @ongoing == other.ongoing
+  @coverage.end == other.coverage.end
+    and without_airtime(@play_list.ongoing) == without_airtime(other.play_list.ongoing)
+}
+
+spec fn without_airtime(ongoing: Ongoing?) -> Ongoing? {
+  now = try ongoing
+  Ongoing {
+    ..now,
+    dated: DatedPlay { ..now.dated, play: ledger.Play { ..now.dated.play, airtime: Airtime {} } },
+  }
 }
 
 // Rule 10. A recording that comes again with the same start changes only the overlap and the total,

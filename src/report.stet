@@ -71,7 +71,7 @@ fn Report.play_columns(self) -> List<Column> {
 fn Report.play_count(self) -> Size {
   match self {
     :of_recording(ledger) => ledger.plays.size
-    :of_period(statement, _, _) => statement.plays.size
+    :of_period(statement, _, _) => statement.plays().size
   }
 }
 
@@ -79,7 +79,7 @@ fn Report.play_row(self, at: Size) -> Row {
   match self {
     :of_recording(ledger) => row_of(ledger.plays[at])
     :of_period(statement, _, _) => {
-      dated = statement.plays[at]
+      dated = statement.plays()[at]
       Row {
         ..row_of(dated.play),
         kind: if dated.play.is_continued(statement.period().from) { "continued" } else { "play" },

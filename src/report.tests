@@ -84,6 +84,7 @@ test "a statement has each play's date and line, and marks its titles in the she
     made.add(Entry { line, start: time_of(start), name: "" }, stretch)
   }
 
+  made.finish()
   report = Report.of_period(made, from, to)
   expect written(add => report.write_text(0, add)) == """
     Period: 2027-02-01T00:00:00Z to 2027-02-01T01:01:00+01:00

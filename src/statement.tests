@@ -1,5 +1,6 @@
 import random
 import ./broadcasts { damage, random_broadcast }
+import ./dates { Zone }
 import ./model
 import ./period_model { Listed, Outcome, Sum }
 import ./station
@@ -17,6 +18,7 @@ fn statement_of(tapes: [Tape], from: Int, to: Int, min_play: MinPlay? = none) ->
     for stretch in timer.finish().stretches { statement.add(entry, stretch) }
   }
 
+  statement.finish()
   if min_play is some(seconds) { statement.set_aside_short(seconds) }
   statement
 }
@@ -25,7 +27,7 @@ fn sum_of(airtime: Airtime) -> Sum { Sum { frames: airtime.frames, ticks: Int(ai
 
 fn Statement.outcome(self) -> Outcome {
   Outcome {
-    plays: @plays.map(dated => period_model.Play {
+    plays: @plays().map(dated => period_model.Play {
       title: dated.play.title,
       start: Int(dated.play.start),
       line: dated.line,
