@@ -49,9 +49,11 @@ fn add_recording(edit made: Statement, entry: Entry, folder: Str, edit teller: T
     fail Unreadable { name, error }
   }
 
-  for at, stretch in timed.stretches {
+  // Taking them frees the recording's own plays, before the statement's are made.
+  stretches = take timed.stretches
+  for at, stretch in stretches {
     invariant made.total.plain()
-      == (old made).total.plain().plus(logbook.airtime_in(timed.stretches[..at]))
+      == (old made).total.plain().plus(logbook.airtime_in(stretches[..at]))
 
     made.add(entry, stretch)
   }
