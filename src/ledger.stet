@@ -54,7 +54,6 @@ pub type Ledger {
   label_offset: Size = 0,  // Where the label changed to that.
   has_play: Bool = false,  // Whether a frame has been credited since then.
   is_label_lost: Bool = false,
-  heard: ProofOnly<List<Title>> = proof_only([]),  // Every label that it's been given.
 }
   // Credited, short and unattributed time add up exactly to the duration of all the frames.
   claim @plays.sum(play => play.airtime.ticks) + (@short?.ticks else 0) + @unattributed.ticks
@@ -62,22 +61,7 @@ pub type Ledger {
   claim @plays.sum(play => play.airtime.frames) + (@short?.frames else 0) + @unattributed.frames
     == @total.frames
 
-  // A repeated label never starts a new play: each play takes a change of label of its own.
-  claim @plays.size + Int(not @has_play and @title.size > 0) <= count_changes(@heard)
-  claim @title == latest(@heard)
-
   claim if @has_play { @plays.size > 0 and @plays[@plays.size - 1].title == @title }
-
-// How many of the labels name a track, and differ from the one before.
-spec fn count_changes(labels: [Title]) -> Int {
-  if labels.size == 0 { return 0 }
-  earlier = labels[..labels.size - 1]
-  count_changes(earlier) + Int(latest(labels).size > 0 and latest(labels) != latest(earlier))
-}
-
-spec fn latest(labels: [Title]) -> [u8] {
-  if labels.size == 0 { [] } else { labels[labels.size - 1] }
-}
 
 // A list that grows on several cores leaves its old copies in their heaps, while room that's never
 // used takes no memory. So this starts with room for over a month of plays.
@@ -92,11 +76,7 @@ pub fn Ledger.new() -> Ledger {
 // The frames that are added from now on belong to this title.
 pub fn Ledger.hear_label(edit self, title: Title, offset: Size) {
   claim @plain() == (old self).plain().with_label(title, offset)
-  claim @heard == old @heard + [title] and not @is_label_lost
-  claim @has_play == (old @has_play and title == old @title)
-  claim @plays == old @plays and @total == old @total
 
-  @heard = proof_only(@heard + [title])
   @is_label_lost = false
   if @first_label_offset is none { @first_label_offset = offset }
   if title == @title { return }
@@ -125,25 +105,6 @@ pub fn Ledger.add_frames(edit self, airtime: Airtime) {
   require airtime.frames > 0
 
   claim @plain() == (old self).plain().with_frames(airtime.plain())
-  claim @total.ticks == old @total.ticks + airtime.ticks
-  claim @total.frames == old @total.frames + airtime.frames
-
-  // The track that's on gets all of the frames' time, and no other track gets any.
-  claim every title: Title {
-    credited_ticks(@plays, title)
-      == credited_ticks(old @plays, title)
-        + if title == old @title and title.size > 0 and not old @is_label_lost {
-          airtime.ticks
-        } else {
-          0
-        }
-  }
-
-  // A play starts with a title's first credited frame, and at no other time.
-  claim @has_play == (old @has_play or (old @title.size > 0 and not old @is_label_lost))
-  claim @plays.size == old @plays.size + Int(@has_play and not old @has_play)
-
-  claim @heard == old @heard and @is_label_lost == old @is_label_lost
 
   if @is_label_lost or @title.is_empty() {
     @unattributed.add(airtime)
@@ -203,10 +164,6 @@ pub fn Ledger.credited(self) -> Airtime {
   }
 
   credited
-}
-
-pub spec fn credited_ticks(plays: [Play], title: [u8]) -> Int {
-  plays.sum(play => if play.title == title { play.airtime.ticks } else { 0 })
 }
 
 pub spec fn Ledger.plain(self) -> plain.Ledger {

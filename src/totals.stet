@@ -1,6 +1,6 @@
 // Adds up the plays of each track.
 
-import ./ledger { Airtime, Play, Ticks, Title, credited_ticks }
+import ./ledger { Airtime, Play, Ticks, Title }
 
 pub data Total { plays: Int = 0, airtime: Airtime = Airtime {} }
 
@@ -48,4 +48,8 @@ spec fn frames_of(totals: Map<Title, Total>, title: Title) -> Int {
 
 spec fn plays_of(totals: Map<Title, Total>, title: Title) -> Int {
   if totals.get(title) is some(total) { total.plays } else { 0 }
+}
+
+spec fn credited_ticks(plays: [Play], title: [u8]) -> Int {
+  plays.sum(play => if play.title == title { play.airtime.ticks } else { 0 })
 }
