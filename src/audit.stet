@@ -49,8 +49,7 @@ fn add_recording(edit made: Statement, entry: Entry, folder: Str, edit teller: T
     fail Unreadable { name, error }
   }
 
-  // Taking them frees the recording's own plays, before the statement's are made.
-  stretches = take timed.stretches
+  stretches = timed.into_stretches()
   for at, stretch in stretches {
     invariant made.total.plain()
       == (old made).total.plain().plus(logbook.airtime_in(stretches[..at]))

@@ -8,7 +8,6 @@ import cores
 import io
 import system
 import ./ledger { Ticks }
-import ./logbook
 import ./notices { Teller }
 import ./plain
 import ./scanner { Scanner }
@@ -29,8 +28,7 @@ pub data Tuning {
   max_events: Size = 4096,
 }
 
-// Reads standard input if there's no path. Given boundaries, it also returns the frames as
-// stretches that are divided at them.
+// Reads standard input if there's no path. It keeps a logbook if it's given the boundaries for one.
 pub fn time(path: Path?, edit teller: Teller, boundaries: [Ticks]? = none) -> Timed {
   // If nothing changes a file meanwhile, what's found is the plain reading's account of all of it.
   claim never uses files except [files.read]
@@ -41,7 +39,7 @@ pub fn time(path: Path?, edit teller: Teller, boundaries: [Ticks]? = none) -> Ti
   }
 
   claim if succeeds and boundaries is not none {
-    logbook.airtime_in(result.stretches) == result.findings.ledger.total.plain()
+    result.logbook?.airtime() == result.findings.ledger.total.plain()
   }
 
   // The teller gets all of the recording's notices.

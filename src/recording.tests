@@ -176,8 +176,10 @@ fn check_boundaries(recording: [u8], chunk_size: Size, edit rng: random.Rng) {
   expected = plain_stretches(frames, boundaries)
   tuning = Tuning { ..small, chunk_size }
   var teller = Teller.new()
-  expect read_in_order(file.reader(), edit teller, boundaries).finish().stretches == expected
-  expect read_on_all_cores(file, recording.size, tuning, edit teller, boundaries).finish().stretches
+  expect read_in_order(file.reader(), edit teller, boundaries).finish().into_stretches() == expected
+  expect read_on_all_cores(file, recording.size, tuning, edit teller, boundaries)
+      .finish()
+      .into_stretches()
     == expected
 }
 
@@ -201,6 +203,6 @@ test "so it does with the largest frame, title and interval" (seed: Int) {
 test "a boundary is found among frames that only the end of the recording settles" {
   file = file_of(station.header(8000) + station.frames(5, 20))
   var teller = Teller.new()
-  stretches = read_in_order(file.reader(), edit teller, [141_121]).finish().stretches
+  stretches = read_in_order(file.reader(), edit teller, [141_121]).finish().into_stretches()
   expect stretches.map(stretch => stretch.airtime.frames) == [2, 3]
 }

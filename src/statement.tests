@@ -15,7 +15,7 @@ fn statement_of(tapes: [Tape], from: Int, to: Int, min_play: MinPlay? = none) ->
     entry = Entry { line: at + 1, start, name: "" }
     var timer = Timer.new(statement.boundaries_in(entry))
     for chunk in tapes[at].bytes.chunks(100) { timer.feed(chunk) }
-    for stretch in timer.finish().stretches { statement.add(entry, stretch) }
+    for stretch in timer.finish().into_stretches() { statement.add(entry, stretch) }
   }
 
   statement.finish()

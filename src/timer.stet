@@ -2,7 +2,7 @@
 
 import ./findings { Findings }
 import ./ledger { Airtime, Ticks }
-import ./logbook { Logbook, Stretch, airtime_in, has_frames }
+import ./logbook { Logbook, Stretch, has_frames }
 import ./notices { Notice }
 import ./plain { Account, Later }
 import ./scanner { Scanner, leads_to }
@@ -111,15 +111,19 @@ pub fn Timer.adopt(edit self, take preview: Preview) {
   enter_events(edit @scanner, edit @findings, edit @logbook)
 }
 
-// There are no stretches without a logbook.
-pub data Timed { findings: Findings, stretches: List<Stretch> }
+pub data Timed { findings: Findings, logbook: Logbook? }
+
+// There are none unless a logbook was kept. The findings are freed, which may hold many plays.
+pub fn Timed.into_stretches(take self) -> List<Stretch> {
+  if take @logbook is some(book) { book.into_stretches() } else { [] }
+}
 
 // Settles what's left, once the recording has ended.
 pub fn Timer.finish(take self) -> Timed {
   // The plays, the sums and the notices are exactly those of the plain reading.
   claim result.findings.account() == plain.account_of(@fed)
   claim if @has_logbook() {
-    airtime_in(result.stretches) == result.findings.ledger.total.plain()
+    result.logbook?.airtime() == result.findings.ledger.total.plain()
   }
 
   claim terminates
@@ -130,10 +134,7 @@ pub fn Timer.finish(take self) -> Timed {
   if edit book is some(kept) { kept.find_boundaries(@scanner, [], true) }
   found.enter((take @scanner).finish(), edit book)
   found.check_start(size)
-  Timed {
-    findings: found,
-    stretches: if take book is some(kept) { kept.into_stretches() } else { [] },
-  }
+  Timed { findings: found, logbook: book }
 }
 
 // Returns the notices since the last call.
