@@ -21,7 +21,7 @@ fn DatedPlay.is_listed(self) -> Bool { @play.airtime.ticks > 0 }
 pub data Ongoing { dated: DatedPlay, line: Int, label_offset: Size }
 
 // Whether the play goes on through frames that are credited so, in that line's recording.
-fn Ongoing.goes_on_through(self, credit: Credit, line: Int) -> Bool {
+pub fn Ongoing.goes_on_through(self, credit: Credit, line: Int) -> Bool {
   match credit {
     :nobody(label) => label is none or label == @dated.play.title
 
@@ -31,7 +31,7 @@ fn Ongoing.goes_on_through(self, credit: Credit, line: Int) -> Bool {
   }
 }
 
-// A play is ongoing while the next frames may continue it, and only then goes in the list.
+// A play is ongoing while the next frames may continue it, and goes in the list only once it ends.
 pub type PlayList {
   pub readonly ended: List<DatedPlay> = [],
   pub readonly ongoing: Ongoing? = none,
@@ -46,6 +46,10 @@ pub type PlayList {
 // The list as it would be if the ongoing play ended now.
 pub spec fn PlayList.listed(self) -> [DatedPlay] {
   if @ongoing is some(now) and now.dated.is_listed() { @ended + [now.dated] } else { @ended }
+}
+
+pub spec fn PlayList.has_ongoing(self, start: Int, whole_ticks: Int) -> Bool {
+  @ongoing is some(now) and now.dated.play.start == start and now.dated.whole_ticks == whole_ticks
 }
 
 pub fn PlayList.new() -> PlayList { PlayList {} }

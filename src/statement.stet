@@ -46,7 +46,9 @@ pub type Statement {
 
   claim every span in @credited_spans { @coverage.end is some(end) and span.to <= end }
 
-  // The ongoing play began in the time that's covered. It's listed if that was in the period.
+  // Each play began in the time that's covered. The ongoing one is listed if that was in the
+  // period.
+  claim every dated in @play_list.ended { @coverage.reaches_past(dated.play.start) }
   claim if @play_list.ongoing is some(Ongoing { dated, .. }) {
     @coverage.reaches_past(dated.play.start)
       and (dated.play.airtime.ticks > 0 or not @period().holds(dated.play.start))
@@ -96,17 +98,27 @@ pub fn Statement.boundaries_in(self, entry: Entry) -> List<Ticks> {
 pub fn Statement.add(edit self, entry: Entry, stretch: Stretch) {
   spec start = entry.start.instant + stretch.before.ticks
   spec is_overlap = (old @coverage.end) is some(covered) and start < covered
+  spec follows_hole = (old @coverage.end) is some(covered) and start - covered > 60 * 14_112_000
   require stretch.airtime.ticks > 0
   claim @total.plain() == (old @total).plain().plus(stretch.airtime.plain())
   claim @coverage.recorded
     == old @coverage.recorded + [Span { from: start, to: start + stretch.airtime.ticks }]
-
   claim @coverage.end == max(old @coverage.end else start, start + stretch.airtime.ticks)
 
-  // Overlap neither parts two plays nor joins them, and no play goes on across a hole.
+  // Overlap neither parts two plays nor joins them. Otherwise a play goes on, and its whole time
+  // grows, just when no hole or other label lies between.
   claim if is_overlap { @play_list == old @play_list }
-  claim if (old @coverage.end) is some(covered) and start - covered > 60 * 14_112_000 {
-    @play_list.ongoing is none or @play_list.ongoing?.dated.play.start == start
+  claim if not is_overlap {
+    gained = if stretch.credit is :play(_, _) { stretch.airtime.ticks } else { 0 }
+    if (old @play_list).ongoing is some(was)
+        and not follows_hole
+        and was.goes_on_through(stretch.credit, entry.line) {
+      @play_list.has_ongoing(was.dated.play.start, was.dated.whole_ticks + gained)
+    } else if gained > 0 {
+      @play_list.has_ongoing(start, gained)
+    } else {
+      @play_list.ongoing is none
+    }
   }
 
   // A track gets just its own frames that begin in the period and aren't overlap. It gets a play if
