@@ -17,8 +17,8 @@
 8. Two different titles never get the same CSV cell.
 9. With the same list, two adjoining periods add up exactly to the period that spans both, in every
    track's plays, ticks and frames. They do so with any `--min-play` that's the same for all three.
-10. No moment is credited twice, and no name is paid for twice. Repeating a line at the list's end
-    changes no track's total, and a list with one name at two different instants gives no report.
+10. No moment is credited twice. Repeating a line at the list's end changes no track's total, and a
+    list with one name at two different instants never gives a report.
 11. No more than 60 seconds of a period go unrecorded without my being told.
 
 ## Other rules
@@ -29,22 +29,12 @@ FORMAT.md gives the stream's bytes, and which blocks and frames count in a damag
 - After a label that can't be read, nobody is credited until the next good one, even if that names
   the same track. If it does, the same play goes on.
 - Lost bytes bring the next label early, so it's missed, and nobody is credited until the one after.
-- The frames after a gap in the frames go to the track that was on only if the next label is where
-  it's due. Otherwise, or if the recording ends first, they're nobody's. That can cost a track up to
-  an interval that was really its own.
-- A label block inside a frame's sound is a label only during a search, at the start or after a
-  missing label. Then its title can be credited for up to an interval.
-- A track that returns after a blank label is a new play. One that's played twice with no other
-  label between is one long play.
+- A track that returns after a blank label is a new play.
 - A label under which no valid frame begins makes no play.
-- Titles are compared byte for byte, so "Help!" and "help! " are different tracks. Two rows can look
-  alike, as when one title ends in a no-break space or spells "é" another way.
 
 ### A recording's ends, and its notices
 - Up to 8,456 bytes before the first frame are taken for a recording that began mid-stream, and up
   to five after the last for the start of a frame, whatever they hold. They get just a note.
-- Damage that could pass for a ragged end gets a note and exit code 0, within rule 7. Examples are
-  a broken first label, and 20 whole frames behind a last header that claims more bytes than are left.
 - A frame that the end of the file cuts short isn't counted. Nor is a lone last frame after damage,
   since the end of the file doesn't stand in for the next header.
 - A search takes the first cut label that it reaches. A header that begins before a cut label's

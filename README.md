@@ -1,12 +1,21 @@
 # playtime
-Reads a recorded radio stream, and reports exactly how long each track played. One scanner lifts out
-the label blocks, and a second hops from frame header to frame header in what's left. Both recover
-after damage, and the sound is never decoded. FORMAT.md describes the stream, and NOTES.md the rules.
+playtime is a command for royalty accountants, who need play times that they can check against what
+a radio station actually sent. It reads a recording of the station's stream, and lists each play and
+each track's total time. It can also make one statement for a period, such as a month, from many
+recordings.
 
-    playtime [--min-play SECONDS] [--csv plays|totals] [FILE]
-    playtime --list LIST --from TIME --to TIME [--min-play SECONDS] [--csv plays|totals]
+The stream's format is an invented one, which FORMAT.md describes. Its sound comes in *frames*, each
+a fraction of a second long, and at regular intervals a *label* names the track that's on. playtime
+adds up the frames under each label, without decoding the sound, and carries on after damage.
 
-It reads standard input if there's no FILE or LIST. To build it, and try it on a made-up show:
+Before you pay by a report, read the [limits](#limits-that-can-change-whats-paid) that can change
+what's paid. It's [proved](#whats-proved) that the sums add up exactly to all the valid frames that
+were read, and that in one recording's report a repeated label starts no new play. Joining a
+statement's plays, and the printing, are [only tested](#whats-only-tested).
+
+## Timing a recording
+Run these commands in the project's folder. The first builds `playtime` as tmp/main, so that's its
+name in all the examples. The second makes up a recording of a short show, and the third times it.
 
     stet build
     python3 demo/station.py > tmp/show.rec
@@ -33,21 +42,32 @@ All valid frames  0:10:39.564  9025536000   26500
 Ticks are exact, at 14,112,000 a second. Times are rounded down.
 ```
 
-- **Add up the ticks,** since the rounded times can fall short by a millisecond each.
+- **Ticks** are the exact times. Add those up, since each Time can fall short by a millisecond.
 - **Label at byte** is where in the file the station announced the play, counting from 0.
 - **Start** is the duration of all the valid frames before the play.
 - **Unattributed** time came before the first label, under a blank one or after an unreadable one,
   or after a dropout that may have hidden a change of track.
 
+The command has two forms, whose options are explained below. It reads standard input if there's no
+FILE or LIST.
+
+    playtime [--min-play SECONDS] [--csv plays|totals] [FILE]
+    playtime --list LIST --from TIME --to TIME [--min-play SECONDS] [--csv plays|totals]
+
+## Tables for a spreadsheet
 `--csv` prints one table for a spreadsheet. Its last row is the sum of the time in all the others.
 Keep the original, since a spreadsheet may round long ticks when it saves a CSV.
 
-In the CSV, a title has a `'` before it if a spreadsheet would run it or change it as a number. So
-does one that could pass for a date or a time, such as `3 AM` or `Sept. 21, 1978`. That's a title
-with a digit and a letter, and only ASCII letters, digits, spaces and `- / : . ,`, in which each run
-of letters is AM, PM, Sept, an English month or its first three letters, in any case. Other forms,
-such as `May 1st` or `3 p.m.`, and other languages' dates aren't marked.
+A title gets a `'` before it in the CSV if a spreadsheet would run it, as with `=1+1`, or if it has a
+common form of number that would be changed, such as `007` or `$5`. The marks don't cover all that a
+spreadsheet may change: `£5`, `€5` and `#N/A` get none.
 
+A title also gets one if it could pass for a date or a time, such as `3 AM` or `Sept. 21, 1978`.
+That's a title with a digit and a letter, and only ASCII letters, digits, spaces and `- / : . ,`, in
+which each run of letters is AM, PM, Sept, an English month or its first three letters, in any case.
+Other forms, such as `May 1st` or `3 p.m.`, and other languages' dates aren't marked.
+
+## Damage and exit codes
 Each stretch that had to be skipped is listed on standard error, with its place in the file:
 
     python3 demo/station.py --damage | tmp/main --csv totals > tmp/totals.csv
@@ -71,19 +91,6 @@ playtime: damage at byte 0: no label in the first 3,600,000 bytes
 | 2 | An option or the list was wrong, or a file couldn't be read. There's no report |
 | 3 | The report or the list of skipped stretches couldn't be written, as when the disk is full |
 | 141 | The report's reader closed the pipe early, as `head` does to a long one. It replaces 0 or 1 |
-
-Damage that could pass for a ragged end can still exit with 0, as when the first 8,000 bytes are
-zeroed. It gets a note on standard error. NOTES.md has the cases.
-
-A block that would run past the recording's end is taken for a cut label, which gets just a note,
-unless a valid block or frame header begins inside it. FORMAT.md has the exact rule. **The last bytes
-of a recording can still be mistaken either way:**
-
-- A damaged label passes for a cut one if no whole header or block follows it. During a search for a
-  label, so can `LABL` in the last frame, and then that frame isn't counted.
-- A label that really was cut is read as audio if its title holds a valid header or block, or if a
-  search finds less than the four bytes of its marker. That can be called damage, or can complete a
-  frame that was cut short.
 
 ## A statement for a period
 `--list` makes one statement from many recordings, with each play's date and time. Each line of LIST
@@ -149,25 +156,17 @@ the exit code:
 playtime: note: short pauses leave 0:39:40.000 of the period unrecorded
 ```
 
-**Always list the recordings just before and just after the period,** as well as its own. The program
-can't know of a recording that isn't listed, and gives no notice of one. If each month lists just its
-own files, the song at midnight gets a play in both months. With `--min-play`, each month also judges
-it by its own part, so at 30 seconds, a song of 51 can be paid for in neither. If a play runs right
-through a neighboring recording, list the next one too.
+**Always list the recordings just before and just after the period,** as well as its own, or the song
+at midnight can be counted twice. The limits below say more.
 
 **A name can have only one starting time.** A list that has one name at two different instants exits
 with 2, and the message names both lines. The same name at the same instant is overlap, whatever its
-offset. Names are compared byte for byte, so a copy, a link or another spelling, such as `./mon.rec`
-for `mon.rec`, isn't noticed, and can be paid for twice.
-
-**Lost audio makes later times early.** A frame begins at its recording's TIME plus the valid frames
-before it. So after a dropout, the rest of that recording is dated too early by the time that was
-lost, and the recording seems to end that much sooner.
+offset.
 
 ## Plays that are too short to pay for
 `--min-play SECONDS` leaves each play of less than SECONDS out of the play list, its track's total
 and Credited. SECONDS is a whole number from 1 to 3600. It works with a FILE, standard input or
-`--list`. With a minimum of three minutes, the show's last play goes:
+`--list`. With a minimum of three minutes, the show's last play goes, and the summary changes:
 
     tmp/main --min-play 180 tmp/show.rec
 
@@ -187,8 +186,67 @@ All valid frames  0:10:39.564  9025536000   26500
   track with no play left has no total. A short play isn't damage.
 - **In a statement, a play's whole time decides,** including any outside the period, so that two
   months still add up exactly. With a minimum of 30, a song with 20 seconds on each side of midnight
-  is listed in both months, with 20 in each. Only the listed recordings count toward that time, so
-  always list those just before and after the period too.
+  is listed in both months, with 20 in each. Only the listed recordings count toward that time.
+
+## Limits that can change what's paid
+The program knows only what the recordings and the list show. So most of these can change a report
+without any notice, and leave its exit code at 0.
+
+### The labels
+- **Stuck or blank labels aren't damage.** A day under one label is one play, and a day of blank
+  labels credits nobody. Both exit with 0, and so does an empty FILE.
+- **A track that's played twice in a row is one play,** unless another label comes between.
+- **Titles are compared byte for byte,** so "Help!" and "help! " are different tracks. Two rows can
+  look alike, as when one title ends in a no-break space or spells "é" another way.
+
+### Damage
+- **A dropout can give a track up to an interval of another's time.** An *interval* is the audio
+  between two labels. That happens if the bytes after the dropout fall in step with the frames or
+  the labels, or if it comes before the first frame.
+- **Damage can cost a track up to an interval that was really its own.** The frames after a gap go
+  to the track that was on only if the next label is where it's due. Otherwise, or if the recording
+  ends first, they're unattributed. The gap is told as damage.
+- **Sound that looks like a label can be credited for up to an interval,** but only during a search
+  for a label, which is at the start or after a missing one.
+- **Damage that could pass for a ragged end gets just a note,** and exits with 0. Examples are 8,000
+  zeroed bytes at the start, a broken first label, and 20 whole frames behind a last header that
+  claims more bytes than are left.
+- **A recording's last bytes can be mistaken either way.** A label that would run past the end is
+  taken for a *cut label*, which gets just a note, unless a valid label or frame header begins inside
+  it. FORMAT.md has the exact rule.
+  - A damaged label passes for a cut one if no whole header or label follows it. During a search, so
+    can `LABL` in the last frame, and then that frame isn't counted.
+  - A label that really was cut is read as audio if its title holds a valid header or label, or if a
+    search finds less than the four bytes of its marker. That can be called damage, or can complete
+    a frame that was cut short.
+
+### A statement
+- **The program can't know of a recording that isn't listed.** If each month lists just its own
+  files, the song at midnight gets a play in both months. With `--min-play`, each month also judges
+  it by its own part, so at 30 seconds, a song of 51 can be paid for in neither. So always list the
+  recordings on either side, and if a play runs right through one of those, list the next one too.
+- **One recording under two names can be paid for twice.** Names are compared byte for byte, so a
+  copy, a link or another spelling, such as `./mon.rec` for `mon.rec`, isn't noticed.
+- **If LIST is a link, its names are relative to the link's folder.** With `now.txt` linked to
+  `march/list.txt`, the name `a.rec` means the file beside `now.txt`, and never `march/a.rec`.
+- **Lost audio makes later times early.** A frame begins at its recording's TIME plus the valid
+  frames before it. So after a dropout, the rest of that recording is dated too early by the time
+  that was lost, and the recording seems to end that much sooner. A song that's also in the next
+  recording can then count in both, as it can with a wrong TIME.
+- **Audio that's sent twice is paid for twice,** as when a recorder reconnects and gets the last half
+  minute again. The recording also seems to end that much later. That pushes the start of the next
+  recording into overlap, where a track can lose its play.
+- **A TIME's whole seconds can add two tiny plays where recordings overlap.** If `A` gives way to `B`
+  within a second of where the overlap ends, the plays can be `A`, `B`, `A` and `B`.
+- **Overlap goes to the earlier recording, even where that credits nobody.** If a recording has no
+  labels, a sound backup that starts later, or at the same TIME on a later line, doesn't fill in.
+
+### The minimum
+- **A blank label or a respelled title can make a play short.** Either one parts a song into two
+  plays, and `--min-play` judges each alone.
+- **A join between recordings can move a play across the minimum either way.** The frames before the
+  second recording's first label are unattributed, which can leave a play just short. And a jingle
+  that ends one recording and begins the next is one play, even with up to 60 seconds between them.
 
 ## Speed
 These are for the week at 128 kbit/s (9.8 GB) that `python3 demo/week.py` writes, from the disk
@@ -208,12 +266,16 @@ files that overlap. Running each in turn took 2.4 s for the daily ones, and 4.1 
 statement of 800,000 plays took 210 MB.
 
 ## What's proved
+A rule that's *proved* holds for every input, and Stet's compiler checks that with `stet prove`. One
+that's *only tested* has been tried on many inputs, by `stet test --scripts`. The rules' numbers are
+those in NOTES.md.
+
 src/plain.stet says what a recording's plays, sums and notices are, by reading all of it in the
 plainest way. **For every recording, the program finds exactly what that plain reading does.**
 Less is proved of a statement for a period, which has its own list below.
 
-- It accepts exactly the headers and the label blocks that FORMAT.md calls valid, and a frame's
-  duration is exactly its samples divided by its rate.
+- The program accepts exactly the headers and the label blocks that FORMAT.md calls valid, and a
+  frame's duration is exactly its samples divided by its rate.
 - That holds wherever the reads divide the recording, through the fast loops and the dropping of
   repeated labels, and whichever of the cores' work is adopted.
 - A FILE is scanned whole and in order, on one core or several, if nothing changes it meanwhile.
@@ -244,15 +306,15 @@ src/rules.stet then proves rules 1 to 7 in NOTES.md of the plain reading:
    blocks are all valid and where they're due gets it, wherever the stretch begins and ends.
 
 These are rules about what the recording shows. Lost bytes that leave the frames or the labels in
-step can still give a track up to an interval of another's time (NOTES.md).
+step can still give a track up to an interval of another's time, as the limits above say.
 
 Each track's total has exactly the time, the frames and the number of its own plays. The totals add
 up to the play list, and are sorted longest first with none lost. A play that began before the
 period adds its time, but isn't counted.
 
 Setting short plays aside leaves exactly the plays whose time is at least the minimum, unchanged and
-in their order. Short plays gains just the ticks and frames that Credited loses, and no
-other sum changes (rule 1).
+in their order. Short plays gains just the ticks and frames that Credited loses, and no other sum
+changes (rule 1).
 
 ### In a statement for a period
 A statement divides each recording into *stretches*, which are runs of frames that all go to one
@@ -269,8 +331,7 @@ only tested that a repeated label starts no new play (rule 2), that a track gets
   of the recordings that were read, in ticks and in frames. Credited is exactly the play list's sum.
 - A play isn't short if its time inside the period reaches the minimum.
 - No moment is credited twice (rule 10), going by each recording's TIME and its valid frames. The
-  same audio can still be: after a dropout or with a wrong TIME, a song that's in two overlapping
-  recordings can count in both.
+  same audio can still be, as the limits above say.
 - Two adjoining periods add up exactly to the period that spans both, in every track's plays, ticks
   and frames, with or without a minimum (rule 9).
 - A recording that's listed again with the same TIME adds only overlap (rule 10).
