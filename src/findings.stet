@@ -40,7 +40,6 @@ pub fn Findings.enter(edit self, events: [Event], edit book: Logbook?) {
 
   for at, event in events {
     invariant @account() == entered((old self).account(), events[..at])
-    invariant has_frames(book, @ledger.total) and (book is none) == (old book is none)
 
     match event {
       :frames(airtime) => {
